@@ -1,0 +1,123 @@
+// Reads one line of a receiver's log as an NMEA 0183 sentence that carries AIS data, such as
+//
+//     !AIVDM,2,1,7,A,55?MbV02,0*hh
+//
+// Its fields are the address, the number of fragments, this fragment's number, the sequence
+// identifier, the radio channel, the payload and the number of fill bits. The checksum comes last.
+
+pub type Ordinal = Int where 1 <= it <= 9
+pub type FillBits = Int where 0 <= it <= 5
+pub type Sextet = u8 where it < 64
+
+// What all the fragments of one message have in common.
+pub data SetKey { address: Text, count: Ordinal, sequence: Text, channel: Text }
+
+pub data Header { key: SetKey, number: Ordinal } where number <= key.count
+
+// The last `fill_bits` bits of the sextets are padding.
+pub data Sentence { header: Header, sextets: List<Sextet>, fill_bits: FillBits }
+
+pub table Refusal | message: Str {
+  other_sentence  | "the sentence isn't VDM or VDO"
+  no_sentence     | "there's no sentence on this line"
+  run_together    | "two sentences run together on this line"
+  no_checksum     | "the sentence doesn't end with a checksum"
+  wrong_checksum  | "the checksum is wrong"
+  field_count     | "the sentence doesn't have seven fields"
+  bad_numbering   | "the fragment count or number is invalid"
+  bad_sequence    | "the sequence identifier is invalid"
+  bad_channel     | "the channel is invalid"
+  bad_payload     | "the payload is empty or has an invalid character"
+  bad_fill_bits   | "the number of fill bits is invalid"
+}
+
+pub fn parse(line: [u8]) -> Sentence {
+  text = checked_body(line).utf8_lossy()
+  fields = text.split(',').list()
+  if not is_ais_address(fields[0]) { fail Refusal.other_sentence }
+  if fields.size != 7 { fail Refusal.field_count }
+
+  header = parse_header(fields)
+  sextets = parse_payload(fields[5]) else fail Refusal.bad_payload
+  fill_bits = FillBits.of(parse_digit(fields[6]) else fail Refusal.bad_fill_bits)
+    else fail Refusal.bad_fill_bits
+
+  // Padding in the middle of a message would shift every field after it.
+  if fill_bits > 0 and header.number < header.key.count { fail Refusal.bad_fill_bits }
+
+  Sentence { header, sextets, fill_bits }
+}
+
+// Returns what's between the ! and the *, if it matches the checksum. Loggers put tag blocks and
+// timestamps before and after the sentence, and those are skipped.
+fn checked_body(line: [u8]) -> [u8] {
+  (_, some(sentence)) = line.cut('!') else {
+    fail if line.starts_with("$") { Refusal.other_sentence } else { Refusal.no_sentence }
+  }
+
+  if sentence.has('!') { fail Refusal.run_together }
+
+  (body, some(ending)) = sentence.cut('*') else fail Refusal.no_checksum
+  stated = parse_checksum(ending) else fail Refusal.no_checksum
+  if checksum(body) != stated { fail Refusal.wrong_checksum }
+
+  body
+}
+
+fn parse_checksum(ending: [u8]) -> Int? {
+  if ending.get(2) is some(next) and next is not ',' | ';' | ' ' | '\t' | '\r' { return none }
+  high = try (try ending.get(0)).to_digit(16)
+  low = try (try ending.get(1)).to_digit(16)
+  16 * Int(high) + Int(low)
+}
+
+fn checksum(body: [u8]) -> u8 {
+  var sum: u8 = 0
+  for byte in body { sum ^= byte }
+  sum
+}
+
+// The first two letters name the kind of receiver. VDO is its own ship, and VDM is any other.
+fn is_ais_address(address: Str) -> Bool {
+  address.size == 5 and (address.ends_with("VDM") or address.ends_with("VDO"))
+}
+
+fn parse_header(fields: [Str]) -> Header {
+  require fields.size >= 5
+
+  count = parse_ordinal(fields[1]) else fail Refusal.bad_numbering
+  number = parse_ordinal(fields[2]) else fail Refusal.bad_numbering
+  if number > count { fail Refusal.bad_numbering }
+
+  sequence = fields[3]
+  if not sequence.bytes.all(byte => byte.is_digit()) { fail Refusal.bad_sequence }
+
+  channel = fields[4]
+  if channel.size > 1 or not channel.bytes.all(byte => byte.is_letter() or byte.is_digit()) {
+    fail Refusal.bad_channel
+  }
+
+  Header { key: SetKey { address: fields[0], count, sequence, channel }, number }
+}
+
+fn parse_digit(field: Str) -> Int? {
+  [digit] = field.bytes else return none
+  Int(try digit.to_digit(10))
+}
+
+fn parse_ordinal(field: Str) -> Ordinal? { Ordinal.of(try parse_digit(field)) }
+
+fn parse_payload(field: Str) -> List<Sextet>? {
+  if field.is_empty() { return none }
+
+  var sextets = List<Sextet>()
+  for character in field.bytes {
+    match character {
+      '0'..='W' => sextets.push(character - '0')
+      '`'..='w' => sextets.push(character - '`' + 40)
+      else => return none
+    }
+  }
+
+  sextets
+}

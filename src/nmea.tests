@@ -1,0 +1,77 @@
+import ./transmitter { sealed }
+
+const moored = "!AIVDM,1,1,,B,177KQJ5000G?tO`K>RA1wUbN0TKH,0*5C"
+
+test "a sentence's fields are read" {
+  expect parse(sealed("AIVDM,3,3,7,A,0W`w,2")) == Sentence {
+    header: Header {
+      key: SetKey { address: "AIVDM", count: 3, sequence: "7", channel: "A" },
+      number: 3,
+    },
+    sextets: [0, 39, 40, 63],
+    fill_bits: 2,
+  }
+}
+
+test "other receivers, own-ship sentences and an empty channel are accepted" {
+  address = each("AIVDM", "AIVDO", "BSVDM", "ABVDM")
+  expect parse(sealed("{address},1,1,,,0,0")).header.key.address == address
+}
+
+test "what a logger adds around a sentence is skipped" {
+  before = each("", " ", "2027-01-06 05:00:00 ", `\s:pier,c:1799211600*2F\`)
+  after = each("", " ", "\r", ",1799211600", ";pier")
+  expect parse("{before}{moored}{after}") == parse(moored)
+}
+
+expect parse(moored.replace("*5C", "*5c")) == parse(moored)
+
+test "a line that isn't one whole sentence is refused" {
+  expect parse("hello") fails Refusal.no_sentence
+  expect parse("$GPZDA,201530.00,04,07,2002,00,00*60") fails Refusal.other_sentence
+  expect parse(sealed("AIABM,1,1,0,0,0,6,0,0")) fails Refusal.other_sentence
+  expect parse(sealed("")) fails Refusal.other_sentence
+  expect parse("!AIVDM,1,1,,B,177K{moored}") fails Refusal.run_together
+  expect parse("{moored}0") fails Refusal.no_checksum
+  expect parse(moored.replace("*5C", "*5D")) fails Refusal.wrong_checksum
+  expect parse(moored[..each(1..moored.size)]) fails Refusal.no_checksum
+}
+
+test "a bad field is refused even if the checksum is right" {
+  refusals: List<(Str, Refusal)> = [
+    ("AIVDM,1,1,,A,0", :field_count),
+    ("AIVDM,1,1,,A,0,0,0", :field_count),
+    ("AIVDM,0,0,,A,0,0", :bad_numbering),
+    ("AIVDM,2,3,1,A,0,0", :bad_numbering),
+    ("AIVDM,10,1,1,A,0,0", :bad_numbering),
+    ("AIVDM,,1,1,A,0,0", :bad_numbering),
+    ("AIVDM,2,1,x,A,0,0", :bad_sequence),
+    ("AIVDM,1,1,,AB,0,0", :bad_channel),
+    ("AIVDM,1,1,,?,0,0", :bad_channel),
+    ("AIVDM,1,1,,A,,0", :bad_payload),
+    ("AIVDM,1,1,,A,/,0", :bad_payload),
+    ("AIVDM,1,1,,A,X,0", :bad_payload),
+    ("AIVDM,1,1,,A,_,0", :bad_payload),
+    ("AIVDM,1,1,,A,x,0", :bad_payload),
+    ("AIVDM,1,1,,A,é,0", :bad_payload),
+    ("AIVDM,1,1,,A,0,6", :bad_fill_bits),
+    ("AIVDM,1,1,,A,0,", :bad_fill_bits),
+    ("AIVDM,2,1,1,A,0,2", :bad_fill_bits),
+  ]
+  for (body, refusal) in refusals { expect refusal_of(sealed(body)) == refusal }
+}
+
+fn refusal_of(line: [u8]) -> Refusal? {
+  _ = parse(line) catch refusal { return refusal }
+  none
+}
+
+test "no change to one byte of a sentence gives a different sentence" {
+  for at in 0..moored.size {
+    for byte in 0..256 {
+      var line = copy moored.bytes
+      line[at] = u8(byte)
+      expect refusal_of(line) is not none or parse(line) == parse(moored)
+    }
+  }
+}
