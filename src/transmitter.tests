@@ -6,3 +6,51 @@ pub fn sealed(body: Str) -> Text {
   for byte in body.bytes { sum ^= byte }
   "!{body}*{Int(sum).hex(2).upper_ascii()}"
 }
+
+// Writes each (value, width) as a row of the digits 0 and 1.
+pub fn bits_of(fields: [(Int, Int)]) -> Text {
+  fields.map(((value, width)) => value.floor_mod(2.pow(width)).to_radix(2, width)).join("")
+}
+
+const payload_characters = "0123456789:;<=>?@ABCDEFGHIJKLMNOPQRSTUVW`abcdefghijklmnopqrstuvw"
+
+// Returns the payload's characters and its number of fill bits.
+pub fn armored(bits: Str) -> (Text, Int) {
+  fill_bits = (-bits.size).floor_mod(6)
+  var characters = ""
+  for sextet in (bits + "0".repeat(fill_bits)).bytes.chunks(6) {
+    characters.push(payload_characters[Int(sextet.parse_digits(2) else panic("these are bits"))])
+  }
+
+  (characters, fill_bits)
+}
+
+pub fn sentence_of(bits: Str) -> Text {
+  (characters, fill_bits) = armored(bits)
+  sealed("AIVDM,1,1,,A,{characters},{fill_bits}")
+}
+
+// The codes in a position report. The defaults all mean unavailable.
+pub data Motion {
+  mmsi: Int = 2_345_678,
+  status: Int = 15,
+  turn: Int = -128,
+  speed: Int = 1023,
+  accuracy: Int = 0,
+  longitude: Int = 181 * 600_000,
+  latitude: Int = 91 * 600_000,
+  course: Int = 3600,
+  heading: Int = 511,
+  second: Int = 60,
+}
+
+fn Motion.speed_to_second(self) -> Text {
+  bits_of([(@speed, 10), (@accuracy, 1), (@longitude, 28), (@latitude, 27)])
+    + bits_of([(@course, 12), (@heading, 9), (@second, 6)])
+}
+
+pub fn Motion.class_a(self, message_type: Int = 1) -> Text {
+  bits_of([(message_type, 6), (0, 2), (@mmsi, 30), (@status, 4), (@turn, 8)])
+    + @speed_to_second()
+    + "1".repeat(25)
+}

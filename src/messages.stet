@@ -1,0 +1,45 @@
+// Decodes a whole payload according to its message type.
+import ./fields { Field, Reader }
+import ./payload { Payload }
+import ./positions { Position }
+
+pub data Message {
+  message_type: Int,
+  mmsi: Int?,
+  position: Position? = none,
+  out_of_range: List<Field> = [],
+}
+
+pub type Undecoded =
+  | too_short(bits: Int)
+  | wrong_length(message_type: Int, bits: Int)
+  | unsupported(message_type: Int)
+
+// Every message begins with its type, a repeat count and the sender's MMSI.
+const header_bits = 38
+
+pub fn decode(payload: Payload) -> Message {
+  bits = payload.bit_count()
+  if bits < header_bits { fail Undecoded.too_short(bits) }
+
+  message_type = payload.unsigned(at: 0, width: 6)
+  var reader = Reader { payload }
+  var message = Message { message_type, mmsi: reader.known(:mmsi, at: 8) }
+  match message_type {
+    1 | 2 | 3 => {
+      check_length(message_type, bits, [168])
+      message.position = positions.class_a(edit reader)
+    }
+    else => fail Undecoded.unsupported(message_type)
+  }
+
+  message.out_of_range = reader.out_of_range
+  message
+}
+
+// Many receivers understate the fill bits, so up to five extra bits are taken as padding.
+fn check_length(message_type: Int, bits: Int, lengths: [Int]) {
+  if not lengths.any(length => length <= bits <= length + 5) {
+    fail Undecoded.wrong_length(message_type, bits)
+  }
+}

@@ -1,0 +1,144 @@
+import ./nmea
+import ./positions { Degrees, Hundredths, Tenths }
+import ./transmitter { Motion, bits_of, sentence_of }
+
+fn decode_line(line: Str) -> Message {
+  sentence = nmea.parse(line) catch _ { panic("the test's sentence is sound") }
+  decode(Payload { sextets: sentence.sextets, fill_bits: sentence.fill_bits })
+}
+
+fn decode_bits(bits: Str) -> Message { decode_line(sentence_of(bits)) }
+
+fn position_of(bits: Str) -> Position { decode_bits(bits).position else panic("it's a position") }
+
+const no_position = Position {
+  latitude: none,
+  longitude: none,
+  is_accurate: false,
+  speed_knots: none,
+  course_degrees: none,
+}
+
+test "a real class A report" {
+  expect decode_line("!AIVDM,1,1,,B,177KQJ5000G?tO`K>RA1wUbN0TKH,0*5C") == Message {
+    message_type: 1,
+    mmsi: 477_553_000,
+    position: Position {
+      latitude: 47.582833,
+      longitude: -122.345833,
+      is_accurate: false,
+      speed_knots: 0.0,
+      course_degrees: 51.0,
+      heading_degrees: 181,
+      status: :moored,
+      turn: :straight,
+      turn_degrees_per_minute: 0.0,
+      utc_second: 15,
+    },
+  }
+}
+
+test "unavailable codes are unknown" {
+  message_type = each(1, 2, 3)
+  expect decode_bits(Motion { mmsi: 0 }.class_a(message_type))
+    == Message { message_type, mmsi: none, position: no_position }
+}
+
+const all_zero = Motion {
+  status: 0,
+  turn: 0,
+  speed: 0,
+  longitude: 0,
+  latitude: 0,
+  course: 0,
+  heading: 0,
+  second: 0,
+}
+
+test "zeros are zeros" {
+  expect position_of(all_zero.class_a()) == Position {
+    latitude: 0.0,
+    longitude: 0.0,
+    is_accurate: false,
+    speed_knots: 0.0,
+    course_degrees: 0.0,
+    heading_degrees: 0,
+    status: :under_way_using_engine,
+    turn: :straight,
+    turn_degrees_per_minute: 0.0,
+    utc_second: 0,
+  }
+}
+
+test "the ends of each range are known" {
+  sign = each(-1, 1)
+  motion = Motion {
+    status: 14,
+    speed: 1022,
+    accuracy: 1,
+    longitude: sign * 180 * 600_000,
+    latitude: sign * 90 * 600_000,
+    course: 3599,
+    heading: 359,
+    second: 59,
+  }
+
+  expect position_of(motion.class_a()) == Position {
+    latitude: Degrees.units(sign * 90_000_000),
+    longitude: Degrees.units(sign * 180_000_000),
+    is_accurate: true,
+    speed_knots: 102.2,
+    course_degrees: 359.9,
+    heading_degrees: 359,
+    status: :distress_beacon_active,
+    utc_second: 59,
+  }
+}
+
+test "a code with no meaning is unknown, and is named" {
+  sign = each(-1, 1)
+  motion = Motion {
+    mmsi: 1_000_000_000,
+    longitude: sign * (180 * 600_000 + 1),
+    latitude: sign * (90 * 600_000 + 1),
+    course: 3601,
+    heading: 360,
+  }
+
+  expect decode_bits(motion.class_a()) == Message {
+    message_type: 1,
+    mmsi: none,
+    position: no_position,
+    out_of_range: [:mmsi, :longitude, :latitude, :course, :heading],
+  }
+}
+
+fn turn_of(turn: Int) -> (positions.Turn?, Hundredths?) {
+  position = position_of(Motion { turn }.class_a())
+  (position.turn, position.turn_degrees_per_minute)
+}
+
+test "a turn has a direction, and a rate if the ship measures it" {
+  expect turn_of(1) == (:right, 0.04)
+  expect turn_of(126) == (:right, 708.71)
+  expect turn_of(-15) == (:left, -10.04)
+  expect turn_of(127) == (:right, none)
+  expect turn_of(-127) == (:left, none)
+}
+
+test "seconds over 60 say how the position was found" {
+  expect position_of(Motion { second: 61 }.class_a())
+    == Position { ..no_position, fix_mode: :manual }
+  expect position_of(Motion { second: 62 }.class_a()).fix_mode == :dead_reckoning
+  expect position_of(Motion { second: 63 }.class_a()).fix_mode == :inoperative
+}
+
+test "a report of the wrong length isn't decoded" {
+  bits = Motion {}.class_a()
+  expect decode_bits(bits[..37]) fails Undecoded.too_short(37)
+  expect decode_bits(bits[..167]) fails Undecoded.wrong_length(1, 167)
+  expect decode_bits(bits + "00000") == decode_bits(bits)
+  expect decode_bits(bits + "000000") fails Undecoded.wrong_length(1, 174)
+}
+
+expect decode_bits(Motion {}.class_a(message_type: 4)) fails Undecoded.unsupported(4)

@@ -1,0 +1,97 @@
+// Decodes position reports. The numbers after `at:` are bit positions from ITU-R M.1371, annex 8.
+import json { Json }
+import ./fields { Reader }
+
+pub type Degrees = Decimal(6)
+pub type Tenths = Decimal(1)
+pub type Hundredths = Decimal(2)
+
+pub type Turn = left | straight | right
+
+// A ship sends one of these in place of the second when it has no ordinary satellite fix.
+pub type FixMode = manual | dead_reckoning | inoperative
+
+// The cases are in the order of their codes.
+pub type Status =
+  | under_way_using_engine
+  | at_anchor
+  | not_under_command
+  | restricted_maneuverability
+  | constrained_by_draught
+  | moored
+  | aground
+  | fishing
+  | under_way_sailing
+  | reserved_9
+  | reserved_10
+  | towing_astern
+  | pushing_or_towing_alongside
+  | reserved_13
+  | distress_beacon_active
+
+pub data Position {
+  latitude: Degrees?,
+  longitude: Degrees?,
+  is_accurate: Bool,  // to within 10 meters
+  speed_knots: Tenths?,
+  course_degrees: Tenths?,
+  heading_degrees: Int? = none,
+  status: Status? = none,
+  turn: Turn? = none,
+  turn_degrees_per_minute: Hundredths? = none,
+  utc_second: Int? = none,
+  fix_mode: FixMode? = none,
+}
+
+pub Position is Json { writes_null = true }
+
+// Types 1, 2 and 3.
+pub fn class_a(edit reader: Reader) -> Position {
+  status = reader.known(:status, at: 38).map(code => Status.all[code])
+  turn = reader.known(:turn, at: 42)
+  Position {
+    ..motion(edit reader, start: 50),
+    status,
+    turn: turn.map(code => turn_direction(code)),
+    turn_degrees_per_minute: if turn is some(code) { turn_rate(code) } else { none },
+  }
+}
+
+// Reads the run of fields from the speed to the second.
+fn motion(edit reader: Reader, start: Size) -> Position {
+  second = reader.payload.unsigned(at: start + 87, width: 6)
+  Position {
+    speed_knots: reader.known(:speed, at: start).map(code => Tenths.units(code)),
+    is_accurate: reader.payload.flag(at: start + 10),
+    longitude: reader.known(:longitude, at: start + 11).map(code => degrees(code, 600_000)),
+    latitude: reader.known(:latitude, at: start + 39).map(code => degrees(code, 600_000)),
+    course_degrees: reader.known(:course, at: start + 66).map(code => Tenths.units(code)),
+    heading_degrees: reader.known(:heading, at: start + 78),
+    utc_second: if second < 60 { second } else { none },
+    fix_mode: fix_mode(second),
+  }
+}
+
+// Six places are enough to keep every code apart.
+fn degrees(code: Int, codes_per_degree: Int) -> Degrees {
+  Degrees.from_ratio(code, codes_per_degree, :half_even) else panic("an angle fits")
+}
+
+table fix_mode(second: Int) -> FixMode? {
+  61   => :manual
+  62   => :dead_reckoning
+  63   => :inoperative
+  else => none
+}
+
+fn turn_direction(code: Int) -> Turn {
+  if code < 0 { :left } else if code > 0 { :right } else { :straight }
+}
+
+// The code is 4.733 times the rate's square root. A ship with no turn indicator sends 127 or -127,
+// which gives only the direction.
+fn turn_rate(code: Int) -> Hundredths? {
+  if code.abs() == 127 { return none }
+  Hundredths.from_ratio(code * code.abs() * 1_000_000, 4733 * 4733, :half_even)
+    else panic("a rate of turn fits")
+}
