@@ -1,10 +1,11 @@
 // ais [FILE...]
 //
-// Reads receiver logs, and reports the lines that it can't use on standard error.
+// Prints a line of JSON for each message in the logs, and reports the rest on standard error.
 import cli
 import io
 import system
-import ./nmea
+import ./decoder { Decoder, Event }
+import ./output
 
 // Decodes AIS receiver logs.
 data Options {
@@ -13,32 +14,40 @@ data Options {
 
 Options is cli.Cli { logs as "FILE" }
 
-// Returns whether every line was a sentence.
-fn check_log(name: Str, path: Path?) -> Bool {
-  var line_number = 0, is_clean = true
-  io.reader_or_stdin(path).each_line(line => {
-    line_number += 1
-    if line.trim().is_empty() { return }
-    _ = nmea.parse(line) catch refusal {
-      Log.line(system.unquoted_line("{name}:{line_number}: {refusal.message}"))
-      is_clean = false
-    }
-  })
+// What a run has seen so far.
+type Run { has_lost_data: Bool = false, has_unreadable_log: Bool = false }
 
-  is_clean
+// A log that can't be read is reported, and doesn't stop the others.
+fn Run.read_log(edit self, name: Str, path: Path?) {
+  var log = Decoder.new()
+  io.reader_or_stdin(path).each_line(line => @report(name, log.read_line(line))) catch e {
+    Log.line("ais: {e}")
+    @has_unreadable_log = true
+  }
+}
+
+fn Run.report(edit self, file: Str, events: [Event]) {
+  for event in events {
+    match event {
+      :record(record) => Console.print(output.record_json(file, record))
+      :problem(problem) => {
+        Log.line(system.unquoted_line(output.problem_line(file, problem)))
+
+        // Nearly every real log has unsupported messages, so they don't change the exit code.
+        if problem.kind is not :unsupported { @has_lost_data = true }
+      }
+    }
+  }
+}
+
+fn Run.exit_code(self) -> u8 {
+  if @has_unreadable_log { 2 } else if @has_lost_data { 1 } else { 0 }
 }
 
 fn main() -> u8 {
   options = cli.read<Options>("ais") catch e { return cli.report(e) }
-  var is_clean = true
-  {
-    if options.logs.is_empty() { is_clean = check_log("-", none) }
-    for log in options.logs {
-      if not check_log(log.text(), log.path()) { is_clean = false }
-    }
-  } catch e {
-    return io.report(2, "ais: {e}")
-  }
-
-  if is_clean { 0 } else { 1 }
+  var run = Run {}
+  if options.logs.is_empty() { run.read_log("-", none) }
+  for log in options.logs { run.read_log(log.text(), log.path()) }
+  run.exit_code()
 }

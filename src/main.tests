@@ -1,23 +1,72 @@
 // These tests run the real main on a simulated machine.
-import server/scenarios { CommandResult, run_command }
+import server/scenarios { CommandResult, run_command, write_file }
+import ./transmitter { Motion, sealed, sentence_of }
 
 const moored = "!AIVDM,1,1,,B,177KQJ5000G?tO`K>RA1wUbN0TKH,0*5C"
 
-fn with_tool(scene: fn()) {
-  scenarios.run(main, autostart: false, files: [("pier.log", "{moored}\r\n\r\nnoise\r\n")], scene)
+const moored_position = `{"latitude":47.582833,"longitude":-122.345833,"is_accurate":false,`
+  + `"speed_knots":0.0,"course_degrees":51.0,"heading_degrees":181,"status":"moored",`
+  + `"turn":"straight","turn_degrees_per_minute":0.00,"utc_second":15,"fix_mode":null}`
+
+fn moored_record(file: Str, line: Int) -> Text {
+  `{"kind":"position",`
+    + "\"file\":\"{file}\",\"lines\":[{line}],"
+    + `"channel":"B","type":1,"mmsi":"477553000","position":`
+    + "{moored_position}}\n"
 }
 
-test "a damaged line is reported with its file and line" with scenarios {
+fn with_tool(scene: fn()) { scenarios.run(main, autostart: false, scene) }
+
+test "a message becomes a line of JSON" with scenarios {
   with_tool(() => {
-    expect run_command("pier.log")
-      == CommandResult { exit_code: 1, stderr: "pier.log:3: there's no sentence on this line\n" }
-    expect run_command("", input: moored) == CommandResult {}
+    expect run_command(each("", "-"), input: moored)
+      == CommandResult { stdout: moored_record("-", 1) }
   })
 }
 
-test "a missing log ends with exit code 2" with scenarios {
+test "unknown values are null" with scenarios {
   with_tool(() => {
-    expect run_command("x")
-      == CommandResult { exit_code: 2, stderr: "ais: \"x\": no such file or folder\n" }
+    expect run_command("", input: sentence_of(Motion { heading: 400 }.class_a())).stdout
+      == `{"kind":"position","file":"-","lines":[1],"channel":"A","type":1,"mmsi":"002345678",`
+        + `"position":{"latitude":null,"longitude":null,"is_accurate":false,"speed_knots":null,`
+        + `"course_degrees":null,"heading_degrees":null,"status":null,"turn":null,`
+        + `"turn_degrees_per_minute":null,"utc_second":null,"fix_mode":null},`
+        + `"out_of_range":["heading"]}`
+        + "\n"
+  })
+}
+
+test "a damaged line is reported with its file and line, and its neighbors are decoded"
+    with scenarios {
+  with_tool(() => {
+    short = sealed("AIVDM,1,1,,B,177KQJ5000G,0")
+    write_file("pier.log", concat(["{moored}\r\n\r\n", [0xff, 0], "\r\n{short}\r\n{moored}"]))
+    expect run_command("pier.log") == CommandResult {
+      exit_code: 1,
+      stdout: moored_record("pier.log", 1) + moored_record("pier.log", 5),
+      stderr: "pier.log:3: damaged: there's no sentence on this line\n"
+        + "pier.log:4: damaged: a type 1 message can't have 66 bits\n",
+    }
+  })
+}
+
+test "what's unsupported is reported, but isn't a failure" with scenarios {
+  with_tool(() => {
+    base_station = sentence_of(Motion {}.class_a(message_type: 4))
+    expect run_command("", input: "{base_station}\n$GPZDA\n") == CommandResult {
+      stderr: "-:1: unsupported: message type 4\n"
+        + "-:2: unsupported: the sentence isn't VDM or VDO\n",
+    }
+  })
+}
+
+test "a missing log doesn't stop the others" with scenarios {
+  with_tool(() => {
+    write_file("pier.log", moored)
+    expect run_command("x pier.log") == CommandResult {
+      exit_code: 2,
+      stdout: moored_record("pier.log", 1),
+      stderr: "ais: \"x\": no such file or folder\n",
+    }
   })
 }

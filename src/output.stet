@@ -1,0 +1,29 @@
+// The text of everything that the program prints.
+import json { Json }
+import ./decoder { Problem, Record }
+
+// A section that the message doesn't have is left out. A value that's unknown is null.
+pub fn record_json(file: Str, record: Record) -> Text {
+  message = record.message
+  var object = json.object()
+    .put("kind", "position")
+    .put("file", file)
+    .put("lines", record.lines)
+    .put("channel", if record.channel.is_empty() { none } else { some(record.channel) })
+    .put("type", message.message_type)
+    .put("mmsi", message.mmsi.map(mmsi => mmsi_text(mmsi)))
+  if message.position is some(position) { object = object.put("position", position) }
+  if not message.out_of_range.is_empty() {
+    object = object.texts("out_of_range", message.out_of_range.map(field => "{field.name}"))
+  }
+
+  object.finish()
+}
+
+// An MMSI's leading zeros say what kind of station it is.
+fn mmsi_text(mmsi: Int) -> Text { mmsi.zero_pad(9) }
+
+pub fn problem_line(file: Str, problem: Problem) -> Text {
+  lines = problem.lines.map(line => "{line}").join(",")
+  "{file}:{lines}: {problem.kind.name}: {problem.reason}"
+}
