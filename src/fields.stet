@@ -2,15 +2,19 @@
 import ./payload { Payload, Width }
 
 // Codes outside `low..=high`, other than the one for unavailable, have no meaning in the standard.
-pub table Field | width: Width | unavailable: Int | low: Int     | high: Int {
-  mmsi          | 30           | 0                | 1            | 999_999_999
-  status        | 4            | 15               | 0            | 14
-  turn          | 8            | -128             | -127         | 127
-  speed         | 10           | 1023             | 0            | 1022
-  longitude     | 28           | 108_600_000      | -108_000_000 | 108_000_000
-  latitude      | 27           | 54_600_000       | -54_000_000  | 54_000_000
-  course        | 12           | 3600             | 0            | 3599
-  heading       | 9            | 511              | 0            | 359
+pub table Field    | width: Width | unavailable: Int | low: Int     | high: Int {
+  mmsi             | 30           | 0                | 1            | 999_999_999
+  status           | 4            | 15               | 0            | 14
+  turn             | 8            | -128             | -127         | 127
+  speed            | 10           | 1023             | 0            | 1022
+  longitude        | 28           | 108_600_000      | -108_000_000 | 108_000_000
+  latitude         | 27           | 54_600_000       | -54_000_000  | 54_000_000
+  course           | 12           | 3600             | 0            | 3599
+  heading          | 9            | 511              | 0            | 359
+  coarse_speed     | 6            | 63               | 0            | 62
+  coarse_longitude | 18           | 108_600          | -108_000     | 108_000
+  coarse_latitude  | 17           | 54_600           | -54_000      | 54_000
+  coarse_course    | 9            | 511              | 0            | 359
 }
 
 // Reads a payload's fields, and remembers those whose codes have no meaning.

@@ -30,6 +30,14 @@ pub fn decode(payload: Payload) -> Message {
       check_length(message_type, bits, [168])
       message.position = positions.class_a(edit reader)
     }
+    18 => {
+      check_length(message_type, bits, [168])
+      message.position = positions.class_b(edit reader)
+    }
+    27 => {
+      check_length(message_type, bits, [96, 168])  // Some ships fill a whole radio slot.
+      message.position = positions.long_range(edit reader)
+    }
     else => fail Undecoded.unsupported(message_type)
   }
 

@@ -1,6 +1,6 @@
 import ./nmea
 import ./positions { Degrees, Hundredths, Tenths }
-import ./transmitter { Motion, bits_of, sentence_of }
+import ./transmitter { Motion, bits_of, long_range, sentence_of }
 
 fn decode_line(line: Str) -> Message {
   sentence = nmea.parse(line) catch _ { panic("the test's sentence is sound") }
@@ -142,3 +142,63 @@ test "a report of the wrong length isn't decoded" {
 }
 
 expect decode_bits(Motion {}.class_a(message_type: 4)) fails Undecoded.unsupported(4)
+
+test "a real class B report" {
+  expect decode_line("!AIVDM,1,1,,A,B52K>;h00Fc>jpUlNV@ikwpUoP06,0*4C") == Message {
+    message_type: 18,
+    mmsi: 338_087_471,
+    position: Position {
+      latitude: 40.68454,
+      longitude: -74.072132,
+      is_accurate: false,
+      speed_knots: 0.1,
+      course_degrees: 79.6,
+      utc_second: 49,
+    },
+  }
+}
+
+test "class B tells zero from unavailable, and has no status or turn" {
+  expect position_of(Motion {}.class_b()) == no_position
+  expect position_of(all_zero.class_b()) == Position {
+    ..position_of(all_zero.class_a()),
+    status: none,
+    turn: none,
+    turn_degrees_per_minute: none,
+  }
+
+  expect decode_bits(all_zero.class_b()[..167]) fails Undecoded.wrong_length(18, 167)
+}
+
+test "a real long-range report, which fills a slot" {
+  expect decode_line("!AIVDM,1,1,,B,KC5E2b@U19PFdLbMuc5=ROv62<7m,0*16") == Message {
+    message_type: 27,
+    mmsi: 206_914_217,
+    position: Position {
+      latitude: 4.84,
+      longitude: 137.023333,
+      is_accurate: false,
+      speed_knots: 57.0,
+      course_degrees: 167.0,
+      status: :not_under_command,
+    },
+  }
+}
+
+test "a long-range report has its own codes for unavailable" {
+  unavailable = long_range(15, 181 * 600, 91 * 600, 63, 511)
+  expect decode_bits(unavailable)
+    == Message { message_type: 27, mmsi: 2_345_678, position: no_position }
+  expect decode_bits(unavailable[..95]) fails Undecoded.wrong_length(27, 95)
+  expect position_of(long_range(1, -180 * 600, -90 * 600, 0, 0)) == Position {
+    latitude: -90.0,
+    longitude: -180.0,
+    is_accurate: false,
+    speed_knots: 0.0,
+    course_degrees: 0.0,
+    status: :at_anchor,
+  }
+
+  expect decode_bits(long_range(1, 180 * 600 + 1, 90 * 600 + 1, 62, 360)).out_of_range
+    == [:coarse_longitude, :coarse_latitude, :coarse_course]
+}

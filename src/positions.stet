@@ -47,7 +47,7 @@ pub Position is Json { writes_null = true }
 
 // Types 1, 2 and 3.
 pub fn class_a(edit reader: Reader) -> Position {
-  status = reader.known(:status, at: 38).map(code => Status.all[code])
+  status = read_status(edit reader, at: 38)
   turn = reader.known(:turn, at: 42)
   Position {
     ..motion(edit reader, start: 50),
@@ -55,6 +55,25 @@ pub fn class_a(edit reader: Reader) -> Position {
     turn: turn.map(code => turn_direction(code)),
     turn_degrees_per_minute: if turn is some(code) { turn_rate(code) } else { none },
   }
+}
+
+// Types 18 and 19.
+pub fn class_b(edit reader: Reader) -> Position { motion(edit reader, start: 46) }
+
+// Type 27, which is meant for satellites. It has tenths of a minute, whole knots and whole degrees.
+pub fn long_range(edit reader: Reader) -> Position {
+  Position {
+    is_accurate: reader.payload.flag(at: 38),
+    status: read_status(edit reader, at: 40),
+    longitude: reader.known(:coarse_longitude, at: 44).map(code => degrees(code, 600)),
+    latitude: reader.known(:coarse_latitude, at: 62).map(code => degrees(code, 600)),
+    speed_knots: reader.known(:coarse_speed, at: 79).map(code => Tenths.units(10 * code)),
+    course_degrees: reader.known(:coarse_course, at: 85).map(code => Tenths.units(10 * code)),
+  }
+}
+
+fn read_status(edit reader: Reader, at: Size) -> Status? {
+  reader.known(:status, at).map(code => Status.all[code])
 }
 
 // Reads the run of fields from the speed to the second.

@@ -54,3 +54,12 @@ pub fn Motion.class_a(self, message_type: Int = 1) -> Text {
     + @speed_to_second()
     + "1".repeat(25)
 }
+
+pub fn Motion.class_b(self) -> Text {
+  bits_of([(18, 6), (0, 2), (@mmsi, 30), (0, 8)]) + @speed_to_second() + "1".repeat(29)
+}
+
+pub fn long_range(status: Int, longitude: Int, latitude: Int, speed: Int, course: Int) -> Text {
+  bits_of([(27, 6), (3, 2), (2_345_678, 30), (0, 1), (1, 1), (status, 4), (longitude, 18)])
+    + bits_of([(latitude, 17), (speed, 6), (course, 9), (0, 2)])
+}
