@@ -1,0 +1,114 @@
+// Joins the fragments of long messages. Only its key ties a fragment to its message, so while two
+// messages with the same key are unfinished, nothing with that key is joined.
+import ./nmea { Sentence, SetKey }
+import ./payload { Payload }
+
+// How many lines after a set's first fragment its last one may come.
+pub type Window = Int where it >= 1
+
+pub data Fragment { line: Size, sentence: Sentence }
+
+pub fn Fragment.key(self) -> read SetKey { @sentence.header.key }
+pub fn Fragment.number(self) -> Int { @sentence.header.number }
+fn Fragment.is_last(self) -> Bool { @number() == @key().count }
+
+// All the fragments of one message. Only this module can make one.
+pub type Whole { pub readonly fragments: List<Fragment> }
+
+pub fn Whole.payload(self) -> Payload {
+  Payload {
+    sextets: @fragments.flat_map(fragment => fragment.sentence.sextets),
+    fill_bits: @fragments[@fragments.size - 1].sentence.fill_bits,
+  }
+}
+
+pub type Outcome = whole(Whole) | incomplete(List<Fragment>) | ambiguous(List<Fragment>)
+
+// Fragments with one key, whose numbers rise and haven't reached the last.
+type OpenSet { fragments: List<Fragment> }
+
+fn OpenSet.last_number(self) -> Int { @fragments[@fragments.size - 1].number() }
+
+pub type Assembler {
+  window: Window,
+  open: Map<SetKey, OpenSet> = Map(),
+
+  // For each key that several messages share, a line for each that hasn't ended, oldest first.
+  contested: Map<SetKey, Deque<Size>> = Map(),
+
+  // The lines that are still in the window, so that `expire` needn't search the maps.
+  arrivals: Deque<(Size, SetKey)> = Deque(),
+}
+
+pub fn Assembler.new(window: Window) -> Assembler { Assembler { window } }
+
+// Returns none if the fragment is kept for later. Call `expire` with its line first.
+pub fn Assembler.add(edit self, take fragment: Fragment) -> Outcome? {
+  key = copy fragment.key()
+  if key.count == 1 { return :whole(Whole { fragments: [fragment] }) }
+
+  @arrivals.push_back((fragment.line, key))
+  if @contested.has(key) {
+    @follow_contest(key, fragment.number(), fragment.line)
+    return :ambiguous([fragment])
+  }
+
+  var fragments = List<Fragment>()
+  if @open.swap_remove(key) is some(set) {
+    if fragment.number() <= set.last_number() {
+      @begin_contest(key, fragment.line)
+      return :ambiguous(set.fragments + [fragment])
+    }
+
+    fragments = set.fragments
+  }
+
+  is_last = fragment.is_last()
+  fragments.push(fragment)
+  if not is_last {
+    @open[key] = OpenSet { fragments }
+    return none
+  }
+
+  if fragments.size == key.count { :whole(Whole { fragments }) } else { :incomplete(fragments) }
+}
+
+// Both messages count from this line, since the next ending may be either one's.
+fn Assembler.begin_contest(edit self, key: SetKey, line: Size) {
+  @contested[key] = Deque.of([line, line])
+}
+
+// An ending is put down to the newest message. If it went to the oldest, one lost fragment would
+// keep a busy key contested to the end of the log.
+fn Assembler.follow_contest(edit self, key: SetKey, number: Int, line: Size) {
+  edit unfinished = @contested.get(key) else panic("the key is contested")
+  if number == 1 { unfinished.push_back(line) }
+  if number == key.count { unfinished.pop_back() }
+  if unfinished.is_empty() { _ = @contested.swap_remove(key) }
+}
+
+// Gives up on the sets that a fragment on this line would be too late for, oldest first.
+pub fn Assembler.expire(edit self, line: Size) -> List<List<Fragment>> {
+  var expired = List<List<Fragment>>()
+  while @arrivals.first() is some((arrived, _)) and line - arrived > @window {
+    if @forget_oldest_arrival() is some(fragments) { expired.push(fragments) }
+  }
+
+  expired
+}
+
+// Gives up on every set that's left at the end of a log, oldest first.
+pub fn Assembler.finish(take self) -> List<List<Fragment>> {
+  @open.values().map(set => set.fragments).sorted_by(fragments => fragments[0].line)
+}
+
+fn Assembler.forget_oldest_arrival(edit self) -> List<Fragment>? {
+  (line, key) = try @arrivals.pop_front()
+  if edit @contested.get(key) is some(unfinished) {
+    while unfinished.first() == line { unfinished.pop_front() }
+    if unfinished.is_empty() { _ = @contested.swap_remove(key) }
+  }
+
+  if (try @open.get(key)).fragments[0].line != line { return none }
+  (try @open.swap_remove(key)).fragments
+}
