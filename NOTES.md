@@ -1,7 +1,8 @@
 # Notes
 
 ## Open questions about the spec
-None so far.
+- **How long does an ambiguity last?** If a first fragment's ending was lost, then strictly any later ending with the same key could be its own, or could leave another message waiting, for ever. The program stops doubting a message once the window has passed since it began, or since the clash for the two that first clashed. It puts each ending down to the newest message, so that a busy key recovers. Four or more messages with one key, each overlapping the next for longer than a window in all, could therefore be joined wrongly.
+- **Some losses can't be seen.** If one message loses its ending, and the next with the same key loses its beginning within the window, what's left agrees in every field and is joined. A short window makes that rare.
 
 ## Rules that must always hold
 1. I never get a message stitched from fragments whose channel, sequence identifier or numbering disagree.
@@ -11,3 +12,11 @@ None so far.
 5. A damaged line or an unsupported message costs me no other message.
 6. Nothing vanishes: each line that isn't blank ends up in one record or one report, with its file and line number.
 7. A vessel's summary holds only what that vessel sent.
+
+## Other rules
+- A fragment's key is its address (such as AIVDM), channel, sequence identifier and fragment count. They're compared as written, so an empty field agrees only with an empty one, and channel 1 isn't channel A.
+- Fragments have to arrive in order. A repeated fragment is ambiguous even if it's identical.
+- The window counts every line, including blank and damaged ones.
+- Only the last fragment may have fill bits.
+- A message may have up to five bits too many, since receivers often understate the fill bits. One that's short by even a bit is damaged. Type 27 may have 96 or 168 bits.
+- Whatever comes before the `!` is skipped, and so is whatever follows the checksum after a comma, a semicolon or a space. A line with two `!` is damaged. Blank lines are skipped silently.

@@ -1,39 +1,75 @@
 // Turns the lines of one log into records and problems. It uses no ports.
+import ./fragments { Assembler, Fragment, Outcome, Whole, Window }
 import ./messages { Message }
-import ./nmea { Sentence }
-import ./payload { Payload }
+import ./nmea
 
 pub data Record { lines: List<Int>, channel: Text, message: Message }
 
-pub type ProblemKind = damaged | unsupported
+pub type ProblemKind = damaged | incomplete | ambiguous | unsupported
 pub data Problem { lines: List<Int>, kind: ProblemKind, reason: Text }
 
 pub type Event = record(Record) | problem(Problem)
 
-pub type Decoder { line_number: Int = 0 }
+pub type Decoder { assembler: Assembler, line_number: Size = 0 }
 
-pub fn Decoder.new() -> Decoder { Decoder {} }
+pub fn Decoder.new(window: Window) -> Decoder { Decoder { assembler: Assembler.new(window) } }
 
 pub fn Decoder.read_line(edit self, line: [u8]) -> List<Event> {
   @line_number += 1
-  if line.trim().is_empty() { return [] }
+  var events = @assembler.expire(@line_number).map(set => incomplete(set))
+  if line.trim().is_empty() { return events }
 
   sentence = nmea.parse(line) catch refusal {
     kind: ProblemKind = if refusal is :other_sentence { :unsupported } else { :damaged }
-    return [:problem(Problem { lines: [@line_number], kind, reason: refusal.message })]
+    events.push(:problem(Problem { lines: [@line_number], kind, reason: refusal.message }))
+    return events
   }
 
-  if sentence.header.key.count > 1 {
-    return [:problem(Problem { lines: [@line_number], kind: :unsupported, reason: "a fragment" })]
+  if @assembler.add(Fragment { line: @line_number, sentence }) is some(outcome) {
+    events.push(event_for(outcome))
   }
 
-  [decode(sentence, [@line_number])]
+  events
 }
 
-fn decode(sentence: Sentence, lines: [Int]) -> Event {
-  payload = Payload { sextets: sentence.sextets, fill_bits: sentence.fill_bits }
-  message = messages.decode(payload) catch e { return :problem(undecoded(e, lines)) }
-  :record(Record { lines, channel: sentence.header.key.channel, message })
+// Reports the fragments that are left at the end of the log.
+pub fn Decoder.finish(take self) -> List<Event> { @assembler.finish().map(set => incomplete(set)) }
+
+fn event_for(outcome: Outcome) -> Event {
+  match outcome {
+    :whole(whole) => decode(whole)
+    :incomplete(set) => incomplete(set)
+    :ambiguous(set) => ambiguous(set)
+  }
+}
+
+fn decode(whole: Whole) -> Event {
+  lines = lines_of(whole.fragments)
+  message = messages.decode(whole.payload()) catch e { return :problem(undecoded(e, lines)) }
+  :record(Record { lines, channel: whole.fragments[0].key().channel, message })
+}
+
+fn incomplete(set: [Fragment]) -> Event {
+  :problem(Problem { lines: lines_of(set), kind: :incomplete, reason: "only {describe(set)}" })
+}
+
+fn ambiguous(set: [Fragment]) -> Event {
+  reason = "more than one message could own {describe(set)}"
+  :problem(Problem { lines: lines_of(set), kind: :ambiguous, reason })
+}
+
+fn lines_of(set: [Fragment]) -> List<Int> { set.map(fragment => Int(fragment.line)) }
+
+// For example, "fragments 1, 3 of 3 (channel A, sequence 7)".
+fn describe(set: [Fragment]) -> Text {
+  key = set[0].key()
+  noun = if set.size == 1 { "fragment" } else { "fragments" }
+  numbers = set.map(fragment => "{fragment.number()}").join(", ")
+  "{noun} {numbers} of {key.count} (channel {or_none(key.channel)}, sequence {or_none(key.sequence)})"
+}
+
+fn or_none(field: Str) -> Str {
+  if field.is_empty() { "none" } else { field }
 }
 
 fn undecoded(failure: messages.Undecoded, lines: [Int]) -> Problem {

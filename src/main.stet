@@ -5,25 +5,29 @@ import cli
 import io
 import system
 import ./decoder { Decoder, Event }
+import ./fragments { Window }
 import ./output
 
 // Decodes AIS receiver logs.
 data Options {
   logs: List<cli.FileOrDash>,  // the logs, oldest first; with none, or -, standard input
+  window: Window = 50,         // wait this many lines for the rest of a long message
 }
 
-Options is cli.Cli { logs as "FILE" }
+Options is cli.Cli { logs as "FILE", window as "--window LINES" }
 
 // What a run has seen so far.
-type Run { has_lost_data: Bool = false, has_unreadable_log: Bool = false }
+type Run { window: Window, has_lost_data: Bool = false, has_unreadable_log: Bool = false }
 
 // A log that can't be read is reported, and doesn't stop the others.
 fn Run.read_log(edit self, name: Str, path: Path?) {
-  var log = Decoder.new()
+  var log = Decoder.new(@window)
   io.reader_or_stdin(path).each_line(line => @report(name, log.read_line(line))) catch e {
     Log.line("ais: {e}")
     @has_unreadable_log = true
   }
+
+  @report(name, log.finish())
 }
 
 fn Run.report(edit self, file: Str, events: [Event]) {
@@ -46,7 +50,7 @@ fn Run.exit_code(self) -> u8 {
 
 fn main() -> u8 {
   options = cli.read<Options>("ais") catch e { return cli.report(e) }
-  var run = Run {}
+  var run = Run { window: options.window }
   if options.logs.is_empty() { run.read_log("-", none) }
   for log in options.logs { run.read_log(log.text(), log.path()) }
   run.exit_code()

@@ -70,3 +70,55 @@ test "a missing log doesn't stop the others" with scenarios {
     }
   })
 }
+
+// The moored ship's report, in two fragments.
+fn moored_fragments(address: Str = "AIVDM") -> (Text, Text) {
+  (sealed("{address},2,1,7,B,177KQJ5000G?tO,0"), sealed("{address},2,2,7,B,`K>RA1wUbN0TKH,0"))
+}
+
+test "fragments are joined across other traffic, within the window" with scenarios {
+  (first, second) = moored_fragments()
+  with_tool(() => {
+    input = "{first}\n{moored}\n{second}\n"
+    expect run_command("", input) == CommandResult {
+      stdout: moored_record("-", 2) + moored_record("-", 3).replace("[3]", "[1,3]"),
+    }
+
+    expect run_command("--window 1", input) == CommandResult {
+      exit_code: 1,
+      stdout: moored_record("-", 2),
+      stderr: "-:1: incomplete: only fragment 1 of 2 (channel B, sequence 7)\n"
+        + "-:3: incomplete: only fragment 2 of 2 (channel B, sequence 7)\n",
+    }
+
+    expect run_command("--window 0", input).exit_code == 2
+  })
+}
+
+test "an ambiguous set is reported" with scenarios {
+  (first, second) = moored_fragments()
+  with_tool(() => {
+    expect run_command("", input: "{first}\n{first}\n{second}\n") == CommandResult {
+      exit_code: 1,
+      stderr: "-:1,2: ambiguous: more than one message could own fragments 1, 1 of 2"
+        + " (channel B, sequence 7)\n"
+        + "-:3: ambiguous: more than one message could own fragment 2 of 2"
+        + " (channel B, sequence 7)\n",
+    }
+  })
+}
+
+test "fragments from different logs or different addresses aren't joined" with scenarios {
+  with_tool(() => {
+    write_file("a", moored_fragments().0)
+    write_file("b", moored_fragments().1)
+    expect run_command("a b") == CommandResult {
+      exit_code: 1,
+      stderr: "a:1: incomplete: only fragment 1 of 2 (channel B, sequence 7)\n"
+        + "b:1: incomplete: only fragment 2 of 2 (channel B, sequence 7)\n",
+    }
+
+    expect run_command("", input: "{moored_fragments().0}\n{moored_fragments("AIVDO").1}").stdout
+      == ""
+  })
+}
