@@ -15,6 +15,13 @@ pub table Field    | width: Width | unavailable: Int | low: Int     | high: Int 
   coarse_longitude | 18           | 108_600          | -108_000     | 108_000
   coarse_latitude  | 17           | 54_600           | -54_000      | 54_000
   coarse_course    | 9            | 511              | 0            | 359
+  imo              | 30           | 0                | 1_000_000    | 1_073_741_823
+  ship_type        | 8            | 0                | 1            | 255
+  eta_month        | 4            | 0                | 1            | 12
+  eta_day          | 5            | 0                | 1            | 31
+  eta_hour         | 5            | 24               | 0            | 23
+  eta_minute       | 6            | 60               | 0            | 59
+  draught          | 8            | 0                | 1            | 255
 }
 
 // Reads a payload's fields, and remembers those whose codes have no meaning.

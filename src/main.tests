@@ -122,3 +122,24 @@ test "fragments from different logs or different addresses aren't joined" with s
       == ""
   })
 }
+
+const voyage_start =
+  "!AIVDM,2,1,1,A,55?MbV02;H;s<HtKR20EHE:0@T4@Dn2222222216L961O5Gf0NSQEp6ClRp8,0*1C"
+
+const voyage_end = "!AIVDM,2,2,1,A,88888888880,2*25"
+
+const ever_diadem = `"ship":{"name":"EVER DIADEM","call_sign":"3FOF8","imo":9134270,`
+  + `"official_number":null,"ship_type":{"code":70,"category":"cargo"},`
+  + `"dimensions":{"length_meters":295,"beam_meters":32,`
+  + `"to_bow":225,"to_stern":70,"to_port":1,"to_starboard":31}},`
+  + `"voyage":{"destination":"NEW YORK","eta":{"month":5,"day":15,"hour":14,"minute":0},`
+  + `"draught_meters":12.2}`
+
+test "a real voyage message" with scenarios {
+  with_tool(() => {
+    expect run_command("", input: "{voyage_start}\n{voyage_end}\n") == CommandResult {
+      stdout: `{"kind":"voyage","file":"-","lines":[1,2],"channel":"A","type":5,"mmsi":"351759000",`
+        + "{ever_diadem}}\n",
+    }
+  })
+}

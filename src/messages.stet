@@ -2,11 +2,15 @@
 import ./fields { Field, Reader }
 import ./payload { Payload }
 import ./positions { Position }
+import ./ships { Ship }
+import ./voyages { Voyage }
 
 pub data Message {
   message_type: Int,
   mmsi: Int?,
   position: Position? = none,
+  ship: Ship? = none,
+  voyage: Voyage? = none,
   out_of_range: List<Field> = [],
 }
 
@@ -29,6 +33,11 @@ pub fn decode(payload: Payload) -> Message {
     1 | 2 | 3 => {
       check_length(message_type, bits, [168])
       message.position = positions.class_a(edit reader)
+    }
+    5 => {
+      check_length(message_type, bits, [424])
+      message.ship = ships.class_a(edit reader)
+      message.voyage = voyages.decode(edit reader)
     }
     18 => {
       check_length(message_type, bits, [168])

@@ -1,6 +1,8 @@
 import ./nmea
 import ./positions { Degrees, Hundredths, Tenths }
-import ./transmitter { Motion, bits_of, long_range, sentence_of }
+import ./ships { Dimensions, ShipType }
+import ./voyages { Eta }
+import ./transmitter { Motion, Particulars, bits_of, long_range, sentence_of }
 
 fn decode_line(line: Str) -> Message {
   sentence = nmea.parse(line) catch _ { panic("the test's sentence is sound") }
@@ -201,4 +203,85 @@ test "a long-range report has its own codes for unavailable" {
 
   expect decode_bits(long_range(1, 180 * 600 + 1, 90 * 600 + 1, 62, 360)).out_of_range
     == [:coarse_longitude, :coarse_latitude, :coarse_course]
+}
+
+fn ship_of(bits: Str) -> Ship { decode_bits(bits).ship else panic("it describes a ship") }
+
+const no_voyage = Voyage {
+  destination: none,
+  eta: Eta { month: none, day: none, hour: none, minute: none },
+  draught_meters: none,
+}
+
+test "a voyage message with nothing filled in is all unknown" {
+  bits = Particulars {}.voyage()
+  expect decode_bits(bits)
+    == Message { message_type: 5, mmsi: 2_345_678, ship: Ship {}, voyage: no_voyage }
+  expect decode_bits(bits[..423]) fails Undecoded.wrong_length(5, 423)
+}
+
+test "a voyage message with every field full" {
+  particulars = Particulars {
+    imo: 9_999_999,
+    call_sign: "ABCDEFG",
+    name: "TWENTY LETTERS LONG?",
+    ship_type: 255,
+    distances: [511, 510, 63, 62],
+    eta: [12, 31, 23, 59],
+    draught: 255,
+    destination: "NLRTM>GBFXT VIA NORE",
+  }
+
+  expect ship_of(particulars.voyage()) == Ship {
+    name: "TWENTY LETTERS LONG?",
+    call_sign: "ABCDEFG",
+    imo: 9_999_999,
+    ship_type: ShipType { code: 255, category: "reserved" },
+    dimensions: Dimensions {
+      length_meters: 1021,
+      beam_meters: 125,
+      to_bow: 511,
+      to_stern: 510,
+      to_port: 63,
+      to_starboard: 62,
+    },
+  }
+
+  expect decode_bits(particulars.voyage()).voyage == Voyage {
+    destination: "NLRTM>GBFXT VIA NORE",
+    eta: Eta { month: 12, day: 31, hour: 23, minute: 59 },
+    draught_meters: 25.5,
+  }
+}
+
+test "midnight is a time, but month 0 isn't a month" {
+  expect decode_bits(Particulars { eta: [0, 0, 0, 0] }.voyage()).voyage?.eta
+    == Eta { month: none, day: none, hour: 0, minute: 0 }
+
+  message = decode_bits(Particulars { imo: 999_999, eta: [13, 0, 25, 61] }.voyage())
+  expect message.voyage == no_voyage and message.ship == Ship {}
+  expect message.out_of_range == [:imo, :eta_month, :eta_hour, :eta_minute]
+}
+
+expect ship_of(Particulars { imo: 10_000_000 }.voyage()) == Ship { official_number: 10_000_000 }
+
+fn dimensions_of(distances: [Int; 4]) -> List<Int?> {
+  size = ship_of(Particulars { distances }.voyage()).dimensions else return []
+  [
+    size.length_meters,
+    size.beam_meters,
+    size.to_bow,
+    size.to_stern,
+    size.to_port,
+    size.to_starboard,
+  ]
+}
+
+test "a distance of zero is known only if the reference point is" {
+  expect dimensions_of([0, 0, 0, 0]) == []
+  expect dimensions_of([90, 10, 0, 12]) == [100, 12, 90, 10, 0, 12]
+  expect dimensions_of([0, 10, 2, 0]) == [10, 2, 0, 10, 2, 0]
+  expect dimensions_of([0, 100, 0, 12]) == [100, 12, none, none, none, none]
+  expect dimensions_of([90, 10, 0, 0]) == [100, none, 90, 10, none, none]
+  expect dimensions_of([0, 0, 5, 7]) == [none, 12, none, none, 5, 7]
 }

@@ -6,13 +6,15 @@ import ./decoder { Problem, Record }
 pub fn record_json(file: Str, record: Record) -> Text {
   message = record.message
   var object = json.object()
-    .put("kind", "position")
+    .put("kind", if message.voyage is none { "position" } else { "voyage" })
     .put("file", file)
     .put("lines", record.lines)
     .put("channel", if record.channel.is_empty() { none } else { some(record.channel) })
     .put("type", message.message_type)
     .put("mmsi", message.mmsi.map(mmsi => mmsi_text(mmsi)))
   if message.position is some(position) { object = object.put("position", position) }
+  if message.ship is some(ship) { object = object.put("ship", ship) }
+  if message.voyage is some(voyage) { object = object.put("voyage", voyage) }
   if not message.out_of_range.is_empty() {
     object = object.texts("out_of_range", message.out_of_range.map(field => "{field.name}"))
   }

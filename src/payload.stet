@@ -27,3 +27,16 @@ pub fn Payload.signed(self, at: Size, width: Width) -> Int {
 }
 
 pub fn Payload.flag(self, at: Size) -> Bool { @unsigned(at, 1) == 1 }
+
+// Reads six-bit ASCII. The text ends at the first @, and is unavailable if nothing but spaces is
+// left.
+pub fn Payload.text(self, at: Size, characters: Size) -> Text? {
+  var text = ""
+  for index in 0..characters {
+    code = @unsigned(at + 6 * index, 6)
+    if code == 0 { break }
+    text.push(u8(if code < 32 { code + 64 } else { code }))
+  }
+
+  if text.is_blank() { none } else { text.trim() }
+}

@@ -9,3 +9,14 @@ test "a field is the number that its bits spell" (sextets: [Sextet; 7]) {
     }
   }
 }
+
+fn text_of(sextets: [Sextet]) -> Text? {
+  Payload { sextets, fill_bits: 0 }.text(at: 0, characters: sextets.size)
+}
+
+test "text is six-bit ASCII, without its padding" {
+  expect text_of([1, 26, 31, 32, 33, 48, 63]) == "AZ_ !0?"
+  expect text_of([32, 1, 32, 0, 2]) == "A"
+  expect text_of([0, 0]) is none
+  expect text_of([32, 32]) is none
+}

@@ -63,3 +63,39 @@ pub fn long_range(status: Int, longitude: Int, latitude: Int, speed: Int, course
   bits_of([(27, 6), (3, 2), (2_345_678, 30), (0, 1), (1, 1), (status, 4), (longitude, 18)])
     + bits_of([(latitude, 17), (speed, 6), (course, 9), (0, 2)])
 }
+
+const text_characters = `@ABCDEFGHIJKLMNOPQRSTUVWXYZ[\]^_ !"#$%&'()*+,-./0123456789:;<=>?`
+
+fn text_bits(text: Str, characters: Int) -> Text {
+  bits_of(text.pad_end(characters, '@').bytes.map(character => {
+    (Int(text_characters.bytes.find(character) else panic("AIS has this character")), 6)
+  }))
+}
+
+// The codes in a static or voyage message. The defaults all mean unavailable.
+pub data Particulars {
+  mmsi: Int = 2_345_678,
+  imo: Int = 0,
+  call_sign: Text = "",
+  name: Text = "",
+  ship_type: Int = 0,
+  distances: [Int; 4] = [0, 0, 0, 0],
+  eta: [Int; 4] = [0, 0, 24, 60],
+  draught: Int = 0,
+  destination: Text = "",
+}
+
+fn Particulars.distance_bits(self) -> Text {
+  bits_of([(@distances[0], 9), (@distances[1], 9), (@distances[2], 6), (@distances[3], 6)])
+}
+
+pub fn Particulars.voyage(self) -> Text {
+  bits_of([(5, 6), (0, 2), (@mmsi, 30), (3, 2), (@imo, 30)])
+    + text_bits(@call_sign, 7)
+    + text_bits(@name, 20)
+    + bits_of([(@ship_type, 8)])
+    + @distance_bits()
+    + bits_of([(15, 4), (@eta[0], 4), (@eta[1], 5), (@eta[2], 5), (@eta[3], 6), (@draught, 8)])
+    + text_bits(@destination, 20)
+    + "11"
+}
