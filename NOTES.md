@@ -18,7 +18,7 @@
 - Fragments have to arrive in order. A repeated fragment is ambiguous even if it's identical.
 - The window counts every line, including blank and damaged ones.
 - Only the last fragment may have fill bits.
-- A message may have up to five bits too many, since receivers often understate the fill bits. One that's short by even a bit is damaged. Type 27 may have 96 or 168 bits.
+- A message may have up to five bits too many, since receivers often understate the fill bits. One that's short by even a bit is damaged. Type 27 may have 96 or 168 bits, and part A of type 24 may have 160 or 168.
 - Whatever comes before the `!` is skipped, and so is whatever follows the checksum after a comma, a semicolon or a space. A line with two `!` is damaged. Blank lines are skipped silently.
 - A name, a call sign or a destination ends at its first `@`, and loses the spaces around it. If nothing is left, it's unknown.
 - Zeros to both bow and port mean that the ship's size is known but its reference point isn't. A length or a beam of zero is unknown.

@@ -73,21 +73,17 @@ fn or_none(field: Str) -> Str {
 }
 
 fn undecoded(failure: messages.Undecoded, lines: [Int]) -> Problem {
-  match failure {
-    :too_short(bits) => Problem {
-      lines,
-      kind: :damaged,
-      reason: "no message is as short as {bits} bits",
-    }
-    :wrong_length(message_type, bits) => Problem {
-      lines,
-      kind: :damaged,
-      reason: "a type {message_type} message can't have {bits} bits",
-    }
-    :unsupported(message_type) => Problem {
-      lines,
-      kind: :unsupported,
-      reason: "message type {message_type}",
-    }
+  kind: ProblemKind = match failure {
+    :too_short(_) | :wrong_length(_, _) => :damaged
+    :unsupported(_) | :unsupported_part => :unsupported
   }
+
+  reason: Text = match failure {
+    :too_short(bits) => "no message is as short as {bits} bits"
+    :wrong_length(message_type, bits) => "a type {message_type} message can't have {bits} bits"
+    :unsupported(message_type) => "message type {message_type}"
+    :unsupported_part => "a part of type 24 other than A or B"
+  }
+
+  Problem { lines, kind, reason }
 }

@@ -22,6 +22,7 @@ pub table Field    | width: Width | unavailable: Int | low: Int     | high: Int 
   eta_hour         | 5            | 24               | 0            | 23
   eta_minute       | 6            | 60               | 0            | 59
   draught          | 8            | 0                | 1            | 255
+  mother_ship_mmsi | 30           | 0                | 1            | 999_999_999
 }
 
 // Reads a payload's fields, and remembers those whose codes have no meaning.
@@ -38,3 +39,6 @@ pub fn Reader.known(edit self, field: Field, at: Size) -> Int? {
   if code != field.unavailable { @out_of_range.push(field) }
   none
 }
+
+// An MMSI's leading zeros say what kind of station it is.
+pub fn mmsi_text(mmsi: Int) -> Text { mmsi.zero_pad(9) }

@@ -131,7 +131,7 @@ const voyage_end = "!AIVDM,2,2,1,A,88888888880,2*25"
 const ever_diadem = `"ship":{"name":"EVER DIADEM","call_sign":"3FOF8","imo":9134270,`
   + `"official_number":null,"ship_type":{"code":70,"category":"cargo"},`
   + `"dimensions":{"length_meters":295,"beam_meters":32,`
-  + `"to_bow":225,"to_stern":70,"to_port":1,"to_starboard":31}},`
+  + `"to_bow":225,"to_stern":70,"to_port":1,"to_starboard":31},"mother_ship_mmsi":null},`
   + `"voyage":{"destination":"NEW YORK","eta":{"month":5,"day":15,"hour":14,"minute":0},`
   + `"draught_meters":12.2}`
 

@@ -18,6 +18,7 @@ pub type Undecoded =
   | too_short(bits: Int)
   | wrong_length(message_type: Int, bits: Int)
   | unsupported(message_type: Int)
+  | unsupported_part
 
 // Every message begins with its type, a repeat count and the sender's MMSI.
 const header_bits = 38
@@ -43,6 +44,12 @@ pub fn decode(payload: Payload) -> Message {
       check_length(message_type, bits, [168])
       message.position = positions.class_b(edit reader)
     }
+    19 => {
+      check_length(message_type, bits, [312])
+      message.position = positions.class_b(edit reader)
+      message.ship = ships.class_b(edit reader)
+    }
+    24 => message.ship = static_report(edit reader, message.mmsi)
     27 => {
       check_length(message_type, bits, [96, 168])  // Some ships fill a whole radio slot.
       message.position = positions.long_range(edit reader)
@@ -52,6 +59,19 @@ pub fn decode(payload: Payload) -> Message {
 
   message.out_of_range = reader.out_of_range
   message
+}
+
+fn static_report(edit reader: Reader, mmsi: Int?) -> Ship {
+  bits = reader.payload.bit_count()
+  check_length(24, bits, [160, 168])  // Some ships pad part A to the length of part B.
+  match reader.payload.unsigned(at: 38, width: 2) {
+    0 => ships.part_a(reader.payload)
+    1 => {
+      check_length(24, bits, [168])
+      ships.part_b(edit reader, mmsi)
+    }
+    else => fail Undecoded.unsupported_part
+  }
 }
 
 // Many receivers understate the fill bits, so up to five extra bits are taken as padding.

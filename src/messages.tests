@@ -285,3 +285,74 @@ test "a distance of zero is known only if the reference point is" {
   expect dimensions_of([90, 10, 0, 0]) == [100, none, 90, 10, none, none]
   expect dimensions_of([0, 0, 5, 7]) == [none, 12, none, none, 5, 7]
 }
+
+test "a real extended class B report" {
+  expect decode_line("!AIVDM,1,1,,B,C5N3SRgPEnJGEBT>NhWAwwo862PaLELTBJ:V00000000S0D:R220,0*0B")
+    == Message {
+      message_type: 19,
+      mmsi: 367_059_850,
+      position: Position {
+        latitude: 29.543695,
+        longitude: -88.810392,
+        is_accurate: false,
+        speed_knots: 8.7,
+        course_degrees: 335.9,
+        utc_second: 46,
+      },
+      ship: Ship {
+        name: "CAPT.J.RIMES",
+        ship_type: ShipType { code: 70, category: "cargo" },
+        dimensions: Dimensions {
+          length_meters: 26,
+          beam_meters: 8,
+          to_bow: 5,
+          to_stern: 21,
+          to_port: 4,
+          to_starboard: 4,
+        },
+      },
+    }
+}
+
+test "a real static report, in its two parts" {
+  expect decode_line("!AIVDM,1,1,,A,H42O55i18tMET00000000000000,2*6D")
+    == Message { message_type: 24, mmsi: 271_041_815, ship: Ship { name: "PROGUY" } }
+  expect decode_line("!AIVDM,1,1,,A,H42O55lti4hhhilD3nink000?050,0*40").ship == Ship {
+    call_sign: "TC6163",
+    ship_type: ShipType { code: 60, category: "passenger" },
+    dimensions: Dimensions {
+      length_meters: 15,
+      beam_meters: 5,
+      to_bow: none,
+      to_stern: none,
+      to_port: none,
+      to_starboard: none,
+    },
+  }
+}
+
+test "class B particulars that aren't filled in are unknown" {
+  blank = Particulars {}
+  expect decode_bits(blank.with_position(Motion {}))
+    == Message { message_type: 19, mmsi: 2_345_678, position: no_position, ship: Ship {} }
+  expect ship_of(blank.part_a()) == Ship {}
+  expect ship_of(blank.part_a() + "00000000") == Ship {}
+  expect ship_of(blank.part_b()) == Ship {}
+}
+
+test "an auxiliary craft names its mother ship, and has no size" {
+  bits = Particulars { mmsi: 982_350_001 }.part_b()
+  expect ship_of(bits[..132] + bits_of([(235_000_001, 30), (0, 6)]))
+    == Ship { mother_ship_mmsi: "235000001" }
+}
+
+test "class B particulars that are cut short, or in an unknown part, aren't decoded" {
+  blank = Particulars {}
+  expect decode_bits(blank.with_position(Motion {})[..311]) fails Undecoded.wrong_length(19, 311)
+  expect decode_bits(blank.part_a()[..39]) fails Undecoded.wrong_length(24, 39)
+  expect decode_bits(blank.part_a()[..159]) fails Undecoded.wrong_length(24, 159)
+  expect decode_bits(blank.part_b()[..160]) fails Undecoded.wrong_length(24, 160)
+  expect decode_bits(
+    blank.part_b()[..38] + each("10", "11") + blank.part_b()[40..]
+  ) fails Undecoded.unsupported_part
+}

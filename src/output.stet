@@ -1,12 +1,14 @@
 // The text of everything that the program prints.
 import json { Json }
 import ./decoder { Problem, Record }
+import ./fields { mmsi_text }
+import ./messages { Message }
 
 // A section that the message doesn't have is left out. A value that's unknown is null.
 pub fn record_json(file: Str, record: Record) -> Text {
   message = record.message
   var object = json.object()
-    .put("kind", if message.voyage is none { "position" } else { "voyage" })
+    .put("kind", kind_of(message))
     .put("file", file)
     .put("lines", record.lines)
     .put("channel", if record.channel.is_empty() { none } else { some(record.channel) })
@@ -22,8 +24,10 @@ pub fn record_json(file: Str, record: Record) -> Text {
   object.finish()
 }
 
-// An MMSI's leading zeros say what kind of station it is.
-fn mmsi_text(mmsi: Int) -> Text { mmsi.zero_pad(9) }
+fn kind_of(message: Message) -> Str {
+  if message.position is not none { return "position" }
+  if message.voyage is not none { "voyage" } else { "static" }
+}
 
 pub fn problem_line(file: Str, problem: Problem) -> Text {
   lines = problem.lines.map(line => "{line}").join(",")

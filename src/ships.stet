@@ -1,7 +1,7 @@
 // Decodes what a ship says about itself. The numbers after `at:` are bit positions from ITU-R
 // M.1371, annex 8.
 import json { Json }
-import ./fields { Reader }
+import ./fields { Reader, mmsi_text }
 import ./payload { Payload }
 
 pub data Ship {
@@ -11,6 +11,7 @@ pub data Ship {
   official_number: Int? = none,  // from the flag state, for a ship with no IMO number
   ship_type: ShipType? = none,
   dimensions: Dimensions? = none,
+  mother_ship_mmsi: Text? = none,
 }
 
 pub data ShipType { code: Int, category: Text }
@@ -41,6 +42,33 @@ pub fn class_a(edit reader: Reader) -> Ship {
     name: reader.payload.text(at: 112, characters: 20),
     ship_type: ship_type(edit reader, at: 232),
     dimensions: dimensions(reader.payload, start: 240),
+  }
+}
+
+// Type 19.
+pub fn class_b(edit reader: Reader) -> Ship {
+  Ship {
+    name: reader.payload.text(at: 143, characters: 20),
+    ship_type: ship_type(edit reader, at: 263),
+    dimensions: dimensions(reader.payload, start: 271),
+  }
+}
+
+// Type 24 comes in two parts. Each is a message of its own, and not a fragment.
+pub fn part_a(payload: Payload) -> Ship { Ship { name: payload.text(at: 40, characters: 20) } }
+
+pub fn part_b(edit reader: Reader, mmsi: Int?) -> Ship {
+  // An auxiliary craft, such as a tender, names its mother ship where others give their size.
+  is_auxiliary = mmsi is some(980_000_000..=989_999_999)
+  Ship {
+    ship_type: ship_type(edit reader, at: 40),
+    call_sign: reader.payload.text(at: 90, characters: 7),
+    dimensions: if is_auxiliary { none } else { dimensions(reader.payload, start: 132) },
+    mother_ship_mmsi: if is_auxiliary {
+      reader.known(:mother_ship_mmsi, at: 132).map(code => mmsi_text(code))
+    } else {
+      none
+    },
   }
 }
 

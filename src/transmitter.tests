@@ -99,3 +99,25 @@ pub fn Particulars.voyage(self) -> Text {
     + text_bits(@destination, 20)
     + "11"
 }
+
+pub fn Particulars.with_position(self, motion: Motion) -> Text {
+  bits_of([(19, 6), (0, 2), (@mmsi, 30), (0, 8)])
+    + motion.speed_to_second()
+    + "1111"
+    + text_bits(@name, 20)
+    + bits_of([(@ship_type, 8)])
+    + @distance_bits()
+    + "1".repeat(11)
+}
+
+pub fn Particulars.part_a(self) -> Text {
+  bits_of([(24, 6), (0, 2), (@mmsi, 30), (0, 2)]) + text_bits(@name, 20)
+}
+
+pub fn Particulars.part_b(self) -> Text {
+  bits_of([(24, 6), (0, 2), (@mmsi, 30), (1, 2), (@ship_type, 8)])
+    + text_bits("VENDOR1", 7)
+    + text_bits(@call_sign, 7)
+    + @distance_bits()
+    + "1".repeat(6)
+}
