@@ -1,6 +1,7 @@
 # Notes
 
 ## Open questions about the spec
+- **Can a damaged line make a set ambiguous?** "Never spoil the good ones" and "without guessing" conflict when a damaged line reads as a new first fragment with the key of a set that's still open. The program takes the safer side, and reports the set as ambiguous, as it would if that line were sound.
 - **How long does an ambiguity last?** If a first fragment's ending was lost, then strictly any later ending with the same key could be its own, or could leave another message waiting, for ever. The program stops doubting a message once the window has passed since it began, or since the clash for the two that first clashed. It puts each ending down to the newest message, so that a busy key recovers. Four or more messages with one key, each overlapping the next for longer than a window in all, could therefore be joined wrongly.
 - **Some losses can't be seen.** If one message loses its ending, and the next with the same key loses its beginning within the window, what's left agrees in every field and is joined. A short window makes that rare.
 
@@ -9,13 +10,14 @@
 2. If a set of fragments is incomplete, or could be joined in more than one way, I get a report and no record.
 3. A value that the ship didn't give comes out as unknown, and a real zero comes out as zero. That goes for the summaries too.
 4. A line with a wrong checksum, or a message of the wrong length, never becomes a record.
-5. A damaged line or an unsupported message costs me no other message.
+5. A damaged line or an unsupported message costs me no other message, unless rule 2 needs it to.
 6. Nothing vanishes: each line that isn't blank ends up in one record or one report, with its file and line number.
 7. A vessel's summary holds only what that vessel sent.
 
 ## Other rules
 - A fragment's key is its address (such as AIVDM), channel, sequence identifier and fragment count. They're compared as written, so an empty field agrees only with an empty one, and channel 1 isn't channel A.
 - Fragments have to arrive in order. A repeated fragment is ambiguous even if it's identical.
+- If a damaged line reads as an open set's last fragment, the next message with that key replaces the set, and isn't ambiguous. If the ending is missing or illegible, messages with that key are ambiguous until the doubt expires.
 - The window counts every line, including blank and damaged ones.
 - Only the last fragment may have fill bits.
 - A message may have up to five bits too many, since receivers often understate the fill bits. One that's short by even a bit is damaged. Type 27 may have 96 or 168 bits, and part A of type 24 may have 160 or 168.

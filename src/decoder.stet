@@ -22,6 +22,12 @@ pub fn Decoder.read_line(edit self, line: [u8]) -> List<Event> {
   sentence = nmea.parse(line) catch refusal {
     kind: ProblemKind = if refusal is :other_sentence { :unsupported } else { :damaged }
     events.push(:problem(Problem { lines: [@line_number], kind, reason: refusal.message }))
+    for header in nmea.legible_headers(line) {
+      if @assembler.note_damaged(header, @line_number) is some(outcome) {
+        events.push(event_for(outcome))
+      }
+    }
+
     return events
   }
 

@@ -1,6 +1,6 @@
 // Joins the fragments of long messages. Only its key ties a fragment to its message, so while two
 // messages with the same key are unfinished, nothing with that key is joined.
-import ./nmea { Sentence, SetKey }
+import ./nmea { Header, Sentence, SetKey }
 import ./payload { Payload }
 
 // How many lines after a set's first fragment its last one may come.
@@ -25,7 +25,10 @@ pub fn Whole.payload(self) -> Payload {
 pub type Outcome = whole(Whole) | incomplete(List<Fragment>) | ambiguous(List<Fragment>)
 
 // Fragments with one key, whose numbers rise and haven't reached the last.
-type OpenSet { fragments: List<Fragment> }
+type OpenSet {
+  fragments: List<Fragment>,
+  has_damaged_ending: Bool = false,  // so the next message with its key doesn't clash with it
+}
 
 fn OpenSet.last_number(self) -> Int { @fragments[@fragments.size - 1].number() }
 
@@ -56,6 +59,11 @@ pub fn Assembler.add(edit self, take fragment: Fragment) -> Outcome? {
   var fragments = List<Fragment>()
   if @open.swap_remove(key) is some(set) {
     if fragment.number() <= set.last_number() {
+      if set.has_damaged_ending {
+        @open[key] = OpenSet { fragments: [fragment] }
+        return :incomplete(set.fragments)
+      }
+
       @begin_contest(key, fragment.line)
       return :ambiguous(set.fragments + [fragment])
     }
@@ -71,6 +79,29 @@ pub fn Assembler.add(edit self, take fragment: Fragment) -> Outcome? {
   }
 
   if fragments.size == key.count { :whole(Whole { fragments }) } else { :incomplete(fragments) }
+}
+
+// A damaged line is never joined to anything, but its header can show that an open set's message
+// has ended, or that another with the same key has begun. Call `expire` with its line first.
+pub fn Assembler.note_damaged(edit self, header: Header, line: Size) -> Outcome? {
+  key = header.key
+  @arrivals.push_back((line, key))
+  if @contested.has(key) {
+    @follow_contest(key, header.number, line)
+    return none
+  }
+
+  if header.number == key.count and edit @open.get(key) is some(set) {
+    set.has_damaged_ending = true
+  }
+
+  if header.number > 1 { return none }
+
+  // The next ending with this key may belong to the damaged line.
+  set = try @open.swap_remove(key)
+  if set.has_damaged_ending { return :incomplete(set.fragments) }
+  @begin_contest(key, line)
+  :ambiguous(set.fragments)
 }
 
 // Both messages count from this line, since the next ending may be either one's.

@@ -13,13 +13,18 @@ fn header_of(word: Str) -> Header {
   }
 }
 
-// Takes a word for each line, where a dot is other traffic, and returns every outcome in order.
+// Takes a word for each line, and returns every outcome in order. A dot is other traffic, and a
+// word that ends with ? is a damaged line.
 fn assemble(log: Str, window: Window = 50) -> List<Outcome> {
   var assembler = Assembler.new(window), outcomes = List<Outcome>()
   for index, word in log.words().list() {
     line = index + 1
     for fragments in assembler.expire(line) { outcomes.push(:incomplete(fragments)) }
     if word == "." { continue }
+    if word.ends_with("?") {
+      if assembler.note_damaged(header_of(word), line) is some(outcome) { outcomes.push(outcome) }
+      continue
+    }
 
     sentence = Sentence { header: header_of(word), sextets: [0], fill_bits: 0 }
     if assembler.add(Fragment { line, sentence }) is some(outcome) { outcomes.push(outcome) }
@@ -92,6 +97,22 @@ test "the second of two clashing messages casts doubt for its own window" {
 test "a busy key recovers from a lost fragment" {
   expect story("A1:1/2 " + "A1:1/2 A1:2/2 ".repeat(4), window: 3)
     == "ambiguous 1,2; ambiguous 3; ambiguous 4; ambiguous 5; whole 6,7; whole 8,9"
+}
+
+test "a damaged ending doesn't cost the next message with that key" {
+  expect story("A1:1/2 A1:2/2? A1:1/2 A1:2/2") == "incomplete 1; whole 3,4"
+  expect story("A1:1/2 A1:1/2 A1:2/2? A1:2/2 A1:1/2 A1:2/2")
+    == "ambiguous 1,2; ambiguous 4; whole 5,6"
+}
+
+test "a damaged fragment doesn't stop good ones from joining" {
+  expect story("A1:1/2? A1:1/2 A1:2/2") == "whole 2,3"
+  expect story("A1:1/2 {each("A1:2/2?", "B1:1/2?", "A2:1/2?", "A1:1/1?")} A1:2/2") == "whole 1,3"
+}
+
+test "an ending that may belong to a damaged beginning isn't joined to an earlier one" {
+  expect story("A1:1/2 A1:1/2? A1:2/2") == "ambiguous 1; ambiguous 3"
+  expect story("A1:1/2 A1:2/2? A1:1/2? A1:2/2") == "incomplete 1; incomplete 4"
 }
 
 // A generated log. It has few keys, so that messages often share one.

@@ -143,3 +143,15 @@ test "a real voyage message" with scenarios {
     }
   })
 }
+
+test "a damaged ending loses only its own message" with scenarios {
+  (first, second) = moored_fragments()
+  with_tool(() => {
+    expect run_command("", input: "{first}\n{second[..20]}\n{first}\n{second}\n") == CommandResult {
+      exit_code: 1,
+      stdout: moored_record("-", 3).replace("[3]", "[3,4]"),
+      stderr: "-:2: damaged: the sentence doesn't end with a checksum\n"
+        + "-:1: incomplete: only fragment 1 of 2 (channel B, sequence 7)\n",
+    }
+  })
+}

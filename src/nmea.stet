@@ -48,6 +48,16 @@ pub fn parse(line: [u8]) -> Sentence {
   Sentence { header, sextets, fill_bits }
 }
 
+// Returns the headers that can still be read in a refused line. No checksum vouches for them.
+pub fn legible_headers(line: [u8]) -> List<Header> {
+  text = line.utf8_lossy()
+  text.split('!').list()[1..].filter_map(sentence => {
+    fields = sentence.split(',').list()
+    if fields.size <= 5 or not is_ais_address(fields[0]) { return none }
+    some(parse_header(fields) catch _ { return none })
+  })
+}
+
 // Returns what's between the ! and the *, if it matches the checksum. Loggers put tag blocks and
 // timestamps before and after the sentence, and those are skipped.
 fn checked_body(line: [u8]) -> [u8] {

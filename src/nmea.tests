@@ -75,3 +75,11 @@ test "no change to one byte of a sentence gives a different sentence" {
     }
   }
 }
+
+test "a header is legible if all of it is there" {
+  header = parse(moored).header
+  expect legible_headers("!AIVDM,1,1,,B,17") == [header]
+  expect legible_headers("!AIVDM,1,1,,B,17{moored}") == [header, header]
+  expect legible_headers(each("", "noise", "!AIVDM,1,1,,", "!AIVDM,1,2,,B,17", "!AIABM,1,1,,B,17"))
+    == []
+}
