@@ -25,3 +25,4 @@
 - A name, a call sign or a destination ends at its first `@`, and loses the spaces around it. If nothing is left, it's unknown.
 - Zeros to both bow and port mean that the ship's size is known but its reference point isn't. A length or a beam of zero is unknown.
 - An IMO field below 1,000,000 is out of range, and one above 9,999,999 is a flag state's official number. The check digit isn't tested, and nor is an ETA's day against its month.
+- A message whose MMSI is 0 or has ten digits is printed with an unknown MMSI, and is in no vessel's summary.

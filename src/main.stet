@@ -1,12 +1,14 @@
 // ais [FILE...]
 //
-// Prints a line of JSON for each message in the logs, and reports the rest on standard error.
+// Prints a line of JSON for each message in the logs, and then one for each vessel. What can't be
+// decoded is reported on standard error.
 import cli
 import io
 import system
 import ./decoder { Decoder, Event }
 import ./fragments { Window }
 import ./output
+import ./vessels { Fleet, Place }
 
 // Decodes AIS receiver logs.
 data Options {
@@ -17,7 +19,12 @@ data Options {
 Options is cli.Cli { logs as "FILE", window as "--window LINES" }
 
 // What a run has seen so far.
-type Run { window: Window, has_lost_data: Bool = false, has_unreadable_log: Bool = false }
+type Run {
+  window: Window,
+  fleet: Fleet = Fleet.new(),
+  has_lost_data: Bool = false,
+  has_unreadable_log: Bool = false,
+}
 
 // A log that can't be read is reported, and doesn't stop the others.
 fn Run.read_log(edit self, name: Str, path: Path?) {
@@ -33,7 +40,10 @@ fn Run.read_log(edit self, name: Str, path: Path?) {
 fn Run.report(edit self, file: Str, events: [Event]) {
   for event in events {
     match event {
-      :record(record) => Console.print(output.record_json(file, record))
+      :record(record) => {
+        Console.print(output.record_json(file, record))
+        @fleet.add(record.message, Place { file, line: record.lines[0] })
+      }
       :problem(problem) => {
         Log.line(system.unquoted_line(output.problem_line(file, problem)))
 
@@ -41,6 +51,12 @@ fn Run.report(edit self, file: Str, events: [Event]) {
         if problem.kind is not :unsupported { @has_lost_data = true }
       }
     }
+  }
+}
+
+fn Run.print_summary(self) {
+  for mmsi in @fleet.sorted_mmsis() {
+    Console.print(output.vessel_json(mmsi, @fleet.by_mmsi[mmsi]))
   }
 }
 
@@ -53,5 +69,6 @@ fn main() -> u8 {
   var run = Run { window: options.window }
   if options.logs.is_empty() { run.read_log("-", none) }
   for log in options.logs { run.read_log(log.text(), log.path()) }
+  run.print_summary()
   run.exit_code()
 }

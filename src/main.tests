@@ -17,16 +17,24 @@ fn moored_record(file: Str, line: Int) -> Text {
 
 fn with_tool(scene: fn()) { scenarios.run(main, autostart: false, scene) }
 
+// Runs the tool, and drops the summaries, which have to come after every record.
+fn run_for_records(arguments: Str, input: [u8] = []) -> CommandResult {
+  result = run_command(arguments, input)
+  (records, summaries) = result.stdout.cut_text(`{"kind":"vessel"`)
+  expect (summaries else "").lines().count(line => not line.starts_with(`{"kind":"vessel"`)) <= 1
+  CommandResult { ..result, stdout: records }
+}
+
 test "a message becomes a line of JSON" with scenarios {
   with_tool(() => {
-    expect run_command(each("", "-"), input: moored)
+    expect run_for_records(each("", "-"), input: moored)
       == CommandResult { stdout: moored_record("-", 1) }
   })
 }
 
 test "unknown values are null" with scenarios {
   with_tool(() => {
-    expect run_command("", input: sentence_of(Motion { heading: 400 }.class_a())).stdout
+    expect run_for_records("", input: sentence_of(Motion { heading: 400 }.class_a())).stdout
       == `{"kind":"position","file":"-","lines":[1],"channel":"A","type":1,"mmsi":"002345678",`
         + `"position":{"latitude":null,"longitude":null,"is_accurate":false,"speed_knots":null,`
         + `"course_degrees":null,"heading_degrees":null,"status":null,"turn":null,`
@@ -41,7 +49,7 @@ test "a damaged line is reported with its file and line, and its neighbors are d
   with_tool(() => {
     short = sealed("AIVDM,1,1,,B,177KQJ5000G,0")
     write_file("pier.log", concat(["{moored}\r\n\r\n", [0xff, 0], "\r\n{short}\r\n{moored}"]))
-    expect run_command("pier.log") == CommandResult {
+    expect run_for_records("pier.log") == CommandResult {
       exit_code: 1,
       stdout: moored_record("pier.log", 1) + moored_record("pier.log", 5),
       stderr: "pier.log:3: damaged: there's no sentence on this line\n"
@@ -53,7 +61,7 @@ test "a damaged line is reported with its file and line, and its neighbors are d
 test "what's unsupported is reported, but isn't a failure" with scenarios {
   with_tool(() => {
     base_station = sentence_of(Motion {}.class_a(message_type: 4))
-    expect run_command("", input: "{base_station}\n$GPZDA\n") == CommandResult {
+    expect run_for_records("", input: "{base_station}\n$GPZDA\n") == CommandResult {
       stderr: "-:1: unsupported: message type 4\n"
         + "-:2: unsupported: the sentence isn't VDM or VDO\n",
     }
@@ -63,7 +71,7 @@ test "what's unsupported is reported, but isn't a failure" with scenarios {
 test "a missing log doesn't stop the others" with scenarios {
   with_tool(() => {
     write_file("pier.log", moored)
-    expect run_command("x pier.log") == CommandResult {
+    expect run_for_records("x pier.log") == CommandResult {
       exit_code: 2,
       stdout: moored_record("pier.log", 1),
       stderr: "ais: \"x\": no such file or folder\n",
@@ -80,25 +88,25 @@ test "fragments are joined across other traffic, within the window" with scenari
   (first, second) = moored_fragments()
   with_tool(() => {
     input = "{first}\n{moored}\n{second}\n"
-    expect run_command("", input) == CommandResult {
+    expect run_for_records("", input) == CommandResult {
       stdout: moored_record("-", 2) + moored_record("-", 3).replace("[3]", "[1,3]"),
     }
 
-    expect run_command("--window 1", input) == CommandResult {
+    expect run_for_records("--window 1", input) == CommandResult {
       exit_code: 1,
       stdout: moored_record("-", 2),
       stderr: "-:1: incomplete: only fragment 1 of 2 (channel B, sequence 7)\n"
         + "-:3: incomplete: only fragment 2 of 2 (channel B, sequence 7)\n",
     }
 
-    expect run_command("--window 0", input).exit_code == 2
+    expect run_for_records("--window 0", input).exit_code == 2
   })
 }
 
 test "an ambiguous set is reported" with scenarios {
   (first, second) = moored_fragments()
   with_tool(() => {
-    expect run_command("", input: "{first}\n{first}\n{second}\n") == CommandResult {
+    expect run_for_records("", input: "{first}\n{first}\n{second}\n") == CommandResult {
       exit_code: 1,
       stderr: "-:1,2: ambiguous: more than one message could own fragments 1, 1 of 2"
         + " (channel B, sequence 7)\n"
@@ -112,14 +120,16 @@ test "fragments from different logs or different addresses aren't joined" with s
   with_tool(() => {
     write_file("a", moored_fragments().0)
     write_file("b", moored_fragments().1)
-    expect run_command("a b") == CommandResult {
+    expect run_for_records("a b") == CommandResult {
       exit_code: 1,
       stderr: "a:1: incomplete: only fragment 1 of 2 (channel B, sequence 7)\n"
         + "b:1: incomplete: only fragment 2 of 2 (channel B, sequence 7)\n",
     }
 
-    expect run_command("", input: "{moored_fragments().0}\n{moored_fragments("AIVDO").1}").stdout
-      == ""
+    expect run_for_records(
+      "",
+      input: "{moored_fragments().0}\n{moored_fragments("AIVDO").1}",
+    ).stdout == ""
   })
 }
 
@@ -137,7 +147,7 @@ const ever_diadem = `"ship":{"name":"EVER DIADEM","call_sign":"3FOF8","imo":9134
 
 test "a real voyage message" with scenarios {
   with_tool(() => {
-    expect run_command("", input: "{voyage_start}\n{voyage_end}\n") == CommandResult {
+    expect run_for_records("", input: "{voyage_start}\n{voyage_end}\n") == CommandResult {
       stdout: `{"kind":"voyage","file":"-","lines":[1,2],"channel":"A","type":5,"mmsi":"351759000",`
         + "{ever_diadem}}\n",
     }
@@ -147,11 +157,33 @@ test "a real voyage message" with scenarios {
 test "a damaged ending loses only its own message" with scenarios {
   (first, second) = moored_fragments()
   with_tool(() => {
-    expect run_command("", input: "{first}\n{second[..20]}\n{first}\n{second}\n") == CommandResult {
-      exit_code: 1,
-      stdout: moored_record("-", 3).replace("[3]", "[3,4]"),
-      stderr: "-:2: damaged: the sentence doesn't end with a checksum\n"
-        + "-:1: incomplete: only fragment 1 of 2 (channel B, sequence 7)\n",
-    }
+    expect run_for_records("", input: "{first}\n{second[..20]}\n{first}\n{second}\n")
+      == CommandResult {
+        exit_code: 1,
+        stdout: moored_record("-", 3).replace("[3]", "[3,4]"),
+        stderr: "-:2: damaged: the sentence doesn't end with a checksum\n"
+          + "-:1: incomplete: only fragment 1 of 2 (channel B, sequence 7)\n",
+      }
+  })
+}
+
+test "each vessel is summed up across the logs, in order of MMSI" with scenarios {
+  with_tool(() => {
+    write_file("a", "{moored}\n{voyage_start}\n{voyage_end}\n")
+    write_file("b", "{sentence_of(Motion { mmsi: 0 }.class_a())}\n{moored}\n")
+    expect run_command("a b").stdout.lines()[4..] == [
+      `{"kind":"vessel","mmsi":"351759000","messages":1,`
+        + `"reports":{"moving":0,"stopped":0,"unknown_speed":0},"top_speed_knots":null,`
+        + ever_diadem
+        + `,"latest_position":null,"last_fix":null}`,
+      `{"kind":"vessel","mmsi":"477553000","messages":2,`
+        + `"reports":{"moving":0,"stopped":2,"unknown_speed":0},"top_speed_knots":0.0,`
+        + `"ship":{"name":null,"call_sign":null,"imo":null,"official_number":null,`
+        + `"ship_type":null,"dimensions":null,"mother_ship_mmsi":null},"voyage":null,`
+        + `"latest_position":`
+        + moored_position
+        + `,"last_fix":{"latitude":47.582833,"longitude":-122.345833,`
+        + `"heard_at":{"file":"b","line":2}}}`,
+    ]
   })
 }

@@ -3,6 +3,7 @@ import json { Json }
 import ./decoder { Problem, Record }
 import ./fields { mmsi_text }
 import ./messages { Message }
+import ./vessels { Vessel }
 
 // A section that the message doesn't have is left out. A value that's unknown is null.
 pub fn record_json(file: Str, record: Record) -> Text {
@@ -27,6 +28,20 @@ pub fn record_json(file: Str, record: Record) -> Text {
 fn kind_of(message: Message) -> Str {
   if message.position is not none { return "position" }
   if message.voyage is not none { "voyage" } else { "static" }
+}
+
+pub fn vessel_json(mmsi: Int, vessel: Vessel) -> Text {
+  json.object()
+    .put("kind", "vessel")
+    .put("mmsi", mmsi_text(mmsi))
+    .put("messages", vessel.messages)
+    .put("reports", vessel.reports)
+    .put("top_speed_knots", vessel.top_speed_knots)
+    .put("ship", vessel.ship)
+    .put("voyage", vessel.voyage)
+    .put("latest_position", vessel.latest_position)
+    .put("last_fix", vessel.last_fix)
+    .finish()
 }
 
 pub fn problem_line(file: Str, problem: Problem) -> Text {

@@ -1,0 +1,76 @@
+// Sums up what each vessel has sent. "Latest" means latest in the logs, as messages carry no date.
+import json { Json }
+import ./messages { Message }
+import ./positions { Degrees, Position, Tenths }
+import ./ships { Ship }
+import ./voyages { Voyage }
+
+pub data Place { file: Text, line: Int }
+
+pub data Fix { latitude: Degrees, longitude: Degrees, heard_at: Place }
+
+// Counts position reports by their speed.
+pub data Reports { moving: Size = 0, stopped: Size = 0, unknown_speed: Size = 0 }
+
+pub Fix is Json
+pub Reports is Json
+
+pub data Vessel {
+  messages: Size = 0,
+  reports: Reports = Reports {},
+  top_speed_knots: Tenths? = none,
+
+  // Each particular is the latest that was known, since no class B message has them all.
+  ship: Ship = Ship {},
+
+  // These two are kept whole, so that an old speed or destination can't pass for the current one.
+  voyage: Voyage? = none,
+  latest_position: Position? = none,
+
+  last_fix: Fix? = none,
+}
+
+pub type Fleet { pub readonly by_mmsi: Map<Int, Vessel> }
+
+pub fn Fleet.new() -> Fleet { Fleet { by_mmsi: Map() } }
+
+// A message with no usable MMSI could be from any vessel, so it counts for none.
+pub fn Fleet.add(edit self, message: Message, place: Place) {
+  mmsi = message.mmsi else return
+  @by_mmsi.get_or_insert(mmsi, Vessel {}).add(message, place)
+}
+
+pub fn Fleet.sorted_mmsis(self) -> List<Int> { @by_mmsi.keys().sorted() }
+
+fn Vessel.add(edit self, message: Message, place: Place) {
+  @messages += 1
+  if message.position is some(position) { @add_position(position, place) }
+  if message.ship is some(ship) { @ship = updated(@ship, ship) }
+  if message.voyage is some(voyage) { @voyage = voyage }
+}
+
+fn Vessel.add_position(edit self, position: Position, place: Place) {
+  @latest_position = position
+  if position.latitude is some(latitude) and position.longitude is some(longitude) {
+    @last_fix = Fix { latitude, longitude, heard_at: place }
+  }
+
+  if position.speed_knots is some(speed) {
+    if speed == 0 { @reports.stopped += 1 } else { @reports.moving += 1 }
+    @top_speed_knots = max(speed, @top_speed_knots else speed)
+  } else {
+    @reports.unknown_speed += 1
+  }
+}
+
+fn updated(known: Ship, news: Ship) -> Ship {
+  Ship {
+    name: news.name else known.name,
+    call_sign: news.call_sign else known.call_sign,
+    imo: news.imo else known.imo,
+    official_number: news.official_number else known.official_number,
+    ship_type: news.ship_type else known.ship_type,
+    dimensions: news.dimensions else known.dimensions,
+    mother_ship_mmsi: news.mother_ship_mmsi else known.mother_ship_mmsi,
+  }
+}
