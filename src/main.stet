@@ -1,4 +1,4 @@
-// ais [FILE...]
+// ais [--table] [--window LINES] [FILE...]
 //
 // Prints a line of JSON for each message in the logs, and then one for each vessel. What can't be
 // decoded is reported on standard error.
@@ -8,19 +8,24 @@ import system
 import ./decoder { Decoder, Event }
 import ./fragments { Window }
 import ./output
+import ./summary_table
 import ./vessels { Fleet, Place }
 
 // Decodes AIS receiver logs.
 data Options {
   logs: List<cli.FileOrDash>,  // the logs, oldest first; with none, or -, standard input
+  as_table: Bool,              // print only a table of the vessels, and no JSON
   window: Window = 50,         // wait this many lines for the rest of a long message
 }
 
-Options is cli.Cli { logs as "FILE", window as "--window LINES" }
+Options is cli.Cli {
+  logs as "FILE", as_table as "--table", window as "--window LINES"
+}
 
 // What a run has seen so far.
 type Run {
   window: Window,
+  as_table: Bool,
   fleet: Fleet = Fleet.new(),
   has_lost_data: Bool = false,
   has_unreadable_log: Bool = false,
@@ -41,7 +46,7 @@ fn Run.report(edit self, file: Str, events: [Event]) {
   for event in events {
     match event {
       :record(record) => {
-        Console.print(output.record_json(file, record))
+        if not @as_table { Console.print(output.record_json(file, record)) }
         @fleet.add(record.message, Place { file, line: record.lines[0] })
       }
       :problem(problem) => {
@@ -55,6 +60,10 @@ fn Run.report(edit self, file: Str, events: [Event]) {
 }
 
 fn Run.print_summary(self) {
+  if @as_table {
+    return Console.print(summary_table.text(@fleet).trim_suffix("\n"))
+  }
+
   for mmsi in @fleet.sorted_mmsis() {
     Console.print(output.vessel_json(mmsi, @fleet.by_mmsi[mmsi]))
   }
@@ -66,7 +75,7 @@ fn Run.exit_code(self) -> u8 {
 
 fn main() -> u8 {
   options = cli.read<Options>("ais") catch e { return cli.report(e) }
-  var run = Run { window: options.window }
+  var run = Run { window: options.window, as_table: options.as_table }
   if options.logs.is_empty() { run.read_log("-", none) }
   for log in options.logs { run.read_log(log.text(), log.path()) }
   run.print_summary()

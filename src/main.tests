@@ -187,3 +187,19 @@ test "each vessel is summed up across the logs, in order of MMSI" with scenarios
     ]
   })
 }
+
+test "the table tells a stopped ship from one that gave no speed" with scenarios {
+  with_tool(() => {
+    no_speed = sentence_of(Motion {}.class_a())
+    expect run_command("--table", input: "{voyage_start}\n{moored}\n{voyage_end}\n{no_speed}\n")
+      == CommandResult {
+        stdout: """
+          MMSI       NAME         CATEGORY  MESSAGES   LATITUDE    LONGITUDE    KNOTS  STATUS   DESTINATION  ETA
+          002345678  unknown      unknown          1    unknown      unknown  unknown  unknown  unknown      unknown
+          351759000  EVER DIADEM  cargo            1    unknown      unknown  unknown  unknown  NEW YORK     05-15 14:00
+          477553000  unknown      unknown          1  47.582833  -122.345833      0.0  moored   unknown      unknown
+
+          """,
+      }
+  })
+}

@@ -1,0 +1,54 @@
+// Lays out the vessels' summaries for a person to read.
+import unicode
+import ./fields { mmsi_text }
+import ./vessels { Fleet, Vessel }
+import ./voyages { Eta }
+
+table Column  | alignment: unicode.Align {
+  mmsi        | :left
+  name        | :left
+  category    | :left
+  messages    | :right
+  latitude    | :right
+  longitude   | :right
+  knots       | :right
+  status      | :left
+  destination | :left
+  eta         | :left
+}
+
+pub fn text(fleet: Fleet) -> Text {
+  var rows: List<List<Text>> = [Column.all.map(column => column.name.upper_ascii())]
+  for mmsi in fleet.sorted_mmsis() {
+    // AIS text has no lower case, so no name or destination can be mistaken for this word.
+    rows.push(Column.all.map(column => cell(column, mmsi, fleet.by_mmsi[mmsi]) else "unknown"))
+  }
+
+  unicode.format_table(rows, Column.all.map(column => column.alignment))
+}
+
+fn cell(column: Column, mmsi: Int, vessel: Vessel) -> Text? {
+  match column {
+    :mmsi => mmsi_text(mmsi)
+    :name => vessel.ship.name
+    :category => vessel.ship.ship_type?.category
+    :messages => "{vessel.messages}"
+    :latitude => "{try vessel.last_fix?.latitude}"
+    :longitude => "{try vessel.last_fix?.longitude}"
+    :knots => "{try vessel.latest_position?.speed_knots}"
+    :status => "{(try vessel.latest_position?.status).name}"
+    :destination => vessel.voyage?.destination
+    :eta => eta_text(try vessel.voyage?.eta)
+  }
+}
+
+fn eta_text(eta: Eta) -> Text? {
+  parts = [eta.month, eta.day, eta.hour, eta.minute]
+  if parts.all(part => part is none) { return none }
+
+  digits = parts.map(part => part.map(number => number.zero_pad(2)) else "??")
+  "{digits[0]}-{digits[1]} {digits[2]}:{digits[3]}"
+}
+
+expect eta_text(Eta { month: 5, day: none, hour: 0, minute: none }) == "05-?? 00:??"
+expect eta_text(Eta { month: none, day: none, hour: none, minute: none }) is none
