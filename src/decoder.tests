@@ -1,0 +1,112 @@
+import ./transmitter { Motion, Particulars, armored, bits_of, sealed, sentence_of }
+
+fn decode_log(lines: [List<u8>], window: Window = 50) -> List<Event> {
+  var decoder = Decoder.new(window), events = List<Event>()
+  for line in lines { events.append(decoder.read_line(line)) }
+  events + decoder.finish()
+}
+
+fn records_in(events: [Event]) -> List<Record> {
+  events.filter_map(event => if event is :record(record) { record } else { none })
+}
+
+fn reported_lines(events: [Event]) -> List<Int> {
+  events
+    .flat_map(event => match event {
+      :record(record) => record.lines
+      :problem(problem) => problem.lines
+    })
+    .sorted()
+}
+
+// Cuts a message into fragments of `size` characters.
+fn split(bits: Str, size: Int, sequence: Str, channel: Str) -> List<List<u8>> {
+  (characters, fill_bits) = armored(bits)
+  count = characters.size.ceil_div(size)
+  List.filled_by(count, index => {
+    piece = characters[index * size..min((index + 1) * size, characters.size)]
+    fill = if index + 1 == count { fill_bits } else { 0 }
+    sealed("AIVDM,{count},{index + 1},{sequence},{channel},{piece},{fill}").into_bytes()
+  })
+}
+
+const ferry = Particulars { mmsi: 235_000_001, name: "FERRY", destination: "CALAIS EAST BERTH 12" }
+const tanker = Particulars { mmsi: 244_000_002, name: "TANKER", destination: "ROTTERDAM EUROPOORT" }
+
+test "a message is the same wherever it's cut" {
+  whole = records_in(decode_log([sentence_of(ferry.voyage()).into_bytes()]))
+  parts = split(ferry.voyage(), size: each(8..71), sequence: "", channel: "")
+  expect records_in(decode_log(parts)).map(record => record.message) == [whole[0].message]
+}
+
+fn busy_log() -> List<List<u8>> {
+  first = split(ferry.voyage(), size: 60, sequence: "1", channel: "A")
+  second = split(tanker.voyage(), size: 30, sequence: "2", channel: "B")
+  position = sentence_of(Motion { speed: 0 }.class_a()).into_bytes()
+  [first[0], second[0], position, second[1], first[1], second[2], position]
+}
+
+test "damage anywhere in a line costs only that line's message" {
+  sound = records_in(decode_log(busy_log()))
+  expect sound.map(record => record.lines) == [[3], [1, 5], [2, 4, 6], [7]]
+
+  index = each(0..7)
+  others = sound.filter(record => not record.lines.has(index + 1))
+  var log = busy_log()
+  original = copy log[index]
+  for at in 0..original.size {
+    for ending in "12AB,*!\0".bytes.map(byte => [byte] + original[at + 1..]) + [[]] {
+      log[index] = original[..at] + ending
+      if log[index] == original or log[index].is_empty() { continue }
+
+      events = decode_log(log)
+      expect records_in(events) == others
+      expect reported_lines(events) == [1, 2, 3, 4, 5, 6, 7]
+    }
+  }
+}
+
+type BusyLine = Int where 0 <= it < 7
+type SmallWindow = Int where 1 <= it <= 8
+type Line = sound(BusyLine) | cut_short(BusyLine, kept: u8) | noise(List<u8>)
+
+test "every line that isn't blank is in one record or one report" (
+  lines: List<Line>,
+  window: SmallWindow,
+) {
+  busy = busy_log()
+  log: List<List<u8>> = lines.map(line => match line {
+    :sound(index) => copy busy[index]
+    :cut_short(index, kept) => copy busy[index].first_items(Int(kept) % 40)
+    :noise(bytes) => copy bytes
+  })
+
+  expect reported_lines(decode_log(log, window))
+    == List.filled_by(log.size, at => at + 1).filter(line => not log[line - 1].trim().is_empty())
+}
+
+test "a payload of any type and length is decoded only if the standard has that length" {
+  lengths: List<(Int, Int)> = [
+    (1, 168),
+    (2, 168),
+    (3, 168),
+    (5, 424),
+    (18, 168),
+    (19, 312),
+    (24, 160),
+    (24, 168),
+    (27, 96),
+    (27, 168),
+  ]
+  message_type = each(0..64)
+  bits = bits_of([(message_type, 6)]) + each("00", "01", "10", "11").repeat(215)
+  for size in 1..=bits.size {
+    events = decode_log([sentence_of(bits[..size]).into_bytes()])
+    expect events.size == 1
+
+    is_decodable = lengths.any(
+      ((number, length)) => number == message_type and 0 <= size - length <= 5
+    ) and (message_type != 24 or bits[38..40] == "00" or (bits[38..40] == "01" and size >= 168))
+    expect (events[0] is :record(_)) == is_decodable
+  }
+}

@@ -1,0 +1,95 @@
+#!/usr/bin/env python3
+"""Runs the built program, $PROGRAM, on large logs, and checks every record that it prints."""
+import functools
+import json
+import operator
+import os
+import random
+import subprocess
+
+CHARACTERS = "0123456789:;<=>?@ABCDEFGHIJKLMNOPQRSTUVW`abcdefghijklmnopqrstuvw"
+
+
+def sealed(body):
+    return f"!{body}*{functools.reduce(operator.xor, body.encode()):02X}"
+
+
+def armored(fields):
+    bits = "".join(f"{value % 2**width:0{width}b}" for value, width in fields)
+    bits += "0" * (-len(bits) % 6)
+    return "".join(CHARACTERS[int(bits[at:at + 6], 2)] for at in range(0, len(bits), 6))
+
+
+def run(lines, *options):
+    result = subprocess.run(
+        [os.environ["PROGRAM"], *options], input="\n".join(lines), capture_output=True, text=True
+    )
+    printed = [json.loads(line) for line in result.stdout.splitlines()]
+    return result.returncode, printed, result.stderr.splitlines()
+
+
+def position(mmsi, speed):
+    payload = armored([(1, 6), (0, 2), (mmsi, 30), (0, 12), (speed, 10), (0, 108)])
+    return sealed(f"AIVDM,1,1,,B,{payload},0")
+
+
+def voyage(mmsi, sequence):
+    """The destination names the sender, and lies across the two fragments."""
+    destination = [(ord(character), 6) for character in f"{mmsi:020}"]
+    payload = armored([(5, 6), (0, 2), (mmsi, 30), (0, 264), *destination, (0, 2)])
+    return (
+        sealed(f"AIVDM,2,1,{sequence},A,{payload[:60]},0"),
+        sealed(f"AIVDM,2,2,{sequence},A,{payload[60:]},2"),
+    )
+
+
+def busy_day():
+    """A receiver goes round its ten sequence identifiers, and one line in a hundred is damaged."""
+    rng = random.Random(1)
+    lines, expected, damaged = [], {}, set()
+    for turn in range(25_000):
+        mmsi = 200_000_000 + rng.randrange(5000)
+        first, second = voyage(mmsi, turn % 10)
+        lines.append(first)
+        start = len(lines)
+        for _ in range(5):
+            sender, speed = 200_000_000 + rng.randrange(5000), rng.choice([0, 123, 1023])
+            lines.append(position(sender, speed))
+            expected[(len(lines),)] = (str(sender), None if speed == 1023 else speed / 10)
+        lines.append(second)
+        expected[(start, len(lines))] = (str(mmsi), f"{mmsi:020}")
+
+    for index in rng.sample(range(len(lines)), len(lines) // 100):
+        lines[index] = lines[index][:rng.randrange(1, len(lines[index]))]
+        damaged.add(index + 1)
+    expected = {where: value for where, value in expected.items() if damaged.isdisjoint(where)}
+
+    code, printed, reports = run(lines)
+    assert code == 1, code
+    assert expected == {
+        tuple(record["lines"]): (
+            record["mmsi"],
+            record["voyage"]["destination"] if "voyage" in record else record["position"]["speed_knots"],
+        )
+        for record in printed
+        if record["kind"] != "vessel"
+    }
+    assert damaged == {int(report.split(":")[1]) for report in reports if ": damaged: " in report}
+    assert sum(item["messages"] for item in printed if item["kind"] == "vessel") == len(expected)
+
+
+def many_open_sets():
+    lines = [sealed(f"AIVDM,2,1,{sequence},A,5,0") for sequence in range(200_000)]
+    code, printed, reports = run(lines, "--window", "100000")
+    assert (code, printed, len(reports)) == (1, [], len(lines))
+
+
+def long_lines():
+    lines = ["x" * 20_000_000, sealed(f"AIVDM,1,1,,A,{'1' * 2_000_000},0"), position(1, 0)]
+    code, printed, reports = run(lines)
+    assert (code, printed[0]["lines"], len(reports)) == (1, [3], 2)
+
+
+busy_day()
+many_open_sets()
+long_lines()
