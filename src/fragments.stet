@@ -14,6 +14,14 @@ fn Fragment.is_last(self) -> Bool { @number() == @key().count }
 
 // All the fragments of one message. Only this module can make one.
 pub type Whole { pub readonly fragments: List<Fragment> }
+  // They agree on the address, channel, sequence identifier and count, and are numbered 1 to that
+  // count, so none is missing, repeated or out of order.
+  claim @fragments.size >= 1
+  claim every at in 0..@fragments.size {
+    @fragments[at].sentence.header.key == @fragments[0].sentence.header.key
+      and @fragments[at].sentence.header.key.count == @fragments.size
+      and @fragments[at].sentence.header.number == at + 1
+  }
 
 pub fn Whole.payload(self) -> Payload {
   Payload {
@@ -29,6 +37,13 @@ type OpenSet {
   fragments: List<Fragment>,
   has_damaged_ending: Bool = false,  // so the next message with its key doesn't clash with it
 }
+  claim @fragments.size >= 1
+  claim every at in 0..@fragments.size {
+    at + 1 <= @fragments[at].number()
+      and @fragments[at].number() + (@fragments.size - 1 - at)
+        <= @fragments[@fragments.size - 1].number()
+      and @fragments[at].number() < @fragments[at].key().count
+  }
 
 fn OpenSet.last_number(self) -> Int { @fragments[@fragments.size - 1].number() }
 
@@ -42,11 +57,28 @@ pub type Assembler {
   // The lines that are still in the window, so that `expire` needn't search the maps.
   arrivals: Deque<(Size, SetKey)> = Deque(),
 }
+  claim every key, set in @open {
+    every fragment in set.fragments { fragment.key() == key }
+  }
 
 pub fn Assembler.new(window: Window) -> Assembler { Assembler { window } }
 
 // Returns none if the fragment is kept for later. Call `expire` with its line first.
 pub fn Assembler.add(edit self, take fragment: Fragment) -> Outcome? {
+  // A long message is joined just when its key isn't contested, and this is the last fragment of a
+  // set that has all the others.
+  claim (result is some(:whole(_)))
+    == ((old fragment).key().count == 1
+      or ((old fragment).is_last()
+        and not (old @contested).has((old fragment).key())
+        and (old @open).get((old fragment).key()) is some(set)
+        and set.fragments.size == (old fragment).key().count - 1))
+
+  // Traffic with one key never disturbs the set of another.
+  claim every other: SetKey {
+    other == (old fragment).key() or @open.get(other) == (old @open).get(other)
+  }
+
   key = copy fragment.key()
   if key.count == 1 { return :whole(Whole { fragments: [fragment] }) }
 

@@ -1,7 +1,7 @@
 // Decodes a whole payload according to its message type.
 import ./fields { Field, Reader }
 import ./payload { Payload }
-import ./positions { Position }
+import ./positions { Degrees, Position, Tenths }
 import ./ships { Ship }
 import ./voyages { Voyage }
 
@@ -23,7 +23,60 @@ pub type Undecoded =
 // Every message begins with its type, a repeat count and the sender's MMSI.
 const header_bits = 38
 
+// These restate the standard, and share no numbers with the decoders or their table of fields.
+spec fn is_reading(value: Tenths?, code: Int, unknown_from: Int, tenths_per_code: Int) -> Bool {
+  if value is some(known) {
+    code < unknown_from and known.units == code * tenths_per_code
+  } else {
+    code >= unknown_from
+  }
+}
+
+spec fn is_angle(value: Degrees?, code: Int, limit: Int, codes_per_degree: Int) -> Bool {
+  is_on_earth = -limit * codes_per_degree <= code <= limit * codes_per_degree
+  known = value else return not is_on_earth
+  error = known.units * codes_per_degree - code * 1_000_000
+  is_on_earth and -codes_per_degree <= 2 * error <= codes_per_degree
+}
+
 pub fn decode(payload: Payload) -> Message {
+  // A position report of the right length is always decoded.
+  claim if payload.bit_count() == 168 and payload.unsigned(0, 6) is 1 | 2 | 3 | 18 { succeeds }
+  claim if payload.bit_count() == 312 and payload.unsigned(0, 6) == 19 { succeeds }
+  claim if payload.bit_count() == 96 and payload.unsigned(0, 6) == 27 { succeeds }
+  claim if succeeds { result.message_type == payload.unsigned(0, 6) }
+
+  // Each value is what the ship sent, and is unknown just if its code is unavailable or
+  // meaningless.
+  claim if succeeds and result.message_type is 1 | 2 | 3 {
+    result.position is some(position)
+      and is_reading(position.speed_knots, payload.unsigned(50, 10), 1023, 1)
+      and is_angle(position.longitude, payload.signed(61, 28), 180, 600_000)
+      and is_angle(position.latitude, payload.signed(89, 27), 90, 600_000)
+      and is_reading(position.course_degrees, payload.unsigned(116, 12), 3600, 1)
+      and position.heading_degrees
+        == if payload.unsigned(128, 9) < 360 { some(payload.unsigned(128, 9)) } else { none }
+  }
+
+  claim if succeeds and result.message_type is 18 | 19 {
+    result.position is some(position)
+      and is_reading(position.speed_knots, payload.unsigned(46, 10), 1023, 1)
+      and is_angle(position.longitude, payload.signed(57, 28), 180, 600_000)
+      and is_angle(position.latitude, payload.signed(85, 27), 90, 600_000)
+      and is_reading(position.course_degrees, payload.unsigned(112, 12), 3600, 1)
+      and position.heading_degrees
+        == if payload.unsigned(124, 9) < 360 { some(payload.unsigned(124, 9)) } else { none }
+  }
+
+  claim if succeeds and result.message_type == 27 {
+    result.position is some(position)
+      and is_angle(position.longitude, payload.signed(44, 18), 180, 600)
+      and is_angle(position.latitude, payload.signed(62, 17), 90, 600)
+      and is_reading(position.speed_knots, payload.unsigned(79, 6), 63, 10)
+      and is_reading(position.course_degrees, payload.unsigned(85, 9), 360, 10)
+      and position.heading_degrees is none
+  }
+
   bits = payload.bit_count()
   if bits < header_bits { fail Undecoded.too_short(bits) }
 

@@ -36,6 +36,11 @@ pub fn Fleet.new() -> Fleet { Fleet { by_mmsi: Map() } }
 
 // A message with no usable MMSI could be from any vessel, so it counts for none.
 pub fn Fleet.add(edit self, message: Message, place: Place) {
+  // A message changes no summary but its sender's.
+  claim every other: Int {
+    message.mmsi == other or @by_mmsi.get(other) == (old @by_mmsi).get(other)
+  }
+
   mmsi = message.mmsi else return
   @by_mmsi.get_or_insert(mmsi, Vessel {}).add(message, place)
 }
@@ -50,6 +55,12 @@ fn Vessel.add(edit self, message: Message, place: Place) {
 }
 
 fn Vessel.add_position(edit self, position: Position, place: Place) {
+  // Only a speed of zero counts as stopped, and no speed is made up for a ship that gave none.
+  claim (@reports.stopped > old @reports.stopped)
+    == (position.speed_knots is some(speed) and speed == 0)
+  claim (@reports.unknown_speed > old @reports.unknown_speed) == (position.speed_knots is none)
+  claim if position.speed_knots is none { @top_speed_knots == old @top_speed_knots }
+
   @latest_position = position
   if position.latitude is some(latitude) and position.longitude is some(longitude) {
     @last_fix = Fix { latitude, longitude, heard_at: place }
