@@ -32,6 +32,14 @@ spec fn is_reading(value: Tenths?, code: Int, unknown_from: Int, tenths_per_code
   }
 }
 
+spec fn is_whole_number(value: Int?, code: Int, low: Int, high: Int) -> Bool {
+  if value is some(known) {
+    known == code and low <= code <= high
+  } else {
+    code < low or code > high
+  }
+}
+
 spec fn is_angle(value: Degrees?, code: Int, limit: Int, codes_per_degree: Int) -> Bool {
   is_on_earth = -limit * codes_per_degree <= code <= limit * codes_per_degree
   known = value else return not is_on_earth
@@ -40,10 +48,11 @@ spec fn is_angle(value: Degrees?, code: Int, limit: Int, codes_per_degree: Int) 
 }
 
 pub fn decode(payload: Payload) -> Message {
-  // A position report of the right length is always decoded.
+  // A position or voyage report of the right length is always decoded.
   claim if payload.bit_count() == 168 and payload.unsigned(0, 6) is 1 | 2 | 3 | 18 { succeeds }
   claim if payload.bit_count() == 312 and payload.unsigned(0, 6) == 19 { succeeds }
   claim if payload.bit_count() == 96 and payload.unsigned(0, 6) == 27 { succeeds }
+  claim if payload.bit_count() == 424 and payload.unsigned(0, 6) == 5 { succeeds }
   claim if succeeds { result.message_type == payload.unsigned(0, 6) }
 
   // Each value is what the ship sent, and is unknown just if its code is unavailable or
@@ -54,8 +63,7 @@ pub fn decode(payload: Payload) -> Message {
       and is_angle(position.longitude, payload.signed(61, 28), 180, 600_000)
       and is_angle(position.latitude, payload.signed(89, 27), 90, 600_000)
       and is_reading(position.course_degrees, payload.unsigned(116, 12), 3600, 1)
-      and position.heading_degrees
-        == if payload.unsigned(128, 9) < 360 { some(payload.unsigned(128, 9)) } else { none }
+      and is_whole_number(position.heading_degrees, payload.unsigned(128, 9), 0, 359)
   }
 
   claim if succeeds and result.message_type is 18 | 19 {
@@ -64,8 +72,7 @@ pub fn decode(payload: Payload) -> Message {
       and is_angle(position.longitude, payload.signed(57, 28), 180, 600_000)
       and is_angle(position.latitude, payload.signed(85, 27), 90, 600_000)
       and is_reading(position.course_degrees, payload.unsigned(112, 12), 3600, 1)
-      and position.heading_degrees
-        == if payload.unsigned(124, 9) < 360 { some(payload.unsigned(124, 9)) } else { none }
+      and is_whole_number(position.heading_degrees, payload.unsigned(124, 9), 0, 359)
   }
 
   claim if succeeds and result.message_type == 27 {
@@ -75,6 +82,20 @@ pub fn decode(payload: Payload) -> Message {
       and is_reading(position.speed_knots, payload.unsigned(79, 6), 63, 10)
       and is_reading(position.course_degrees, payload.unsigned(85, 9), 360, 10)
       and position.heading_degrees is none
+  }
+
+  claim if succeeds and result.message_type == 5 {
+    result.voyage is some(voyage)
+      and is_whole_number(voyage.eta.month, payload.unsigned(274, 4), 1, 12)
+      and is_whole_number(voyage.eta.day, payload.unsigned(278, 5), 1, 31)
+      and is_whole_number(voyage.eta.hour, payload.unsigned(283, 5), 0, 23)
+      and is_whole_number(voyage.eta.minute, payload.unsigned(288, 6), 0, 59)
+      and is_whole_number(
+        voyage.draught_meters.map(meters => meters.units),
+        payload.unsigned(294, 8),
+        1,
+        255,
+      )
   }
 
   bits = payload.bit_count()
