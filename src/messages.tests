@@ -128,6 +128,31 @@ test "a turn has a direction, and a rate if the ship measures it" {
   expect turn_of(-127) == (:left, none)
 }
 
+test "each status has the code that the standard gives it" {
+  statuses: List<(Int, positions.Status?)> = [
+    (0, :under_way_using_engine),
+    (1, :at_anchor),
+    (2, :not_under_command),
+    (3, :restricted_maneuverability),
+    (4, :constrained_by_draught),
+    (5, :moored),
+    (6, :aground),
+    (7, :fishing),
+    (8, :under_way_sailing),
+    (9, :reserved_9),
+    (10, :reserved_10),
+    (11, :towing_astern),
+    (12, :pushing_or_towing_alongside),
+    (13, :reserved_13),
+    (14, :distress_beacon_active),
+    (15, none),
+  ]
+  for (code, status) in statuses {
+    expect position_of(Motion { status: code }.class_a()).status == status
+    expect position_of(long_range(code, 0, 0, 0, 0)).status == status
+  }
+}
+
 test "seconds over 60 say how the position was found" {
   expect position_of(Motion { second: 61 }.class_a())
     == Position { ..no_position, fix_mode: :manual }
@@ -265,6 +290,37 @@ test "midnight is a time, but month 0 isn't a month" {
 
 expect ship_of(Particulars { imo: 10_000_000 }.voyage()) == Ship { official_number: 10_000_000 }
 
+// The standard arranges ship types by their first digit, and the 30s and 50s by their second.
+const categories_by_tens: List<Text> = [
+  "reserved", "reserved", "wing_in_ground", "", "high_speed_craft",
+  "", "passenger", "cargo", "tanker", "other",
+]
+
+const categories_in_30s: List<Text> = [
+  "fishing", "towing", "towing", "dredging", "diving",
+  "military", "sailing", "pleasure_craft", "reserved", "reserved",
+]
+
+const categories_in_50s: List<Text> = [
+  "pilot", "search_and_rescue", "tug", "port_tender", "anti_pollution",
+  "law_enforcement", "reserved", "reserved", "medical_transport", "noncombatant",
+]
+
+test "every ship type has its category, in each message that carries one" {
+  for code in 1..=255 {
+    category: Text = match code / 10 {
+      3 => categories_in_30s[code % 10]
+      5 => categories_in_50s[code % 10]
+      else => categories_by_tens.get(code / 10) else "reserved"
+    }
+
+    sent = Particulars { ship_type: code }
+    for bits in [sent.voyage(), sent.with_position(Motion {}), sent.part_b()] {
+      expect ship_of(bits) == Ship { ship_type: ShipType { code, category } }
+    }
+  }
+}
+
 fn dimensions_of(distances: [Int; 4]) -> List<Int?> {
   size = ship_of(Particulars { distances }.voyage()).dimensions else return []
   [
@@ -344,6 +400,36 @@ test "an auxiliary craft names its mother ship, and has no size" {
   bits = Particulars { mmsi: 982_350_001 }.part_b()
   expect ship_of(bits[..132] + bits_of([(235_000_001, 30), (0, 6)]))
     == Ship { mother_ship_mmsi: "235000001" }
+}
+
+test "only an MMSI that begins with 98 is an auxiliary craft's" {
+  for prefix in 0..=106 {
+    for mmsi in [prefix * 10_000_000, prefix * 10_000_000 + 9_999_999] {
+      ship = ship_of(Particulars { mmsi, distances: [10, 5, 2, 2] }.part_b())
+      expect (ship.mother_ship_mmsi is not none) == (prefix == 98)
+      expect (ship.dimensions is none) == (prefix == 98)
+    }
+  }
+}
+
+test "a mother ship's MMSI keeps its zeros, and can be unavailable or out of range" {
+  start = Particulars { mmsi: 982_350_001 }.part_b()[..132]
+  expect ship_of(start + bits_of([(1, 30), (0, 6)])) == Ship { mother_ship_mmsi: "000000001" }
+  expect decode_bits(start + bits_of([(0, 30), (0, 6)]))
+    == Message { message_type: 24, mmsi: 982_350_001, ship: Ship {} }
+  expect decode_bits(start + bits_of([(1_000_000_000, 30), (0, 6)])) == Message {
+    message_type: 24,
+    mmsi: 982_350_001,
+    ship: Ship {},
+    out_of_range: [:mother_ship_mmsi],
+  }
+}
+
+test "class B names and call signs can fill their fields" {
+  sent = Particulars { name: "TWENTY LETTERS LONG?", call_sign: "ABCDEFG" }
+  expect ship_of(sent.with_position(Motion {})) == Ship { name: sent.name }
+  expect ship_of(sent.part_a() + each("", "11111111")) == Ship { name: sent.name }
+  expect ship_of(sent.part_b()) == Ship { call_sign: sent.call_sign }
 }
 
 test "class B particulars that are cut short, or in an unknown part, aren't decoded" {
