@@ -34,6 +34,53 @@ pub type Fleet { pub readonly by_mmsi: Map<Int, Vessel> }
 
 pub fn Fleet.new() -> Fleet { Fleet { by_mmsi: Map() } }
 
+// Says what one more message does to a summary, in every part.
+spec fn is_next_summary(after: Vessel, before: Vessel, message: Message, place: Place) -> Bool {
+  after.messages == before.messages + 1
+    and is_latest_known(after.voyage, before.voyage, message.voyage)
+    and is_latest_known(after.latest_position, before.latest_position, message.position)
+    and has_latest_particulars(after.ship, before.ship, message.ship else Ship {})
+    and has_latest_fix(after, before, message.position, place)
+    and has_counted_speed(after.reports, before.reports, message.position)
+    and is_top_speed(after.top_speed_knots, before.top_speed_knots, message.position?.speed_knots)
+}
+
+spec fn is_latest_known<T: Exact + Equal>(after: T?, before: T?, sent: T?) -> Bool {
+  if sent is none { after == before } else { after == sent }
+}
+
+spec fn has_latest_particulars(after: Ship, before: Ship, sent: Ship) -> Bool {
+  is_latest_known(after.name, before.name, sent.name)
+    and is_latest_known(after.call_sign, before.call_sign, sent.call_sign)
+    and is_latest_known(after.imo, before.imo, sent.imo)
+    and is_latest_known(after.official_number, before.official_number, sent.official_number)
+    and is_latest_known(after.ship_type, before.ship_type, sent.ship_type)
+    and is_latest_known(after.dimensions, before.dimensions, sent.dimensions)
+    and is_latest_known(after.mother_ship_mmsi, before.mother_ship_mmsi, sent.mother_ship_mmsi)
+}
+
+// A fix never pairs the latitude of one report with the longitude of another.
+spec fn has_latest_fix(after: Vessel, before: Vessel, sent: Position?, place: Place) -> Bool {
+  if sent?.latitude is some(latitude) and sent?.longitude is some(longitude) {
+    after.last_fix == Fix { latitude, longitude, heard_at: place }
+  } else {
+    after.last_fix == before.last_fix
+  }
+}
+
+spec fn has_counted_speed(after: Reports, before: Reports, sent: Position?) -> Bool {
+  position = sent else return after == before
+  speed = position.speed_knots.map(knots => knots.units)
+  after.unknown_speed == before.unknown_speed + (if speed is none { 1 } else { 0 })
+    and after.stopped == before.stopped + (if speed == 0 { 1 } else { 0 })
+    and after.moving == before.moving + (if speed is not none and speed != 0 { 1 } else { 0 })
+}
+
+spec fn is_top_speed(after: Tenths?, before: Tenths?, sent: Tenths?) -> Bool {
+  speed = sent else return after == before
+  if before is some(top) and top >= speed { after == top } else { after == speed }
+}
+
 // A message with no usable MMSI could be from any vessel, so it counts for none.
 pub fn Fleet.add(edit self, message: Message, place: Place) {
   // A message changes no summary but its sender's.
@@ -41,13 +88,26 @@ pub fn Fleet.add(edit self, message: Message, place: Place) {
     message.mmsi == other or @by_mmsi.get(other) == (old @by_mmsi).get(other)
   }
 
+  // The sender's summary starts out all unknown, and takes in just what the message says.
+  claim if message.mmsi is some(sender) {
+    @by_mmsi.get(sender) is some(summary)
+      and is_next_summary(summary, (old @by_mmsi).get(sender) else Vessel {}, message, place)
+  }
+
   mmsi = message.mmsi else return
   @by_mmsi.get_or_insert(mmsi, Vessel {}).add(message, place)
 }
 
-pub fn Fleet.sorted_mmsis(self) -> List<Int> { @by_mmsi.keys().sorted() }
+pub fn Fleet.sorted_mmsis(self) -> List<Int> {
+  // Each vessel is listed once, in order.
+  claim is_permutation(result, @by_mmsi.keys()) and result.is_sorted()
+
+  @by_mmsi.keys().sorted()
+}
 
 fn Vessel.add(edit self, message: Message, place: Place) {
+  claim is_next_summary(self, old self, message, place)
+
   @messages += 1
   if message.position is some(position) { @add_position(position, place) }
   if message.ship is some(ship) { @ship = updated(@ship, ship) }

@@ -5,11 +5,17 @@ type Small = Int where 0 <= it <= 2
 
 type Content =
   | position(speed: Small?, latitude: Small?, longitude: Small?)
-  | particulars(name: Small?, imo: Small?)
+  | particulars(Ship)
   | voyage(destination: Small?)
 
-fn message_of(mmsi: Small?, content: Content) -> Message {
+// Types 5 and 19 have two sections, so a message can have several contents.
+fn message_of(mmsi: Small?, contents: [Content]) -> Message {
   var message = Message { message_type: 0, mmsi: mmsi.map(n => Int(n)) }
+  for content in contents { fill_in(edit message, content) }
+  message
+}
+
+fn fill_in(edit message: Message, content: Content) {
   match content {
     :position(speed, latitude, longitude) => message.position = Position {
       latitude: latitude.map(n => Degrees.units(n)),
@@ -18,18 +24,13 @@ fn message_of(mmsi: Small?, content: Content) -> Message {
       speed_knots: speed.map(n => Tenths.units(n)),
       course_degrees: none,
     }
-    :particulars(name, imo) => message.ship = Ship {
-      name: name.map(n => "{n}"),
-      imo: imo.map(n => Int(n)),
-    }
+    :particulars(ship) => message.ship = ship
     :voyage(destination) => message.voyage = Voyage {
       destination: destination.map(n => "{n}"),
       eta: Eta { month: none, day: none, hour: none, minute: none },
       draught_meters: none,
     }
   }
-
-  message
 }
 
 // Works out one vessel's summary from the whole log.
@@ -39,6 +40,7 @@ fn model(log: [Message], mmsi: Int) -> Vessel? {
 
   positions = own.filter_map(message => message.position)
   speeds = positions.filter_map(position => position.speed_knots)
+  ships = own.filter_map(message => message.ship)
   var fixes = List<Fix>()
   for line, message in log {
     if message.mmsi != mmsi { continue }
@@ -56,8 +58,13 @@ fn model(log: [Message], mmsi: Int) -> Vessel? {
     },
     top_speed_knots: speeds.max(),
     ship: Ship {
-      name: own.filter_map(message => message.ship?.name).last(),
-      imo: own.filter_map(message => message.ship?.imo).last(),
+      name: ships.filter_map(ship => ship.name).last(),
+      call_sign: ships.filter_map(ship => ship.call_sign).last(),
+      imo: ships.filter_map(ship => ship.imo).last(),
+      official_number: ships.filter_map(ship => ship.official_number).last(),
+      ship_type: ships.filter_map(ship => ship.ship_type).last(),
+      dimensions: ships.filter_map(ship => ship.dimensions).last(),
+      mother_ship_mmsi: ships.filter_map(ship => ship.mother_ship_mmsi).last(),
     },
     voyage: own.filter_map(message => message.voyage).last(),
     latest_position: positions.last(),
@@ -65,8 +72,8 @@ fn model(log: [Message], mmsi: Int) -> Vessel? {
   }
 }
 
-test "each summary matches a model" (sent: List<(Small?, Content)>) {
-  log = sent.map(((mmsi, content)) => message_of(mmsi, content))
+test "each summary matches a model" (sent: List<(Small?, List<Content>)>) {
+  log = sent.map(((mmsi, contents)) => message_of(mmsi, contents))
   var fleet = Fleet.new()
   for line, message in log { fleet.add(message, Place { file: "log", line }) }
 
