@@ -1,6 +1,6 @@
 // These tests run the real main on a simulated machine.
 import server/scenarios { CommandResult, run_command, write_file }
-import ./transmitter { Motion, sealed, sentence_of }
+import ./transmitter { Motion, Particulars, sealed, sentence_of }
 
 const moored = "!AIVDM,1,1,,B,177KQJ5000G?tO`K>RA1wUbN0TKH,0*5C"
 
@@ -201,5 +201,132 @@ test "the table tells a stopped ship from one that gave no speed" with scenarios
 
           """,
       }
+  })
+}
+
+fn log_of(messages: [Text]) -> Text { messages.map(bits => sentence_of(bits) + "\n").join("") }
+
+// Returns the first vessel's cells, with a space between them.
+fn table_row(messages: [Text]) -> Text {
+  run_command("--table", input: log_of(messages)).stdout.lines()[1].words().list().join(" ")
+}
+
+const under_way = Motion { status: 0, speed: 123, latitude: 600_000, longitude: -1_200_000 }
+
+test "the table has the latest speed and status, and the latest position that was known"
+    with scenarios {
+  with_tool(() => {
+    first = under_way.class_a()
+    slower = Motion { status: 7, speed: 5, latitude: 0, longitude: 0 }.class_a()
+    expect table_row([first, slower])
+      == "002345678 unknown unknown 2 0.000000 0.000000 0.5 fishing unknown unknown"
+    expect table_row([first, Motion { status: 6, speed: 0, latitude: 0 }.class_a()])
+      == "002345678 unknown unknown 2 1.000000 -2.000000 0.0 aground unknown unknown"
+    expect table_row([first, Motion {}.class_a()])
+      == "002345678 unknown unknown 2 1.000000 -2.000000 unknown unknown unknown unknown"
+  })
+}
+
+test "the table has the latest voyage, and the latest particulars that were known" with scenarios {
+  with_tool(() => {
+    first = Particulars { name: "OLD", ship_type: 70, destination: "HULL", eta: [1, 2, 3, 4] }
+    second = Particulars { name: "NEW", ship_type: 80, destination: "OSLO", eta: [0, 9, 0, 60] }
+    expect table_row([first.voyage(), second.voyage()])
+      == "002345678 NEW tanker 2 unknown unknown unknown unknown OSLO ??-09 00:??"
+    expect table_row([first.voyage(), Particulars {}.voyage()])
+      == "002345678 OLD cargo 2 unknown unknown unknown unknown unknown unknown"
+  })
+}
+
+test "a summary keeps the top speed apart from the latest one" with scenarios {
+  with_tool(() => {
+    stopped = Motion { speed: 0 }.class_b()
+    input = log_of([stopped, under_way.class_a(), stopped, Motion {}.class_b()])
+    expect run_command("", input).stdout.lines()[4..] == [
+      `{"kind":"vessel","mmsi":"002345678","messages":4,`
+        + `"reports":{"moving":1,"stopped":2,"unknown_speed":1},"top_speed_knots":12.3,`
+        + `"ship":{"name":null,"call_sign":null,"imo":null,"official_number":null,`
+        + `"ship_type":null,"dimensions":null,"mother_ship_mmsi":null},"voyage":null,`
+        + `"latest_position":{"latitude":null,"longitude":null,"is_accurate":false,`
+        + `"speed_knots":null,"course_degrees":null,"heading_degrees":null,"status":null,`
+        + `"turn":null,"turn_degrees_per_minute":null,"utc_second":null,"fix_mode":null},`
+        + `"last_fix":{"latitude":1.000000,"longitude":-2.000000,`
+        + `"heard_at":{"file":"-","line":2}}}`,
+    ]
+  })
+}
+
+test "each kind of record is named, and what it doesn't know is null" with scenarios {
+  with_tool(() => {
+    sent = Particulars { mmsi: 0, name: `"A\B"`, distances: [0, 9, 0, 0] }
+    start = `"file":"-","lines":[1],"channel":"A",`
+    ship = `"mmsi":null,"ship":{"name":"\"A\\B\"","call_sign":null,"imo":null,`
+      + `"official_number":null,"ship_type":null,"dimensions":`
+    expect run_command("", input: log_of([sent.part_a()])).stdout
+      == `{"kind":"static",` + "{start}\"type\":24,{ship}" + `null,"mother_ship_mmsi":null}}` + "\n"
+    expect run_command("", input: log_of([sent.voyage()])).stdout
+      == `{"kind":"voyage",`
+        + "{start}\"type\":5,{ship}"
+        + `{"length_meters":9,"beam_meters":null,"to_bow":null,"to_stern":null,"to_port":null,`
+        + `"to_starboard":null},"mother_ship_mmsi":null},"voyage":{"destination":null,`
+        + `"eta":{"month":null,"day":null,"hour":null,"minute":null},"draught_meters":null}}`
+        + "\n"
+
+    both = run_for_records("", input: log_of([sent.with_position(Motion {})])).stdout
+    expect both.starts_with(`{"kind":"position",`)
+    expect both.contains(`,"position":{`) and both.contains(`,"ship":{`)
+  })
+}
+
+test "an empty channel or sequence identifier is printed as missing" with scenarios {
+  with_tool(() => {
+    input = sealed("AIVDM,1,1,,,177KQJ5000G?tO`K>RA1wUbN0TKH,0") + "\n" + sealed("AIVDM,2,1,,,1,0")
+    expect run_for_records("", input) == CommandResult {
+      exit_code: 1,
+      stdout: moored_record("-", 1).replace(`"B"`, "null"),
+      stderr: "-:2: incomplete: only fragment 1 of 2 (channel none, sequence none)\n",
+    }
+  })
+}
+
+test "a payload that can't be decoded is reported with all of its lines" with scenarios {
+  with_tool(() => {
+    start = sealed("AIVDM,2,1,1,A,H,0") + "\n\n"
+    expect run_command("", input: start + sealed("AIVDM,2,2,1,A,0,0")) == CommandResult {
+      exit_code: 1,
+      stderr: "-:1,3: damaged: no message is as short as 12 bits\n",
+    }
+
+    expect run_command("", input: start + sealed("AIVDM,2,2,1,A,{"w".repeat(27)},0"))
+      == CommandResult { stderr: "-:1,3: unsupported: a part of type 24 other than A or B\n" }
+  })
+}
+
+test "the worst thing that happened sets the exit code, whatever follows it" with scenarios {
+  with_tool(() => {
+    write_file("damaged", "noise\n$GPZDA\n{moored}\n")
+    write_file("sound", "{moored}\n")
+    options = each("", "--table")
+    expect run_command("{options} sound sound").exit_code == 0
+    expect run_command("{options} damaged sound").exit_code == 1
+    expect run_command("{options} missing damaged sound").exit_code == 2
+  })
+}
+
+test "the window is 50 lines, and blank and damaged lines count" with scenarios {
+  (first, second) = moored_fragments()
+  with_tool(() => {
+    filler = each("\n", "noise\n")
+    expect run_for_records("", input: "{first}\n{filler.repeat(49)}{second}").stdout
+      == moored_record("-", 1).replace("[1]", "[1,51]")
+    expect run_for_records("", input: "{first}\n{filler.repeat(50)}{second}").stdout == ""
+  })
+}
+
+test "a fix in a long message was heard at its first line" with scenarios {
+  (first, second) = moored_fragments()
+  with_tool(() => {
+    expect run_command("", input: "\n{first}\n{second}\n").stdout
+      .ends_with(`"heard_at":{"file":"-","line":2}}}` + "\n")
   })
 }

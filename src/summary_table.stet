@@ -28,6 +28,24 @@ pub fn text(fleet: Fleet) -> Text {
 }
 
 fn cell(column: Column, mmsi: Int, vessel: Vessel) -> Text? {
+  // The speed and the status are the latest report's, so a ship that has stopped, or that no longer
+  // gives a speed, doesn't look under way.
+  claim if column is :knots {
+    if vessel.latest_position?.speed_knots is some(knots) {
+      result == "{knots}"
+    } else {
+      result is none
+    }
+  }
+
+  claim if column is :status {
+    if vessel.latest_position?.status is some(status) {
+      result == status.name
+    } else {
+      result is none
+    }
+  }
+
   match column {
     :mmsi => mmsi_text(mmsi)
     :name => vessel.ship.name
