@@ -1,6 +1,6 @@
 // Decodes a whole payload according to its message type.
 import ./fields { Field, Reader }
-import ./payload { Payload }
+import ./payload { Payload, number_at }
 import ./positions { Degrees, Position, Tenths }
 import ./ships { Ship }
 import ./voyages { Voyage }
@@ -47,13 +47,33 @@ spec fn is_angle(value: Degrees?, code: Int, limit: Int, codes_per_degree: Int) 
   is_on_earth and -codes_per_degree <= 2 * error <= codes_per_degree
 }
 
+// Up to five bits more are taken as padding.
+spec fn has_standard_length(payload: Payload) -> Bool {
+  bits = 6 * payload.sextets.size - payload.fill_bits
+  match number_at(payload.sextets, 0, 6) {
+    1 | 2 | 3 | 18 => 168 <= bits <= 173
+    5 => 424 <= bits <= 429
+    19 => 312 <= bits <= 317
+    24 => match number_at(payload.sextets, 38, 2) {
+      0 => 160 <= bits <= 165 or 168 <= bits <= 173
+      1 => 168 <= bits <= 173
+      else => false
+    }
+    27 => 96 <= bits <= 101 or 168 <= bits <= 173
+    else => false
+  }
+}
+
 pub fn decode(payload: Payload) -> Message {
-  // A position or voyage report of the right length is always decoded.
-  claim if payload.bit_count() == 168 and payload.unsigned(0, 6) is 1 | 2 | 3 | 18 { succeeds }
-  claim if payload.bit_count() == 312 and payload.unsigned(0, 6) == 19 { succeeds }
-  claim if payload.bit_count() == 96 and payload.unsigned(0, 6) == 27 { succeeds }
-  claim if payload.bit_count() == 424 and payload.unsigned(0, 6) == 5 { succeeds }
-  claim if succeeds { result.message_type == payload.unsigned(0, 6) }
+  // A message is decoded just if its type is supported and its length is right.
+  claim succeeds == has_standard_length(payload)
+  claim never panics
+
+  // Its type and its sender are the ones that were sent.
+  claim if succeeds {
+    result.message_type == payload.unsigned(0, 6)
+      and is_whole_number(result.mmsi, payload.unsigned(8, 30), 1, 999_999_999)
+  }
 
   // Each value is what the ship sent, and is unknown just if its code is unavailable or
   // meaningless.

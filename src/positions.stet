@@ -93,6 +93,8 @@ fn motion(edit reader: Reader, start: Size) -> Position {
 
 // Six places are enough to keep every code apart.
 fn degrees(code: Int, codes_per_degree: Int) -> Degrees {
+  require -108_000_000 <= code <= 108_000_000, codes_per_degree is 600 | 600_000
+
   Degrees.from_ratio(code, codes_per_degree, :half_even) else panic("an angle fits")
 }
 
@@ -110,6 +112,8 @@ fn turn_direction(code: Int) -> Turn {
 // The code is 4.733 times the rate's square root. A ship with no turn indicator sends 127 or -127,
 // which gives only the direction.
 fn turn_rate(code: Int) -> Hundredths? {
+  require -127 <= code <= 127
+
   if code.abs() == 127 { return none }
   Hundredths.from_ratio(code * code.abs() * 1_000_000, 4733 * 4733, :half_even)
     else panic("a rate of turn fits")
