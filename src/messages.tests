@@ -1,5 +1,5 @@
 import ./nmea
-import ./positions { Hundredths }
+import ./positions { Degrees, Hundredths }
 import ./ships { Dimensions, ShipType }
 import ./voyages { Eta }
 import ./transmitter { Motion, Particulars, bits_of, long_range, sentence_of }
