@@ -4,6 +4,7 @@
 //
 // Its fields are the address, the number of fragments, this fragment's number, the sequence
 // identifier, the radio channel, the payload and the number of fill bits. The checksum comes last.
+import ./syntax
 
 pub type Ordinal = Int where 1 <= it <= 9
 pub type FillBits = Int where 0 <= it <= 5
@@ -32,6 +33,12 @@ pub table Refusal | message: Str {
 }
 
 pub fn parse(line: [u8]) -> Sentence {
+  // A line is accepted just if its checksum is right and its fields are well formed.
+  claim succeeds == syntax.is_sound(line)
+
+  // The sentence has the identifiers, numbering and payload that are written on the line.
+  claim if succeeds { syntax.is_written_on(line, result) }
+
   text = checked_body(line).utf8_lossy()
   fields = text.split(',').list()
   if not is_ais_address(fields[0]) { fail Refusal.other_sentence }
@@ -61,6 +68,9 @@ pub fn legible_headers(line: [u8]) -> List<Header> {
 // Returns what's between the ! and the *, if it matches the checksum. Loggers put tag blocks and
 // timestamps before and after the sentence, and those are skipped.
 fn checked_body(line: [u8]) -> [u8] {
+  claim succeeds == syntax.has_right_checksum(line)
+  claim if succeeds { result == syntax.body_of(line) }
+
   (_, some(sentence)) = line.cut('!') else {
     fail if line.starts_with("$") { Refusal.other_sentence } else { Refusal.no_sentence }
   }
@@ -82,8 +92,15 @@ fn parse_checksum(ending: [u8]) -> Int? {
 }
 
 fn checksum(body: [u8]) -> u8 {
+  claim result == syntax.xor_of(body)
+
   var sum: u8 = 0
-  for byte in body { sum ^= byte }
+  for at, byte in body {
+    invariant sum == syntax.xor_of(body[..at])
+
+    sum ^= byte
+  }
+
   sum
 }
 
@@ -118,10 +135,16 @@ fn parse_digit(field: Str) -> Int? {
 fn parse_ordinal(field: Str) -> Ordinal? { Ordinal.of(try parse_digit(field)) }
 
 fn parse_payload(field: Str) -> List<Sextet>? {
+  claim (result is not none) == syntax.is_payload(field)
+  claim if result is some(sextets) { syntax.is_armored_as(sextets, field) }
+
   if field.is_empty() { return none }
 
   var sextets = List<Sextet>()
-  for character in field.bytes {
+  for at, character in field.bytes {
+    invariant syntax.is_armored_as(sextets, field.bytes[..at])
+    invariant every earlier in 0..at { syntax.is_payload_character(field.bytes[earlier]) }
+
     match character {
       '0'..='W' => sextets.push(character - '0')
       '`'..='w' => sextets.push(character - '`' + 40)

@@ -1,0 +1,70 @@
+// What NMEA 0183 says that a sound line looks like, for the claims on `nmea.parse`. It shares no
+// code with the parser, so that one slip can't change both.
+import ./nmea { Sentence, Sextet }
+
+pub spec fn is_sound(line: [u8]) -> Bool {
+  fields = fields_of(line)
+  has_right_checksum(line)
+    and fields.size == 7
+    and fields[0].size == 5
+    and (fields[0].ends_with("VDM") or fields[0].ends_with("VDO"))
+    and is_digit_in(fields[1], 1, 9)
+    and is_digit_in(fields[2], 1, Int(fields[1][0]) - '0')
+    and (every byte in fields[3] { '0' <= byte <= '9' })
+    and fields[4].size <= 1
+    and (every byte in fields[4] { byte is '0'..='9' | 'A'..='Z' | 'a'..='z' })
+    and is_payload(fields[5])
+    and is_digit_in(fields[6], 0, if fields[2][0] == fields[1][0] { 5 } else { 0 })
+}
+
+pub spec fn is_written_on(line: [u8], sentence: Sentence) -> Bool {
+  fields = fields_of(line)
+  header = sentence.header
+  fields.size == 7
+    and fields[0] == header.key.address.bytes
+    and is_digit_in(fields[1], header.key.count, header.key.count)
+    and is_digit_in(fields[2], header.number, header.number)
+    and fields[3] == header.key.sequence.bytes
+    and fields[4] == header.key.channel.bytes
+    and is_armored_as(sentence.sextets, fields[5])
+    and is_digit_in(fields[6], sentence.fill_bits, sentence.fill_bits)
+}
+
+// The line has one !, and after the next * come two hex digits that match what's between them.
+pub spec fn has_right_checksum(line: [u8]) -> Bool {
+  sentence = line.cut('!').1 else return false
+  ending = sentence.cut('*').1 else return false
+  not sentence.has('!')
+    and ending.size >= 2
+    and digit_of(ending[0]) < 16
+    and digit_of(ending[1]) < 16
+    and 16 * digit_of(ending[0]) + digit_of(ending[1]) == xor_of(body_of(line))
+    and (ending.size == 2 or ending[2] is ',' | ';' | ' ' | '\t' | '\r')
+}
+
+pub spec fn body_of(line: [u8]) -> [u8] { (line.cut('!').1 else []).cut('*').0 }
+
+spec fn fields_of(line: [u8]) -> List<List<u8>> { body_of(line).utf8_lossy().bytes.parts(',') }
+
+pub spec fn xor_of(bytes: [u8]) -> u8 {
+  last = bytes.last() else return 0
+  xor_of(bytes[..bytes.size - 1]) ^ last
+}
+
+spec fn is_digit_in(field: [u8], low: Int, high: Int) -> Bool {
+  field.size == 1 and low <= Int(field[0]) - '0' <= high
+}
+
+pub spec fn is_payload(field: [u8]) -> Bool {
+  field.size > 0 and every character in field { is_payload_character(character) }
+}
+
+pub spec fn is_payload_character(character: u8) -> Bool {
+  48 <= character <= 87 or 96 <= character <= 119
+}
+
+pub spec fn is_armored_as(sextets: [Sextet], field: [u8]) -> Bool {
+  field.size == sextets.size and every at, sextet in sextets {
+    field[at] == sextet + if sextet < 40 { 48 } else { 56 }
+  }
+}
