@@ -11,6 +11,7 @@ pub data Problem { lines: List<Int>, kind: ProblemKind, reason: Text }
 pub type Event = record(Record) | problem(Problem)
 
 pub type Decoder { assembler: Assembler, line_number: Size = 0 }
+  claim @assembler.line == @line_number
 
 pub fn Decoder.new(window: Window) -> Decoder { Decoder { assembler: Assembler.new(window) } }
 

@@ -1,5 +1,8 @@
 // Joins the fragments of long messages. Only its key ties a fragment to its message, so while two
 // messages with the same key are unfinished, nothing with that key is joined.
+part proofs/fragments
+
+import ./history { Heard }
 import ./nmea { Header, Sentence, SetKey }
 import ./payload { Payload }
 
@@ -11,6 +14,10 @@ pub data Fragment { line: Size, sentence: Sentence }
 pub fn Fragment.key(self) -> read SetKey { @sentence.header.key }
 pub fn Fragment.number(self) -> Int { @sentence.header.number }
 fn Fragment.is_last(self) -> Bool { @number() == @key().count }
+
+pub spec fn heard_as(fragment: Fragment) -> Heard {
+  Heard { line: fragment.line, header: fragment.sentence.header, is_sound: true }
+}
 
 // All the fragments of one message. Only this module can make one.
 pub type Whole { pub readonly fragments: List<Fragment> }
@@ -47,24 +54,72 @@ type OpenSet {
 
 fn OpenSet.last_number(self) -> Int { @fragments[@fragments.size - 1].number() }
 
-pub type Assembler {
-  window: Window,
-  open: Map<SetKey, OpenSet> = Map(),
+// For each key that several messages share, a line for each that hasn't ended, oldest first.
+type Contests = Map<SetKey, Deque<Size>>
 
-  // For each key that several messages share, a line for each that hasn't ended, oldest first.
-  contested: Map<SetKey, Deque<Size>> = Map(),
+pub type Assembler {
+  pub readonly window: Window,
+  open: Map<SetKey, OpenSet> = Map(),
+  contested: Contests = Map(),
 
   // The lines that are still in the window, so that `expire` needn't search the maps.
   arrivals: Deque<(Size, SetKey)> = Deque(),
+
+  // The line that's being read, and all that has been passed in.
+  pub readonly line: ProofOnly<Size> = proof_only(0),
+  pub readonly heard: ProofOnly<List<Heard>> = proof_only([]),
 }
   claim every key, set in @open {
     every fragment in set.fragments { fragment.key() == key }
   }
 
-pub fn Assembler.new(window: Window) -> Assembler { Assembler { window } }
+  claim every earlier in @heard { earlier.line <= @line }
+  claim every key, set in @open { set.fragments[0].line <= @line and not @contested.has(key) }
+
+  // No message that began within the window is forgotten before it ends.
+  claim every key: SetKey {
+    every from: Int {
+      if from >= @line - @window {
+        history.unfinished(@heard, key, from, @line + 1)
+          <= tracked(@open.get(key), @contested.get(key), from)
+      }
+    }
+  }
+
+  claim every _, set in @open { is_unrivaled(set.fragments, @heard, @window) }
+
+// No other message could own any of these fragments. Every message with their key that began within
+// the window before them had ended, and since then no other sound fragment has had their key, and
+// no damaged line has read as a beginning with it.
+pub spec fn is_unrivaled(fragments: [Fragment], heard: [Heard], window: Int) -> Bool {
+  first = fragments.first() else return false
+  key = first.sentence.header.key
+  history.unfinished(heard, key, first.line - window, first.line) == 0 and every other in heard {
+    if other.header.key == key and other.line > first.line {
+      if other.is_sound {
+        any fragment in fragments { fragment.line == other.line }
+      } else {
+        other.header.number != 1
+      }
+    }
+  }
+}
+
+pub fn Assembler.new(window: Window) -> Assembler {
+  claim result.window == window and result.line == 0 and result.heard == []
+
+  Assembler { window }
+}
 
 // Returns none if the fragment is kept for later. Call `expire` with its line first.
 pub fn Assembler.add(edit self, take fragment: Fragment) -> Outcome? {
+  proved require fragment.line == @line, every earlier in @heard { earlier.line < @line }
+
+  // What's joined couldn't have been joined in any other way.
+  claim if result is some(:whole(whole)) and whole.fragments.size > 1 {
+    is_unrivaled(whole.fragments, @heard, @window)
+  }
+
   // A long message is joined just when its key isn't contested, and this is the last fragment of a
   // set that has all the others.
   claim (result is some(:whole(_)))
@@ -79,12 +134,18 @@ pub fn Assembler.add(edit self, take fragment: Fragment) -> Outcome? {
     other == (old fragment).key() or @open.get(other) == (old @open).get(other)
   }
 
+  claim @heard == old @heard + [heard_as(old fragment)]
+  claim @line == old @line and @window == old @window
+
+  proof nothing_yet(@heard, @line)
+  @heard = proof_only(@heard + [heard_as(fragment)])
+
   key = copy fragment.key()
   if key.count == 1 { return :whole(Whole { fragments: [fragment] }) }
 
   @arrivals.push_back((fragment.line, key))
   if @contested.has(key) {
-    @follow_contest(key, fragment.number(), fragment.line)
+    follow_contest(edit @contested, key, fragment.number(), fragment.line)
     return :ambiguous([fragment])
   }
 
@@ -96,7 +157,7 @@ pub fn Assembler.add(edit self, take fragment: Fragment) -> Outcome? {
         return :incomplete(set.fragments)
       }
 
-      @begin_contest(key, fragment.line)
+      begin_contest(edit @contested, key, fragment.line)
       return :ambiguous(set.fragments + [fragment])
     }
 
@@ -116,10 +177,19 @@ pub fn Assembler.add(edit self, take fragment: Fragment) -> Outcome? {
 // A damaged line is never joined to anything, but its header can show that an open set's message
 // has ended, or that another with the same key has begun. Call `expire` with its line first.
 pub fn Assembler.note_damaged(edit self, header: Header, line: Size) -> Outcome? {
+  proved require line == @line
+  claim @heard == old @heard + [Heard { line, header, is_sound: false }]
+  claim @line == old @line and @window == old @window
+
+  // A damaged line never completes a message.
+  claim result is not some(:whole(_))
+
+  @heard = proof_only(@heard + [Heard { line, header, is_sound: false }])
+
   key = header.key
   @arrivals.push_back((line, key))
   if @contested.has(key) {
-    @follow_contest(key, header.number, line)
+    follow_contest(edit @contested, key, header.number, line)
     return none
   }
 
@@ -132,26 +202,31 @@ pub fn Assembler.note_damaged(edit self, header: Header, line: Size) -> Outcome?
   // The next ending with this key may belong to the damaged line.
   set = try @open.swap_remove(key)
   if set.has_damaged_ending { return :incomplete(set.fragments) }
-  @begin_contest(key, line)
+  begin_contest(edit @contested, key, line)
   :ambiguous(set.fragments)
 }
 
 // Both messages count from this line, since the next ending may be either one's.
-fn Assembler.begin_contest(edit self, key: SetKey, line: Size) {
-  @contested[key] = Deque.of([line, line])
+fn begin_contest(edit contested: Contests, key: SetKey, line: Size) {
+  contested[key] = Deque.of([line, line])
 }
 
 // An ending is put down to the newest message. If it went to the oldest, one lost fragment would
 // keep a busy key contested to the end of the log.
-fn Assembler.follow_contest(edit self, key: SetKey, number: Int, line: Size) {
-  edit unfinished = @contested.get(key) else panic("the key is contested")
+fn follow_contest(edit contested: Contests, key: SetKey, number: Int, line: Size) {
+  edit unfinished = contested.get(key) else panic("the key is contested")
   if number == 1 { unfinished.push_back(line) }
   if number == key.count { unfinished.pop_back() }
-  if unfinished.is_empty() { _ = @contested.swap_remove(key) }
+  if unfinished.is_empty() { _ = contested.swap_remove(key) }
 }
 
 // Gives up on the sets that a fragment on this line would be too late for, oldest first.
 pub fn Assembler.expire(edit self, line: Size) -> List<List<Fragment>> {
+  proved require line > @line
+  claim @line == line and @heard == old @heard and @window == old @window
+
+  proof nothing_yet(@heard, @line + 1)
+  @line = proof_only(line)
   var expired = List<List<Fragment>>()
   while @arrivals.first() is some((arrived, _)) and line - arrived > @window {
     if @forget_oldest_arrival() is some(fragments) { expired.push(fragments) }
@@ -166,6 +241,8 @@ pub fn Assembler.finish(take self) -> List<List<Fragment>> {
 }
 
 fn Assembler.forget_oldest_arrival(edit self) -> List<Fragment>? {
+  proved require @arrivals.first() is some((arrived, _)) and @line - arrived > @window
+
   (line, key) = try @arrivals.pop_front()
   if edit @contested.get(key) is some(unfinished) {
     while unfinished.first() == line { unfinished.pop_front() }

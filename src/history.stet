@@ -1,0 +1,17 @@
+// States the rules for joining in terms of what a log has held so far. It knows nothing of how the
+// assembler keeps track, so a clash that went unrecorded would break them.
+import ./nmea { Header, SetKey }
+
+// The header of a sound line, or one that could still be read in a damaged line.
+pub data Heard { line: Size, header: Header, is_sound: Bool }
+
+// How many messages with this key begin soundly on the lines `from..to`, and don't end there.
+pub spec fn unfinished(heard: [Heard], key: SetKey, from: Int, to: Int) -> Int {
+  claim result >= 0
+
+  latest = heard.last() else return 0
+  before = unfinished(heard[..heard.size - 1], key, from, to)
+  if latest.header.key != key or not (from <= latest.line < to) { return before }
+  if latest.header.number == key.count { return max(before - 1, 0) }
+  if latest.header.number == 1 and latest.is_sound { before + 1 } else { before }
+}
