@@ -88,6 +88,23 @@ pub type Assembler {
 
   claim every _, set in @open { is_unrivaled(set.fragments, @heard, @window) }
 
+  // Every open set and every doubt has an arrival that will expire it.
+  claim is_queue_of(@arrivals.items(), @heard, @line)
+  claim every key, set in @open { @arrivals.items().has((set.fragments[0].line, key)) }
+  claim every key, lines in @contested { is_queued(lines.items(), key, @arrivals.items()) }
+
+  // A message that has had its key to itself is still being put together.
+  claim every key: SetKey {
+    every from: Int {
+      is_kept(history.since(@heard, key, from), @open.get(key), from, @line, @window)
+    }
+  }
+
+// Whether `expire` has been called with this line.
+pub spec fn Assembler.is_at(self, line: Int) -> Bool {
+  @line == line and every arrival in @arrivals.items() { line - arrival.0 <= @window }
+}
+
 // No other message could own any of these fragments. Every message with their key that began within
 // the window before them had ended, and since then no other sound fragment has had their key, and
 // no damaged line has read as a beginning with it.
@@ -113,11 +130,24 @@ pub fn Assembler.new(window: Window) -> Assembler {
 
 // Returns none if the fragment is kept for later. Call `expire` with its line first.
 pub fn Assembler.add(edit self, take fragment: Fragment) -> Outcome? {
-  proved require fragment.line == @line, every earlier in @heard { earlier.line < @line }
+  proved require @is_at(fragment.line), every earlier in @heard { earlier.line < @line }
 
   // What's joined couldn't have been joined in any other way.
   claim if result is some(:whole(whole)) and whole.fragments.size > 1 {
     is_unrivaled(whole.fragments, @heard, @window)
+  }
+
+  // It arrived within the window.
+  claim if result is some(:whole(whole)) { @line - whole.fragments[0].line <= @window }
+
+  // A message that arrives whole and in order within the window is joined, if nothing else has had
+  // its key since a window before it began.
+  claim every from: Int {
+    run = history.since(@heard, (old fragment).key(), from)
+    if history.is_clean_start(run, from, @line, @window)
+        and run.size == (old fragment).key().count {
+      result is some(:whole(_))
+    }
   }
 
   // A long message is joined just when its key isn't contested, and this is the last fragment of a
@@ -143,6 +173,7 @@ pub fn Assembler.add(edit self, take fragment: Fragment) -> Outcome? {
   key = copy fragment.key()
   if key.count == 1 { return :whole(Whole { fragments: [fragment] }) }
 
+  proof still_queued(@contested, @arrivals.items(), (fragment.line, key))
   @arrivals.push_back((fragment.line, key))
   if @contested.has(key) {
     follow_contest(edit @contested, key, fragment.number(), fragment.line)
@@ -177,9 +208,9 @@ pub fn Assembler.add(edit self, take fragment: Fragment) -> Outcome? {
 // A damaged line is never joined to anything, but its header can show that an open set's message
 // has ended, or that another with the same key has begun. Call `expire` with its line first.
 pub fn Assembler.note_damaged(edit self, header: Header, line: Size) -> Outcome? {
-  proved require line == @line
+  proved require @is_at(line)
   claim @heard == old @heard + [Heard { line, header, is_sound: false }]
-  claim @line == old @line and @window == old @window
+  claim @is_at(line) and @window == old @window
 
   // A damaged line never completes a message.
   claim result is not some(:whole(_))
@@ -187,6 +218,7 @@ pub fn Assembler.note_damaged(edit self, header: Header, line: Size) -> Outcome?
   @heard = proof_only(@heard + [Heard { line, header, is_sound: false }])
 
   key = header.key
+  proof still_queued(@contested, @arrivals.items(), (line, key))
   @arrivals.push_back((line, key))
   if @contested.has(key) {
     follow_contest(edit @contested, key, header.number, line)
@@ -223,7 +255,7 @@ fn follow_contest(edit contested: Contests, key: SetKey, number: Int, line: Size
 // Gives up on the sets that a fragment on this line would be too late for, oldest first.
 pub fn Assembler.expire(edit self, line: Size) -> List<List<Fragment>> {
   proved require line > @line
-  claim @line == line and @heard == old @heard and @window == old @window
+  claim @is_at(line) and @heard == old @heard and @window == old @window
 
   proof nothing_yet(@heard, @line + 1)
   @line = proof_only(line)
@@ -243,12 +275,27 @@ pub fn Assembler.finish(take self) -> List<List<Fragment>> {
 fn Assembler.forget_oldest_arrival(edit self) -> List<Fragment>? {
   proved require @arrivals.first() is some((arrived, _)) and @line - arrived > @window
 
+  proof rest_of_queue(@arrivals.items())
   (line, key) = try @arrivals.pop_front()
   if edit @contested.get(key) is some(unfinished) {
-    while unfinished.first() == line { unfinished.pop_front() }
+    forget_doubts(edit unfinished, line)
     if unfinished.is_empty() { _ = @contested.swap_remove(key) }
   }
 
   if (try @open.get(key)).fragments[0].line != line { return none }
   (try @open.swap_remove(key)).fragments
+}
+
+fn forget_doubts(edit unfinished: Deque<Size>, line: Size) {
+  proved require is_rising(unfinished.items()), every doubt in unfinished { doubt >= line }
+  claim is_rising(unfinished.items())
+  claim every doubt in unfinished { doubt > line and (old unfinished).items().has(doubt) }
+  claim every from: Int {
+    if from > line {
+      unfinished.items().count(doubt => doubt >= from)
+        == (old unfinished).items().count(doubt => doubt >= from)
+    }
+  }
+
+  while unfinished.first() == line { unfinished.pop_front() }
 }

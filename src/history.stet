@@ -15,3 +15,17 @@ pub spec fn unfinished(heard: [Heard], key: SetKey, from: Int, to: Int) -> Int {
   if latest.header.number == key.count { return max(before - 1, 0) }
   if latest.header.number == 1 and latest.is_sound { before + 1 } else { before }
 }
+
+// Everything with this key, from a line on.
+pub spec fn since(heard: [Heard], key: SetKey, from: Int) -> [Heard] {
+  heard.filter(other => other.header.key == key and other.line >= from)
+}
+
+// Whether these are a message's first fragments, all sound and in order. `from` is at least a
+// window before the first, and `now` is no more than a window after it.
+pub spec fn is_clean_start(run: [Heard], from: Int, now: Int, window: Int) -> Bool {
+  run.size > 0
+    and from <= run[0].line - window
+    and now <= run[0].line + window
+    and every at, fragment in run { fragment.is_sound and fragment.header.number == at + 1 }
+}

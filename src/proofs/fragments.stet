@@ -21,3 +21,45 @@ proof fn nothing_yet(heard: [Heard], line: Int) {
     }
   }
 }
+
+spec fn is_queue_of(arrivals: [(Size, SetKey)], heard: [Heard], now: Int) -> Bool {
+  (every later in 0..arrivals.size {
+    every earlier in 0..later { arrivals[earlier].0 <= arrivals[later].0 }
+  })
+    and every arrival in arrivals {
+      arrival.0 <= now
+        and any other in heard { other.line == arrival.0 and other.header.key == arrival.1 }
+    }
+}
+
+spec fn is_rising(lines: [Size]) -> Bool {
+  every later in 0..lines.size {
+    every earlier in 0..later { lines[earlier] <= lines[later] }
+  }
+}
+
+spec fn is_queued(lines: [Size], key: SetKey, arrivals: [(Size, SetKey)]) -> Bool {
+  lines.size > 0 and is_rising(lines) and every line in lines { arrivals.has((line, key)) }
+}
+
+proof fn still_queued(contested: Contests, arrivals: [(Size, SetKey)], next: (Size, SetKey)) {
+  require every key, lines in contested { is_queued(lines.items(), key, arrivals) }
+  claim every key, lines in contested { is_queued(lines.items(), key, arrivals + [next]) }
+  claim (arrivals + [next]).has(next)
+}
+
+proof fn rest_of_queue(arrivals: [(Size, SetKey)]) {
+  require arrivals.size > 0
+  claim every arrival in arrivals { arrival == arrivals[0] or arrivals[1..].has(arrival) }
+}
+
+spec fn is_kept(run: [Heard], open: OpenSet?, from: Int, now: Int, window: Int) -> Bool {
+  if history.is_clean_start(run, from, now, window) and run.size < run[0].header.key.count {
+    open is some(set)
+      and set.fragments.size == run.size
+      and set.last_number() == run.size
+      and set.fragments[0].line == run[0].line
+  } else {
+    true
+  }
+}
