@@ -39,6 +39,18 @@ pub fn Whole.payload(self) -> Payload {
 
 pub type Outcome = whole(Whole) | incomplete(List<Fragment>) | ambiguous(List<Fragment>)
 
+pub spec fn fragments_in(outcome: Outcome?) -> [Fragment] {
+  match outcome {
+    some(:whole(whole)) => whole.fragments
+    some(:incomplete(fragments)) | some(:ambiguous(fragments)) => fragments
+    none => []
+  }
+}
+
+pub spec fn count_on_line(fragments: [Fragment], line: Int) -> Int {
+  fragments.count(fragment => fragment.line == line)
+}
+
 // Fragments with one key, whose numbers rise and haven't reached the last.
 type OpenSet {
   fragments: List<Fragment>,
@@ -100,6 +112,11 @@ pub type Assembler {
     }
   }
 
+// How many fragments from this line are waiting for the rest of their message.
+pub spec fn Assembler.waiting(self, line: Int) -> Int {
+  @open.values().sum(set => count_on_line(set.fragments, line))
+}
+
 // Whether `expire` has been called with this line.
 pub spec fn Assembler.is_at(self, line: Int) -> Bool {
   @line == line and every arrival in @arrivals.items() { line - arrival.0 <= @window }
@@ -124,6 +141,7 @@ pub spec fn is_unrivaled(fragments: [Fragment], heard: [Heard], window: Int) -> 
 
 pub fn Assembler.new(window: Window) -> Assembler {
   claim result.window == window and result.line == 0 and result.heard == []
+  claim every line: Int { result.waiting(line) == 0 }
 
   Assembler { window }
 }
@@ -162,6 +180,12 @@ pub fn Assembler.add(edit self, take fragment: Fragment) -> Outcome? {
   // Traffic with one key never disturbs the set of another.
   claim every other: SetKey {
     other == (old fragment).key() or @open.get(other) == (old @open).get(other)
+  }
+
+  // No fragment is lost or repeated.
+  claim every line: Int {
+    count_on_line(fragments_in(result), line) + @waiting(line)
+      == (old self).waiting(line) + count_on_line([old fragment], line)
   }
 
   claim @heard == old @heard + [heard_as(old fragment)]
@@ -215,6 +239,11 @@ pub fn Assembler.note_damaged(edit self, header: Header, line: Size) -> Outcome?
   // A damaged line never completes a message.
   claim result is not some(:whole(_))
 
+  claim every any_line: Int {
+    count_on_line(fragments_in(result), any_line) + @waiting(any_line)
+      == (old self).waiting(any_line)
+  }
+
   @heard = proof_only(@heard + [Heard { line, header, is_sound: false }])
 
   key = header.key
@@ -256,11 +285,20 @@ fn follow_contest(edit contested: Contests, key: SetKey, number: Int, line: Size
 pub fn Assembler.expire(edit self, line: Size) -> List<List<Fragment>> {
   proved require line > @line
   claim @is_at(line) and @heard == old @heard and @window == old @window
+  claim every any_line: Int {
+    result.sum(set => count_on_line(set, any_line)) + @waiting(any_line)
+      == (old self).waiting(any_line)
+  }
 
   proof nothing_yet(@heard, @line + 1)
   @line = proof_only(line)
   var expired = List<List<Fragment>>()
   while @arrivals.first() is some((arrived, _)) and line - arrived > @window {
+    invariant every any_line: Int {
+      expired.sum(set => count_on_line(set, any_line)) + @waiting(any_line)
+        == (old self).waiting(any_line)
+    }
+
     if @forget_oldest_arrival() is some(fragments) { expired.push(fragments) }
   }
 
@@ -269,11 +307,18 @@ pub fn Assembler.expire(edit self, line: Size) -> List<List<Fragment>> {
 
 // Gives up on every set that's left at the end of a log, oldest first.
 pub fn Assembler.finish(take self) -> List<List<Fragment>> {
+  claim every line: Int {
+    result.sum(set => count_on_line(set, line)) == (old self).waiting(line)
+  }
+
   @open.values().map(set => set.fragments).sorted_by(fragments => fragments[0].line)
 }
 
 fn Assembler.forget_oldest_arrival(edit self) -> List<Fragment>? {
   proved require @arrivals.first() is some((arrived, _)) and @line - arrived > @window
+  claim every line: Int {
+    count_on_line(result else [], line) + @waiting(line) == (old self).waiting(line)
+  }
 
   proof rest_of_queue(@arrivals.items())
   (line, key) = try @arrivals.pop_front()
