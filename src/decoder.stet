@@ -1,7 +1,10 @@
 // Turns the lines of one log into records and problems. It uses no ports.
 import ./fragments { Assembler, Fragment, Outcome, Whole, Window, count_on_line, fragments_in }
+import ./history { Heard }
 import ./messages { Message }
-import ./nmea
+import ./nmea { Header }
+import ./provenance { is_from, is_joined, is_verdict_on, lines_in, mentions, mentions_due }
+import ./syntax
 
 pub data Record { lines: List<Int>, channel: Text, message: Message }
 
@@ -9,23 +12,6 @@ pub type ProblemKind = damaged | incomplete | ambiguous | unsupported
 pub data Problem { lines: List<Int>, kind: ProblemKind, reason: Text }
 
 pub type Event = record(Record) | problem(Problem)
-
-// How many times some records and reports name a line.
-spec fn mentions(events: [Event], line: Int) -> Int {
-  events.sum(event => lines_in(event).count_of(line))
-}
-
-spec fn lines_in(event: Event) -> [Int] {
-  match event {
-    :record(record) => record.lines
-    :problem(problem) => problem.lines
-  }
-}
-
-// A line of the log that isn't blank should be named once, and any other number never.
-spec fn mentions_due(log: [List<u8>], line: Int) -> Int {
-  if 1 <= line <= log.size and log[line - 1].trim().size > 0 { 1 } else { 0 }
-}
 
 pub type Decoder {
   assembler: Assembler,
@@ -40,8 +26,13 @@ pub type Decoder {
     mentions(@returned, line) + @assembler.waiting(line) == mentions_due(@log, line)
   }
 
+  claim every held: Fragment {
+    if @assembler.holds(held) { is_from(@log, held) }
+  }
+
 pub fn Decoder.new(window: Window) -> Decoder {
   claim result.log == [] and result.returned == []
+  claim result.assembler.window == window and result.assembler.heard == []
 
   Decoder { assembler: Assembler.new(window) }
 }
@@ -49,9 +40,43 @@ pub fn Decoder.new(window: Window) -> Decoder {
 pub fn Decoder.read_line(edit self, line: [u8]) -> List<Event> {
   claim @log == old @log + [line] and @returned == old @returned + result
 
-  @line_number += 1
-  events = events_at(edit @assembler, line, @line_number)
+  // A record is only ever the true reading of a whole message, from sound lines.
+  claim every event in result {
+    if event is :record(_) { is_joined(event, @log, @assembler.heard, @assembler.window) }
+  }
+
+  // Whatever else the log holds, a message that has its key to itself is put together and read.
+  claim if nmea.parse(line) returns sentence {
+    if history.is_complete(@assembler.heard, sentence.header.key, @line_number, @assembler.window) {
+      result.last() is some(event) and is_joined(event, @log, @assembler.heard, @assembler.window)
+    }
+  }
+
+  // The history that those claims go by has every header that can be read, and nothing else.
+  claim if line.trim().size == 0 { @assembler.heard == old @assembler.heard }
+  claim if nmea.parse(line) returns sentence {
+    @assembler.heard
+      == old @assembler.heard
+        + [Heard { line: @line_number, header: sentence.header, is_sound: true }]
+  }
+
+  claim if line.trim().size > 0
+      and not syntax.is_sound(line)
+      and nmea.legible_headers(line) returns headers {
+    @assembler.heard == old @assembler.heard + history.damaged(headers, @line_number)
+  }
+
+  claim @assembler.window == old @assembler.window
+
+  proof provenance.still_from(@log, line)
   @log = proof_only(@log + [line])
+
+  @line_number += 1
+  var events = all_incomplete(@assembler.expire(@line_number))
+  if not line.trim().is_empty() {
+    read_sentence(edit @assembler, line, @line_number, edit events)
+  }
+
   @returned = proof_only(@returned + events)
   events
 }
@@ -66,39 +91,47 @@ pub fn Decoder.finish(take self) -> List<Event> {
   all_incomplete(@assembler.finish())
 }
 
-fn events_at(edit assembler: Assembler, line: [u8], number: Size) -> List<Event> {
-  proved require number > assembler.line
-  claim assembler.line == number
-  claim every any_line: Int {
-    mentions(result, any_line) + assembler.waiting(any_line)
-      == (old assembler).waiting(any_line)
-        + (if any_line == number and line.trim().size > 0 { 1 } else { 0 })
-  }
-
-  var events = all_incomplete(assembler.expire(number))
-  if line.trim().is_empty() { return events }
-
+inline fn read_sentence(
+  edit assembler: Assembler,
+  line: [u8],
+  number: Size,
+  edit events: List<Event>,
+) {
   sentence = nmea.parse(line) catch refusal {
     kind: ProblemKind = if refusal is :other_sentence { :unsupported } else { :damaged }
     events.push(:problem(Problem { lines: [number], kind, reason: refusal.message }))
-    for header in nmea.legible_headers(line) {
-      invariant assembler.is_at(number)
-      invariant every any_line: Int {
-        mentions(events, any_line) + assembler.waiting(any_line)
-          == (old assembler).waiting(any_line) + (if any_line == number { 1 } else { 0 })
-      }
-
-      if assembler.note_damaged(header, number) is some(outcome) { events.push(event_for(outcome)) }
-    }
-
-    return events
+    return note_headers(edit assembler, nmea.legible_headers(line), number, edit events)
   }
 
   if assembler.add(Fragment { line: number, sentence }) is some(outcome) {
     events.push(event_for(outcome))
   }
+}
 
-  events
+fn note_headers(
+  edit assembler: Assembler,
+  headers: [Header],
+  number: Size,
+  edit events: List<Event>,
+) {
+  proved require assembler.is_at(number), every event in events { event is :problem(_) }
+  claim assembler.is_at(number) and assembler.window == old assembler.window
+  claim assembler.heard == old assembler.heard + history.damaged(headers, number)
+  claim every held: Fragment {
+    if assembler.holds(held) { (old assembler).holds(held) }
+  }
+
+  claim every event in events { event is :problem(_) }
+  claim every line: Int {
+    mentions(events, line) + assembler.waiting(line)
+      == mentions(old events, line) + (old assembler).waiting(line)
+  }
+
+  for at, header in headers {
+    invariant assembler.heard == old assembler.heard + history.damaged(headers[..at], number)
+
+    if assembler.note_damaged(header, number) is some(outcome) { events.push(event_for(outcome)) }
+  }
 }
 
 fn all_incomplete(sets: [List<Fragment>]) -> List<Event> {
@@ -110,6 +143,7 @@ fn all_incomplete(sets: [List<Fragment>]) -> List<Event> {
 }
 
 fn event_for(outcome: Outcome) -> Event {
+  claim if outcome is :whole(whole) { is_verdict_on(result, whole) } else { result is :problem(_) }
   claim every line: Int {
     lines_in(result).count_of(line) == count_on_line(fragments_in(outcome), line)
   }

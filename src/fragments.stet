@@ -30,7 +30,15 @@ pub type Whole { pub readonly fragments: List<Fragment> }
       and @fragments[at].sentence.header.number == at + 1
   }
 
+pub spec fn is_payload_of(payload: Payload, fragments: [Fragment]) -> Bool {
+  fragments.last() is some(last)
+    and payload.sextets == fragments.flat_map(fragment => fragment.sentence.sextets)
+    and payload.fill_bits == last.sentence.fill_bits
+}
+
 pub fn Whole.payload(self) -> Payload {
+  claim is_payload_of(result, @fragments)
+
   Payload {
     sextets: @fragments.flat_map(fragment => fragment.sentence.sextets),
     fill_bits: @fragments[@fragments.size - 1].sentence.fill_bits,
@@ -117,6 +125,10 @@ pub spec fn Assembler.waiting(self, line: Int) -> Int {
   @open.values().sum(set => count_on_line(set.fragments, line))
 }
 
+pub spec fn Assembler.holds(self, fragment: Fragment) -> Bool {
+  @open.get(fragment.key()) is some(set) and set.fragments.has(fragment)
+}
+
 // Whether `expire` has been called with this line.
 pub spec fn Assembler.is_at(self, line: Int) -> Bool {
   @line == line and every arrival in @arrivals.items() { line - arrival.0 <= @window }
@@ -142,6 +154,7 @@ pub spec fn is_unrivaled(fragments: [Fragment], heard: [Heard], window: Int) -> 
 pub fn Assembler.new(window: Window) -> Assembler {
   claim result.window == window and result.line == 0 and result.heard == []
   claim every line: Int { result.waiting(line) == 0 }
+  claim every fragment: Fragment { not result.holds(fragment) }
 
   Assembler { window }
 }
@@ -160,12 +173,8 @@ pub fn Assembler.add(edit self, take fragment: Fragment) -> Outcome? {
 
   // A message that arrives whole and in order within the window is joined, if nothing else has had
   // its key since a window before it began.
-  claim every from: Int {
-    run = history.since(@heard, (old fragment).key(), from)
-    if history.is_clean_start(run, from, @line, @window)
-        and run.size == (old fragment).key().count {
-      result is some(:whole(_))
-    }
+  claim if history.is_complete(@heard, (old fragment).key(), @line, @window) {
+    result is some(:whole(_))
   }
 
   // A long message is joined just when its key isn't contested, and this is the last fragment of a
@@ -186,6 +195,16 @@ pub fn Assembler.add(edit self, take fragment: Fragment) -> Outcome? {
   claim every line: Int {
     count_on_line(fragments_in(result), line) + @waiting(line)
       == (old self).waiting(line) + count_on_line([old fragment], line)
+  }
+
+  // No fragment is made up or altered.
+  claim every held: Fragment {
+    if @holds(held) { held == old fragment or (old self).holds(held) }
+  }
+
+  claim if result is some(:whole(whole)) {
+    whole.fragments.last() == old fragment
+      and every part in whole.fragments { part == old fragment or (old self).holds(part) }
   }
 
   claim @heard == old @heard + [heard_as(old fragment)]
@@ -239,6 +258,10 @@ pub fn Assembler.note_damaged(edit self, header: Header, line: Size) -> Outcome?
   // A damaged line never completes a message.
   claim result is not some(:whole(_))
 
+  claim every held: Fragment {
+    if @holds(held) { (old self).holds(held) }
+  }
+
   claim every any_line: Int {
     count_on_line(fragments_in(result), any_line) + @waiting(any_line)
       == (old self).waiting(any_line)
@@ -285,6 +308,10 @@ fn follow_contest(edit contested: Contests, key: SetKey, number: Int, line: Size
 pub fn Assembler.expire(edit self, line: Size) -> List<List<Fragment>> {
   proved require line > @line
   claim @is_at(line) and @heard == old @heard and @window == old @window
+  claim every held: Fragment {
+    if @holds(held) { (old self).holds(held) }
+  }
+
   claim every any_line: Int {
     result.sum(set => count_on_line(set, any_line)) + @waiting(any_line)
       == (old self).waiting(any_line)
@@ -294,6 +321,10 @@ pub fn Assembler.expire(edit self, line: Size) -> List<List<Fragment>> {
   @line = proof_only(line)
   var expired = List<List<Fragment>>()
   while @arrivals.first() is some((arrived, _)) and line - arrived > @window {
+    invariant every held: Fragment {
+      if @holds(held) { (old self).holds(held) }
+    }
+
     invariant every any_line: Int {
       expired.sum(set => count_on_line(set, any_line)) + @waiting(any_line)
         == (old self).waiting(any_line)
@@ -316,6 +347,10 @@ pub fn Assembler.finish(take self) -> List<List<Fragment>> {
 
 fn Assembler.forget_oldest_arrival(edit self) -> List<Fragment>? {
   proved require @arrivals.first() is some((arrived, _)) and @line - arrived > @window
+  claim every held: Fragment {
+    if @holds(held) { (old self).holds(held) }
+  }
+
   claim every line: Int {
     count_on_line(result else [], line) + @waiting(line) == (old self).waiting(line)
   }

@@ -5,6 +5,10 @@ import ./nmea { Header, SetKey }
 // The header of a sound line, or one that could still be read in a damaged line.
 pub data Heard { line: Size, header: Header, is_sound: Bool }
 
+pub spec fn damaged(headers: [Header], line: Size) -> [Heard] {
+  headers.map(header => Heard { line, header, is_sound: false })
+}
+
 // How many messages with this key begin soundly on the lines `from..to`, and don't end there.
 pub spec fn unfinished(heard: [Heard], key: SetKey, from: Int, to: Int) -> Int {
   claim result >= 0
@@ -28,4 +32,13 @@ pub spec fn is_clean_start(run: [Heard], from: Int, now: Int, window: Int) -> Bo
     and from <= run[0].line - window
     and now <= run[0].line + window
     and every at, fragment in run { fragment.is_sound and fragment.header.number == at + 1 }
+}
+
+// Whether a message has one fragment, or else all of its fragments have come in order within the
+// window, and nothing else has had its key since a window before the first.
+pub spec fn is_complete(heard: [Heard], key: SetKey, now: Int, window: Int) -> Bool {
+  key.count == 1 or any from: Int {
+    run = since(heard, key, from)
+    is_clean_start(run, from, now, window) and run.size == key.count
+  }
 }

@@ -31,11 +31,7 @@ pub fn decode(payload: Payload) -> Message {
 
   // Each value is what the ship sent, and is unknown just if its code is unavailable or
   // meaningless, or the message doesn't carry it.
-  claim if succeeds { result.message_type == standard.message_type(payload) }
-  claim if succeeds { standard.is_sender(result.mmsi, payload) }
-  claim if succeeds { standard.is_position(result.position, payload) }
-  claim if succeeds { standard.is_ship(result.ship, payload) }
-  claim if succeeds { standard.is_voyage(result.voyage, payload) }
+  claim if succeeds { standard.is_decoding(result, payload) }
 
   bits = payload.bit_count()
   if bits < header_bits { fail Undecoded.too_short(bits) }

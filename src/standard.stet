@@ -1,6 +1,7 @@
 // What ITU-R M.1371 says that each message holds, for the claims on `messages.decode`. It shares no
 // code and no numbers with the decoders or their table of fields, so that one slip can't change
 // both.
+import ./messages { Message }
 import ./payload { Payload, is_text_at, number_at, signed_number_at }
 import ./positions { Degrees, Position, Status, Tenths }
 import ./ships { Dimensions, Ship, ShipType }
@@ -10,7 +11,7 @@ spec fn code_at(payload: Payload, at: Int, width: Int) -> Int {
   number_at(payload.sextets, at, width)
 }
 
-pub spec fn message_type(payload: Payload) -> Int { code_at(payload, 0, 6) }
+spec fn message_type(payload: Payload) -> Int { code_at(payload, 0, 6) }
 
 // Up to five bits more are taken as padding.
 pub spec fn has_standard_length(payload: Payload) -> Bool {
@@ -29,11 +30,21 @@ pub spec fn has_standard_length(payload: Payload) -> Bool {
   }
 }
 
-pub spec fn is_sender(mmsi: Int?, payload: Payload) -> Bool {
+pub spec fn is_decoding(message: Message, payload: Payload) -> Bool {
+  opaque
+
+  message.message_type == message_type(payload)
+    and is_sender(message.mmsi, payload)
+    and is_position(message.position, payload)
+    and is_ship(message.ship, payload)
+    and is_voyage(message.voyage, payload)
+}
+
+spec fn is_sender(mmsi: Int?, payload: Payload) -> Bool {
   is_whole_number(mmsi, code_at(payload, 8, 30), 1, 999_999_999)
 }
 
-pub spec fn is_position(value: Position?, payload: Payload) -> Bool {
+spec fn is_position(value: Position?, payload: Payload) -> Bool {
   match message_type(payload) {
     1 | 2 | 3 => value is some(position) and is_class_a_position(position, payload)
     18 | 19 => value is some(position) and is_class_b_position(position, payload)
@@ -124,7 +135,7 @@ spec fn has_time_stamp(position: Position, code: Int) -> Bool {
     and (position.fix_mode is some(:inoperative)) == (code == 63)
 }
 
-pub spec fn is_voyage(value: Voyage?, payload: Payload) -> Bool {
+spec fn is_voyage(value: Voyage?, payload: Payload) -> Bool {
   if message_type(payload) != 5 { return value is none }
   voyage = value else return false
   draught_tenths = voyage.draught_meters.map(meters => meters.units)
@@ -136,7 +147,7 @@ pub spec fn is_voyage(value: Voyage?, payload: Payload) -> Bool {
     and is_text_at(voyage.destination, payload.sextets, 302, 20)
 }
 
-pub spec fn is_ship(value: Ship?, payload: Payload) -> Bool {
+spec fn is_ship(value: Ship?, payload: Payload) -> Bool {
   match message_type(payload) {
     5 => value is some(ship) and is_class_a_ship(ship, payload)
     19 => value is some(ship) and is_class_b_ship(ship, payload)

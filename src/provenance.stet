@@ -1,0 +1,66 @@
+// Ties records and reports to the lines that they came from, for the claims on the decoder.
+import ./decoder { Event }
+import ./fragments { Fragment, Whole }
+import ./history { Heard }
+import ./payload { Payload }
+import ./standard
+import ./syntax
+
+// How many times some records and reports name a line.
+pub spec fn mentions(events: [Event], line: Int) -> Int {
+  events.sum(event => lines_in(event).count_of(line))
+}
+
+pub spec fn lines_in(event: Event) -> [Int] {
+  match event {
+    :record(record) => record.lines
+    :problem(problem) => problem.lines
+  }
+}
+
+// A line of the log that isn't blank should be named once, and any other number never.
+pub spec fn mentions_due(log: [List<u8>], line: Int) -> Int {
+  if 1 <= line <= log.size and log[line - 1].trim().size > 0 { 1 } else { 0 }
+}
+
+// Whether a fragment is just what a sound line of the log says.
+pub spec fn is_from(log: [List<u8>], fragment: Fragment) -> Bool {
+  opaque
+
+  log.get(fragment.line - 1) is some(line)
+    and syntax.is_sound(line)
+    and syntax.is_written_on(line, fragment.sentence)
+}
+
+// Whether an event is a whole message's record, or a report that its type or length rules one out.
+pub spec fn is_verdict_on(event: Event, whole: Whole) -> Bool {
+  opaque
+
+  lines_in(event) == whole.fragments.map(fragment => Int(fragment.line)) and any payload: Payload {
+    fragments.is_payload_of(payload, whole.fragments)
+      and (event is :record(_)) == standard.has_standard_length(payload)
+      and if event is :record(record) {
+        standard.is_decoding(record.message, payload)
+          and record.channel == whole.fragments[0].key().channel
+      }
+  }
+}
+
+// Whether an event is the verdict on a message that ends on the log's last line. Its lines are all
+// sound and within the window, and no other message could own any of them.
+pub spec fn is_joined(event: Event, log: [List<u8>], heard: [Heard], window: Int) -> Bool {
+  any whole: Whole {
+    parts = whole.fragments
+    is_verdict_on(event, whole)
+      and (every part in parts { is_from(log, part) })
+      and parts[parts.size - 1].line == log.size
+      and log.size - parts[0].line <= window
+      and (parts.size == 1 or fragments.is_unrivaled(parts, heard, window))
+  }
+}
+
+pub proof fn still_from(log: [List<u8>], line: [u8]) {
+  claim every fragment: Fragment {
+    if is_from(log, fragment) { is_from(log + [line], fragment) }
+  }
+}
