@@ -1,12 +1,14 @@
 // Turns the lines of one log into records and problems. It uses no ports.
-import ./fragments { Assembler, Fragment, Outcome, Whole, Window, count_on_line, fragments_in }
+import ./fragments {
+  Assembler, Fragment, Fragments, Outcome, Whole, Window, count_on_line, fragments_in,
+}
 import ./history { Heard }
 import ./messages { Message }
 import ./nmea { Header }
 import ./provenance { is_from, is_joined, is_verdict_on, lines_in, mentions, mentions_due }
 import ./syntax
 
-pub data Record { lines: List<Int>, channel: Text, message: Message }
+pub data Record { lines: List<Int>, channel: Text, message: Message } where lines.size > 0
 
 pub type ProblemKind = damaged | incomplete | ambiguous | unsupported
 pub data Problem { lines: List<Int>, kind: ProblemKind, reason: Text }
@@ -134,7 +136,7 @@ fn note_headers(
   }
 }
 
-fn all_incomplete(sets: [List<Fragment>]) -> List<Event> {
+fn all_incomplete(sets: [Fragments]) -> List<Event> {
   claim every line: Int {
     mentions(result, line) == sets.sum(set => count_on_line(set, line))
   }
@@ -161,11 +163,11 @@ fn decode(whole: Whole) -> Event {
   :record(Record { lines, channel: whole.fragments[0].key().channel, message })
 }
 
-fn incomplete(set: [Fragment]) -> Event {
+fn incomplete(set: Fragments) -> Event {
   :problem(Problem { lines: lines_of(set), kind: :incomplete, reason: "only {describe(set)}" })
 }
 
-fn ambiguous(set: [Fragment]) -> Event {
+fn ambiguous(set: Fragments) -> Event {
   reason = "more than one message could own {describe(set)}"
   :problem(Problem { lines: lines_of(set), kind: :ambiguous, reason })
 }
@@ -178,7 +180,7 @@ fn lines_of(set: [Fragment]) -> List<Int> {
 }
 
 // For example, "fragments 1, 3 of 3 (channel A, sequence 7)".
-fn describe(set: [Fragment]) -> Text {
+fn describe(set: Fragments) -> Text {
   key = set[0].key()
   noun = if set.size == 1 { "fragment" } else { "fragments" }
   numbers = set.map(fragment => "{fragment.number()}").join(", ")

@@ -45,7 +45,9 @@ pub fn Whole.payload(self) -> Payload {
   }
 }
 
-pub type Outcome = whole(Whole) | incomplete(List<Fragment>) | ambiguous(List<Fragment>)
+pub type Fragments = List<Fragment> where it.size > 0
+
+pub type Outcome = whole(Whole) | incomplete(Fragments) | ambiguous(Fragments)
 
 pub spec fn fragments_in(outcome: Outcome?) -> [Fragment] {
   match outcome {
@@ -61,10 +63,9 @@ pub spec fn count_on_line(fragments: [Fragment], line: Int) -> Int {
 
 // Fragments with one key, whose numbers rise and haven't reached the last.
 type OpenSet {
-  fragments: List<Fragment>,
+  fragments: Fragments,
   has_damaged_ending: Bool = false,  // so the next message with its key doesn't clash with it
 }
-  claim @fragments.size >= 1
   claim every at in 0..@fragments.size {
     at + 1 <= @fragments[at].number()
       and @fragments[at].number() + (@fragments.size - 1 - at)
@@ -211,6 +212,10 @@ pub fn Assembler.add(edit self, take fragment: Fragment) -> Outcome? {
   claim @line == old @line and @window == old @window
 
   proof nothing_yet(@heard, @line)
+
+  // These two steps aren't essential, but they make the search for a proof much shorter.
+  proof runs_after(@heard, heard_as(fragment), @window)
+  proof quiet_key(@arrivals.items(), @heard, fragment.key(), @line, @window)
   @heard = proof_only(@heard + [heard_as(fragment)])
 
   key = copy fragment.key()
@@ -267,6 +272,7 @@ pub fn Assembler.note_damaged(edit self, header: Header, line: Size) -> Outcome?
       == (old self).waiting(any_line)
   }
 
+  proof runs_after(@heard, Heard { line, header, is_sound: false }, @window)
   @heard = proof_only(@heard + [Heard { line, header, is_sound: false }])
 
   key = header.key
@@ -298,6 +304,8 @@ fn begin_contest(edit contested: Contests, key: SetKey, line: Size) {
 // An ending is put down to the newest message. If it went to the oldest, one lost fragment would
 // keep a busy key contested to the end of the log.
 fn follow_contest(edit contested: Contests, key: SetKey, number: Int, line: Size) {
+  proved require contested.has(key)
+
   edit unfinished = contested.get(key) else panic("the key is contested")
   if number == 1 { unfinished.push_back(line) }
   if number == key.count { unfinished.pop_back() }
@@ -305,7 +313,7 @@ fn follow_contest(edit contested: Contests, key: SetKey, number: Int, line: Size
 }
 
 // Gives up on the sets that a fragment on this line would be too late for, oldest first.
-pub fn Assembler.expire(edit self, line: Size) -> List<List<Fragment>> {
+pub fn Assembler.expire(edit self, line: Size) -> List<Fragments> {
   proved require line > @line
   claim @is_at(line) and @heard == old @heard and @window == old @window
   claim every held: Fragment {
@@ -319,7 +327,7 @@ pub fn Assembler.expire(edit self, line: Size) -> List<List<Fragment>> {
 
   proof nothing_yet(@heard, @line + 1)
   @line = proof_only(line)
-  var expired = List<List<Fragment>>()
+  var expired = List<Fragments>()
   while @arrivals.first() is some((arrived, _)) and line - arrived > @window {
     invariant every held: Fragment {
       if @holds(held) { (old self).holds(held) }
@@ -337,7 +345,7 @@ pub fn Assembler.expire(edit self, line: Size) -> List<List<Fragment>> {
 }
 
 // Gives up on every set that's left at the end of a log, oldest first.
-pub fn Assembler.finish(take self) -> List<List<Fragment>> {
+pub fn Assembler.finish(take self) -> List<Fragments> {
   claim every line: Int {
     result.sum(set => count_on_line(set, line)) == (old self).waiting(line)
   }
@@ -345,7 +353,7 @@ pub fn Assembler.finish(take self) -> List<List<Fragment>> {
   @open.values().map(set => set.fragments).sorted_by(fragments => fragments[0].line)
 }
 
-fn Assembler.forget_oldest_arrival(edit self) -> List<Fragment>? {
+fn Assembler.forget_oldest_arrival(edit self) -> Fragments? {
   proved require @arrivals.first() is some((arrived, _)) and @line - arrived > @window
   claim every held: Fragment {
     if @holds(held) { (old self).holds(held) }

@@ -2,6 +2,10 @@
 //
 // Prints a line of JSON for each message in the logs, and then one for each vessel. What can't be
 // decoded is reported on standard error.
+
+// A crash on one line would lose all the lines after it. This covers the imported modules too.
+must only panic explicitly
+
 import cli
 import io
 import system

@@ -63,3 +63,33 @@ spec fn is_kept(run: [Heard], open: OpenSet?, from: Int, now: Int, window: Int) 
     true
   }
 }
+
+// An arrival lengthens its own key's runs, and a run that's clean with it was clean without it.
+proof fn runs_after(heard: [Heard], arrival: Heard, window: Int) {
+  claim every key: SetKey {
+    every from: Int {
+      before = history.since(heard, key, from)
+      after = history.since(heard + [arrival], key, from)
+      if key == arrival.header.key and from <= arrival.line {
+        after == before + [arrival]
+          and if history.is_clean_start(after, from, arrival.line, window) {
+            arrival.is_sound
+              and arrival.header.number == before.size + 1
+              and (before.size == 0 or history.is_clean_start(before, from, arrival.line, window))
+          }
+      } else {
+        after == before
+      }
+    }
+  }
+}
+
+// The queue has no key that hasn't been heard within the window.
+proof fn quiet_key(arrivals: [(Size, SetKey)], heard: [Heard], key: SetKey, now: Int, window: Int) {
+  require is_queue_of(arrivals, heard, now), every arrival in arrivals { now - arrival.0 <= window }
+  claim every from: Int {
+    if from <= now - window and history.since(heard, key, from).size == 0 {
+      every arrival in arrivals { arrival.1 != key }
+    }
+  }
+}
