@@ -136,8 +136,9 @@ pub spec fn Assembler.is_at(self, line: Int) -> Bool {
 }
 
 // No other message could own any of these fragments. Every message with their key that began within
-// the window before them had ended, and since then no other sound fragment has had their key, and
-// no damaged line has read as a beginning with it.
+// the window before them had been followed by one more ending, sound or damaged. Since they
+// began, no other sound fragment has had their key, and no damaged line has read as a beginning
+// with it.
 pub spec fn is_unrivaled(fragments: [Fragment], heard: [Heard], window: Int) -> Bool {
   first = fragments.first() else return false
   key = first.sentence.header.key
@@ -213,7 +214,8 @@ pub fn Assembler.add(edit self, take fragment: Fragment) -> Outcome? {
 
   proof nothing_yet(@heard, @line)
 
-  // These two steps aren't essential, but they make the search for a proof much shorter.
+  // These three steps aren't essential, but they make the search for a proof much shorter.
+  proof unfinished_after(@heard, heard_as(fragment))
   proof runs_after(@heard, heard_as(fragment), @window)
   proof quiet_key(@arrivals.items(), @heard, fragment.key(), @line, @window)
   @heard = proof_only(@heard + [heard_as(fragment)])
@@ -272,6 +274,14 @@ pub fn Assembler.note_damaged(edit self, header: Header, line: Size) -> Outcome?
       == (old self).waiting(any_line)
   }
 
+  // As in `add`, these steps shorten the search.
+  proof unfinished_after(@heard, Heard { line, header, is_sound: false })
+  prove every key: SetKey {
+    every from: Int {
+      from <= line or history.unfinished(@heard, key, from, line + 1) == 0
+    }
+  }
+
   proof runs_after(@heard, Heard { line, header, is_sound: false }, @window)
   @heard = proof_only(@heard + [Heard { line, header, is_sound: false }])
 
@@ -308,6 +318,9 @@ fn follow_contest(edit contested: Contests, key: SetKey, number: Int, line: Size
 
   edit unfinished = contested.get(key) else panic("the key is contested")
   if number == 1 { unfinished.push_back(line) }
+
+  // This step shortens the search for a proof.
+  proof without_newest(unfinished.items())
   if number == key.count { unfinished.pop_back() }
   if unfinished.is_empty() { _ = contested.swap_remove(key) }
 }
@@ -329,10 +342,7 @@ pub fn Assembler.expire(edit self, line: Size) -> List<Fragments> {
   @line = proof_only(line)
   var expired = List<Fragments>()
   while @arrivals.first() is some((arrived, _)) and line - arrived > @window {
-    invariant every held: Fragment {
-      if @holds(held) { (old self).holds(held) }
-    }
-
+    // Each fragment is either still waiting, or in one of the expired sets.
     invariant every any_line: Int {
       expired.sum(set => count_on_line(set, any_line)) + @waiting(any_line)
         == (old self).waiting(any_line)

@@ -95,11 +95,7 @@ fn checksum(body: [u8]) -> u8 {
   claim result == syntax.xor_of(body)
 
   var sum: u8 = 0
-  for at, byte in body {
-    invariant sum == syntax.xor_of(body[..at])
-
-    sum ^= byte
-  }
+  for byte in body { sum ^= byte }
 
   sum
 }
@@ -141,10 +137,7 @@ fn parse_payload(field: Str) -> List<Sextet>? {
   if field.is_empty() { return none }
 
   var sextets = List<Sextet>()
-  for at, character in field.bytes {
-    invariant syntax.is_armored_as(sextets, field.bytes[..at])
-    invariant every earlier in 0..at { syntax.is_payload_character(field.bytes[earlier]) }
-
+  for character in field.bytes {
     match character {
       '0'..='W' => sextets.push(character - '0')
       '`'..='w' => sextets.push(character - '`' + 40)

@@ -93,3 +93,28 @@ proof fn quiet_key(arrivals: [(Size, SetKey)], heard: [Heard], key: SetKey, now:
     }
   }
 }
+
+// An arrival changes the count for its own key alone, by at most one message.
+proof fn unfinished_after(heard: [Heard], arrival: Heard) {
+  claim every key: SetKey {
+    every from: Int {
+      before = history.unfinished(heard, key, from, arrival.line + 1)
+      after = history.unfinished(heard + [arrival], key, from, arrival.line + 1)
+      if key != arrival.header.key or from > arrival.line {
+        after == before
+      } else if arrival.header.number == key.count {
+        after == max(before - 1, 0)
+      } else {
+        after == before + (if arrival.header.number == 1 and arrival.is_sound { 1 } else { 0 })
+      }
+    }
+  }
+}
+
+proof fn without_newest(lines: [Size]) {
+  claim every from: Int {
+    lines.size == 0
+      or lines[..lines.size - 1].count(line => line >= from)
+        >= lines.count(line => line >= from) - 1
+  }
+}

@@ -11,9 +11,7 @@ proof fn numbers_join(sextets: [Sextet], at: Int, high: Int, low: Int) {
 
 proof fn whole_sextet(sextets: [Sextet], index: Int) {
   require 0 <= index < sextets.size
-  claim number_at(sextets, 6 * index, 6) == sextets[index] by {
-    unfold number_at(sextets, 6 * index, 6) 7
-  }
+  claim number_at(sextets, 6 * index, 6) == sextets[index]
 }
 
 proof fn one_more_sextet(sextets: [Sextet], first: Int, count: Int, span: u64) {
@@ -21,9 +19,7 @@ proof fn one_more_sextet(sextets: [Sextet], first: Int, count: Int, span: u64) {
   require span == number_at(sextets, 6 * first, 6 * count)
   claim (span <<% 6) | u64(sextets[first + count]) == number_at(sextets, 6 * first, 6 * count + 6)
 
-  numbers_join(sextets, 6 * first, 6 * count, 6)
   whole_sextet(sextets, first + count)
-  prove span < 1 << 30
 }
 
 // A span has some bits before the field, and some after it.
@@ -35,7 +31,5 @@ proof fn field_in_span(sextets: [Sextet], at: Int, width: Width, before: Int, af
   numbers_join(sextets, at - before, before + width, after)
   numbers_join(sextets, at - before, before, width)
   prove number_at(sextets, at - before, before + width + after) / (1 << after)
-      == number_at(sextets, at - before, before + width) by {
-    cases after
-  }
+    == number_at(sextets, at - before, before + width)
 }
