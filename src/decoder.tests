@@ -66,6 +66,15 @@ test "damage anywhere in a line costs only that line's message" {
   }
 }
 
+test "a beginning that ran into another line still casts doubt on an open set" {
+  first = split(ferry.voyage(), size: 60, sequence: "1", channel: "A")
+  second = split(tanker.voyage(), size: 60, sequence: "1", channel: "A")
+  run_together = sentence_of(Motion {}.class_a()).into_bytes() + second[0]
+  events = decode_log([first[0], run_together, second[1]])
+  expect records_in(events) == []
+  expect reported_lines(events) == [1, 2, 3]
+}
+
 type BusyLine = Int where 0 <= it < 7
 type SmallWindow = Int where 1 <= it <= 8
 type Line = sound(BusyLine) | cut_short(BusyLine, kept: u8) | noise(List<u8>)
@@ -108,5 +117,13 @@ test "a payload of any type and length is decoded only if the standard has that 
       ((number, length)) => number == message_type and 0 <= size - length <= 5
     ) and (message_type != 24 or bits[38..40] == "00" or (bits[38..40] == "01" and size >= 168))
     expect (events[0] is :record(_)) == is_decodable
+
+    // Only damage changes the exit code, so it matters which kind of report the rest get.
+    if events[0] is :problem(problem) and size >= 38 {
+      is_unknown_part =
+        message_type == 24 and (160 <= size <= 165 or 168 <= size <= 173) and bits[38] == '1'
+      is_unsupported = is_unknown_part or lengths.all(((number, _)) => number != message_type)
+      expect problem.kind == if is_unsupported { :unsupported } else { :damaged }
+    }
   }
 }

@@ -115,6 +115,31 @@ test "an ending that may belong to a damaged beginning isn't joined to an earlie
   expect story("A1:1/2 A1:2/2? A1:1/2? A1:2/2") == "incomplete 1; incomplete 4"
 }
 
+test "a damaged middle neither ends a message nor begins one" {
+  expect story("A1:1/3 A1:2/3? A1:2/3 A1:3/3") == "whole 1,3,4"
+  expect story("A1:1/3 A1:2/3? A1:1/3 A1:2/3 A1:3/3") == "ambiguous 1,3; ambiguous 4; ambiguous 5"
+}
+
+test "a message that lost its beginning still clashes, unless its ending was seen" {
+  expect story("A1:2/3 A1:1/3 A1:2/3 A1:3/3") == "ambiguous 1,2; ambiguous 3; ambiguous 4"
+  expect story("A1:1/3 A1:2/3 A1:3/3? A1:2/3 A1:3/3") == "incomplete 1,2; incomplete 4,5"
+}
+
+test "a damaged beginning during a clash is one more message to wait for" {
+  expect story("A1:1/2 A1:1/2 A1:1/2? A1:2/2 A1:2/2 A1:1/2 A1:2/2")
+    == "ambiguous 1,2; ambiguous 4; ambiguous 5; ambiguous 6; ambiguous 7"
+}
+
+test "the doubt that a damaged line casts lasts for just the window" {
+  expect story("A1:1/2 A1:1/2? . . A1:1/2 A1:2/2", window: 3)
+    == "ambiguous 1; ambiguous 5; ambiguous 6"
+  expect story("A1:1/2 A1:1/2? . . . A1:1/2 A1:2/2", window: 3) == "ambiguous 1; whole 6,7"
+}
+
+test "what's left at the end of a log is reported oldest first" {
+  expect story("A1:1/3 A2:1/2 A3:1/2 A1:2/3") == "incomplete 1,4; incomplete 2; incomplete 3"
+}
+
 // A generated log. It has few keys, so that messages often share one.
 type Channel = a | b
 type Count = Int where 2 <= it <= 3

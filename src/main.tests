@@ -330,3 +330,49 @@ test "a fix in a long message was heard at its first line" with scenarios {
       .ends_with(`"heard_at":{"file":"-","line":2}}}` + "\n")
   })
 }
+
+test "every field that's out of range is named" with scenarios {
+  with_tool(() => {
+    input = log_of([Motion { course: 3601, heading: 400 }.class_a()])
+    expect run_for_records("", input).stdout
+      .ends_with(`"out_of_range":["course","heading"]}` + "\n")
+  })
+}
+
+const harbor_log: [u8] = embed "../examples/harbor.log"
+
+test "the README's example reports its losses along with the table" with scenarios {
+  with_tool(() => {
+    write_file("harbor.log", harbor_log)
+    expect run_command("--table harbor.log") == CommandResult {
+      exit_code: 1,
+      stderr: "harbor.log:4: damaged: the checksum is wrong\n"
+        + "harbor.log:6: incomplete: only fragment 2 of 2 (channel A, sequence 1)\n",
+      stdout: """
+        MMSI       NAME          CATEGORY  MESSAGES   LATITUDE    LONGITUDE    KNOTS  STATUS   DESTINATION  ETA
+        351759000  EVER DIADEM   cargo            1    unknown      unknown  unknown  unknown  NEW YORK     05-15 14:00
+        367059850  CAPT.J.RIMES  cargo            1  29.543695   -88.810392      8.7  unknown  unknown      unknown
+        477553000  unknown       unknown          1  47.582833  -122.345833      0.0  moored   unknown      unknown
+
+        """,
+    }
+  })
+}
+
+test "a log that fails partway still has its waiting fragments reported" with scenarios {
+  with_tool(() => {
+    write_file("pier.log", "{moored_fragments().0}\n{moored}\n")
+
+    // Each of the disk's calls fails in turn, up to and beyond the last read.
+    var has_failed_partway = false
+    for calls_before_failure in 0..8 {
+      scenarios.main_host().edit_disk(disk => disk.failing_calls = [calls_before_failure])
+      result = run_for_records("pier.log")
+      was_read = result.stdout == moored_record("pier.log", 2)
+      expect result.stderr.contains("pier.log:1: incomplete") == was_read
+      if was_read and result.exit_code == 2 { has_failed_partway = true }
+    }
+
+    expect has_failed_partway
+  })
+}

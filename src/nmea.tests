@@ -27,7 +27,7 @@ test "what a logger adds around a sentence is skipped" {
 expect parse(moored.replace("*5C", "*5c")) == parse(moored)
 
 test "a line that isn't one whole sentence is refused" {
-  expect parse("hello") fails Refusal.no_sentence
+  expect parse(each("hello", "noise$GPZDA")) fails Refusal.no_sentence
   expect parse("$GPZDA,201530.00,04,07,2002,00,00*60") fails Refusal.other_sentence
   expect parse(sealed("AIABM,1,1,0,0,0,6,0,0")) fails Refusal.other_sentence
   expect parse(sealed("")) fails Refusal.other_sentence
@@ -80,6 +80,8 @@ test "a header is legible if all of it is there" {
   header = parse(moored).header
   expect legible_headers("!AIVDM,1,1,,B,17") == [header]
   expect legible_headers("!AIVDM,1,1,,B,17{moored}") == [header, header]
+  expect legible_headers(concat([[0xff], "!AIVDM,1,1,,B,", [0xff]])) == [header]
+  expect legible_headers("AIVDM,1,1,,B,17") == []
   expect legible_headers(each("", "noise", "!AIVDM,1,1,,", "!AIVDM,1,2,,B,17", "!AIABM,1,1,,B,17"))
     == []
 }
