@@ -30,6 +30,9 @@ pub type Whole { pub readonly fragments: List<Fragment> }
       and @fragments[at].sentence.header.number == at + 1
   }
 
+  // That's also the order in which they arrived.
+  claim every at in 1..@fragments.size { @fragments[at - 1].line < @fragments[at].line }
+
 pub spec fn is_payload_of(payload: Payload, fragments: [Fragment]) -> Bool {
   fragments.last() is some(last)
     and payload.sextets == fragments.flat_map(fragment => fragment.sentence.sextets)
@@ -73,6 +76,8 @@ type OpenSet {
       and @fragments[at].number() < @fragments[at].key().count
   }
 
+  claim every at in 1..@fragments.size { @fragments[at - 1].line < @fragments[at].line }
+
 fn OpenSet.last_number(self) -> Int { @fragments[@fragments.size - 1].number() }
 
 // For each key that several messages share, a line for each that hasn't ended, oldest first.
@@ -95,6 +100,10 @@ pub type Assembler {
   }
 
   claim every earlier in @heard { earlier.line <= @line }
+  claim every _, set in @open {
+    @heard.size > 0 and set.fragments[set.fragments.size - 1].line <= @heard[@heard.size - 1].line
+  }
+
   claim every key, set in @open { set.fragments[0].line <= @line and not @contested.has(key) }
 
   // No message that began within the window is forgotten before it ends.
