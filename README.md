@@ -52,9 +52,16 @@ Fragments are joined if they're in the same log, agree on address, channel, sequ
 
 ## What's proved, and what's tested
 
-Proved, for every input on which the code returns:
-- Joined fragments agree on address, channel, sequence identifier and count, and none is missing, repeated or out of order. A fragment that completes such a set is joined unless its identifiers are marked as in doubt, and a sound fragment never disturbs a set with other identifiers. Deciding what's in doubt and what has expired is only tested.
-- A position or voyage message of the standard length is decoded. Its latitude, longitude, speed, course, heading, ETA and draught are what its fields hold (coordinates to the nearest millionth of a degree), and are unknown just when the code is unavailable or meaningless. Taking a field's bits out of the payload, and printing the values, are only tested.
-- A message changes no summary but its sender's. Only a speed of zero counts as stopped, and a report with no speed counts as unknown and leaves the top speed alone.
+These are proved for every log and every window, as far as the records, reports and summaries that are handed to the printing code. The numbers are those of the rules in NOTES.md.
 
-Everything else is only tested: checksums and sentence syntax, the other fields, the rest of the summaries, that damage costs only its own message, that every line is accounted for, and that no input crashes the program. The tests use well-known sample sentences, an encoder of their own, models on generated traffic, and a log of 175,000 lines. Nothing has been compared with another decoder.
+- **Joining (1, 2).** A record's fragments agree on address, channel, sequence identifier and count, and all arrived in order within the window. No other sound fragment with those identifiers came between them, and nor did a damaged beginning. In the window before them, each sound beginning with those identifiers had been matched by a later ending. The proof counts endings, damaged ones too, and can't tell whose they were. So it doesn't rule out the wrong joins that are listed at the top of NOTES.md.
+- **Values (3).** A record's type, MMSI, position, voyage and particulars are what the bits on its lines say, with coordinates to the nearest millionth of a degree. Each is unknown just when its code is unavailable or meaningless, or the message doesn't carry it. Only tested are the size of a rate of turn other than zero, the name of a ship type's category, the digits of a mother ship's MMSI, and the `out_of_range` list.
+- **Damage (4).** Every line of a record has the right checksum and well-formed fields, and its message has a standard length, or up to five bits more.
+- **Good messages (5).** A sound one-line message of a supported type and length becomes a record, whatever surrounds it. So does a long one that arrives in order within the window, if no other line has had its identifiers since a window before it began. That identifiers can be used again sooner, once a message has ended, is only tested.
+- **Nothing vanishes (6).** By the end of a log, each line that isn't blank is in exactly one record or report. A report's kind and wording are only tested.
+- **Summaries (3, 7).** A message changes no summary but its sender's, and changes each part of that one as "The JSON" describes. The table's speed and status cells are those of the latest report.
+- **Crashes.** No index is out of range and no arithmetic overflows, apart from counts of lines and messages, which are checked at run time. Decoding a payload never panics. This doesn't cover running out of memory, or the libraries.
+
+The proofs go by a second statement of the rules, in src/standard.stet, syntax.stet, history.stet and provenance.stet. The bit layouts and the syntax there were written from memory, as the decoder's were, so both could share a misreading of the standard. Nothing has been compared with another decoder.
+
+Everything else is only tested: which headers can be read in a damaged line, splitting files into lines, passing each record to the summaries, the JSON, the rest of the table, file names in reports, and exit codes. The tests use well-known sample sentences, an encoder of their own, every status and ship type, models on generated traffic, a failing disk, and a log of 175,000 lines.

@@ -9,17 +9,10 @@ proof fn numbers_join(sextets: [Sextet], at: Int, high: Int, low: Int) {
   if low > 0 { numbers_join(sextets, at, high, low - 1) }
 }
 
-proof fn whole_sextet(sextets: [Sextet], index: Int) {
-  require 0 <= index < sextets.size
-  claim number_at(sextets, 6 * index, 6) == sextets[index]
-}
-
 proof fn one_more_sextet(sextets: [Sextet], first: Int, count: Int, span: u64) {
   require 0 <= first, 0 <= count <= 5, first + count < sextets.size
   require span == number_at(sextets, 6 * first, 6 * count)
   claim (span <<% 6) | u64(sextets[first + count]) == number_at(sextets, 6 * first, 6 * count + 6)
-
-  whole_sextet(sextets, first + count)
 }
 
 // A span has some bits before the field, and some after it.
