@@ -27,3 +27,12 @@ expect_text err 'no such file or folder'
 
 expect_exit 0 "$PROGRAM" --help
 expect_text out usage
+
+# Output that can't be written is reported, whatever else went wrong in the run.
+echo '!AIVDM,1,1,,B,177KQJ5000G?tO`K>RA1wUbN0TKH,0*5C' > sound
+for format in '' --table; do
+  for logs in 'sound in' 'sound missing' sound; do
+    expect_exit 2 sh -c '"$@" > /dev/full' - "$PROGRAM" $format $logs
+    expect_text err 'ais: output was lost'
+  done
+done
