@@ -17,7 +17,7 @@ The last command reports two lines of that log on standard error, and then print
     367059850  CAPT.J.RIMES  cargo            1  29.543695   -88.810392      8.7  unknown  unknown      unknown
     477553000  unknown       unknown          1  47.582833  -122.345833      0.0  moored   unknown      unknown
 
-Name several logs oldest first, or none to read standard input. The exit code is 0 if nothing was lost but unsupported messages, 1 if anything was damaged, incomplete or ambiguous, and 2 for a wrong option or a log that can't be read. A million lines take about two seconds.
+Name several logs oldest first, or none to read standard input. The exit code is 0 if nothing was lost but unsupported messages, 1 if anything was damaged, incomplete or ambiguous, and 2 for a wrong option, a log that can't be read or output that can't be written. A million lines take about two seconds.
 
 ## The JSON
 

@@ -83,5 +83,9 @@ fn main() -> u8 {
   if options.logs.is_empty() { run.read_log("-", none) }
   for log in options.logs { run.read_log(log.text(), log.path()) }
   run.print_summary()
+
+  // The runtime would only notice lost output if the exit code were 0.
+  if Stdout.flush() is :failed(reason) { return io.report(2, "ais: output was lost: {reason}") }
+
   run.exit_code()
 }
