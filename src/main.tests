@@ -68,6 +68,27 @@ test "what's unsupported is reported, but isn't a failure" with scenarios {
   })
 }
 
+const gps_time = "$GPZDA,201530.00,04,07,2002,00,00*60"
+
+test "another kind of sentence is unsupported, whatever the logger puts around it" with scenarios {
+  with_tool(() => {
+    before = each("", " ", "2027-01-06 05:00:00 ", `\s:pier,c:1799211600*2F\`)
+    expect run_command("", input: before + gps_time + each("", ",1799211600"))
+      == CommandResult { stderr: "-:1: unsupported: the sentence isn't VDM or VDO\n" }
+  })
+}
+
+test "a lost message isn't passed off as another kind of sentence" with scenarios {
+  with_tool(() => {
+    (line, reason) = each(
+      (gps_time[..15] + moored[3..], "the checksum is wrong"),
+      (moored.replace("!", "$"), "a VDM or VDO sentence has to begin with !"),
+    )
+    expect run_command("", input: line)
+      == CommandResult { exit_code: 1, stderr: "-:1: damaged: {reason}\n" }
+  })
+}
+
 test "a missing log doesn't stop the others" with scenarios {
   with_tool(() => {
     write_file("pier.log", moored)
