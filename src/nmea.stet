@@ -36,6 +36,9 @@ pub fn parse(line: [u8]) -> Sentence {
   // A line is accepted just if its checksum is right and its fields are well formed.
   claim succeeds == syntax.is_sound(line)
 
+  // A damaged line never passes for another kind of sentence, nor the other way round.
+  claim (fails Refusal.other_sentence) == syntax.is_other_sentence(line)
+
   // The sentence has the identifiers, numbering and payload that are written on the line.
   claim if succeeds { syntax.is_written_on(line, result) }
 

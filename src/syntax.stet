@@ -4,10 +4,10 @@ import ./nmea { Sentence, Sextet }
 
 pub spec fn is_sound(line: [u8]) -> Bool {
   fields = fields_of(line)
-  has_right_checksum(line)
+  line.has('!')
+    and has_right_checksum(line)
+    and has_ais_address(line)
     and fields.size == 7
-    and fields[0].size == 5
-    and (fields[0].ends_with("VDM") or fields[0].ends_with("VDO"))
     and is_digit_in(fields[1], 1, 9)
     and is_digit_in(fields[2], 1, Int(fields[1][0]) - '0')
     and (every byte in fields[3] { '0' <= byte <= '9' })
@@ -15,6 +15,17 @@ pub spec fn is_sound(line: [u8]) -> Bool {
     and (every byte in fields[4] { byte is '0'..='9' | 'A'..='Z' | 'a'..='z' })
     and is_payload(fields[5])
     and is_digit_in(fields[6], 0, if fields[2][0] == fields[1][0] { 5 } else { 0 })
+}
+
+// Whether a checksum vouches that the line holds something other than AIS data.
+pub spec fn is_other_sentence(line: [u8]) -> Bool {
+  has_right_checksum(line) and not has_ais_address(line)
+}
+
+spec fn has_ais_address(line: [u8]) -> Bool {
+  fields_of(line).first() is some(address)
+    and address.size == 5
+    and (address.ends_with("VDM") or address.ends_with("VDO"))
 }
 
 pub spec fn is_written_on(line: [u8], sentence: Sentence) -> Bool {
@@ -30,11 +41,16 @@ pub spec fn is_written_on(line: [u8], sentence: Sentence) -> Bool {
     and is_digit_in(fields[6], sentence.fill_bits, sentence.fill_bits)
 }
 
-// The line has one !, and after the next * come two hex digits that match what's between them.
+// Sentences that carry packed data begin with !, and the others with $.
+spec fn start_of(line: [u8]) -> u8 {
+  if line.has('!') { '!' } else { '$' }
+}
+
+// The line has one start, and after the next * come two hex digits that match what's between them.
 pub spec fn has_right_checksum(line: [u8]) -> Bool {
-  sentence = line.cut('!').1 else return false
+  sentence = line.cut(start_of(line)).1 else return false
   ending = sentence.cut('*').1 else return false
-  not sentence.has('!')
+  not sentence.has(start_of(line))
     and ending.size >= 2
     and digit_of(ending[0]) < 16
     and digit_of(ending[1]) < 16
@@ -42,7 +58,7 @@ pub spec fn has_right_checksum(line: [u8]) -> Bool {
     and (ending.size == 2 or ending[2] is ',' | ';' | ' ' | '\t' | '\r')
 }
 
-pub spec fn body_of(line: [u8]) -> [u8] { (line.cut('!').1 else []).cut('*').0 }
+pub spec fn body_of(line: [u8]) -> [u8] { (line.cut(start_of(line)).1 else []).cut('*').0 }
 
 spec fn fields_of(line: [u8]) -> List<List<u8>> { body_of(line).utf8_lossy().bytes.parts(',') }
 
