@@ -23,6 +23,7 @@
 - Only the last fragment may have fill bits.
 - A message may have up to five bits too many, since receivers often understate the fill bits. One that's short by even a bit is damaged. Type 27 may have 96 or 168 bits, and part A of type 24 may have 160 or 168.
 - Whatever comes before the `!` is skipped, and so is whatever follows the checksum after a comma, a semicolon or a space. A line with two `!` is damaged. Blank lines are skipped silently.
+- On a line with no `!`, a sentence begins at the `$`, and is checked in the same way. It's unsupported if its checksum is right, and damaged if that's wrong or missing. `$AIVDM` is damaged.
 - A name, a call sign or a destination ends at its first `@`, and loses the spaces around it. If nothing is left, it's unknown.
 - Zeros to both bow and port mean that the ship's size is known but its reference point isn't. A length or a beam of zero is unknown.
 - An IMO field below 1,000,000 is out of range, and one above 9,999,999 is a flag state's official number. The check digit isn't tested, and nor is an ETA's day against its month.

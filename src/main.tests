@@ -3,6 +3,7 @@ import server/scenarios { CommandResult, run_command, write_file }
 import ./transmitter { Motion, Particulars, sealed, sentence_of }
 
 const moored = "!AIVDM,1,1,,B,177KQJ5000G?tO`K>RA1wUbN0TKH,0*5C"
+const gps_time = "$GPZDA,201530.00,04,07,2002,00,00*60"
 
 const moored_position = `{"latitude":47.582833,"longitude":-122.345833,"is_accurate":false,`
   + `"speed_knots":0.0,"course_degrees":51.0,"heading_degrees":181,"status":"moored",`
@@ -61,14 +62,12 @@ test "a damaged line is reported with its file and line, and its neighbors are d
 test "what's unsupported is reported, but isn't a failure" with scenarios {
   with_tool(() => {
     base_station = sentence_of(Motion {}.class_a(message_type: 4))
-    expect run_for_records("", input: "{base_station}\n$GPZDA\n") == CommandResult {
+    expect run_for_records("", input: "{base_station}\n{gps_time}\n") == CommandResult {
       stderr: "-:1: unsupported: message type 4\n"
         + "-:2: unsupported: the sentence isn't VDM or VDO\n",
     }
   })
 }
-
-const gps_time = "$GPZDA,201530.00,04,07,2002,00,00*60"
 
 test "another kind of sentence is unsupported, whatever the logger puts around it" with scenarios {
   with_tool(() => {
@@ -325,7 +324,7 @@ test "a payload that can't be decoded is reported with all of its lines" with sc
 
 test "the worst thing that happened sets the exit code, whatever follows it" with scenarios {
   with_tool(() => {
-    write_file("damaged", "noise\n$GPZDA\n{moored}\n")
+    write_file("damaged", "noise\n{gps_time}\n{moored}\n")
     write_file("sound", "{moored}\n")
     options = each("", "--table")
     expect run_command("{options} sound sound").exit_code == 0

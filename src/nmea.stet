@@ -24,6 +24,7 @@ pub table Refusal | message: Str {
   run_together    | "two sentences run together on this line"
   no_checksum     | "the sentence doesn't end with a checksum"
   wrong_checksum  | "the checksum is wrong"
+  wrong_start     | "a VDM or VDO sentence has to begin with !"
   field_count     | "the sentence doesn't have seven fields"
   bad_numbering   | "the fragment count or number is invalid"
   bad_sequence    | "the sequence identifier is invalid"
@@ -45,6 +46,7 @@ pub fn parse(line: [u8]) -> Sentence {
   text = checked_body(line).utf8_lossy()
   fields = text.split(',').list()
   if not is_ais_address(fields[0]) { fail Refusal.other_sentence }
+  if not line.has('!') { fail Refusal.wrong_start }
   if fields.size != 7 { fail Refusal.field_count }
 
   header = parse_header(fields)
@@ -68,17 +70,15 @@ pub fn legible_headers(line: [u8]) -> List<Header> {
   })
 }
 
-// Returns what's between the ! and the *, if it matches the checksum. Loggers put tag blocks and
-// timestamps before and after the sentence, and those are skipped.
+// Returns what's between the ! or $ and the *, if it matches the checksum. Loggers put tag blocks
+// and timestamps before and after the sentence, and those are skipped.
 fn checked_body(line: [u8]) -> [u8] {
   claim succeeds == syntax.has_right_checksum(line)
   claim if succeeds { result == syntax.body_of(line) }
 
-  (_, some(sentence)) = line.cut('!') else {
-    fail if line.starts_with("$") { Refusal.other_sentence } else { Refusal.no_sentence }
-  }
-
-  if sentence.has('!') { fail Refusal.run_together }
+  start: u8 = if line.has('!') { '!' } else { '$' }
+  (_, some(sentence)) = line.cut(start) else fail Refusal.no_sentence
+  if sentence.has(start) { fail Refusal.run_together }
 
   (body, some(ending)) = sentence.cut('*') else fail Refusal.no_checksum
   stated = parse_checksum(ending) else fail Refusal.no_checksum

@@ -27,7 +27,9 @@ test "what a logger adds around a sentence is skipped" {
 expect parse(moored.replace("*5C", "*5c")) == parse(moored)
 
 test "a line that isn't one whole sentence is refused" {
-  expect parse(each("hello", "noise$GPZDA")) fails Refusal.no_sentence
+  expect parse("hello") fails Refusal.no_sentence
+  expect parse(each("$GPZDA", "noise$GPZDA")) fails Refusal.no_checksum
+  expect parse("$GPZDA,2015$GPZDA,201530.00,04,07,2002,00,00*60") fails Refusal.run_together
   expect parse("$GPZDA,201530.00,04,07,2002,00,00*60") fails Refusal.other_sentence
   expect parse(sealed("AIABM,1,1,0,0,0,6,0,0")) fails Refusal.other_sentence
   expect parse(sealed("")) fails Refusal.other_sentence
