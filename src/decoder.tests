@@ -75,6 +75,16 @@ test "a beginning that ran into another line still casts doubt on an open set" {
   expect reported_lines(events) == [1, 2, 3]
 }
 
+test "a damaged line doesn't give one ship the end of another's message" {
+  first = split(ferry.voyage(), size: 60, sequence: "1", channel: "A")
+  second = split(tanker.voyage(), size: 60, sequence: "1", channel: "A")
+  beginning_cut_short = [copy first[0][..40], second[0], first[1], second[1]]
+  bytes_dropped = [first[0], first[1][..20] + second[0][40..], second[1]]
+  start_lost = [first[0], copy second[0][1..], second[1], first[1]]
+  log = each(beginning_cut_short, bytes_dropped, start_lost)
+  expect records_in(decode_log(log)).map(record => record.message.voyage?.destination) == []
+}
+
 type BusyLine = Int where 0 <= it < 7
 type SmallWindow = Int where 1 <= it <= 8
 type Line = sound(BusyLine) | cut_short(BusyLine, kept: u8) | noise(List<u8>)
