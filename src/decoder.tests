@@ -104,6 +104,43 @@ test "every line that isn't blank is in one record or one report" (
     == List.filled_by(log.size, at => at + 1).filter(line => not log[line - 1].trim().is_empty())
 }
 
+// These spare the header, which ends at byte 15.
+type Damage = cut_short | wrong_checksum | lost_start | wrong_start
+
+fn damage_line(line: [u8], damage: Damage) -> List<u8> {
+  match damage {
+    :cut_short => line[..15]
+    :wrong_checksum => concat([line[..15], "0", line[15..]])
+    :lost_start => line[1..]
+    :wrong_start => concat(["$", line[1..]])
+  }
+}
+
+// A ship sends the next fragment of its voyage, and begins again after the last.
+data Transmission { is_ferry: Bool, damage: Damage? }
+
+test "damage costs just the records that it's in, and never makes one" (
+  transmissions: List<Transmission>,
+  has_three_fragments: Bool,
+  window: SmallWindow,
+) {
+  size = if has_three_fragments { 30 } else { 60 }
+  messages = [tanker, ferry].map(ship => split(ship.voyage(), size, sequence: "1", channel: "A"))
+  var sent = [0, 0], sound = List<List<u8>>(), received = List<List<u8>>()
+  for transmission in transmissions {
+    ship = if transmission.is_ferry { 1 } else { 0 }
+    line = messages[ship][sent[ship] % messages[ship].size]
+    sent[ship] += 1
+    sound.push(line)
+    received.push(
+      if transmission.damage is some(damage) { damage_line(line, damage) } else { line }
+    )
+  }
+
+  expect records_in(decode_log(received, window)) == records_in(decode_log(sound, window))
+    .filter(record => record.lines.all(line => transmissions[line - 1].damage is none))
+}
+
 test "a payload of any type and length is decoded only if the standard has that length" {
   lengths: List<(Int, Int)> = [
     (1, 168),

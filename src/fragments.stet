@@ -145,19 +145,14 @@ pub spec fn Assembler.is_at(self, line: Int) -> Bool {
 }
 
 // No other message could own any of these fragments. Every message with their key that began within
-// the window before them had been followed by one more ending, sound or damaged. Since they
-// began, no other sound fragment has had their key, and no damaged line has read as a beginning
-// with it.
+// the window before them had been followed by one more ending, and no other line has had their key
+// since they began. Damaged lines count as sound ones do.
 pub spec fn is_unrivaled(fragments: [Fragment], heard: [Heard], window: Int) -> Bool {
   first = fragments.first() else return false
   key = first.sentence.header.key
   history.unfinished(heard, key, first.line - window, first.line) == 0 and every other in heard {
     if other.header.key == key and other.line > first.line {
-      if other.is_sound {
-        any fragment in fragments { fragment.line == other.line }
-      } else {
-        other.header.number != 1
-      }
+      any fragment in fragments { fragment.line == other.line }
     }
   }
 }

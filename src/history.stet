@@ -9,7 +9,7 @@ pub spec fn damaged(headers: [Header], line: Size) -> [Heard] {
   headers.map(header => Heard { line, header, is_sound: false })
 }
 
-// How many messages with this key begin soundly on the lines `from..to`, and don't end there.
+// How many messages with this key begin on the lines `from..to`, and don't end there.
 pub spec fn unfinished(heard: [Heard], key: SetKey, from: Int, to: Int) -> Int {
   claim result >= 0
 
@@ -17,7 +17,7 @@ pub spec fn unfinished(heard: [Heard], key: SetKey, from: Int, to: Int) -> Int {
   before = unfinished(heard[..heard.size - 1], key, from, to)
   if latest.header.key != key or not (from <= latest.line < to) { return before }
   if latest.header.number == key.count { return max(before - 1, 0) }
-  if latest.header.number == 1 and latest.is_sound { before + 1 } else { before }
+  if latest.header.number == 1 { before + 1 } else { before }
 }
 
 // Everything with this key, from a line on.

@@ -105,7 +105,7 @@ proof fn unfinished_after(heard: [Heard], arrival: Heard) {
       } else if arrival.header.number == key.count {
         after == max(before - 1, 0)
       } else {
-        after == before + (if arrival.header.number == 1 and arrival.is_sound { 1 } else { 0 })
+        after == before + (if arrival.header.number == 1 { 1 } else { 0 })
       }
     }
   }
