@@ -1,7 +1,7 @@
 # Notes
 
 ## Open questions about the spec
-- **Can a damaged line make a set ambiguous?** "Never spoil the good ones" and "without guessing" conflict when a damaged line reads as a new first fragment with the key of a set that's still open. The program takes the safer side, and reports the set as ambiguous, as it would if that line were sound. It takes the other side when the damaged beginning comes first, with no set open: the next sound beginning and ending with that key are joined. If the two messages overlapped, that ending could be the damaged one's. Doubting it would cost a good message whenever a beginning is damaged and its ending lost.
+- **Can a damaged line make a set ambiguous?** "Never spoil the good ones" and "without guessing" conflict when a damaged line has the key of a good message near it. The program takes the safer side, and joins only what it would if that line were sound. So a good message is reported, and not decoded, if a damaged copy of one of its fragments comes first, or if damage gives another line its key. The alternative is to ignore damaged lines, and sometimes print one ship with the end of another's destination.
 - **How long does an ambiguity last?** If a first fragment's ending was lost, then strictly any later ending with the same key could be its own, or could leave another message waiting, for ever. The program stops doubting a message once the window has passed since it began, or since the clash for the two that first clashed. It puts each ending down to the newest message, so that a busy key recovers. Four or more messages with one key, each overlapping the next for longer than a window in all, could therefore be joined wrongly.
 - **Some losses can't be seen.** If one message loses its ending, and the next with the same key loses its beginning within the window, what's left agrees in every field and is joined. A short window makes that rare.
 
@@ -17,8 +17,8 @@
 ## Other rules
 - A fragment's key is its address (such as AIVDM), channel, sequence identifier and fragment count. They're compared as written, so an empty field agrees only with an empty one, and channel 1 isn't channel A.
 - Fragments have to arrive in order. A repeated fragment is ambiguous even if it's identical.
-- If a damaged line reads as an open set's last fragment, the next message with that key replaces the set, and isn't ambiguous. If the ending is missing or illegible, messages with that key are ambiguous until the doubt expires.
-- A damaged line that reads as a middle fragment is ignored in joining. While a key is ambiguous, damaged beginnings and endings count as sound ones do.
+- A damaged line begins, continues, ends or clashes with a set as a sound one would, if its header is legible. That's everything from the address to the comma after the channel, with or without the `!`.
+- If a message's ending is missing or illegible, messages with its key are ambiguous until the doubt expires.
 - The window counts every line, including blank and damaged ones.
 - Only the last fragment may have fill bits.
 - A message may have up to five bits too many, since receivers often understate the fill bits. One that's short by even a bit is damaged. Type 27 may have 96 or 168 bits, and part A of type 24 may have 160 or 168.

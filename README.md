@@ -40,7 +40,7 @@ A vessel's summary counts its `messages`, and its position `reports` as `moving`
 
 ## Fragments
 
-Fragments are joined if they're in the same log, agree on address, channel, sequence identifier and count, and arrive in order within 50 lines of the first. Otherwise they're reported as `incomplete`. If a second message begins with the same identifiers while the first is unfinished, both are reported as `ambiguous`, as are any more until they've ended or the window has passed.
+Fragments are joined if they're in the same log, agree on address, channel, sequence identifier and count, and arrive in order within 50 lines of the first. Otherwise they're reported as `incomplete`. If a second message begins with the same identifiers while the first is unfinished, both are reported as `ambiguous`, as are any more until they've ended or the window has passed. A damaged line counts in this if its identifiers can still be read, though it's never joined.
 
 `--window LINES` changes the 50. Raise it if a merged feed spreads fragments far apart. Lower it if identifiers come round quickly, as in a log of only voyage messages, where one lost fragment would put the next few in doubt. NOTES.md has the details, and the losses that can't be seen.
 
@@ -54,7 +54,7 @@ Fragments are joined if they're in the same log, agree on address, channel, sequ
 
 These are proved for every log and every window, as far as the records, reports and summaries that are handed to the printing code. The numbers are those of the rules in NOTES.md.
 
-- **Joining (1, 2).** A record's fragments agree on address, channel, sequence identifier and count, and all arrived in order within the window. No other sound fragment with those identifiers came between them, and nor did a damaged beginning. In the window before them, each sound beginning with those identifiers had been matched by a later ending. The proof counts endings, damaged ones too, and can't tell whose they were. So it doesn't rule out the wrong joins that are listed at the top of NOTES.md.
+- **Joining (1, 2).** A record's fragments agree on address, channel, sequence identifier and count, and all arrived in order within the window. No other line with those identifiers came between them. In the window before them, each beginning with those identifiers had been matched by a later ending. Damaged lines count if their identifiers can be read. The proof counts endings, and can't tell whose they were. So it doesn't rule out the wrong joins that are listed at the top of NOTES.md.
 - **Values (3).** A record's type, MMSI, position, voyage and particulars are what the bits on its lines say, with coordinates to the nearest millionth of a degree. Each is unknown just when its code is unavailable or meaningless, or the message doesn't carry it. Only tested are the size of a rate of turn other than zero, the name of a ship type's category, the digits of a mother ship's MMSI, and the `out_of_range` list.
 - **Damage (4).** Every line of a record has the right checksum and well-formed fields, and its message has a standard length, or up to five bits more.
 - **Good messages (5).** A sound one-line message of a supported type and length becomes a record, whatever surrounds it. So does a long one that arrives in order within the window, if no other line has had its identifiers since a window before it began. That identifiers can be used again sooner, once a message has ended, is only tested.

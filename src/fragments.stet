@@ -3,7 +3,7 @@
 part proofs/fragments
 
 import ./history { Heard }
-import ./nmea { Header, Sentence, SetKey }
+import ./nmea { Header, Ordinal, Sentence, SetKey }
 import ./payload { Payload }
 
 // How many lines after a set's first fragment its last one may come.
@@ -13,7 +13,6 @@ pub data Fragment { line: Size, sentence: Sentence }
 
 pub fn Fragment.key(self) -> read SetKey { @sentence.header.key }
 pub fn Fragment.number(self) -> Int { @sentence.header.number }
-fn Fragment.is_last(self) -> Bool { @number() == @key().count }
 
 pub spec fn heard_as(fragment: Fragment) -> Heard {
   Heard { line: fragment.line, header: fragment.sentence.header, is_sound: true }
@@ -64,21 +63,17 @@ pub spec fn count_on_line(fragments: [Fragment], line: Int) -> Int {
   fragments.count(fragment => fragment.line == line)
 }
 
-// Fragments with one key, whose numbers rise and haven't reached the last.
-type OpenSet {
-  fragments: Fragments,
-  has_damaged_ending: Bool = false,  // so the next message with its key doesn't clash with it
-}
+// Lines with one key, whose numbers rise and haven't reached the last. A damaged line takes its
+// place in the numbering, but adds no fragment, so its set can never be whole.
+type OpenSet { first_line: Size, last_number: Ordinal, fragments: List<Fragment> }
   claim every at in 0..@fragments.size {
     at + 1 <= @fragments[at].number()
-      and @fragments[at].number() + (@fragments.size - 1 - at)
-        <= @fragments[@fragments.size - 1].number()
-      and @fragments[at].number() < @fragments[at].key().count
+      and @fragments[at].number() + (@fragments.size - 1 - at) <= @last_number
   }
 
   claim every at in 1..@fragments.size { @fragments[at - 1].line < @fragments[at].line }
-
-fn OpenSet.last_number(self) -> Int { @fragments[@fragments.size - 1].number() }
+  claim @fragments.size <= @last_number
+  claim if @fragments.size == @last_number { @fragments[0].line == @first_line }
 
 // For each key that several messages share, a line for each that hasn't ended, oldest first.
 type Contests = Map<SetKey, Deque<Size>>
@@ -96,15 +91,17 @@ pub type Assembler {
   pub readonly heard: ProofOnly<List<Heard>> = proof_only([]),
 }
   claim every key, set in @open {
-    every fragment in set.fragments { fragment.key() == key }
+    set.last_number < key.count and every fragment in set.fragments { fragment.key() == key }
   }
 
   claim every earlier in @heard { earlier.line <= @line }
   claim every _, set in @open {
-    @heard.size > 0 and set.fragments[set.fragments.size - 1].line <= @heard[@heard.size - 1].line
+    set.fragments.size == 0
+      or @heard.size > 0
+        and set.fragments[set.fragments.size - 1].line <= @heard[@heard.size - 1].line
   }
 
-  claim every key, set in @open { set.fragments[0].line <= @line and not @contested.has(key) }
+  claim every key, set in @open { set.first_line <= @line and not @contested.has(key) }
 
   // No message that began within the window is forgotten before it ends.
   claim every key: SetKey {
@@ -116,11 +113,13 @@ pub type Assembler {
     }
   }
 
-  claim every _, set in @open { is_unrivaled(set.fragments, @heard, @window) }
+  claim every _, set in @open {
+    if set.fragments.size == set.last_number { is_unrivaled(set.fragments, @heard, @window) }
+  }
 
   // Every open set and every doubt has an arrival that will expire it.
   claim is_queue_of(@arrivals.items(), @heard, @line)
-  claim every key, set in @open { @arrivals.items().has((set.fragments[0].line, key)) }
+  claim every key, set in @open { @arrivals.items().has((set.first_line, key)) }
   claim every key, lines in @contested { is_queued(lines.items(), key, @arrivals.items()) }
 
   // A message that has had its key to itself is still being put together.
@@ -187,7 +186,7 @@ pub fn Assembler.add(edit self, take fragment: Fragment) -> Outcome? {
   // set that has all the others.
   claim (result is some(:whole(_)))
     == ((old fragment).key().count == 1
-      or ((old fragment).is_last()
+      or ((old fragment).number() == (old fragment).key().count
         and not (old @contested).has((old fragment).key())
         and (old @open).get((old fragment).key()) is some(set)
         and set.fragments.size == (old fragment).key().count - 1))
@@ -224,43 +223,16 @@ pub fn Assembler.add(edit self, take fragment: Fragment) -> Outcome? {
   proof quiet_key(@arrivals.items(), @heard, fragment.key(), @line, @window)
   @heard = proof_only(@heard + [heard_as(fragment)])
 
-  key = copy fragment.key()
-  if key.count == 1 { return :whole(Whole { fragments: [fragment] }) }
+  header = fragment.sentence.header
+  if header.key.count == 1 { return :whole(Whole { fragments: [fragment] }) }
 
-  proof still_queued(@contested, @arrivals.items(), (fragment.line, key))
-  @arrivals.push_back((fragment.line, key))
-  if @contested.has(key) {
-    follow_contest(edit @contested, key, fragment.number(), fragment.line)
-    return :ambiguous([fragment])
-  }
-
-  var fragments = List<Fragment>()
-  if @open.swap_remove(key) is some(set) {
-    if fragment.number() <= set.last_number() {
-      if set.has_damaged_ending {
-        @open[key] = OpenSet { fragments: [fragment] }
-        return :incomplete(set.fragments)
-      }
-
-      begin_contest(edit @contested, key, fragment.line)
-      return :ambiguous(set.fragments + [fragment])
-    }
-
-    fragments = set.fragments
-  }
-
-  is_last = fragment.is_last()
-  fragments.push(fragment)
-  if not is_last {
-    @open[key] = OpenSet { fragments }
-    return none
-  }
-
-  if fragments.size == key.count { :whole(Whole { fragments }) } else { :incomplete(fragments) }
+  proof still_queued(@contested, @arrivals.items(), (fragment.line, header.key))
+  @arrivals.push_back((fragment.line, header.key))
+  advance(edit @open, edit @contested, header, fragment.line, fragment)
 }
 
-// A damaged line is never joined to anything, but its header can show that an open set's message
-// has ended, or that another with the same key has begun. Call `expire` with its line first.
+// A damaged line is never joined to anything, but its header begins, ends or clashes with a set
+// just as a sound one would. Call `expire` with its line first.
 pub fn Assembler.note_damaged(edit self, header: Header, line: Size) -> Outcome? {
   proved require @is_at(line)
   claim @heard == old @heard + [Heard { line, header, is_sound: false }]
@@ -289,25 +261,51 @@ pub fn Assembler.note_damaged(edit self, header: Header, line: Size) -> Outcome?
   proof runs_after(@heard, Heard { line, header, is_sound: false }, @window)
   @heard = proof_only(@heard + [Heard { line, header, is_sound: false }])
 
+  proof still_queued(@contested, @arrivals.items(), (line, header.key))
+  @arrivals.push_back((line, header.key))
+  advance(edit @open, edit @contested, header, line, none)
+}
+
+// Moves a key on by one line, which has no fragment if it's damaged.
+inline fn advance(
+  edit open: Map<SetKey, OpenSet>,
+  edit contested: Contests,
+  header: Header,
+  line: Size,
+  take fragment: Fragment?,
+) -> Outcome? {
+  proved require if fragment is some(sound) { sound.sentence.header == header }
+  proved require if fragment is some(sound) { sound.line == line }
+  proved require if fragment is not none and open.get(header.key) is some(set) {
+    every earlier in set.fragments { earlier.line < line and earlier.key() == header.key }
+  }
+
   key = header.key
-  proof still_queued(@contested, @arrivals.items(), (line, key))
-  @arrivals.push_back((line, key))
-  if @contested.has(key) {
-    follow_contest(edit @contested, key, header.number, line)
+  if contested.has(key) {
+    follow_contest(edit contested, key, header.number, line)
+    return :ambiguous([try fragment])
+  }
+
+  var first_line = line, last_number = 0, fragments = List<Fragment>()
+  if open.swap_remove(key) is some(set) {
+    first_line = set.first_line
+    last_number = set.last_number
+    fragments = set.fragments
+  }
+
+  if fragment is some(sound) { fragments.push(sound) }
+  if header.number <= last_number {
+    begin_contest(edit contested, key, line)
+    return :ambiguous(try Fragments.of(fragments))
+  }
+
+  if header.number < key.count {
+    open[key] = OpenSet { first_line, last_number: header.number, fragments }
     return none
   }
 
-  if header.number == key.count and edit @open.get(key) is some(set) {
-    set.has_damaged_ending = true
-  }
-
-  if header.number > 1 { return none }
-
-  // The next ending with this key may belong to the damaged line.
-  set = try @open.swap_remove(key)
-  if set.has_damaged_ending { return :incomplete(set.fragments) }
-  begin_contest(edit @contested, key, line)
-  :ambiguous(set.fragments)
+  if fragments.size == key.count { return :whole(Whole { fragments }) }
+  :incomplete(try Fragments.of(fragments))
 }
 
 // Both messages count from this line, since the next ending may be either one's.
@@ -364,7 +362,9 @@ pub fn Assembler.finish(take self) -> List<Fragments> {
     result.sum(set => count_on_line(set, line)) == (old self).waiting(line)
   }
 
-  @open.values().map(set => set.fragments).sorted_by(fragments => fragments[0].line)
+  @open.values()
+    .filter_map(set => Fragments.of(set.fragments))
+    .sorted_by(fragments => fragments[0].line)
 }
 
 fn Assembler.forget_oldest_arrival(edit self) -> Fragments? {
@@ -384,8 +384,8 @@ fn Assembler.forget_oldest_arrival(edit self) -> Fragments? {
     if unfinished.is_empty() { _ = @contested.swap_remove(key) }
   }
 
-  if (try @open.get(key)).fragments[0].line != line { return none }
-  (try @open.swap_remove(key)).fragments
+  if (try @open.get(key)).first_line != line { return none }
+  Fragments.of((try @open.swap_remove(key)).fragments)
 }
 
 fn forget_doubts(edit unfinished: Deque<Size>, line: Size) {

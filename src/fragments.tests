@@ -105,9 +105,18 @@ test "a damaged ending doesn't cost the next message with that key" {
     == "ambiguous 1,2; ambiguous 4; whole 5,6"
 }
 
-test "a damaged fragment doesn't stop good ones from joining" {
-  expect story("A1:1/2? A1:1/2 A1:2/2") == "whole 2,3"
-  expect story("A1:1/2 {each("A1:2/2?", "B1:1/2?", "A2:1/2?", "A1:1/1?")} A1:2/2") == "whole 1,3"
+test "a damaged line with another key doesn't stop good ones from joining" {
+  expect story("A1:1/2 {each("B1:1/2?", "A2:1/2?", "A2:2/2?", "A1:1/1?")} A1:2/2") == "whole 1,3"
+}
+
+test "a damaged beginning holds its key until it has ended, or the window has passed" {
+  expect story("A1:1/2? A1:1/2 A1:2/2") == "ambiguous 2; ambiguous 3"
+  expect story("A1:1/2? A1:2/2 A1:1/2 A1:2/2") == "incomplete 2; whole 3,4"
+  expect story("A1:1/2? . . . A1:1/2 A1:2/2", window: 3) == "whole 5,6"
+}
+
+test "a damaged ending closes its set" {
+  expect story("A1:1/2 A1:2/2? A1:2/2") == "incomplete 1; incomplete 3"
 }
 
 test "an ending that may belong to a damaged beginning isn't joined to an earlier one" {
@@ -115,8 +124,9 @@ test "an ending that may belong to a damaged beginning isn't joined to an earlie
   expect story("A1:1/2 A1:2/2? A1:1/2? A1:2/2") == "incomplete 1; incomplete 4"
 }
 
-test "a damaged middle neither ends a message nor begins one" {
-  expect story("A1:1/3 A1:2/3? A1:2/3 A1:3/3") == "whole 1,3,4"
+test "a damaged middle takes its place in the numbering" {
+  expect story("A1:1/3 A1:2/3? A1:3/3") == "incomplete 1,3"
+  expect story("A1:1/3 A1:2/3? A1:2/3 A1:3/3") == "ambiguous 1,3; ambiguous 4"
   expect story("A1:1/3 A1:2/3? A1:1/3 A1:2/3 A1:3/3") == "ambiguous 1,3; ambiguous 4; ambiguous 5"
 }
 

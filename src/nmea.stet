@@ -49,7 +49,7 @@ pub fn parse(line: [u8]) -> Sentence {
   if not line.has('!') { fail Refusal.wrong_start }
   if fields.size != 7 { fail Refusal.field_count }
 
-  header = parse_header(fields)
+  header = parse_header(fields[0], fields[1..])
   sextets = parse_payload(fields[5]) else fail Refusal.bad_payload
   fill_bits = FillBits.of(parse_digit(fields[6]) else fail Refusal.bad_fill_bits)
     else fail Refusal.bad_fill_bits
@@ -60,14 +60,19 @@ pub fn parse(line: [u8]) -> Sentence {
   Sentence { header, sextets, fill_bits }
 }
 
-// Returns the headers that can still be read in a refused line. No checksum vouches for them.
+// Returns the headers that can still be read in a refused line, whatever is left of the ! before
+// them. No checksum vouches for them.
 pub fn legible_headers(line: [u8]) -> List<Header> {
   text = line.utf8_lossy()
-  text.split('!').list()[1..].filter_map(sentence => {
-    fields = sentence.split(',').list()
-    if fields.size <= 5 or not is_ais_address(fields[0]) { return none }
-    some(parse_header(fields) catch _ { return none })
-  })
+  fields = text.split(',').list()
+  var headers = List<Header>()
+  for at in 0..fields.size - 5 {
+    address = fields[at].last_bytes(5)
+    if not is_ais_address(address) { continue }
+    headers.push(parse_header(address, fields[at + 1..]) catch _ { continue })
+  }
+
+  headers
 }
 
 // Returns what's between the ! or $ and the *, if it matches the checksum. Loggers put tag blocks
@@ -108,22 +113,23 @@ fn is_ais_address(address: Str) -> Bool {
   address.size == 5 and (address.ends_with("VDM") or address.ends_with("VDO"))
 }
 
-fn parse_header(fields: [Str]) -> Header {
-  require fields.size >= 5
+// `fields` are those that follow the address.
+fn parse_header(address: Str, fields: [Str]) -> Header {
+  require fields.size >= 4
 
-  count = parse_ordinal(fields[1]) else fail Refusal.bad_numbering
-  number = parse_ordinal(fields[2]) else fail Refusal.bad_numbering
+  count = parse_ordinal(fields[0]) else fail Refusal.bad_numbering
+  number = parse_ordinal(fields[1]) else fail Refusal.bad_numbering
   if number > count { fail Refusal.bad_numbering }
 
-  sequence = fields[3]
+  sequence = fields[2]
   if not sequence.bytes.all(byte => byte.is_digit()) { fail Refusal.bad_sequence }
 
-  channel = fields[4]
+  channel = fields[3]
   if channel.size > 1 or not channel.bytes.all(byte => byte.is_letter() or byte.is_digit()) {
     fail Refusal.bad_channel
   }
 
-  Header { key: SetKey { address: fields[0], count, sequence, channel }, number }
+  Header { key: SetKey { address, count, sequence, channel }, number }
 }
 
 fn parse_digit(field: Str) -> Int? {

@@ -83,7 +83,8 @@ test "a header is legible if all of it is there" {
   expect legible_headers("!AIVDM,1,1,,B,17") == [header]
   expect legible_headers("!AIVDM,1,1,,B,17{moored}") == [header, header]
   expect legible_headers(concat([[0xff], "!AIVDM,1,1,,B,", [0xff]])) == [header]
-  expect legible_headers("AIVDM,1,1,,B,17") == []
+  expect legible_headers("{each("", "$", "17é")}AIVDM,1,1,,B,17") == [header]
+  expect legible_headers("IVDM,1,1,,B,17") == []
   expect legible_headers(each("", "noise", "!AIVDM,1,1,,", "!AIVDM,1,2,,B,17", "!AIABM,1,1,,B,17"))
     == []
 }

@@ -5,7 +5,7 @@ part of fragments
 spec fn tracked(open: OpenSet?, contest: Deque<Size>?, from: Int) -> Int {
   if contest is some(lines) { return lines.items().count(line => line >= from) }
   set = open else return 0
-  if set.fragments[0].line >= from and not set.has_damaged_ending { 1 } else { 0 }
+  if set.first_line >= from { 1 } else { 0 }
 }
 
 // Lines that haven't been read yet make no difference.
@@ -57,8 +57,8 @@ spec fn is_kept(run: [Heard], open: OpenSet?, from: Int, now: Int, window: Int) 
   if history.is_clean_start(run, from, now, window) and run.size < run[0].header.key.count {
     open is some(set)
       and set.fragments.size == run.size
-      and set.last_number() == run.size
-      and set.fragments[0].line == run[0].line
+      and set.last_number == run.size
+      and set.first_line == run[0].line
   } else {
     true
   }
