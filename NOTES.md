@@ -3,7 +3,10 @@
 ## Open questions about the spec
 - **Can a damaged line make a set ambiguous?** "Never spoil the good ones" and "without guessing" conflict when a damaged line has the key of a good message near it. The program takes the safer side, and joins only what it would if that line were sound. So a good message is reported, and not decoded, if a damaged copy of one of its fragments comes first, or if damage gives another line its key. The alternative is to ignore damaged lines, and sometimes print one ship with the end of another's destination.
 - **How long does an ambiguity last?** If a first fragment's ending was lost, then strictly any later ending with the same key could be its own, or could leave another message waiting, for ever. The program stops doubting a message once the window has passed since it began, or since the clash for the two that first clashed. It puts each ending down to the newest message, so that a busy key recovers. Four or more messages with one key, each overlapping the next for longer than a window in all, could therefore be joined wrongly.
-- **Some losses can't be seen.** If one message loses its ending, and the next with the same key loses its beginning within the window, what's left agrees in every field and is joined. A short window makes that rare.
+- **Some losses can't be seen.** Say that one message has begun, and another with the same key has its beginning lost, or its header damaged. If the second one's ending comes next, it agrees in every field, and is joined to the first. It's enough that the two overlap, or that the first lost its ending within the window. A short window makes that rare.
+- **Should merged feeds be told apart by receiver?** Fragments are joined even if their tag blocks name different receivers. And a long message that two receivers both heard is ambiguous if the copies overlap, though they're identical. The alternative is to make a tag block's receiver part of the key.
+- **Should a line that holds two sentences be taken apart?** If a line break is lost, the sound sentence on that line is reported with the damaged one, and not decoded. A log whose lines end with a bare CR is one such line. If the damaged one has lost its `!` too, it can pass for a timestamp, and is skipped with no report.
+- **Should slightly short messages be decoded?** Some transmitters are said to send type 5 with 420 or 422 bits, in place of 424. Those are reported as damaged, with no record. The alternative is to decode them, with the destination's last character unknown.
 
 ## Rules that must always hold
 1. I never get a message stitched from fragments whose channel, sequence identifier or numbering disagree.
