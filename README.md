@@ -54,7 +54,7 @@ Fragments are joined if they're in the same log, agree on address, channel, sequ
 
 These are proved for every log and every window, as far as the records, reports and summaries that are handed to the printing code. The numbers are those of the rules in NOTES.md.
 
-- **Joining (1, 2).** A record's fragments agree on address, channel, sequence identifier and count, and all arrived in order within the window. No other line with those identifiers came between them. In the window before them, each beginning with those identifiers had been matched by a later ending. Damaged lines count if their identifiers can be read. The proof counts endings, and can't tell whose they were. So it doesn't rule out the wrong joins that are listed at the top of NOTES.md.
+- **Joining (1, 2).** A record's fragments agree on address, channel, sequence identifier and count, and all arrived in order within the window. No other line with those identifiers came between them. In the window before them, each beginning with those identifiers had been matched by a later ending. Every legible header on a damaged line counts, whatever comes before it. The proof counts endings, and can't tell whose they were. So it doesn't rule out the wrong joins that are listed at the top of NOTES.md.
 - **Values (3).** A record's type, MMSI, position, voyage and particulars are what the bits on its lines say, with coordinates to the nearest millionth of a degree. Each is unknown just when its code is unavailable or meaningless, or the message doesn't carry it. Only tested are the size of a rate of turn other than zero, the name of a ship type's category, the digits of a mother ship's MMSI, and the `out_of_range` list.
 - **Damage (4).** Every line of a record has the right checksum and well-formed fields, and its message has a standard length, or up to five bits more. A line is taken for another kind of sentence just if its checksum is right and it isn't VDM or VDO.
 - **Good messages (5).** A sound one-line message of a supported type and length becomes a record, whatever surrounds it. So does a long one that arrives in order within the window, if no other line has had its identifiers since a window before it began. That identifiers can be used again sooner, once a message has ended, is only tested.
@@ -64,4 +64,4 @@ These are proved for every log and every window, as far as the records, reports 
 
 The proofs go by a second statement of the rules, in src/standard.stet, syntax.stet, history.stet and provenance.stet. The bit layouts and the syntax there were written from memory, as the decoder's were, so both could share a misreading of the standard. Nothing has been compared with another decoder.
 
-Everything else is only tested: which headers can be read in a damaged line, splitting files into lines, passing each record to the summaries, the JSON, the rest of the table, file names in reports, and exit codes. The tests use well-known sample sentences, an encoder of their own, every status and ship type, models on generated traffic, the same traffic with and without damage, a failing disk, a full one, and a log of 175,000 lines.
+Everything else is only tested: splitting files into lines, passing each record to the summaries, the JSON, the rest of the table, file names in reports, and exit codes. The tests use well-known sample sentences, an encoder of their own, every status and ship type, models on generated traffic, the same traffic with and without damage, a failing disk, a full one, and a log of 175,000 lines.

@@ -396,3 +396,44 @@ test "a log that fails partway still has its waiting fragments reported" with sc
     expect has_failed_partway
   })
 }
+
+// ALPHA is bound for ROTTERDAM PILOT WEST, and BRAVO for HAMBURG ELBE ANCHOR. Their voyages have
+// the same identifiers.
+const alpha_start =
+  "!AIVDM,2,1,1,A,539>Jh@0000000000004i0P40000000000000016000004CVN04Sm51DQ0CH,0*36"
+
+const bravo_start =
+  "!AIVDM,2,1,1,A,539>JhP000000000000985Ht000000000000001@000004D>0020C@UDQp1C,0*23"
+
+const alpha_end = "!AIVDM,2,2,1,A,42C3m85iDm0,2*73"
+const bravo_end = "!AIVDM,2,2,1,A,0QH0CPj3lP0,2*4A"
+
+const bystander = "!AIVDM,1,1,,A,13`dU2EP000Bi;0Md``>4?wp0000,0*59"
+const bystander_table = """
+  MMSI       NAME     CATEGORY  MESSAGES   LATITUDE  LONGITUDE  KNOTS  STATUS  DESTINATION  ETA
+  244000009  unknown  unknown          1  51.900000   4.100000    0.0  moored  unknown      unknown
+
+  """
+
+fn run_for_table(lines: [Text]) -> CommandResult {
+  run_command("--table", input: lines.join("\n") + "\n")
+}
+
+// The report on some lines with ALPHA's and BRAVO's identifiers.
+fn ambiguity(lines: Str, fragments: Str) -> Text {
+  "-:{lines}: ambiguous: more than one message could own {fragments} (channel A, sequence 1)\n"
+}
+
+test "a beginning counts in joining, even behind a header that was cut short" with scenarios {
+  with_tool(() => {
+    expect run_for_table([alpha_start, "!AIVDM,1,{bravo_start}", bravo_end, alpha_end, bystander])
+      == CommandResult {
+        exit_code: 1,
+        stdout: bystander_table,
+        stderr: "-:2: damaged: two sentences run together on this line\n"
+          + ambiguity("1", "fragment 1 of 2")
+          + ambiguity("3", "fragment 2 of 2")
+          + ambiguity("4", "fragment 2 of 2"),
+      }
+  })
+}

@@ -63,10 +63,15 @@ pub fn parse(line: [u8]) -> Sentence {
 // Returns the headers that can still be read in a refused line, whatever is left of the ! before
 // them. No checksum vouches for them.
 pub fn legible_headers(line: [u8]) -> List<Header> {
+  // None is missed or made up, whatever comes before it.
+  claim syntax.are_headers_in(line, result)
+
   text = line.utf8_lossy()
   fields = text.split(',').list()
   var headers = List<Header>()
   for at in 0..fields.size - 5 {
+    invariant syntax.are_headers_before(syntax.fields_in(line), at, headers)
+
     address = fields[at].last_bytes(5)
     if not is_ais_address(address) { continue }
     headers.push(parse_header(address, fields[at + 1..]) catch _ { continue })

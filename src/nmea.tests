@@ -88,3 +88,17 @@ test "a header is legible if all of it is there" {
   expect legible_headers(each("", "noise", "!AIVDM,1,1,,", "!AIVDM,1,2,,B,17", "!AIABM,1,1,,B,17"))
     == []
 }
+
+test "every legible header is found, wherever the sentences around it were cut" {
+  sentences = [moored[..], "!AIVDO,2,1,7,A,5,0*00", moored[..]]
+  headers = sentences.map(sentence => parse(sealed(sentence[1..].cut('*').0)).header)
+  sizes = [each(0..17), each(0..17), each(0, 9, 17)]
+
+  var line = "", expected = List<Header>()
+  for at, sentence in sentences {
+    line.add(sentence[..sizes[at]])
+    if sentence[..sizes[at]].count(",") == 5 { expected.push(headers[at]) }
+  }
+
+  expect legible_headers(line) == expected
+}

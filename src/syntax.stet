@@ -1,6 +1,6 @@
-// What NMEA 0183 says that a sound line looks like, for the claims on `nmea.parse`. It shares no
-// code with the parser, so that one slip can't change both.
-import ./nmea { Sentence, Sextet }
+// What a sound line and a legible header look like, for the claims in nmea.stet. It shares no code
+// with the parser, so that one slip can't change both.
+import ./nmea { Header, Sentence, Sextet }
 
 pub spec fn is_sound(line: [u8]) -> Bool {
   fields = fields_of(line)
@@ -8,13 +8,19 @@ pub spec fn is_sound(line: [u8]) -> Bool {
     and has_right_checksum(line)
     and has_ais_address(line)
     and fields.size == 7
-    and is_digit_in(fields[1], 1, 9)
-    and is_digit_in(fields[2], 1, Int(fields[1][0]) - '0')
-    and (every byte in fields[3] { '0' <= byte <= '9' })
-    and fields[4].size <= 1
-    and (every byte in fields[4] { byte is '0'..='9' | 'A'..='Z' | 'a'..='z' })
+    and has_identifiers_after(fields, 0)
     and is_payload(fields[5])
     and is_digit_in(fields[6], 0, if fields[2][0] == fields[1][0] { 5 } else { 0 })
+}
+
+// The count, the number, the sequence identifier and the channel follow the address at `at`.
+spec fn has_identifiers_after(fields: [List<u8>], at: Int) -> Bool {
+  0 <= at < fields.size - 4
+    and is_digit_in(fields[at + 1], 1, 9)
+    and is_digit_in(fields[at + 2], 1, Int(fields[at + 1][0]) - '0')
+    and (every byte in fields[at + 3] { '0' <= byte <= '9' })
+    and fields[at + 4].size <= 1
+    and (every byte in fields[at + 4] { byte is '0'..='9' | 'A'..='Z' | 'a'..='z' })
 }
 
 // Whether a checksum vouches that the line holds something other than AIS data.
@@ -30,15 +36,44 @@ spec fn has_ais_address(line: [u8]) -> Bool {
 
 pub spec fn is_written_on(line: [u8], sentence: Sentence) -> Bool {
   fields = fields_of(line)
-  header = sentence.header
   fields.size == 7
-    and fields[0] == header.key.address.bytes
-    and is_digit_in(fields[1], header.key.count, header.key.count)
-    and is_digit_in(fields[2], header.number, header.number)
-    and fields[3] == header.key.sequence.bytes
-    and fields[4] == header.key.channel.bytes
+    and fields[0] == sentence.header.key.address.bytes
+    and is_written_at(fields, 0, sentence.header)
     and is_armored_as(sentence.sextets, fields[5])
     and is_digit_in(fields[6], sentence.fill_bits, sentence.fill_bits)
+}
+
+spec fn is_written_at(fields: [List<u8>], at: Int, header: Header) -> Bool {
+  0 <= at < fields.size - 4
+    and header.key.address.size == 5
+    and fields[at].ends_with(header.key.address.bytes)
+    and is_digit_in(fields[at + 1], header.key.count, header.key.count)
+    and is_digit_in(fields[at + 2], header.number, header.number)
+    and fields[at + 3] == header.key.sequence.bytes
+    and fields[at + 4] == header.key.channel.bytes
+}
+
+// A legible header runs from its address to the comma after its channel. The address is the last
+// five bytes of its field, and doesn't begin in the middle of a character.
+spec fn is_legible_at(fields: [List<u8>], at: Int) -> Bool {
+  0 <= at < fields.size - 5
+    and fields[at].size >= 5
+    and fields[at].is_boundary(fields[at].size - 5)
+    and (fields[at].ends_with("VDM") or fields[at].ends_with("VDO"))
+    and has_identifiers_after(fields, at)
+}
+
+// Whether these are all of a text's legible headers, in order.
+pub spec fn are_headers_in(text: [u8], headers: [Header]) -> Bool {
+  are_headers_before(fields_in(text), fields_in(text).size - 5, headers)
+}
+
+pub spec fn are_headers_before(fields: [List<u8>], end: Int, headers: [Header]) -> Bool {
+  if end <= 0 { return headers.size == 0 }
+  if not is_legible_at(fields, end - 1) { return are_headers_before(fields, end - 1, headers) }
+  headers.last() is some(last)
+    and is_written_at(fields, end - 1, last)
+    and are_headers_before(fields, end - 1, headers[..headers.size - 1])
 }
 
 // Sentences that carry packed data begin with !, and the others with $.
@@ -60,7 +95,8 @@ pub spec fn has_right_checksum(line: [u8]) -> Bool {
 
 pub spec fn body_of(line: [u8]) -> [u8] { (line.cut(start_of(line)).1 else []).cut('*').0 }
 
-spec fn fields_of(line: [u8]) -> List<List<u8>> { body_of(line).utf8_lossy().bytes.parts(',') }
+spec fn fields_of(line: [u8]) -> List<List<u8>> { fields_in(body_of(line)) }
+pub spec fn fields_in(text: [u8]) -> List<List<u8>> { text.utf8_lossy().bytes.parts(',') }
 
 pub spec fn xor_of(bytes: [u8]) -> u8 {
   last = bytes.last() else return 0
