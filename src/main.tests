@@ -437,3 +437,47 @@ test "a beginning counts in joining, even behind a header that was cut short" wi
       }
   })
 }
+
+test "a sentence that lost its ! and its line break doesn't pass for a timestamp" with scenarios {
+  with_tool(() => {
+    under_way_report = "!AIVDM,1,1,,A,13`dU2PP1G0BRQPMfMl>4?wp0000,0*28"
+    log = [alpha_start[1..] + bystander, bravo_start, alpha_end, bravo_end, under_way_report]
+    expect run_for_table(log) == CommandResult {
+      exit_code: 1,
+      stdout: """
+        MMSI       NAME     CATEGORY  MESSAGES   LATITUDE  LONGITUDE  KNOTS  STATUS                  DESTINATION  ETA
+        244000010  unknown  unknown          1  51.950000   4.050000    8.7  under_way_using_engine  unknown      unknown
+
+        """,
+      stderr: "-:1: damaged: two sentences run together on this line\n"
+        + ambiguity("2", "fragment 1 of 2")
+        + ambiguity("3", "fragment 2 of 2")
+        + ambiguity("4", "fragment 2 of 2"),
+    }
+  })
+}
+
+test "remains with no legible header are skipped" with scenarios {
+  with_tool(() => {
+    remains = each(alpha_start[2..], alpha_start[1..14], alpha_start[30..])
+    line = each(remains + bystander, "{bystander} {remains}")
+    expect run_for_table([line]) == CommandResult { stdout: bystander_table }
+  })
+}
+
+test "such a sentence doesn't hide after a checksum, or before a $, either" with scenarios {
+  with_tool(() => {
+    line = each(
+      "{moored},1799211600{alpha_start[1..]}",
+      "{moored}\r{alpha_start[1..]}",
+      alpha_start[1..] + gps_time,
+    )
+    expect run_for_table([line, bravo_start, alpha_end, bystander]) == CommandResult {
+      exit_code: 1,
+      stdout: bystander_table,
+      stderr: "-:1: damaged: two sentences run together on this line\n"
+        + ambiguity("2", "fragment 1 of 2")
+        + ambiguity("3", "fragment 2 of 2"),
+    }
+  })
+}
