@@ -54,6 +54,13 @@ pub fn Decoder.read_line(edit self, line: [u8]) -> List<Event> {
     }
   }
 
+  // A damaged sentence never hides in what's skipped around another.
+  claim if syntax.has_stray_header(line) {
+    any event in result {
+      event is :problem(problem) and problem.kind is :damaged and problem.lines == [@line_number]
+    }
+  }
+
   // The history that those claims go by has every header that can be read, and nothing else.
   claim if line.trim().size == 0 { @assembler.heard == old @assembler.heard }
   claim if nmea.parse(line) returns sentence {

@@ -105,7 +105,13 @@ test "every line that isn't blank is in one record or one report" (
 }
 
 // These spare the header, which ends at byte 15.
-type Damage = cut_short | wrong_checksum | lost_start | wrong_start
+type Damage =
+  | cut_short
+  | wrong_checksum
+  | lost_start
+  | wrong_start
+  | taken_for_prefix
+  | taken_for_suffix
 
 fn damage_line(line: [u8], damage: Damage) -> List<u8> {
   match damage {
@@ -113,6 +119,8 @@ fn damage_line(line: [u8], damage: Damage) -> List<u8> {
     :wrong_checksum => concat([line[..15], "0", line[15..]])
     :lost_start => line[1..]
     :wrong_start => concat(["$", line[1..]])
+    :taken_for_prefix => concat([line[1..], sentence_of(Motion {}.class_a())])
+    :taken_for_suffix => concat([sentence_of(Motion {}.class_a()), " ", line[1..]])
   }
 }
 

@@ -6,6 +6,7 @@ pub spec fn is_sound(line: [u8]) -> Bool {
   fields = fields_of(line)
   line.has('!')
     and has_right_checksum(line)
+    and not has_stray_header(line)
     and has_ais_address(line)
     and fields.size == 7
     and has_identifiers_after(fields, 0)
@@ -25,7 +26,18 @@ spec fn has_identifiers_after(fields: [List<u8>], at: Int) -> Bool {
 
 // Whether a checksum vouches that the line holds something other than AIS data.
 pub spec fn is_other_sentence(line: [u8]) -> Bool {
-  has_right_checksum(line) and not has_ais_address(line)
+  has_right_checksum(line) and not has_stray_header(line) and not has_ais_address(line)
+}
+
+// Whether a header can be read where no checksum vouches for it: before the sentence's start, or
+// after its *.
+pub spec fn has_stray_header(line: [u8]) -> Bool {
+  (before, sentence) = line.cut(start_of(line))
+  has_legible_header(before) or has_legible_header((sentence else []).cut('*').1 else [])
+}
+
+pub spec fn has_legible_header(text: [u8]) -> Bool {
+  any at in 0..fields_in(text).size { is_legible_at(fields_in(text), at) }
 }
 
 spec fn has_ais_address(line: [u8]) -> Bool {
