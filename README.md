@@ -56,9 +56,9 @@ These are proved for every log and every window, as far as the records, reports 
 
 - **Joining (1, 2).** A record's fragments agree on address, channel, sequence identifier and count, and all arrived in order within the window. No other line with those identifiers came between them. In the window before them, each beginning with those identifiers had been matched by a later ending. Every legible header on a damaged line counts, whatever comes before it. The proof counts endings, and can't tell whose they were. So it doesn't rule out the wrong joins that are listed at the top of NOTES.md.
 - **Values (3).** A record's type, MMSI, position, voyage and particulars are what the bits on its lines say, with coordinates to the nearest millionth of a degree. Each is unknown just when its code is unavailable or meaningless, or the message doesn't carry it. Only tested are the size of a rate of turn other than zero, the name of a ship type's category, the digits of a mother ship's MMSI, and the `out_of_range` list.
-- **Damage (4).** Every line of a record has the right checksum and well-formed fields, and its message has a standard length, or up to five bits more. A line is taken for another kind of sentence just if its checksum is right and it isn't VDM or VDO.
+- **Damage (4, 8).** Every line of a record has the right checksum and well-formed fields, and its message has a standard length, or up to five bits more. A line with a legible header before its sentence, or after its checksum, is reported as damaged. Any other line is taken for another kind of sentence just if its checksum is right and it isn't VDM or VDO.
 - **Good messages (5).** A sound one-line message of a supported type and length becomes a record, whatever surrounds it. So does a long one that arrives in order within the window, if no other line has had its identifiers since a window before it began. That identifiers can be used again sooner, once a message has ended, is only tested.
-- **Nothing vanishes (6).** By the end of a log, each line that isn't blank is in exactly one record or report. A report's kind and wording are only tested.
+- **Nothing vanishes (6).** By the end of a log, each line that isn't blank is in exactly one record or report. A report's wording is only tested, and so is its kind, apart from the case above.
 - **Summaries (3, 7).** A message changes no summary but its sender's, and changes each part of that one as "The JSON" describes. The table's speed and status cells are those of the latest report.
 - **Crashes.** No index is out of range and no arithmetic overflows, apart from counts of lines and messages, which are checked at run time. Decoding a payload never panics. This doesn't cover running out of memory, or the libraries.
 

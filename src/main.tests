@@ -460,7 +460,7 @@ test "a sentence that lost its ! and its line break doesn't pass for a timestamp
 test "remains with no legible header are skipped" with scenarios {
   with_tool(() => {
     remains = each(alpha_start[2..], alpha_start[1..14], alpha_start[30..])
-    line = each(remains + bystander, "{bystander} {remains}")
+    line = each(remains + bystander, "{bystander},{remains}")
     expect run_for_table([line]) == CommandResult { stdout: bystander_table }
   })
 }

@@ -4,6 +4,8 @@
 //
 // Its fields are the address, the number of fragments, this fragment's number, the sequence
 // identifier, the radio channel, the payload and the number of fill bits. The checksum comes last.
+part proofs/nmea
+
 import ./syntax
 
 pub type Ordinal = Int where 1 <= it <= 9
@@ -60,8 +62,8 @@ pub fn parse(line: [u8]) -> Sentence {
   Sentence { header, sextets, fill_bits }
 }
 
-// Returns the headers that can still be read in a refused line, whatever is left of the ! before
-// them. No checksum vouches for them.
+// Returns the headers that can still be read in a line or a part of one, whatever is left of the !
+// before them. No checksum vouches for them.
 pub fn legible_headers(line: [u8]) -> List<Header> {
   // None is missed or made up, whatever comes before it.
   claim syntax.are_headers_in(line, result)
@@ -81,20 +83,34 @@ pub fn legible_headers(line: [u8]) -> List<Header> {
 }
 
 // Returns what's between the ! or $ and the *, if it matches the checksum. Loggers put tag blocks
-// and timestamps before and after the sentence, and those are skipped.
+// and timestamps before and after the sentence, and those are skipped. But a header there is what's
+// left of another sentence.
 fn checked_body(line: [u8]) -> [u8] {
-  claim succeeds == syntax.has_right_checksum(line)
+  claim succeeds == (syntax.has_right_checksum(line) and not syntax.has_stray_header(line))
   claim if succeeds { result == syntax.body_of(line) }
 
   start: u8 = if line.has('!') { '!' } else { '$' }
-  (_, some(sentence)) = line.cut(start) else fail Refusal.no_sentence
+  (before, some(sentence)) = line.cut(start) else fail Refusal.no_sentence
   if sentence.has(start) { fail Refusal.run_together }
 
   (body, some(ending)) = sentence.cut('*') else fail Refusal.no_checksum
   stated = parse_checksum(ending) else fail Refusal.no_checksum
   if checksum(body) != stated { fail Refusal.wrong_checksum }
+  if has_header(before) or has_header(ending) { fail Refusal.run_together }
 
   body
+}
+
+fn has_header(text: [u8]) -> Bool {
+  claim result == syntax.has_legible_header(text)
+
+  // Every address has a V. This runs twice on every sound line, and seldom has to look further.
+  proof header_has_v(text)
+  if not text.has('V') { return false }
+
+  headers = legible_headers(text)
+  proof some_header_found(syntax.fields_in(text), syntax.fields_in(text).size - 5, headers)
+  not headers.is_empty()
 }
 
 fn parse_checksum(ending: [u8]) -> Int? {

@@ -67,7 +67,7 @@ spec fn is_written_at(fields: [List<u8>], at: Int, header: Header) -> Bool {
 
 // A legible header runs from its address to the comma after its channel. The address is the last
 // five bytes of its field, and doesn't begin in the middle of a character.
-spec fn is_legible_at(fields: [List<u8>], at: Int) -> Bool {
+pub spec fn is_legible_at(fields: [List<u8>], at: Int) -> Bool {
   0 <= at < fields.size - 5
     and fields[at].size >= 5
     and fields[at].is_boundary(fields[at].size - 5)
