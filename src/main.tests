@@ -481,3 +481,71 @@ test "such a sentence doesn't hide after a checksum, or before a $, either" with
     }
   })
 }
+
+test "halves that name different receivers aren't joined" with scenarios {
+  with_tool(() => {
+    log = [
+      `\s:north,c:1799211600*51\` + alpha_start,
+      `\s:east*4A\` + bystander,
+      `\s:south,c:1799211601*4A\` + bravo_end,
+    ]
+    expect run_for_table(log) == CommandResult {
+      exit_code: 1,
+      stdout: bystander_table,
+      stderr: ambiguity("1,3", "fragments 1, 2 of 2"),
+    }
+  })
+}
+
+test "halves that name different groups aren't joined" with scenarios {
+  with_tool(() => {
+    log = [`\g:1-2-41,s:north*51\` + alpha_start, `\g:2-2-42*5B\` + bravo_end, bystander]
+    expect run_for_table(log) == CommandResult {
+      exit_code: 1,
+      stdout: bystander_table,
+      stderr: ambiguity("1,2", "fragments 1, 2 of 2"),
+    }
+  })
+}
+
+test "a fragment that names nothing doesn't tie two receivers together" with scenarios {
+  with_tool(() => {
+    log: List<Text> = [
+      `\c:1799211600*5B\\s:north*26\!AIVDM,3,1,1,A,539>Jh@0000000000004i0P4000000,0*7F`,
+      `!AIVDM,3,2,1,A,0000000016000004CVN04Sm51DQ0CH,0*5E`,
+      `\s:south*3C\!AIVDM,3,3,1,A,0QH0CPj3lP0,2*4A`,
+      bystander,
+    ]
+    expect run_for_table(log) == CommandResult {
+      exit_code: 1,
+      stdout: bystander_table,
+      stderr: ambiguity("1,2,3", "fragments 1, 2, 3 of 3"),
+    }
+  })
+}
+
+test "halves are joined if they name the same receiver and group, or one names nothing"
+    with scenarios {
+  with_tool(() => {
+    log = [
+      `\s:north*26\` + alpha_start,
+      `\s:north*26\` + alpha_end,
+      `\g:1-2-41,s:south*4B\` + bravo_start,
+      `\g:2-2-41*58\` + bravo_end,
+      `\s:east*4A\!AIVDM,2,1,1,A,539>Jhh000000000000<P58hTD00000000000016000004DP000CU5iDT000,0*0B`,
+      `!AIVDM,2,2,1,A,00000000000,2*25`,
+      `\s:*49\!AIVDM,2,1,1,A,539>Ji0000000000000@Di@40000000000000016000004DP001QC2F4m3mi,0*31`,
+      `\s:west*5C\!AIVDM,2,2,1,A,@0000000000,2*55`,
+    ]
+    expect run_for_table(log) == CommandResult {
+      stdout: """
+        MMSI       NAME     CATEGORY  MESSAGES  LATITUDE  LONGITUDE    KNOTS  STATUS   DESTINATION           ETA
+        211000001  ALPHA    cargo            1   unknown    unknown  unknown  unknown  ROTTERDAM PILOT WEST  01-07 06:30
+        211000002  BRAVO    tanker           1   unknown    unknown  unknown  unknown  HAMBURG ELBE ANCHOR   01-08 14:00
+        211000003  CHARLIE  cargo            1   unknown    unknown  unknown  unknown  ANTWERP               01-09 00:00
+        211000004  DELTA    cargo            1   unknown    unknown  unknown  unknown  FELIXSTOWE            01-09 00:00
+
+        """,
+    }
+  })
+}
