@@ -47,6 +47,11 @@ pub fn Decoder.read_line(edit self, line: [u8]) -> List<Event> {
     if event is :record(_) { is_joined(event, @log, @assembler.heard, @assembler.window) }
   }
 
+  // It's never stitched from lines that name different receivers or different groups.
+  claim every event in result {
+    if event is :record(record) { provenance.have_one_origin(@log, record.lines) }
+  }
+
   // Whatever else the log holds, a message that has its key to itself is put together and read.
   claim if nmea.parse(line) returns sentence {
     if history.is_complete(@assembler.heard, sentence.header.key, @line_number, @assembler.window) {

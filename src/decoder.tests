@@ -149,6 +149,34 @@ test "damage costs just the records that it's in, and never makes one" (
     .filter(record => record.lines.all(line => transmissions[line - 1].damage is none))
 }
 
+// Name 0 is empty, and the last two differ only in a byte that isn't UTF-8.
+type Name = Int where 0 <= it <= 3
+const names: List<List<u8>> = [[], ['n'], ['n', 0xfe], ['n', 0xff]]
+
+data Tags { receiver: Name, group: Name, has_two_blocks: Bool }
+
+fn tagged(line: [u8], tags: Tags?) -> List<u8> {
+  named = tags else return line
+  between = if named.has_two_blocks { `*00\\` } else { "," }
+  concat([`\g:1-3-`, names[named.group], between, "s:", names[named.receiver], `*00\`, line])
+}
+
+test "a message is joined just if its lines name at most one receiver and one group" (
+  tags: [Tags?; 3],
+) {
+  parts = split(ferry.voyage(), size: 30, sequence: "1", channel: "A")
+  events = decode_log(List.filled_by(3, at => tagged(parts[at], tags[at])))
+
+  receivers = Set.of(tags.filter_map(named => named?.receiver).filter(name => name != 0))
+  groups = Set.of(tags.filter_map(named => named?.group).filter(name => name != 0))
+  if receivers.size <= 1 and groups.size <= 1 {
+    expect events == decode_log(parts)
+  } else {
+    expect events.all(event => event is :problem(problem) and problem.kind is :ambiguous)
+    expect reported_lines(events) == [1, 2, 3]
+  }
+}
+
 test "a payload of any type and length is decoded only if the standard has that length" {
   lengths: List<(Int, Int)> = [
     (1, 168),

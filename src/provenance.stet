@@ -59,6 +59,18 @@ pub spec fn is_joined(event: Event, log: [List<u8>], heard: [Heard], window: Int
   }
 }
 
+// Whether no two of these lines name different receivers, or different groups.
+pub spec fn have_one_origin(log: [List<u8>], lines: [Int]) -> Bool {
+  every first in lines {
+    every second in lines {
+      log.get(first - 1) is some(one)
+        and log.get(second - 1) is some(other)
+        and syntax.names_agree(syntax.receiver_of(one), syntax.receiver_of(other))
+        and syntax.names_agree(syntax.group_of(one), syntax.group_of(other))
+    }
+  }
+}
+
 pub proof fn still_from(log: [List<u8>], line: [u8]) {
   claim every fragment: Fragment {
     if is_from(log, fragment) { is_from(log + [line], fragment) }

@@ -1,5 +1,5 @@
-// What a sound line and a legible header look like, for the claims in nmea.stet. It shares no code
-// with the parser, so that one slip can't change both.
+// What a sound line, a legible header and a tag block look like, for the claims on reading a line.
+// It shares no code with the parsers, so that one slip can't change both.
 import ./nmea { Header, Sentence, Sextet }
 
 pub spec fn is_sound(line: [u8]) -> Bool {
@@ -131,4 +131,28 @@ pub spec fn is_armored_as(sextets: [Sextet], field: [u8]) -> Bool {
   field.size == sextets.size and every at, sextet in sextets {
     field[at] == sextet + if sextet < 40 { 48 } else { 56 }
   }
+}
+
+// The fields of all the tag blocks on a line, in order.
+spec fn tag_fields(line: [u8]) -> List<List<u8>> {
+  pieces = line.cut('!').0.parts('\\')
+  if pieces.size < 3 { return [] }
+  pieces[1..pieces.size - 1].flat_map(block => block.cut('*').0.parts(','))
+}
+
+spec fn first_value(fields: [List<u8>], name: [u8]) -> [u8] {
+  first = fields.first() else return []
+  first.strip_prefix(name) else first_value(fields[1..], name)
+}
+
+// These two are empty if the line names nothing.
+pub spec fn receiver_of(line: [u8]) -> [u8] { first_value(tag_fields(line), "s:") }
+
+pub spec fn group_of(line: [u8]) -> [u8] {
+  value = first_value(tag_fields(line), "g:")
+  if value.find_last('-') is some(dash) { value[dash + 1..] } else { [] }
+}
+
+pub spec fn names_agree(one: [u8], other: [u8]) -> Bool {
+  one.size == 0 or other.size == 0 or one == other
 }
