@@ -42,26 +42,28 @@ A vessel's summary counts its `messages`, and its position `reports` as `moving`
 
 Fragments are joined if they're in the same log, agree on address, channel, sequence identifier and count, and arrive in order within 50 lines of the first. Otherwise they're reported as `incomplete`. If a second message begins with the same identifiers while the first is unfinished, both are reported as `ambiguous`, as are any more until they've ended or the window has passed. A damaged line counts in this if its identifiers can still be read, though it's never joined.
 
+In a merged feed, a tag block before the `!` can name a line's receiver and its group, as `\g:2-2-41,s:north*hh\` names group 41 from north. A fragment that names a different receiver or group from any that's already in its set clashes with that set as a second beginning does. A line that names nothing agrees with anything.
+
 `--window LINES` changes the 50. Raise it if a merged feed spreads fragments far apart. Lower it if identifiers come round quickly, as in a log of only voyage messages, where one lost fragment would put the next few in doubt. NOTES.md has the details, and the losses that can't be seen.
 
 ## What's left out
 
 - Every other message type is reported as `unsupported`. That includes base stations (4, 11), search-and-rescue aircraft (9), aids to navigation (21), binary and safety messages (6 to 8, 12 to 14, 25, 26) and link management. So are sentences other than VDM and VDO.
-- Timestamps and tag blocks around a sentence are skipped, so records have no date, and a tag block's receiver isn't used in joining. Duplicates from several receivers aren't removed.
+- Timestamps are skipped, in tag blocks too, so records have no date. A receiver is only used in joining, and isn't printed. Duplicates from several receivers aren't removed.
 - These fields aren't decoded: the repeat indicator, special maneuver, RAIM, radio status, class B capability flags, AIS version, type of fixing device, DTE, vendor ID and type 27's latency. A hazardous cargo shows only in the ship type's `code`.
 
 ## What's proved, and what's tested
 
 These are proved for every log and every window, as far as the records, reports and summaries that are handed to the printing code. The numbers are those of the rules in NOTES.md.
 
-- **Joining (1, 2).** A record's fragments agree on address, channel, sequence identifier and count, and all arrived in order within the window. No other line with those identifiers came between them. In the window before them, each beginning with those identifiers had been matched by a later ending. Every legible header on a damaged line counts, whatever comes before it. The proof counts endings, and can't tell whose they were. So it doesn't rule out the wrong joins that are listed at the top of NOTES.md.
+- **Joining (1, 2, 9).** A record's fragments agree on address, channel, sequence identifier and count, and all arrived in order within the window. No two of its lines name different receivers or different groups. No other line with those identifiers came between them. In the window before them, each beginning with those identifiers had been matched by a later ending. Every legible header on a damaged line counts, whatever comes before it. The proof counts endings, and can't tell whose they were. So it doesn't rule out the wrong joins that are listed at the top of NOTES.md.
 - **Values (3).** A record's type, MMSI, position, voyage and particulars are what the bits on its lines say, with coordinates to the nearest millionth of a degree. Each is unknown just when its code is unavailable or meaningless, or the message doesn't carry it. Only tested are the size of a rate of turn other than zero, the name of a ship type's category, the digits of a mother ship's MMSI, and the `out_of_range` list.
 - **Damage (4, 8).** Every line of a record has the right checksum and well-formed fields, and its message has a standard length, or up to five bits more. A line with a legible header before its sentence, or after its checksum, is reported as damaged. Any other line is taken for another kind of sentence just if its checksum is right and it isn't VDM or VDO.
-- **Good messages (5).** A sound one-line message of a supported type and length becomes a record, whatever surrounds it. So does a long one that arrives in order within the window, if no other line has had its identifiers since a window before it began. That identifiers can be used again sooner, once a message has ended, is only tested.
+- **Good messages (5).** A sound one-line message of a supported type and length becomes a record, whatever surrounds it. So does a long one that arrives in order within the window, if its lines name at most one receiver and one group, and no other line has had its identifiers since a window before it began. That identifiers can be used again sooner, once a message has ended, is only tested.
 - **Nothing vanishes (6).** By the end of a log, each line that isn't blank is in exactly one record or report. A report's wording is only tested, and so is its kind, apart from the case above.
 - **Summaries (3, 7).** A message changes no summary but its sender's, and changes each part of that one as "The JSON" describes. The table's speed and status cells are those of the latest report.
 - **Crashes.** No index is out of range and no arithmetic overflows, apart from counts of lines and messages, which are checked at run time. Decoding a payload never panics. This doesn't cover running out of memory, or the libraries.
 
 The proofs go by a second statement of the rules, in src/standard.stet, syntax.stet, history.stet and provenance.stet. The bit layouts and the syntax there were written from memory, as the decoder's were, so both could share a misreading of the standard. Nothing has been compared with another decoder.
 
-Everything else is only tested: splitting files into lines, passing each record to the summaries, the JSON, the rest of the table, file names in reports, and exit codes. The tests use well-known sample sentences, an encoder of their own, every status and ship type, models on generated traffic, the same traffic with and without damage, a failing disk, a full one, and a log of 175,000 lines.
+Everything else is only tested: splitting files into lines, passing each record to the summaries, the JSON, the rest of the table, file names in reports, and exit codes. The tests use well-known sample sentences, an encoder of their own, every status and ship type, models on generated traffic, the same traffic with and without damage, a failing disk, a full one, a log of 175,000 lines, and a merged feed from five receivers that lose lines.

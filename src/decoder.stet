@@ -7,6 +7,7 @@ import ./messages { Message }
 import ./nmea { Header }
 import ./provenance { is_from, is_joined, is_verdict_on, lines_in, mentions, mentions_due }
 import ./syntax
+import ./tags { Origin }
 
 pub data Record { lines: List<Int>, channel: Text, message: Message } where lines.size > 0
 
@@ -68,10 +69,10 @@ pub fn Decoder.read_line(edit self, line: [u8]) -> List<Event> {
 
   // The history that those claims go by has every header that can be read, and nothing else.
   claim if line.trim().size == 0 { @assembler.heard == old @assembler.heard }
-  claim if nmea.parse(line) returns sentence {
+  claim if nmea.parse(line) returns sentence and origin_for(sentence.header, line) returns origin {
     @assembler.heard
       == old @assembler.heard
-        + [Heard { line: @line_number, header: sentence.header, is_sound: true }]
+        + [Heard { line: @line_number, header: sentence.header, is_sound: true, origin }]
   }
 
   claim if line.trim().size > 0
@@ -91,6 +92,7 @@ pub fn Decoder.read_line(edit self, line: [u8]) -> List<Event> {
     read_sentence(edit @assembler, line, @line_number, edit events)
   }
 
+  proof provenance.joined_have_one_origin(@log, @assembler.heard, @assembler.window)
   @returned = proof_only(@returned + events)
   events
 }
@@ -117,9 +119,15 @@ inline fn read_sentence(
     return note_headers(edit assembler, nmea.legible_headers(line), number, edit events)
   }
 
-  if assembler.add(Fragment { line: number, sentence }) is some(outcome) {
-    events.push(event_for(outcome))
-  }
+  fragment = Fragment { line: number, origin: origin_for(sentence.header, line), sentence }
+  if assembler.add(fragment) is some(outcome) { events.push(event_for(outcome)) }
+}
+
+// Most messages have one fragment, which can't clash, so their tag blocks aren't worth reading.
+fn origin_for(header: Header, line: [u8]) -> Origin {
+  claim header.key.count == 1 or syntax.is_origin_of(line, result)
+
+  if header.key.count == 1 { Origin {} } else { tags.origin_of(line) }
 }
 
 fn note_headers(

@@ -177,6 +177,15 @@ test "a message is joined just if its lines name at most one receiver and one gr
   }
 }
 
+test "a damaged line names nothing" {
+  parts = split(ferry.voyage(), size: 60, sequence: "1", channel: "A")
+  log = [concat([`\s:north\`, parts[0]]), concat([`\s:south\`, parts[1][..20]])] + parts
+  events = decode_log(log)
+  expect events.filter_map(event => if event is :problem(problem) { problem.kind } else { none })
+    == [:damaged, :incomplete]
+  expect records_in(events).map(record => record.lines) == [[3, 4]]
+}
+
 test "a payload of any type and length is decoded only if the standard has that length" {
   lengths: List<(Int, Int)> = [
     (1, 168),

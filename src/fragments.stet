@@ -1,21 +1,37 @@
 // Joins the fragments of long messages. Only its key ties a fragment to its message, so while two
-// messages with the same key are unfinished, nothing with that key is joined.
+// messages with the same key are unfinished, nothing with that key is joined. A fragment's origin
+// can show that there are two such messages, but is never used to choose between them.
 part proofs/fragments
 
 import ./history { Heard }
 import ./nmea { Header, Ordinal, Sentence, SetKey }
 import ./payload { Payload }
+import ./syntax
+import ./tags { Origin }
 
 // How many lines after a set's first fragment its last one may come.
 pub type Window = Int where it >= 1
 
-pub data Fragment { line: Size, sentence: Sentence }
+pub data Fragment { line: Size, sentence: Sentence, origin: Origin }
 
 pub fn Fragment.key(self) -> read SetKey { @sentence.header.key }
 pub fn Fragment.number(self) -> Int { @sentence.header.number }
 
 pub spec fn heard_as(fragment: Fragment) -> Heard {
-  Heard { line: fragment.line, header: fragment.sentence.header, is_sound: true }
+  Heard {
+    line: fragment.line,
+    header: fragment.sentence.header,
+    is_sound: true,
+    origin: fragment.origin,
+  }
+}
+
+spec fn all_agree(fragments: [Fragment]) -> Bool {
+  every later in 0..fragments.size {
+    every earlier in 0..later {
+      syntax.origins_agree(fragments[earlier].origin, fragments[later].origin)
+    }
+  }
 }
 
 // All the fragments of one message. Only this module can make one.
@@ -31,6 +47,9 @@ pub type Whole { pub readonly fragments: List<Fragment> }
 
   // That's also the order in which they arrived.
   claim every at in 1..@fragments.size { @fragments[at - 1].line < @fragments[at].line }
+
+  // No two of them name different receivers, or different groups.
+  claim all_agree(@fragments)
 
 pub spec fn is_payload_of(payload: Payload, fragments: [Fragment]) -> Bool {
   fragments.last() is some(last)
@@ -72,6 +91,7 @@ type OpenSet { first_line: Size, last_number: Ordinal, fragments: List<Fragment>
   }
 
   claim every at in 1..@fragments.size { @fragments[at - 1].line < @fragments[at].line }
+  claim all_agree(@fragments)
   claim @fragments.size <= @last_number
   claim if @fragments.size == @last_number { @fragments[0].line == @first_line }
 
@@ -176,20 +196,23 @@ pub fn Assembler.add(edit self, take fragment: Fragment) -> Outcome? {
   // It arrived within the window.
   claim if result is some(:whole(whole)) { @line - whole.fragments[0].line <= @window }
 
-  // A message that arrives whole and in order within the window is joined, if nothing else has had
-  // its key since a window before it began.
+  // A message that arrives whole and in order within the window, from one origin, is joined if
+  // nothing else has had its key since a window before it began.
   claim if history.is_complete(@heard, (old fragment).key(), @line, @window) {
     result is some(:whole(_))
   }
 
   // A long message is joined just when its key isn't contested, and this is the last fragment of a
-  // set that has all the others.
+  // set that has all the others, and agrees with their origins.
   claim (result is some(:whole(_)))
     == ((old fragment).key().count == 1
       or ((old fragment).number() == (old fragment).key().count
         and not (old @contested).has((old fragment).key())
         and (old @open).get((old fragment).key()) is some(set)
-        and set.fragments.size == (old fragment).key().count - 1))
+        and set.fragments.size == (old fragment).key().count - 1
+        and every earlier in set.fragments {
+          syntax.origins_agree(earlier.origin, (old fragment).origin)
+        }))
 
   // Traffic with one key never disturbs the set of another.
   claim every other: SetKey {
@@ -217,7 +240,7 @@ pub fn Assembler.add(edit self, take fragment: Fragment) -> Outcome? {
 
   proof nothing_yet(@heard, @line)
 
-  // These three steps aren't essential, but they make the search for a proof much shorter.
+  // These steps aren't essential, but they make the search for a proof much shorter.
   proof unfinished_after(@heard, heard_as(fragment))
   proof runs_after(@heard, heard_as(fragment), @window)
   proof quiet_key(@arrivals.items(), @heard, fragment.key(), @line, @window)
@@ -228,7 +251,46 @@ pub fn Assembler.add(edit self, take fragment: Fragment) -> Outcome? {
 
   proof still_queued(@contested, @arrivals.items(), (fragment.line, header.key))
   @arrivals.push_back((fragment.line, header.key))
-  advance(edit @open, edit @contested, header, fragment.line, fragment)
+  outcome = advance(edit @open, edit @contested, header, fragment.line, fragment)
+
+  // These steps take the assembler's claims a key at a time.
+  prove every key: SetKey {
+    every from: Int {
+      if key != header.key {
+        tracked(@open.get(key), @contested.get(key), from)
+          == tracked((old @open).get(key), (old @contested).get(key), from)
+      }
+    }
+  }
+
+  prove every from: Int {
+    before = tracked((old @open).get(header.key), (old @contested).get(header.key), from)
+    after = tracked(@open.get(header.key), @contested.get(header.key), from)
+    after >= 0
+      and if from <= @line {
+        after
+          >= before
+            + if header.number == header.key.count {
+              -1
+            } else if header.number == 1 {
+              1
+            } else {
+              0
+            }
+      }
+  }
+
+  prove every from: Int {
+    from <= @line or history.unfinished(@heard, header.key, from, @line + 1) == 0
+  }
+
+  prove every key: SetKey { key == header.key or @open.get(key) == (old @open).get(key) }
+
+  prove every from: Int {
+    is_kept(history.since(@heard, header.key, from), @open.get(header.key), from, @line, @window)
+  }
+
+  outcome
 }
 
 // A damaged line is never joined to anything, but its header begins, ends or clashes with a set
@@ -293,8 +355,9 @@ inline fn advance(
     fragments = set.fragments
   }
 
+  is_foreign = fragment is some(next) and has_other_origin(fragments, next.origin)
   if fragment is some(sound) { fragments.push(sound) }
-  if header.number <= last_number {
+  if header.number <= last_number or is_foreign {
     begin_contest(edit contested, key, line)
     return :ambiguous(try Fragments.of(fragments))
   }
@@ -306,6 +369,12 @@ inline fn advance(
 
   if fragments.size == key.count { return :whole(Whole { fragments }) }
   :incomplete(try Fragments.of(fragments))
+}
+
+fn has_other_origin(fragments: [Fragment], origin: Origin) -> Bool {
+  claim result == not every earlier in fragments { syntax.origins_agree(earlier.origin, origin) }
+
+  fragments.any(earlier => earlier.origin.clashes_with(origin))
 }
 
 // Both messages count from this line, since the next ending may be either one's.

@@ -14,7 +14,7 @@ fn header_of(word: Str) -> Header {
 }
 
 // Takes a word for each line, and returns every outcome in order. A dot is other traffic, and a
-// word that ends with ? is a damaged line.
+// word that ends with ? is a damaged line. One that ends with @n names the receiver n.
 fn assemble(log: Str, window: Window = 50) -> List<Outcome> {
   var assembler = Assembler.new(window), outcomes = List<Outcome>()
   for index, word in log.words().list() {
@@ -27,7 +27,10 @@ fn assemble(log: Str, window: Window = 50) -> List<Outcome> {
     }
 
     sentence = Sentence { header: header_of(word), sextets: [0], fill_bits: 0 }
-    if assembler.add(Fragment { line, sentence }) is some(outcome) { outcomes.push(outcome) }
+    origin = Origin { receiver: word.bytes.cut('@').1 else [] }
+    if assembler.add(Fragment { line, sentence, origin }) is some(outcome) {
+      outcomes.push(outcome)
+    }
   }
 
   for fragments in assembler.finish() { outcomes.push(:incomplete(fragments)) }
@@ -79,6 +82,23 @@ test "two messages with one key are ambiguous until both have ended" {
     == "ambiguous 1,2; ambiguous 3; ambiguous 4; ambiguous 5; ambiguous 6"
   expect story("A1:1/3 A1:2/3 A1:2/3 A1:3/3") == "ambiguous 1,2,3; ambiguous 4"
   expect story("A1:1/2 A1:1/2 A2:1/2 A2:2/2") == "ambiguous 1,2; whole 3,4"
+}
+
+test "a fragment from another receiver clashes as a second beginning does" {
+  expect story("A1:1/3@n A1:2/3@s A1:2/3@n A1:3/3@n A1:3/3@s A1:1/3 A1:2/3 A1:3/3")
+    == "ambiguous 1,2; ambiguous 3; ambiguous 4; ambiguous 5; whole 6,7,8"
+  expect story("A1:1/3@n A1:3/3@s") == "ambiguous 1,2"
+  expect story("A1:1/3? A1:2/3@n A1:3/3@s") == "ambiguous 2,3"
+
+  // Even a clashing ending leaves two messages to wait for.
+  expect story("A1:1/2@n A1:2/2@s A1:2/2@n A1:1/2 A1:2/2")
+    == "ambiguous 1,2; ambiguous 3; ambiguous 4; ambiguous 5"
+  expect story("A1:1/2@n A1:2/2@s . . . A1:1/2 A1:2/2", window: 3) == "ambiguous 1,2; whole 6,7"
+}
+
+test "two receivers' messages with one key are ambiguous just if they overlap" {
+  expect story("A1:1/2@n A1:1/2@s A1:2/2@n A1:2/2@s") == "ambiguous 1,2; ambiguous 3; ambiguous 4"
+  expect story("A1:1/2@n A1:2/2@n A1:1/2@s A1:2/2@s") == "whole 1,2; whole 3,4"
 }
 
 test "a set is kept for just the window, counted from its first fragment" {

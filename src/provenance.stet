@@ -30,6 +30,7 @@ pub spec fn is_from(log: [List<u8>], fragment: Fragment) -> Bool {
   log.get(fragment.line - 1) is some(line)
     and syntax.is_sound(line)
     and syntax.is_written_on(line, fragment.sentence)
+    and (fragment.key().count == 1 or syntax.is_origin_of(line, fragment.origin))
 }
 
 // Whether an event is a whole message's record, or a report that its type or length rules one out.
@@ -61,12 +62,45 @@ pub spec fn is_joined(event: Event, log: [List<u8>], heard: [Heard], window: Int
 
 // Whether no two of these lines name different receivers, or different groups.
 pub spec fn have_one_origin(log: [List<u8>], lines: [Int]) -> Bool {
+  opaque
+
   every first in lines {
     every second in lines {
       log.get(first - 1) is some(one)
         and log.get(second - 1) is some(other)
         and syntax.names_agree(syntax.receiver_of(one), syntax.receiver_of(other))
         and syntax.names_agree(syntax.group_of(one), syntax.group_of(other))
+    }
+  }
+}
+
+pub proof fn joined_have_one_origin(log: [List<u8>], heard: [Heard], window: Int) {
+  claim every event: Event {
+    if is_joined(event, log, heard, window) { have_one_origin(log, lines_in(event)) }
+  }
+
+  prove every whole: Whole {
+    if every part in whole.fragments { is_from(log, part) } {
+      have_one_origin(log, whole.fragments.map(fragment => Int(fragment.line)))
+    }
+  } by {
+    whole_has_one_origin(log, whole)
+  }
+}
+
+proof fn whole_has_one_origin(log: [List<u8>], whole: Whole) {
+  claim if every part in whole.fragments { is_from(log, part) } {
+    have_one_origin(log, whole.fragments.map(fragment => Int(fragment.line)))
+  }
+
+  parts = whole.fragments
+  if parts.size > 1 and every part in parts { is_from(log, part) } {
+    prove every part in parts {
+      log.get(part.line - 1) is some(line) and syntax.is_origin_of(line, part.origin)
+    }
+
+    prove every i in 0..parts.size {
+      every j in 0..parts.size { syntax.origins_agree(parts[i].origin, parts[j].origin) }
     }
   }
 }

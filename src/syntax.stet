@@ -1,6 +1,7 @@
 // What a sound line, a legible header and a tag block look like, for the claims on reading a line.
 // It shares no code with the parsers, so that one slip can't change both.
 import ./nmea { Header, Sentence, Sextet }
+import ./tags { Origin }
 
 pub spec fn is_sound(line: [u8]) -> Bool {
   fields = fields_of(line)
@@ -134,15 +135,15 @@ pub spec fn is_armored_as(sextets: [Sextet], field: [u8]) -> Bool {
 }
 
 // The fields of all the tag blocks on a line, in order.
-spec fn tag_fields(line: [u8]) -> List<List<u8>> {
+pub spec fn tag_fields(line: [u8]) -> List<List<u8>> {
   pieces = line.cut('!').0.parts('\\')
   if pieces.size < 3 { return [] }
   pieces[1..pieces.size - 1].flat_map(block => block.cut('*').0.parts(','))
 }
 
-spec fn first_value(fields: [List<u8>], name: [u8]) -> [u8] {
-  first = fields.first() else return []
-  first.strip_prefix(name) else first_value(fields[1..], name)
+pub spec fn first_value(fields: [List<u8>], name: [u8]) -> [u8] {
+  first = fields.first_where(field => field.starts_with(name)) else return []
+  first[name.size..]
 }
 
 // These two are empty if the line names nothing.
@@ -151,6 +152,18 @@ pub spec fn receiver_of(line: [u8]) -> [u8] { first_value(tag_fields(line), "s:"
 pub spec fn group_of(line: [u8]) -> [u8] {
   value = first_value(tag_fields(line), "g:")
   if value.find_last('-') is some(dash) { value[dash + 1..] } else { [] }
+}
+
+pub spec fn is_origin_of(line: [u8], origin: Origin) -> Bool {
+  opaque
+
+  origin.receiver == receiver_of(line) and origin.group == group_of(line)
+}
+
+pub spec fn origins_agree(one: Origin, other: Origin) -> Bool {
+  opaque
+
+  names_agree(one.receiver, other.receiver) and names_agree(one.group, other.group)
 }
 
 pub spec fn names_agree(one: [u8], other: [u8]) -> Bool {

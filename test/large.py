@@ -78,6 +78,24 @@ def busy_day():
     assert sum(item["messages"] for item in printed if item["kind"] == "vessel") == len(expected)
 
 
+def merged_feed():
+    """Five receivers each go round their own sequence identifiers, and lose one line in ten."""
+    rng = random.Random(2)
+    lines = []
+    for turn in range(5000):
+        # A receiver's identifier comes round only after the window, but another's may be the same.
+        heard = [voyage(200_000_000 + rng.randrange(5000), (turn + n // 2) % 10) for n in range(5)]
+        for half in (0, 1):
+            for receiver in rng.sample(range(5), 5):
+                if rng.random() >= 0.1:
+                    lines.append(f"\\s:{receiver}*00\\{heard[receiver][half]}")
+
+    code, printed, _ = run(lines)
+    records = [record for record in printed if record["kind"] == "voyage"]
+    assert code == 1 and len(records) > 1000, (code, len(records))
+    assert all(record["voyage"]["destination"] == record["mmsi"].zfill(20) for record in records)
+
+
 def many_open_sets():
     lines = [sealed(f"AIVDM,2,1,{sequence},A,5,0") for sequence in range(200_000)]
     code, printed, reports = run(lines, "--window", "100000")
@@ -89,7 +107,13 @@ def long_lines():
     code, printed, reports = run(lines)
     assert (code, printed[0]["lines"], len(reports)) == (1, [3], 2)
 
+    first, second = voyage(200_000_000, 1)
+    many_tags = "\\c:1," * 1_000_000 + "s:north\\"
+    code, printed, reports = run([many_tags + first, "\\s:south\\" + second])
+    assert (code, printed, len(reports)) == (1, [], 1)
+
 
 busy_day()
+merged_feed()
 many_open_sets()
 long_lines()

@@ -59,6 +59,7 @@ spec fn is_kept(run: [Heard], open: OpenSet?, from: Int, now: Int, window: Int) 
       and set.fragments.size == run.size
       and set.last_number == run.size
       and set.first_line == run[0].line
+      and every at, fragment in set.fragments { fragment.origin == run[at].origin }
   } else {
     true
   }
@@ -75,6 +76,7 @@ proof fn runs_after(heard: [Heard], arrival: Heard, window: Int) {
           and if history.is_clean_start(after, from, arrival.line, window) {
             arrival.is_sound
               and arrival.header.number == before.size + 1
+              and (every earlier in before { syntax.origins_agree(earlier.origin, arrival.origin) })
               and (before.size == 0 or history.is_clean_start(before, from, arrival.line, window))
           }
       } else {
