@@ -549,3 +549,51 @@ test "halves are joined if they name the same receiver and group, or one names n
     }
   })
 }
+
+test "a voyage that's a few bits short still names its ship" with scenarios {
+  with_tool(() => {
+    // These have 422, 421, 420 and 420 bits.
+    log: List<Text> = [
+      "!AIVDM,2,1,1,A,539>Ji@000000000000D<Pt00000000000000016000004DP004Sm51DQ0CH,0*2D",
+      "!AIVDM,2,2,1,A,42C3m85iDm0,4*75",
+      "!AIVDM,2,1,2,A,539>JiP000000000000HuQA8u@00000000000016000004DP004Sm51DQ0CH,0*72",
+      "!AIVDM,2,2,2,A,42C3m85iDm0,5*77",
+      "!AIVDM,2,1,3,A,539>Jih000000000000LthH00000000000000016000004DP004Sm51DQ0CH,0*43",
+      "!AIVDM,2,2,3,A,42C3m85iDm,0*43",
+      "!AIVDM,2,1,4,A,539>Jj0000000000000Pu@Dh0000000000000016000004DP000CU5iDT000,0*04",
+      "!AIVDM,2,2,4,A,0000000000,0*12",
+    ]
+    expect run_for_table(log) == CommandResult {
+      stdout: """
+        MMSI       NAME     CATEGORY  MESSAGES  LATITUDE  LONGITUDE    KNOTS  STATUS   DESTINATION           ETA
+        211000005  ECHO     cargo            1   unknown    unknown  unknown  unknown  ROTTERDAM PILOT WEST  01-09 00:00
+        211000006  FOXTROT  cargo            1   unknown    unknown  unknown  unknown  ROTTERDAM PILOT WES   01-09 00:00
+        211000007  GOLF     cargo            1   unknown    unknown  unknown  unknown  ROTTERDAM PILOT WES   01-09 00:00
+        211000008  HOTEL    cargo            1   unknown    unknown  unknown  unknown  ANTWERP               01-09 00:00
+
+        """,
+    }
+  })
+}
+
+test "a voyage of 419 bits is damaged, as is a position that's short by one" with scenarios {
+  with_tool(() => {
+    log: List<Text> = [
+      alpha_start,
+      "!AIVDM,2,2,1,A,42C3m85iDl,1*41",
+      "!AIVDM,1,1,,A,13`dU2EP000Bi;0Md``>4?wp0000,1*58",
+      "!AIVDM,2,1,2,A,539>JhP000000000000985Ht000000000000001@000004D>0020C@UDQp1C,0*20",
+      "!AIVDM,2,2,2,A,0QH0CPj3lP0,3*48",
+    ]
+    expect run_for_table(log) == CommandResult {
+      exit_code: 1,
+      stdout: """
+        MMSI       NAME   CATEGORY  MESSAGES  LATITUDE  LONGITUDE    KNOTS  STATUS   DESTINATION          ETA
+        211000002  BRAVO  tanker           1   unknown    unknown  unknown  unknown  HAMBURG ELBE ANCHOR  01-08 14:00
+
+        """,
+      stderr: "-:1,2: damaged: a type 5 message can't have 419 bits\n"
+        + "-:3: damaged: a type 1 message can't have 167 bits\n",
+    }
+  })
+}
