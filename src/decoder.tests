@@ -191,6 +191,7 @@ test "a payload of any type and length is decoded only if the standard has that 
     (1, 168),
     (2, 168),
     (3, 168),
+    (5, 420),
     (5, 424),
     (18, 168),
     (19, 312),

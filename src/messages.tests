@@ -242,7 +242,37 @@ test "a voyage message with nothing filled in is all unknown" {
   bits = Particulars {}.voyage()
   expect decode_bits(bits)
     == Message { message_type: 5, mmsi: 2_345_678, ship: Ship {}, voyage: no_voyage }
-  expect decode_bits(bits[..423]) fails Undecoded.wrong_length(5, 423)
+  expect decode_bits(bits[..419]) fails Undecoded.wrong_length(5, 419)
+}
+
+test "a short voyage loses only a character that wasn't sent whole" {
+  full = Particulars { name: "ECHO", eta: [1, 9, 6, 30], destination: "ROTTERDAM PILOT WEST" }
+  size = each(420..=424)
+  expected = if size >= 422 {
+    full
+  } else {
+    Particulars { ..full, destination: "ROTTERDAM PILOT WES" }
+  }
+
+  expect decode_bits(full.voyage()[..size]) == decode_bits(expected.voyage())
+}
+
+// Fills the last sextet with this bit.
+fn decode_filled(bits: Str, fill: Str) -> Message? {
+  fill_bits = (-bits.size).floor_mod(6)
+  filled = sentence_of(bits + fill.repeat(fill_bits))
+  sentence = nmea.parse(filled) catch _ { panic("the test's sentence is sound") }
+  decode(Payload { sextets: sentence.sextets, fill_bits }) catch _ { none }
+}
+
+test "fill bits never change what's decoded, at any length" {
+  message_type = each(1, 2, 3, 5, 18, 19, 24, 27)
+
+  // None of these spells an @, which would end a text before it reached the fill bits.
+  bits = bits_of([(message_type, 6)]) + each("01", "10", "0100", "0001", "1").repeat(430)
+  for size in 1..=430 {
+    expect decode_filled(bits[..size], "0") == decode_filled(bits[..size], "1")
+  }
 }
 
 test "a voyage message with every field full" {

@@ -13,12 +13,14 @@ spec fn code_at(payload: Payload, at: Int, width: Int) -> Int {
 
 spec fn message_type(payload: Payload) -> Int { code_at(payload, 0, 6) }
 
-// Up to five bits more are taken as padding.
+spec fn bits_sent(payload: Payload) -> Int { 6 * payload.sextets.size - payload.fill_bits }
+
+// Up to five bits more are taken as padding. A voyage may also be up to four bits short.
 pub spec fn has_standard_length(payload: Payload) -> Bool {
-  bits = 6 * payload.sextets.size - payload.fill_bits
+  bits = bits_sent(payload)
   match message_type(payload) {
     1 | 2 | 3 | 18 => 168 <= bits <= 173
-    5 => 424 <= bits <= 429
+    5 => 420 <= bits <= 429
     19 => 312 <= bits <= 317
     24 => match code_at(payload, 38, 2) {
       0 => 160 <= bits <= 165 or 168 <= bits <= 173
@@ -144,7 +146,12 @@ spec fn is_voyage(value: Voyage?, payload: Payload) -> Bool {
     and is_whole_number(voyage.eta.hour, code_at(payload, 283, 5), 0, 23)
     and is_whole_number(voyage.eta.minute, code_at(payload, 288, 6), 0, 59)
     and is_whole_number(draught_tenths, code_at(payload, 294, 8), 1, 255)
-    and is_text_at(voyage.destination, payload.sextets, 302, 20)
+    and is_text_at(
+      voyage.destination,
+      payload.sextets,
+      302,
+      if bits_sent(payload) >= 422 { 20 } else { 19 },
+    )
 }
 
 spec fn is_ship(value: Ship?, payload: Payload) -> Bool {
