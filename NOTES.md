@@ -7,7 +7,6 @@
 - **How long does an ambiguity last?** If a first fragment's ending was lost, then strictly any later ending with the same key could be its own, or could leave another message waiting, for ever. The program stops doubting a message once the window has passed since it began, or since the clash for the two that first clashed. It puts each ending down to the newest message, so that a busy key recovers. Four or more messages with one key, each overlapping the next for longer than a window in all, could therefore be joined wrongly.
 - **Some losses can't be seen.** Say that one message has begun, and another with the same key has its beginning lost, or its header damaged. If the second one's ending comes next, it agrees in every field, and is joined to the first. It's enough that the two overlap, or that the first lost its ending within the window. A short window makes that rare.
 - **Should a line that holds two sentences be taken apart?** If a line break is lost, the sound sentence on that line is reported with the damaged one, and not decoded. A log whose lines end with a bare CR is one such line.
-- **Should slightly short messages be decoded?** Some transmitters are said to send type 5 with 420 or 422 bits, in place of 424. Those are reported as damaged, with no record. The alternative is to decode them, with the destination's last character unknown.
 
 ## Rules that must always hold
 1. I never get a message stitched from fragments whose channel, sequence identifier or numbering disagree.
@@ -19,6 +18,7 @@
 7. A vessel's summary holds only what that vessel sent.
 8. A legible header before a line's `!` always gets that line reported.
 9. I never get a message stitched from fragments that name different receivers or different groups.
+10. Nothing in a record is read from bits that the ship didn't send.
 
 ## Other rules
 - A fragment's key is its address (such as AIVDM), channel, sequence identifier and fragment count. They're compared as written, so an empty field agrees only with an empty one, and channel 1 isn't channel A.
@@ -30,7 +30,7 @@
 - If a message's ending is missing or illegible, messages with its key are ambiguous until the doubt expires.
 - The window counts every line, including blank and damaged ones.
 - Only the last fragment may have fill bits.
-- A message may have up to five bits too many, since receivers often understate the fill bits. One that's short by even a bit is damaged. Type 27 may have 96 or 168 bits, and part A of type 24 may have 160 or 168.
+- A message may have up to five bits too many, since receivers often understate the fill bits. One that's short by even a bit is damaged, except that type 5 may have 420 to 423 bits in place of 424, with no report. Type 27 may have 96 or 168 bits, and part A of type 24 may have 160 or 168.
 - Whatever else comes before the `!` is skipped, and so is whatever follows the checksum after a comma, a semicolon or a space. But a legible header in either place makes the line damaged, as a second `!` does. Blank lines are skipped silently.
 - On a line with no `!`, a sentence begins at the `$`, and is checked in the same way. It's unsupported if its checksum is right, and damaged if that's wrong or missing, or if there's a legible header around it. `$AIVDM` is damaged.
 - A name, a call sign or a destination ends at its first `@`, and loses the spaces around it. If nothing is left, it's unknown.

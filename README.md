@@ -34,6 +34,7 @@ A record also has its `file`, `lines`, `channel`, `type` and `mmsi`, and is prin
 
 - **Unknown is `null`.** A stopped ship has `"speed_knots":0.0`, and one that gave no speed has `"speed_knots":null`. A field that the message type doesn't carry is `null` too. So is a code with no meaning, such as a heading of 400, and then the record's `out_of_range` names the field.
 - **The top of a scale means that much or more:** 102.2 knots, a turn of 708.71 degrees a minute, a draught of 25.5 m, 511 m to bow or stern, and 63 m to a side.
+- **A short voyage may lose a letter.** A type 5 of 420 or 421 bits, in place of 424, has only the first 19 characters of its destination. Nothing in the record marks that.
 - North, east and turns to the right are positive. A ship with no turn indicator may give a `turn` with no rate. An `eta` is in UTC, and has no year.
 
 A vessel's summary counts its `messages`, and its position `reports` as `moving`, `stopped` (a speed of exactly 0) or `unknown_speed`, and gives its `top_speed_knots`. Its `ship` has the latest known value of each particular. `voyage` and `latest_position` are the latest ones, whole, so an old speed or destination never stands in for an unknown one. `last_fix` is the latest known latitude and longitude, with where it was heard. The table takes its coordinates from `last_fix`, and its speed and status from `latest_position`. "Latest" goes by the order of the lines.
@@ -57,8 +58,8 @@ In a merged feed, a tag block before the `!` can name a line's receiver and its 
 These are proved for every log and every window, as far as the records, reports and summaries that are handed to the printing code. The numbers are those of the rules in NOTES.md.
 
 - **Joining (1, 2, 9).** A record's fragments agree on address, channel, sequence identifier and count, and all arrived in order within the window. No two of its lines name different receivers or different groups. No other line with those identifiers came between them. In the window before them, each beginning with those identifiers had been matched by a later ending. Every legible header on a damaged line counts, whatever comes before it. The proof counts endings, and can't tell whose they were. So it doesn't rule out the wrong joins that are listed at the top of NOTES.md.
-- **Values (3).** A record's type, MMSI, position, voyage and particulars are what the bits on its lines say, with coordinates to the nearest millionth of a degree. Each is unknown just when its code is unavailable or meaningless, or the message doesn't carry it. Only tested are the size of a rate of turn other than zero, the name of a ship type's category, the digits of a mother ship's MMSI, and the `out_of_range` list.
-- **Damage (4, 8).** Every line of a record has the right checksum and well-formed fields, and its message has a standard length, or up to five bits more. A line with a legible header before its sentence, or after its checksum, is reported as damaged. Any other line is taken for another kind of sentence just if its checksum is right and it isn't VDM or VDO.
+- **Values (3, 10).** A record's type, MMSI, position, voyage and particulars are what the bits on its lines say, with coordinates to the nearest millionth of a degree. Each is unknown just when its code is unavailable or meaningless, or the message doesn't carry it. No field is read from the fill bits, or from past the message's end. Only tested are the size of a rate of turn other than zero, the name of a ship type's category, the digits of a mother ship's MMSI, and the `out_of_range` list.
+- **Damage (4, 8).** Every line of a record has the right checksum and well-formed fields, and its message has a standard length, or up to five bits more, or is a type 5 that's up to four bits short. A line with a legible header before its sentence, or after its checksum, is reported as damaged. Any other line is taken for another kind of sentence just if its checksum is right and it isn't VDM or VDO.
 - **Good messages (5).** A sound one-line message of a supported type and length becomes a record, whatever surrounds it. So does a long one that arrives in order within the window, if its lines name at most one receiver and one group, and no other line has had its identifiers since a window before it began. That identifiers can be used again sooner, once a message has ended, is only tested.
 - **Nothing vanishes (6).** By the end of a log, each line that isn't blank is in exactly one record or report. A report's wording is only tested, and so is its kind, apart from the case above.
 - **Summaries (3, 7).** A message changes no summary but its sender's, and changes each part of that one as "The JSON" describes. The table's speed and status cells are those of the latest report.

@@ -27,6 +27,8 @@ const header_bits = 38
 pub fn decode(payload: Payload) -> Message {
   // A message is decoded just if its type is supported and its length is right.
   claim succeeds == standard.has_standard_length(payload)
+
+  // Reading a bit that the ship didn't send would panic.
   claim never panics
 
   // Each value is what the ship sent, and is unknown just if its code is unavailable or
@@ -45,7 +47,7 @@ pub fn decode(payload: Payload) -> Message {
       message.position = positions.class_a(edit reader)
     }
     5 => {
-      check_length(message_type, bits, [424])
+      check_length(message_type, bits, [420, 424])  // Some ships stop a few bits short.
       message.ship = ships.class_a(edit reader)
       message.voyage = voyages.decode(edit reader)
     }

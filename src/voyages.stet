@@ -13,6 +13,8 @@ pub Voyage is Json { writes_null = true }
 pub Eta is Json { writes_null = true }
 
 pub fn decode(edit reader: Reader) -> Voyage {
+  // A short message may end partway through the destination's last character.
+  characters: Size = if reader.payload.bit_count() >= 422 { 20 } else { 19 }
   Voyage {
     eta: Eta {
       month: reader.known(:eta_month, at: 274),
@@ -21,6 +23,6 @@ pub fn decode(edit reader: Reader) -> Voyage {
       minute: reader.known(:eta_minute, at: 288),
     },
     draught_meters: reader.known(:draught, at: 294).map(code => Tenths.units(code)),
-    destination: reader.payload.text(at: 302, characters: 20),
+    destination: reader.payload.text(at: 302, characters),
   }
 }
