@@ -3,10 +3,6 @@
 ## Open questions about the spec
 - **Should a legible header after the checksum, or before a `$`, make its line damaged too?** The rule that was given is for one before the `!`. But a sentence can vanish in those places just as well, and after a checksum it can give one ship the end of another's destination. So the program treats all three alike. The cost is the sound sentence on that line.
 - **When the fragment that names another receiver or group is an ending, does it end its own message?** The rule that was given is that it clashes "just as a second beginning does". So the program waits for two more endings, or for the window to pass, and a good message with those identifiers in that time is ambiguous. The alternative is to wait for one, which would lose fewer good messages.
-- **Can a damaged line make a set ambiguous?** "Never spoil the good ones" and "without guessing" conflict when a damaged line has the key of a good message near it. The program takes the safer side, and joins only what it would if that line were sound. So a good message is reported, and not decoded, if a damaged copy of one of its fragments comes first, or if damage gives another line its key. The alternative is to ignore damaged lines, and sometimes print one ship with the end of another's destination.
-- **How long does an ambiguity last?** If a first fragment's ending was lost, then strictly any later ending with the same key could be its own, or could leave another message waiting, for ever. The program stops doubting a message once the window has passed since it began, or since the clash for the two that first clashed. It puts each ending down to the newest message, so that a busy key recovers. Four or more messages with one key, each overlapping the next for longer than a window in all, could therefore be joined wrongly.
-- **Some losses can't be seen.** Say that one message has begun, and another with the same key has its beginning lost, or its header damaged. If the second one's ending comes next, it agrees in every field, and is joined to the first. It's enough that the two overlap, or that the first lost its ending within the window. A short window makes that rare.
-- **Should a line that holds two sentences be taken apart?** If a line break is lost, the sound sentence on that line is reported with the damaged one, and not decoded. A log whose lines end with a bare CR is one such line.
 
 ## Rules that must always hold
 1. I never get a message stitched from fragments whose channel, sequence identifier or numbering disagree.
@@ -27,11 +23,14 @@
 - A line's receiver is the value of its first `s:` field, and its group is what follows the last dash in its first `g:` field. They're compared as written. An empty one names nothing, even if a later field has a value, and nor does a `g:` with no dash. A damaged line names nothing.
 - Receivers and groups are never used to choose between messages. Two receivers' messages that overlap with one key are ambiguous, even if they're identical.
 - A damaged line begins, continues, ends or clashes with a set as a sound one would, if its header is legible. That's everything from the address to the comma after the channel, with or without the `!`. An address is any five bytes that end in VDM or VDO. Every legible header on the line counts, in order.
+- So a damaged line can make a set ambiguous. A good message is reported, and not decoded, if a damaged copy of one of its fragments comes first, or if damage gives another line its key.
 - If a message's ending is missing or illegible, messages with its key are ambiguous until the doubt expires.
+- Doubt expires with the window. It's counted from where a message began, or from the clash for the two that first clashed. Each ending is put down to the newest message, so that a busy key recovers.
 - The window counts every line, including blank and damaged ones.
 - Only the last fragment may have fill bits.
 - A message may have up to five bits too many, since receivers often understate the fill bits. One that's short by even a bit is damaged, except that type 5 may have 420 to 423 bits in place of 424, with no report. Type 27 may have 96 or 168 bits, and part A of type 24 may have 160 or 168.
 - Whatever else comes before the `!` is skipped, and so is whatever follows the checksum after a comma, a semicolon or a space. But a legible header in either place makes the line damaged, as a second `!` does. Blank lines are skipped silently.
+- A line that holds two sentences isn't taken apart. It's reported as damaged, even if one of them is sound. A bare CR doesn't end a line.
 - On a line with no `!`, a sentence begins at the `$`, and is checked in the same way. It's unsupported if its checksum is right, and damaged if that's wrong or missing, or if there's a legible header around it. `$AIVDM` is damaged.
 - A name, a call sign or a destination ends at its first `@`, and loses the spaces around it. If nothing is left, it's unknown.
 - Zeros to both bow and port mean that the ship's size is known but its reference point isn't. A length or a beam of zero is unknown.

@@ -34,7 +34,6 @@ A record also has its `file`, `lines`, `channel`, `type` and `mmsi`, and is prin
 
 - **Unknown is `null`.** A stopped ship has `"speed_knots":0.0`, and one that gave no speed has `"speed_knots":null`. A field that the message type doesn't carry is `null` too. So is a code with no meaning, such as a heading of 400, and then the record's `out_of_range` names the field.
 - **The top of a scale means that much or more:** 102.2 knots, a turn of 708.71 degrees a minute, a draught of 25.5 m, 511 m to bow or stern, and 63 m to a side.
-- **A short voyage may lose a letter.** A type 5 of 420 or 421 bits, in place of 424, has only the first 19 characters of its destination. Nothing in the record marks that.
 - North, east and turns to the right are positive. A ship with no turn indicator may give a `turn` with no rate. An `eta` is in UTC, and has no year.
 
 A vessel's summary counts its `messages`, and its position `reports` as `moving`, `stopped` (a speed of exactly 0) or `unknown_speed`, and gives its `top_speed_knots`. Its `ship` has the latest known value of each particular. `voyage` and `latest_position` are the latest ones, whole, so an old speed or destination never stands in for an unknown one. `last_fix` is the latest known latitude and longitude, with where it was heard. The table takes its coordinates from `last_fix`, and its speed and status from `latest_position`. "Latest" goes by the order of the lines.
@@ -45,7 +44,16 @@ Fragments are joined if they're in the same log, agree on address, channel, sequ
 
 In a merged feed, a tag block before the `!` can name a line's receiver and its group, as `\g:2-2-41,s:north*hh\` names group 41 from north. A fragment that names a different receiver or group from any that's already in its set clashes with that set as a second beginning does. A line that names nothing agrees with anything.
 
-`--window LINES` changes the 50. Raise it if a merged feed spreads fragments far apart. Lower it if identifiers come round quickly, as in a log of only voyage messages, where one lost fragment would put the next few in doubt. NOTES.md has the details, and the losses that can't be seen.
+`--window LINES` changes the 50. Raise it if a merged feed spreads fragments far apart. Lower it if identifiers come round quickly, as in a log of only voyage messages, where one lost fragment would put the next few in doubt. NOTES.md has the details.
+
+## Limits
+
+- **Some wrong joins can't be seen.** Unless tag blocks tell the halves apart, one ship can get the end of another's message in these two cases, and the record isn't reported.
+  - One message has begun, and another with the same identifiers has its beginning lost, or its header made illegible. If the second one's ending comes next, it's joined to the first. It's enough that the two overlap, or that the first lost its ending within the window. A short window makes that rare.
+  - Four or more messages have the same identifiers, and each overlaps the next, for longer than a window in all.
+- **Remains with no legible header are skipped.** If what's left of a damaged sentence runs into a sound one, it passes for a timestamp and isn't reported, unless it has its `!`, or everything from its address to the comma after its channel.
+- **A bare CR doesn't end a line,** and a line that holds two sentences isn't taken apart. So a log whose lines end with a bare CR is one damaged line. LF and CRLF both work.
+- **A short voyage may lose a letter.** A type 5 of 420 or 421 bits, in place of 424, has only the first 19 characters of its destination, and nothing in the record marks that. The length is the one that the receiver gives, so fill bits that it doesn't declare pass for the ship's.
 
 ## What's left out
 
@@ -57,7 +65,7 @@ In a merged feed, a tag block before the `!` can name a line's receiver and its 
 
 These are proved for every log and every window, as far as the records, reports and summaries that are handed to the printing code. The numbers are those of the rules in NOTES.md.
 
-- **Joining (1, 2, 9).** A record's fragments agree on address, channel, sequence identifier and count, and all arrived in order within the window. No two of its lines name different receivers or different groups. No other line with those identifiers came between them. In the window before them, each beginning with those identifiers had been matched by a later ending. Every legible header on a damaged line counts, whatever comes before it. The proof counts endings, and can't tell whose they were. So it doesn't rule out the wrong joins that are listed at the top of NOTES.md.
+- **Joining (1, 2, 9).** A record's fragments agree on address, channel, sequence identifier and count, and all arrived in order within the window. No two of its lines name different receivers or different groups. No other line with those identifiers came between them. In the window before them, each beginning with those identifiers had been matched by a later ending. Every legible header on a damaged line counts, whatever comes before it. The proof counts endings, and can't tell whose they were. So it doesn't rule out the wrong joins that are listed under "Limits".
 - **Values (3, 10).** A record's type, MMSI, position, voyage and particulars are what the bits on its lines say, with coordinates to the nearest millionth of a degree. Each is unknown just when its code is unavailable or meaningless, or the message doesn't carry it. No field is read from the fill bits, or from past the message's end. Only tested are the size of a rate of turn other than zero, the name of a ship type's category, the digits of a mother ship's MMSI, and the `out_of_range` list.
 - **Damage (4, 8).** Every line of a record has the right checksum and well-formed fields, and its message has a standard length, or up to five bits more, or is a type 5 that's up to four bits short. A line with a legible header before its sentence, or after its checksum, is reported as damaged. Any other line is taken for another kind of sentence just if its checksum is right and it isn't VDM or VDO.
 - **Good messages (5).** A sound one-line message of a supported type and length becomes a record, whatever surrounds it. So does a long one that arrives in order within the window, if its lines name at most one receiver and one group, and no other line has had its identifiers since a window before it began. That identifiers can be used again sooner, once a message has ended, is only tested.
