@@ -290,6 +290,10 @@ pub fn Assembler.add(edit self, take fragment: Fragment) -> Outcome? {
     is_kept(history.since(@heard, header.key, from), @open.get(header.key), from, @line, @window)
   }
 
+  prove if @open.get(header.key) is some(set) and set.fragments.size == set.last_number {
+    is_unrivaled(set.fragments, @heard, @window)
+  }
+
   outcome
 }
 
