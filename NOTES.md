@@ -1,8 +1,7 @@
 # Notes
 
 ## Open questions about the spec
-- **Should a legible header after the checksum, or before a `$`, make its line damaged too?** The rule that was given is for one before the `!`. But a sentence can vanish in those places just as well, and after a checksum it can give one ship the end of another's destination. So the program treats all three alike. The cost is the sound sentence on that line.
-- **When the fragment that names another receiver or group is an ending, does it end its own message?** The rule that was given is that it clashes "just as a second beginning does". So the program waits for two more endings, or for the window to pass, and a good message with those identifiers in that time is ambiguous. The alternative is to wait for one, which would lose fewer good messages.
+- **Are two copies duplicates if one receiver understates the fill bits?** The rule that was given is "exactly the same message bits", and a message's length is the one that its receiver declares. So a voyage of 424 bits and the same one with 426 are both counted. The alternative is to compare only as far as the standard length.
 
 ## Rules that must always hold
 1. I never get a message stitched from fragments whose channel, sequence identifier or numbering disagree.
@@ -15,13 +14,20 @@
 8. A legible header before a line's `!` always gets that line reported.
 9. I never get a message stitched from fragments that name different receivers or different groups.
 10. Nothing in a record is read from bits that the ship didn't send.
+11. In a summary, an older message never replaces a newer one, whatever order I name the logs in.
+12. A record's time is one that its own lines give, never a neighbor's or a guess.
+13. A record is only called a duplicate if a full record with the same bits, within SECONDS of it, was printed.
 
 ## Other rules
 - A fragment's key is its address (such as AIVDM), channel, sequence identifier and fragment count. They're compared as written, so an empty field agrees only with an empty one, and channel 1 isn't channel A.
 - Fragments have to arrive in order. A repeated fragment is ambiguous even if it's identical.
-- Whatever stands between one backslash and the next, before the `!`, is a tag block. Commas separate its fields, which end at its `*`. Its checksum isn't checked.
-- A line's receiver is the value of its first `s:` field, and its group is what follows the last dash in its first `g:` field. They're compared as written. An empty one names nothing, even if a later field has a value, and nor does a `g:` with no dash. A damaged line names nothing.
-- Receivers and groups are never used to choose between messages. Two receivers' messages that overlap with one key are ambiguous, even if they're identical.
+- Whatever stands between one backslash and the next, before the `!`, is a tag block. Commas separate its fields, which end at its `*`. Its checksum is checked only for a time.
+- A line's receiver is the value of its first `s:` field, and its group is what follows the last dash in its first `g:` field. They're compared as written. An empty one names nothing, even if a later field has a value, and nor does a `g:` with no dash. A damaged line names nothing. A record's `receiver` has U+FFFD in place of any bytes that aren't UTF-8.
+- Only a line's first `c:` field can give its time, even if it's bad and a later one is good. Its block's checksum follows the block's last `*`, in either case of letters.
+- In a date at the start of a line, `T` and `Z` are capitals, a fraction has at least one digit, and an offset is at most 23:59. It's the time in UTC that has to be from 2000 through 2099.
+- A fragment clashes with its set if its time is more than 5 seconds from that of any fragment in it, once fractions are dropped. A line with no time agrees with any.
+- An ending that clashes, by its receiver, group or time, counts as a second beginning does. So two more endings have to come, or the window has to pass, before its key is free.
+- Receivers, groups and times are never used to choose between messages. Two receivers' messages that overlap with one key are ambiguous, even if they're identical.
 - A damaged line begins, continues, ends or clashes with a set as a sound one would, if its header is legible. That's everything from the address to the comma after the channel, with or without the `!`. An address is any five bytes that end in VDM or VDO. Every legible header on the line counts, in order.
 - So a damaged line can make a set ambiguous. A good message is reported, and not decoded, if a damaged copy of one of its fragments comes first, or if damage gives another line its key.
 - If a message's ending is missing or illegible, messages with its key are ambiguous until the doubt expires.
@@ -29,7 +35,7 @@
 - The window counts every line, including blank and damaged ones.
 - Only the last fragment may have fill bits.
 - A message may have up to five bits too many, since receivers often understate the fill bits. One that's short by even a bit is damaged, except that type 5 may have 420 to 423 bits in place of 424, with no report. Type 27 may have 96 or 168 bits, and part A of type 24 may have 160 or 168.
-- Whatever else comes before the `!` is skipped, and so is whatever follows the checksum after a comma, a semicolon or a space. But a legible header in either place makes the line damaged, as a second `!` does. Blank lines are skipped silently.
+- Apart from a time, whatever else comes before the `!` is skipped, and so is whatever follows the checksum after a comma, a semicolon or a space. But a legible header before the `!` or `$`, or after the checksum, makes the line damaged, as a second `!` does. Blank lines are skipped silently.
 - A line that holds two sentences isn't taken apart. It's reported as damaged, even if one of them is sound. A bare CR doesn't end a line.
 - On a line with no `!`, a sentence begins at the `$`, and is checked in the same way. It's unsupported if its checksum is right, and damaged if that's wrong or missing, or if there's a legible header around it. `$AIVDM` is damaged.
 - A name, a call sign or a destination ends at its first `@`, and loses the spaces around it. If nothing is left, it's unknown.
@@ -37,3 +43,4 @@
 - An IMO field below 1,000,000 is out of range, and one above 9,999,999 is a flag state's official number. The check digit isn't tested, and nor is an ETA's day against its month.
 - An MMSI that begins with 98 is an auxiliary craft's. Its part B gives its mother ship's MMSI, and no dimensions.
 - A message whose MMSI is 0 or has ten digits is printed with an unknown MMSI, and is in no vessel's summary.
+- Duplicates are found by their message bits alone, so the values of declared fill bits don't matter, but the repeat indicator does. A record with an unknown MMSI can be a duplicate. `--table` leaves out of its summaries the same duplicates as the JSON does.
