@@ -120,7 +120,7 @@ fn parse_checksum(ending: [u8]) -> Int? {
   16 * Int(high) + Int(low)
 }
 
-fn checksum(body: [u8]) -> u8 {
+pub fn checksum(body: [u8]) -> u8 {
   claim result == syntax.xor_of(body)
 
   var sum: u8 = 0

@@ -1,5 +1,6 @@
-// What a sound line, a legible header and a tag block look like, for the claims on reading a line.
-// It shares no code with the parsers, so that one slip can't change both.
+// What a sound line, a legible header, a tag block and a time look like, for the claims on reading
+// a line. It shares no code with the parsers, so that one slip can't change both.
+import time
 import ./nmea { Header, Sentence, Sextet }
 import ./tags { Origin }
 
@@ -134,11 +135,16 @@ pub spec fn is_armored_as(sextets: [Sextet], field: [u8]) -> Bool {
   }
 }
 
+pub spec fn tag_blocks(line: [u8]) -> List<List<u8>> {
+  pieces = line.cut('!').0.parts('\\')
+  if pieces.size < 3 { [] } else { pieces[1..pieces.size - 1] }
+}
+
+spec fn block_fields(block: [u8]) -> List<List<u8>> { block.cut('*').0.parts(',') }
+
 // The fields of all the tag blocks on a line, in order.
 pub spec fn tag_fields(line: [u8]) -> List<List<u8>> {
-  pieces = line.cut('!').0.parts('\\')
-  if pieces.size < 3 { return [] }
-  pieces[1..pieces.size - 1].flat_map(block => block.cut('*').0.parts(','))
+  tag_blocks(line).flat_map(block => block_fields(block))
 }
 
 pub spec fn first_value(fields: [List<u8>], name: [u8]) -> [u8] {
@@ -168,4 +174,84 @@ pub spec fn origins_agree(one: Origin, other: Origin) -> Bool {
 
 pub spec fn names_agree(one: [u8], other: [u8]) -> Bool {
   one.size == 0 or other.size == 0 or one == other
+}
+
+// A line's time is the first of these that's valid, in seconds since 1970.
+pub spec fn time_of(line: [u8]) -> Int? {
+  opaque
+
+  tagged_time(line) else leading_time(line) else trailing_time(line)
+}
+
+pub spec fn tagged_time(line: [u8]) -> Int? { counted_time(try checked_value(line, "c:")) }
+
+pub spec fn checked_value(line: [u8], name: [u8]) -> [u8]? {
+  block = try tag_blocks(line).first_where(block => has_field(block, name))
+  if is_sealed(block) { first_value(block_fields(block), name) } else { none }
+}
+
+spec fn has_field(block: [u8], name: [u8]) -> Bool {
+  any field in block_fields(block) { field.starts_with(name) }
+}
+
+pub spec fn is_sealed(block: [u8]) -> Bool {
+  star = block.size - 3
+  star >= 0
+    and block[star] == '*'
+    and digit_of(block[star + 1]) < 16
+    and digit_of(block[star + 2]) < 16
+    and 16 * digit_of(block[star + 1]) + digit_of(block[star + 2]) == xor_of(block[..star])
+}
+
+const prefix_ends = ascii_set(`!\`)
+const separators = ascii_set("\t ,;")
+const decimal_digits = ascii_set_where(byte => byte is '0'..='9')
+
+pub spec fn leading_time(line: [u8]) -> Int? {
+  written_time(line[..try line.find_in(prefix_ends)].trim_end_chars(separators))
+}
+
+pub spec fn trailing_time(line: [u8]) -> Int? {
+  counted_time(line[(try line.find_last(',')) + 1..].trim_end())
+}
+
+pub spec fn counted_time(digits: [u8]) -> Int? {
+  count = try digits.parse_digits(10)
+  if digits.size == 10 { return if_in_century(count) }
+  if digits.size == 13 { if_in_century(count / 1000) } else { none }
+}
+
+// The calendar is the standard library's.
+pub spec fn written_time(text: [u8]) -> Int? {
+  if not (text.size >= 19 and text[10] is 'T' | ' ' and text[16] == ':') { return none }
+
+  day = time.epoch_day(try time.parsed_date(text[..10]))
+  local = 60 * (24 * 60 * day + (try minutes_of(text[11..16]))) + (try two_digits(text, 17, 60))
+  has_fraction = text.size > 20 and text[19] == '.' and text[20] is '0'..='9'
+  zone = if has_fraction { text[20..].trim_start_chars(decimal_digits) } else { text[19..] }
+  if_in_century(local - 60 * (try offset_of(zone)))
+}
+
+pub spec fn offset_of(zone: [u8]) -> Int? {
+  if zone.size == 0 or zone == "Z".bytes { return 0 }
+
+  minutes = try minutes_of(zone[1..])
+  if zone[0] == '+' { minutes } else if zone[0] == '-' { -minutes } else { none }
+}
+
+pub spec fn minutes_of(text: [u8]) -> Int? {
+  if not (text.size == 5 and text[2] == ':') { return none }
+  60 * (try two_digits(text, 0, 24)) + (try two_digits(text, 3, 60))
+}
+
+spec fn two_digits(text: [u8], at: Int, limit: Int) -> Int? {
+  if not (0 <= at <= text.size - 2) { return none }
+
+  number = try text[at..at + 2].parse_digits(10)
+  if number < limit { number } else { none }
+}
+
+// The 30 years before 2000 have 7 leap days, and the 130 before 2100 have 32.
+spec fn if_in_century(seconds: Int) -> Int? {
+  if (30 * 365 + 7) * 86_400 <= seconds < (130 * 365 + 32) * 86_400 { seconds } else { none }
 }

@@ -1,6 +1,7 @@
 // Reads where a line came from, in the tag blocks that a logger puts before its sentence:
 //
 //     \g:1-2-41,s:north*hh\!AIVDM,...
+import ./nmea
 import ./syntax
 
 // A name is empty if the line doesn't give it.
@@ -9,15 +10,41 @@ pub data Origin { receiver: List<u8> = [], group: List<u8> = [] }
 pub fn origin_of(line: [u8]) -> Origin {
   claim syntax.is_origin_of(line, result)
 
-  pieces = line.cut('!').0.split('\\').list()
-  if pieces.size < 3 { return Origin {} }
-
-  fields = pieces[1..pieces.size - 1].flat_map(block => block.cut('*').0.split(',').list())
+  fields = blocks_of(line).flat_map(block => fields_of(block))
   prove fields == syntax.tag_fields(line)
   Origin {
     receiver: first_value(fields, "s:"),
     group: first_value(fields, "g:").cut_last('-').1 else [],
   }
+}
+
+// Returns the value of the first field with this name, if its block's checksum is right.
+pub fn checked_value(line: [u8], name: [u8]) -> [u8]? {
+  claim result == syntax.checked_value(line, name)
+
+  for block in blocks_of(line) {
+    fields = fields_of(block)
+    if not fields.any(field => field.starts_with(name)) { continue }
+    return if has_right_checksum(block) { first_value(fields, name) } else { none }
+  }
+
+  none
+}
+
+fn blocks_of(line: [u8]) -> List<[u8]> {
+  claim result == syntax.tag_blocks(line)
+
+  pieces = line.cut('!').0.split('\\').list()
+  if pieces.size < 3 { [] } else { pieces[1..pieces.size - 1] }
+}
+
+fn fields_of(block: [u8]) -> List<[u8]> { block.cut('*').0.split(',').list() }
+
+fn has_right_checksum(block: [u8]) -> Bool {
+  claim result == syntax.is_sealed(block)
+
+  (body, some(digits)) = block.cut_last('*') else return false
+  digits.size == 2 and digits.parse_digits(16) == Int(nmea.checksum(body))
 }
 
 fn first_value(fields: [[u8]], name: [u8]) -> [u8] {

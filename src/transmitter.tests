@@ -1,10 +1,14 @@
 // Helpers that write what a ship and a receiver would. They share no code with the decoder.
 
 // Adds the ! and the checksum.
-pub fn sealed(body: Str) -> Text {
+pub fn sealed(body: Str) -> Text { "!" + with_checksum(body) }
+
+pub fn tag_block(fields: Str) -> Text { `\` + with_checksum(fields) + `\` }
+
+fn with_checksum(body: Str) -> Text {
   var sum: u8 = 0
   for byte in body.bytes { sum ^= byte }
-  "!{body}*{Int(sum).hex(2).upper_ascii()}"
+  "{body}*{Int(sum).hex(2).upper_ascii()}"
 }
 
 // Writes each (value, width) as a row of the digits 0 and 1.
