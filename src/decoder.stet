@@ -7,9 +7,16 @@ import ./messages { Message }
 import ./nmea { Header }
 import ./provenance { is_from, is_joined, is_verdict_on, lines_in, mentions, mentions_due }
 import ./syntax
-import ./tags { Origin }
+import ./tags
+import ./timestamps { Time }
 
-pub data Record { lines: List<Int>, channel: Text, message: Message } where lines.size > 0
+pub data Record {
+  lines: List<Int>,
+  time: Time?,
+  receiver: List<u8>?,
+  channel: Text,
+  message: Message,
+} where lines.size > 0
 
 pub type ProblemKind = damaged | incomplete | ambiguous | unsupported
 pub data Problem { lines: List<Int>, kind: ProblemKind, reason: Text }
@@ -53,6 +60,11 @@ pub fn Decoder.read_line(edit self, line: [u8]) -> List<Event> {
     if event is :record(record) { provenance.have_one_origin(@log, record.lines) }
   }
 
+  // Its time and its receiver are each from the first of its own lines that has one.
+  claim every event in result {
+    if event is :record(record) { provenance.has_own_origin(@log, record) }
+  }
+
   // Whatever else the log holds, a message that has its key to itself is put together and read.
   claim if nmea.parse(line) returns sentence {
     if history.is_complete(@assembler.heard, sentence.header.key, @line_number, @assembler.window) {
@@ -69,7 +81,7 @@ pub fn Decoder.read_line(edit self, line: [u8]) -> List<Event> {
 
   // The history that those claims go by has every header that can be read, and nothing else.
   claim if line.trim().size == 0 { @assembler.heard == old @assembler.heard }
-  claim if nmea.parse(line) returns sentence and origin_for(sentence.header, line) returns origin {
+  claim if nmea.parse(line) returns sentence and tags.origin_of(line) returns origin {
     @assembler.heard
       == old @assembler.heard
         + [Heard { line: @line_number, header: sentence.header, is_sound: true, origin }]
@@ -119,15 +131,8 @@ inline fn read_sentence(
     return note_headers(edit assembler, nmea.legible_headers(line), number, edit events)
   }
 
-  fragment = Fragment { line: number, origin: origin_for(sentence.header, line), sentence }
+  fragment = Fragment { line: number, origin: tags.origin_of(line), sentence }
   if assembler.add(fragment) is some(outcome) { events.push(event_for(outcome)) }
-}
-
-// Most messages have one fragment, which can't clash, so their tag blocks aren't worth reading.
-fn origin_for(header: Header, line: [u8]) -> Origin {
-  claim header.key.count == 1 or syntax.is_origin_of(line, result)
-
-  if header.key.count == 1 { Origin {} } else { tags.origin_of(line) }
 }
 
 fn note_headers(
@@ -180,7 +185,21 @@ fn event_for(outcome: Outcome) -> Event {
 fn decode(whole: Whole) -> Event {
   lines = lines_of(whole.fragments)
   message = messages.decode(whole.payload()) catch e { return :problem(undecoded(e, lines)) }
-  :record(Record { lines, channel: whole.fragments[0].key().channel, message })
+  :record(Record {
+    lines,
+    time: first_time(whole.fragments),
+    receiver: first_receiver(whole.fragments),
+    channel: whole.fragments[0].key().channel,
+    message,
+  })
+}
+
+fn first_time(set: [Fragment]) -> Time? {
+  set.first_where(fragment => fragment.origin.time is not none)?.origin.time
+}
+
+fn first_receiver(set: [Fragment]) -> List<u8>? {
+  set.first_where(fragment => not fragment.origin.receiver.is_empty())?.origin.receiver
 }
 
 fn incomplete(set: Fragments) -> Event {

@@ -170,11 +170,35 @@ test "a message is joined just if its lines name at most one receiver and one gr
   receivers = Set.of(tags.filter_map(named => named?.receiver).filter(name => name != 0))
   groups = Set.of(tags.filter_map(named => named?.group).filter(name => name != 0))
   if receivers.size <= 1 and groups.size <= 1 {
-    expect events == decode_log(parts)
+    plain = records_in(decode_log(parts))[0]
+    receiver = receivers.keys().first().map(name => names[name])
+    expect events == [:record(Record { ..plain, receiver })]
   } else {
     expect events.all(event => event is :problem(problem) and problem.kind is :ambiguous)
     expect reported_lines(events) == [1, 2, 3]
   }
+}
+
+const five_oclock = 1_799_211_600
+
+fn timed(line: [u8], seconds: Int?) -> List<u8> {
+  if seconds is some(late) { concat([line, ",{five_oclock + late}"]) } else { line }
+}
+
+test "a record's time is the first on its own lines, and never a neighbor's" {
+  parts = split(ferry.voyage(), size: 30, sequence: "1", channel: "A")
+  position = sentence_of(Motion {}.class_a()).into_bytes()
+  times: [Int?; 3] = [each(none, 2), each(none, 3), each(none, 1)]
+  log = [
+    timed(position, 4),
+    timed(parts[0], times[0]),
+    timed(position[..20], 4),
+    timed(parts[1], times[1]),
+    position,
+    timed(parts[2], times[2]),
+  ]
+  expect records_in(decode_log(log)).map(record => record.time.map(time => time - five_oclock))
+    == [4, none, times[0] else times[1] else times[2]]
 }
 
 test "a damaged line names nothing" {

@@ -12,7 +12,7 @@ const moored_position = `{"latitude":47.582833,"longitude":-122.345833,"is_accur
 fn moored_record(file: Str, line: Int) -> Text {
   `{"kind":"position",`
     + "\"file\":\"{file}\",\"lines\":[{line}],"
-    + `"channel":"B","type":1,"mmsi":"477553000","position":`
+    + `"time":null,"receiver":null,"channel":"B","type":1,"mmsi":"477553000","position":`
     + "{moored_position}}\n"
 }
 
@@ -36,7 +36,8 @@ test "a message becomes a line of JSON" with scenarios {
 test "unknown values are null" with scenarios {
   with_tool(() => {
     expect run_for_records("", input: sentence_of(Motion { heading: 400 }.class_a())).stdout
-      == `{"kind":"position","file":"-","lines":[1],"channel":"A","type":1,"mmsi":"002345678",`
+      == `{"kind":"position","file":"-","lines":[1],"time":null,"receiver":null,`
+        + `"channel":"A","type":1,"mmsi":"002345678",`
         + `"position":{"latitude":null,"longitude":null,"is_accurate":false,"speed_knots":null,`
         + `"course_degrees":null,"heading_degrees":null,"status":null,"turn":null,`
         + `"turn_degrees_per_minute":null,"utc_second":null,"fix_mode":null},`
@@ -168,7 +169,8 @@ const ever_diadem = `"ship":{"name":"EVER DIADEM","call_sign":"3FOF8","imo":9134
 test "a real voyage message" with scenarios {
   with_tool(() => {
     expect run_for_records("", input: "{voyage_start}\n{voyage_end}\n") == CommandResult {
-      stdout: `{"kind":"voyage","file":"-","lines":[1,2],"channel":"A","type":5,"mmsi":"351759000",`
+      stdout: `{"kind":"voyage","file":"-","lines":[1,2],"time":null,"receiver":null,`
+        + `"channel":"A","type":5,"mmsi":"351759000",`
         + "{ever_diadem}}\n",
     }
   })
@@ -279,7 +281,7 @@ test "a summary keeps the top speed apart from the latest one" with scenarios {
 test "each kind of record is named, and what it doesn't know is null" with scenarios {
   with_tool(() => {
     sent = Particulars { mmsi: 0, name: `"A\B"`, distances: [0, 9, 0, 0] }
-    start = `"file":"-","lines":[1],"channel":"A",`
+    start = `"file":"-","lines":[1],"time":null,"receiver":null,"channel":"A",`
     ship = `"mmsi":null,"ship":{"name":"\"A\\B\"","call_sign":null,"imo":null,`
       + `"official_number":null,"ship_type":null,"dimensions":`
     expect run_command("", input: log_of([sent.part_a()])).stdout
@@ -594,6 +596,18 @@ test "a voyage of 419 bits is damaged, as is a position that's short by one" wit
         """,
       stderr: "-:1,2: damaged: a type 5 message can't have 419 bits\n"
         + "-:3: damaged: a type 1 message can't have 167 bits\n",
+    }
+  })
+}
+
+test "a record has its time and its receiver, whatever bytes name it" with scenarios {
+  with_tool(() => {
+    input = concat([`2027-01-06 05:00:00 \s:pier "7"`, [0xff], `*00\`, "{moored}\n{moored}\n"])
+    expect run_for_records("", input) == CommandResult {
+      stdout: moored_record("-", 1).replace(
+        `"time":null,"receiver":null`,
+        `"time":"2027-01-06T05:00:00Z","receiver":"pier \"7\"�"`,
+      ) + moored_record("-", 2),
     }
   })
 }

@@ -3,6 +3,7 @@ import json { Json }
 import ./decoder { Problem, Record }
 import ./fields { mmsi_text }
 import ./messages { Message }
+import ./timestamps { time_text }
 import ./vessels { Vessel }
 
 // A section that the message doesn't have is left out. A value that's unknown is null.
@@ -12,6 +13,8 @@ pub fn record_json(file: Str, record: Record) -> Text {
     .put("kind", kind_of(message))
     .put("file", file)
     .put("lines", record.lines)
+    .put("time", record.time.map(time => time_text(time)))
+    .put("receiver", record.receiver.map(name => name.utf8_lossy()))
     .put("channel", if record.channel.is_empty() { none } else { some(record.channel) })
     .put("type", message.message_type)
     .put("mmsi", message.mmsi.map(mmsi => mmsi_text(mmsi)))

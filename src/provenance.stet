@@ -1,5 +1,5 @@
 // Ties records and reports to the lines that they came from, for the claims on the decoder.
-import ./decoder { Event }
+import ./decoder { Event, Record }
 import ./fragments { Fragment, Whole }
 import ./history { Heard }
 import ./payload { Payload }
@@ -30,7 +30,7 @@ pub spec fn is_from(log: [List<u8>], fragment: Fragment) -> Bool {
   log.get(fragment.line - 1) is some(line)
     and syntax.is_sound(line)
     and syntax.is_written_on(line, fragment.sentence)
-    and (fragment.key().count == 1 or syntax.is_origin_of(line, fragment.origin))
+    and syntax.is_origin_of(line, fragment.origin)
 }
 
 // Whether an event is a whole message's record, or a report that its type or length rules one out.
@@ -43,8 +43,40 @@ pub spec fn is_verdict_on(event: Event, whole: Whole) -> Bool {
       and if event is :record(record) {
         standard.is_decoding(record.message, payload)
           and record.channel == whole.fragments[0].key().channel
+          and is_first_known(record.time, whole.fragments.map(fragment => fragment.origin.time))
+          and is_first_name(
+            record.receiver,
+            whole.fragments.map(fragment => fragment.origin.receiver),
+          )
       }
   }
+}
+
+spec fn is_first_known(value: Int?, given: [Int?]) -> Bool {
+  if given.find_where(time => time is not none) is some(at) {
+    value == given[at]
+  } else {
+    value is none
+  }
+}
+
+spec fn is_first_name(value: List<u8>?, given: [List<u8>]) -> Bool {
+  if given.find_where(name => name.size > 0) is some(at) {
+    value == given[at]
+  } else {
+    value is none
+  }
+}
+
+// Whether a record's time and receiver are the first that its own lines give.
+pub spec fn has_own_origin(log: [List<u8>], record: Record) -> Bool {
+  opaque
+
+  is_first_known(record.time, record.lines.map(line => syntax.time_of(log.get(line - 1) else [])))
+    and is_first_name(
+      record.receiver,
+      record.lines.map(line => syntax.receiver_of(log.get(line - 1) else [])),
+    )
 }
 
 // Whether an event is the verdict on a message that ends on the log's last line. Its lines are all

@@ -163,7 +163,9 @@ pub spec fn group_of(line: [u8]) -> [u8] {
 pub spec fn is_origin_of(line: [u8], origin: Origin) -> Bool {
   opaque
 
-  origin.receiver == receiver_of(line) and origin.group == group_of(line)
+  origin.receiver == receiver_of(line)
+    and origin.group == group_of(line)
+    and origin.time == time_of(line)
 }
 
 pub spec fn origins_agree(one: Origin, other: Origin) -> Bool {

@@ -1,11 +1,12 @@
-// Reads where a line came from, in the tag blocks that a logger puts before its sentence:
+// Reads where a line came from, and when, in the tag blocks that a logger puts before its sentence:
 //
 //     \g:1-2-41,s:north*hh\!AIVDM,...
 import ./nmea
 import ./syntax
+import ./timestamps { Time }
 
 // A name is empty if the line doesn't give it.
-pub data Origin { receiver: List<u8> = [], group: List<u8> = [] }
+pub data Origin { receiver: List<u8> = [], group: List<u8> = [], time: Time? = none }
 
 pub fn origin_of(line: [u8]) -> Origin {
   claim syntax.is_origin_of(line, result)
@@ -15,6 +16,7 @@ pub fn origin_of(line: [u8]) -> Origin {
   Origin {
     receiver: first_value(fields, "s:"),
     group: first_value(fields, "g:").cut_last('-').1 else [],
+    time: timestamps.time_of(line),
   }
 }
 
