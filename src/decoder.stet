@@ -55,7 +55,7 @@ pub fn Decoder.read_line(edit self, line: [u8]) -> List<Event> {
     if event is :record(_) { is_joined(event, @log, @assembler.heard, @assembler.window) }
   }
 
-  // It's never stitched from lines that name different receivers or different groups.
+  // It's never stitched from lines that name different receivers or groups, or times far apart.
   claim every event in result {
     if event is :record(record) { provenance.have_one_origin(@log, record.lines) }
   }

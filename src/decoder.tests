@@ -201,6 +201,37 @@ test "a record's time is the first on its own lines, and never a neighbor's" {
     == [4, none, times[0] else times[1] else times[2]]
 }
 
+test "a message is joined just if no two of its lines are more than 5 seconds apart" {
+  parts = split(ferry.voyage(), size: 30, sequence: "1", channel: "A")
+  times: [Int?; 3] = [each(none, 0, 5, 6, 10), each(none, 0, 5, 6, 10), each(none, 0, 5, 6, 10)]
+  events = decode_log(List.filled_by(3, at => timed(parts[at], times[at])))
+
+  known = times.filter_map(time => time).sorted()
+  if known.is_empty() or known[known.size - 1] - known[0] <= 5 {
+    expect records_in(events).map(record => record.lines) == [[1, 2, 3]]
+  } else {
+    expect events.all(event => event is :problem(problem) and problem.kind is :ambiguous)
+  }
+
+  expect reported_lines(events) == [1, 2, 3]
+}
+
+test "a late ending clashes as another receiver's does" {
+  [start, end] = split(ferry.voyage(), size: 60, sequence: "1", channel: "A") else {
+    panic("there are two fragments")
+  }
+
+  later = [start, end, start, end, start, end]
+  expect decode_log([timed(start, 0), timed(end, 6)] + later)
+    == decode_log([concat([`\s:north\`, start]), concat([`\s:south\`, end])] + later)
+}
+
+test "a damaged line has no time" {
+  parts = split(ferry.voyage(), size: 60, sequence: "1", channel: "A")
+  events = decode_log([timed(parts[0], 0), timed(parts[1][..20], 60)] + parts)
+  expect records_in(events).map(record => (record.lines, record.time)) == [([3, 4], none)]
+}
+
 test "a damaged line names nothing" {
   parts = split(ferry.voyage(), size: 60, sequence: "1", channel: "A")
   log = [concat([`\s:north\`, parts[0]]), concat([`\s:south\`, parts[1][..20]])] + parts

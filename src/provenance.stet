@@ -92,7 +92,7 @@ pub spec fn is_joined(event: Event, log: [List<u8>], heard: [Heard], window: Int
   }
 }
 
-// Whether no two of these lines name different receivers, or different groups.
+// Whether no two of these lines name different receivers or groups, or times over 5 seconds apart.
 pub spec fn have_one_origin(log: [List<u8>], lines: [Int]) -> Bool {
   opaque
 
@@ -102,6 +102,7 @@ pub spec fn have_one_origin(log: [List<u8>], lines: [Int]) -> Bool {
         and log.get(second - 1) is some(other)
         and syntax.names_agree(syntax.receiver_of(one), syntax.receiver_of(other))
         and syntax.names_agree(syntax.group_of(one), syntax.group_of(other))
+        and syntax.times_agree(syntax.time_of(one), syntax.time_of(other))
     }
   }
 }

@@ -171,7 +171,13 @@ pub spec fn is_origin_of(line: [u8], origin: Origin) -> Bool {
 pub spec fn origins_agree(one: Origin, other: Origin) -> Bool {
   opaque
 
-  names_agree(one.receiver, other.receiver) and names_agree(one.group, other.group)
+  names_agree(one.receiver, other.receiver)
+    and names_agree(one.group, other.group)
+    and times_agree(one.time, other.time)
+}
+
+pub spec fn times_agree(one: Int?, other: Int?) -> Bool {
+  if one is some(first) and other is some(second) { -5 <= first - second <= 5 } else { true }
 }
 
 pub spec fn names_agree(one: [u8], other: [u8]) -> Bool {

@@ -62,7 +62,16 @@ fn first_value(fields: [[u8]], name: [u8]) -> [u8] {
 pub fn Origin.clashes_with(self, other: Origin) -> Bool {
   claim result == not syntax.origins_agree(self, other)
 
-  differ(@receiver, other.receiver) or differ(@group, other.group)
+  differ(@receiver, other.receiver)
+    or differ(@group, other.group)
+    or are_far_apart(@time, other.time)
+}
+
+// How far apart the times of one message's fragments may be.
+const max_seconds_apart = 5
+
+fn are_far_apart(one: Time?, other: Time?) -> Bool {
+  one is some(first) and other is some(second) and (first - second).abs() > max_seconds_apart
 }
 
 fn differ(one: [u8], other: [u8]) -> Bool {
