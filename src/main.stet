@@ -51,7 +51,7 @@ fn Run.report(edit self, file: Str, events: [Event]) {
     match event {
       :record(record) => {
         if not @as_table { Console.print(output.record_json(file, record)) }
-        @fleet.add(record.message, Place { file, line: record.lines[0] })
+        @fleet.add(record.message, Place { file, line: record.lines[0], time: record.time })
       }
       :problem(problem) => {
         Log.line(system.unquoted_line(output.problem_line(file, problem)))

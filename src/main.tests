@@ -194,18 +194,18 @@ test "each vessel is summed up across the logs, in order of MMSI" with scenarios
     write_file("a", "{moored}\n{voyage_start}\n{voyage_end}\n")
     write_file("b", "{sentence_of(Motion { mmsi: 0 }.class_a())}\n{moored}\n")
     expect run_command("a b").stdout.lines()[4..] == [
-      `{"kind":"vessel","mmsi":"351759000","messages":1,`
+      `{"kind":"vessel","mmsi":"351759000","messages":1,"first_heard":null,"last_heard":null,`
         + `"reports":{"moving":0,"stopped":0,"unknown_speed":0},"top_speed_knots":null,`
         + ever_diadem
         + `,"latest_position":null,"last_fix":null}`,
-      `{"kind":"vessel","mmsi":"477553000","messages":2,`
+      `{"kind":"vessel","mmsi":"477553000","messages":2,"first_heard":null,"last_heard":null,`
         + `"reports":{"moving":0,"stopped":2,"unknown_speed":0},"top_speed_knots":0.0,`
         + `"ship":{"name":null,"call_sign":null,"imo":null,"official_number":null,`
         + `"ship_type":null,"dimensions":null,"mother_ship_mmsi":null},"voyage":null,`
         + `"latest_position":`
         + moored_position
         + `,"last_fix":{"latitude":47.582833,"longitude":-122.345833,`
-        + `"heard_at":{"file":"b","line":2}}}`,
+        + `"heard_at":{"file":"b","line":2,"time":null}}}`,
     ]
   })
 }
@@ -216,10 +216,10 @@ test "the table tells a stopped ship from one that gave no speed" with scenarios
     expect run_command("--table", input: "{voyage_start}\n{moored}\n{voyage_end}\n{no_speed}\n")
       == CommandResult {
         stdout: """
-          MMSI       NAME         CATEGORY  MESSAGES   LATITUDE    LONGITUDE    KNOTS  STATUS   DESTINATION  ETA
-          002345678  unknown      unknown          1    unknown      unknown  unknown  unknown  unknown      unknown
-          351759000  EVER DIADEM  cargo            1    unknown      unknown  unknown  unknown  NEW YORK     05-15 14:00
-          477553000  unknown      unknown          1  47.582833  -122.345833      0.0  moored   unknown      unknown
+          MMSI       NAME         CATEGORY  MESSAGES   LATITUDE    LONGITUDE    KNOTS  STATUS   DESTINATION  ETA          FIX_TIME
+          002345678  unknown      unknown          1    unknown      unknown  unknown  unknown  unknown      unknown      unknown
+          351759000  EVER DIADEM  cargo            1    unknown      unknown  unknown  unknown  NEW YORK     05-15 14:00  unknown
+          477553000  unknown      unknown          1  47.582833  -122.345833      0.0  moored   unknown      unknown      unknown
 
           """,
       }
@@ -241,11 +241,11 @@ test "the table has the latest speed and status, and the latest position that wa
     first = under_way.class_a()
     slower = Motion { status: 7, speed: 5, latitude: 0, longitude: 0 }.class_a()
     expect table_row([first, slower])
-      == "002345678 unknown unknown 2 0.000000 0.000000 0.5 fishing unknown unknown"
+      == "002345678 unknown unknown 2 0.000000 0.000000 0.5 fishing unknown unknown unknown"
     expect table_row([first, Motion { status: 6, speed: 0, latitude: 0 }.class_a()])
-      == "002345678 unknown unknown 2 1.000000 -2.000000 0.0 aground unknown unknown"
+      == "002345678 unknown unknown 2 1.000000 -2.000000 0.0 aground unknown unknown unknown"
     expect table_row([first, Motion {}.class_a()])
-      == "002345678 unknown unknown 2 1.000000 -2.000000 unknown unknown unknown unknown"
+      == "002345678 unknown unknown 2 1.000000 -2.000000 unknown unknown unknown unknown unknown"
   })
 }
 
@@ -254,9 +254,9 @@ test "the table has the latest voyage, and the latest particulars that were know
     first = Particulars { name: "OLD", ship_type: 70, destination: "HULL", eta: [1, 2, 3, 4] }
     second = Particulars { name: "NEW", ship_type: 80, destination: "OSLO", eta: [0, 9, 0, 60] }
     expect table_row([first.voyage(), second.voyage()])
-      == "002345678 NEW tanker 2 unknown unknown unknown unknown OSLO ??-09 00:??"
+      == "002345678 NEW tanker 2 unknown unknown unknown unknown OSLO ??-09 00:?? unknown"
     expect table_row([first.voyage(), Particulars {}.voyage()])
-      == "002345678 OLD cargo 2 unknown unknown unknown unknown unknown unknown"
+      == "002345678 OLD cargo 2 unknown unknown unknown unknown unknown unknown unknown"
   })
 }
 
@@ -265,7 +265,7 @@ test "a summary keeps the top speed apart from the latest one" with scenarios {
     stopped = Motion { speed: 0 }.class_b()
     input = log_of([stopped, under_way.class_a(), stopped, Motion {}.class_b()])
     expect run_command("", input).stdout.lines()[4..] == [
-      `{"kind":"vessel","mmsi":"002345678","messages":4,`
+      `{"kind":"vessel","mmsi":"002345678","messages":4,"first_heard":null,"last_heard":null,`
         + `"reports":{"moving":1,"stopped":2,"unknown_speed":1},"top_speed_knots":12.3,`
         + `"ship":{"name":null,"call_sign":null,"imo":null,"official_number":null,`
         + `"ship_type":null,"dimensions":null,"mother_ship_mmsi":null},"voyage":null,`
@@ -273,7 +273,7 @@ test "a summary keeps the top speed apart from the latest one" with scenarios {
         + `"speed_knots":null,"course_degrees":null,"heading_degrees":null,"status":null,`
         + `"turn":null,"turn_degrees_per_minute":null,"utc_second":null,"fix_mode":null},`
         + `"last_fix":{"latitude":1.000000,"longitude":-2.000000,`
-        + `"heard_at":{"file":"-","line":2}}}`,
+        + `"heard_at":{"file":"-","line":2,"time":null}}}`,
     ]
   })
 }
@@ -349,7 +349,7 @@ test "a fix in a long message was heard at its first line" with scenarios {
   (first, second) = moored_fragments()
   with_tool(() => {
     expect run_command("", input: "\n{first}\n{second}\n").stdout
-      .ends_with(`"heard_at":{"file":"-","line":2}}}` + "\n")
+      .ends_with(`"heard_at":{"file":"-","line":2,"time":null}}}` + "\n")
   })
 }
 
@@ -371,10 +371,10 @@ test "the README's example reports its losses along with the table" with scenari
       stderr: "harbor.log:4: damaged: the checksum is wrong\n"
         + "harbor.log:6: incomplete: only fragment 2 of 2 (channel A, sequence 1)\n",
       stdout: """
-        MMSI       NAME          CATEGORY  MESSAGES   LATITUDE    LONGITUDE    KNOTS  STATUS   DESTINATION  ETA
-        351759000  EVER DIADEM   cargo            1    unknown      unknown  unknown  unknown  NEW YORK     05-15 14:00
-        367059850  CAPT.J.RIMES  cargo            1  29.543695   -88.810392      8.7  unknown  unknown      unknown
-        477553000  unknown       unknown          1  47.582833  -122.345833      0.0  moored   unknown      unknown
+        MMSI       NAME          CATEGORY  MESSAGES   LATITUDE    LONGITUDE    KNOTS  STATUS   DESTINATION  ETA          FIX_TIME
+        351759000  EVER DIADEM   cargo            1    unknown      unknown  unknown  unknown  NEW YORK     05-15 14:00  unknown
+        367059850  CAPT.J.RIMES  cargo            1  29.543695   -88.810392      8.7  unknown  unknown      unknown      unknown
+        477553000  unknown       unknown          1  47.582833  -122.345833      0.0  moored   unknown      unknown      unknown
 
         """,
     }
@@ -412,8 +412,8 @@ const bravo_end = "!AIVDM,2,2,1,A,0QH0CPj3lP0,2*4A"
 
 const bystander = "!AIVDM,1,1,,A,13`dU2EP000Bi;0Md``>4?wp0000,0*59"
 const bystander_table = """
-  MMSI       NAME     CATEGORY  MESSAGES   LATITUDE  LONGITUDE  KNOTS  STATUS  DESTINATION  ETA
-  244000009  unknown  unknown          1  51.900000   4.100000    0.0  moored  unknown      unknown
+  MMSI       NAME     CATEGORY  MESSAGES   LATITUDE  LONGITUDE  KNOTS  STATUS  DESTINATION  ETA      FIX_TIME
+  244000009  unknown  unknown          1  51.900000   4.100000    0.0  moored  unknown      unknown  unknown
 
   """
 
@@ -447,8 +447,8 @@ test "a sentence that lost its ! and its line break doesn't pass for a timestamp
     expect run_for_table(log) == CommandResult {
       exit_code: 1,
       stdout: """
-        MMSI       NAME     CATEGORY  MESSAGES   LATITUDE  LONGITUDE  KNOTS  STATUS                  DESTINATION  ETA
-        244000010  unknown  unknown          1  51.950000   4.050000    8.7  under_way_using_engine  unknown      unknown
+        MMSI       NAME     CATEGORY  MESSAGES   LATITUDE  LONGITUDE  KNOTS  STATUS                  DESTINATION  ETA      FIX_TIME
+        244000010  unknown  unknown          1  51.950000   4.050000    8.7  under_way_using_engine  unknown      unknown  unknown
 
         """,
       stderr: "-:1: damaged: two sentences run together on this line\n"
@@ -541,11 +541,11 @@ test "halves are joined if they name the same receiver and group, or one names n
     ]
     expect run_for_table(log) == CommandResult {
       stdout: """
-        MMSI       NAME     CATEGORY  MESSAGES  LATITUDE  LONGITUDE    KNOTS  STATUS   DESTINATION           ETA
-        211000001  ALPHA    cargo            1   unknown    unknown  unknown  unknown  ROTTERDAM PILOT WEST  01-07 06:30
-        211000002  BRAVO    tanker           1   unknown    unknown  unknown  unknown  HAMBURG ELBE ANCHOR   01-08 14:00
-        211000003  CHARLIE  cargo            1   unknown    unknown  unknown  unknown  ANTWERP               01-09 00:00
-        211000004  DELTA    cargo            1   unknown    unknown  unknown  unknown  FELIXSTOWE            01-09 00:00
+        MMSI       NAME     CATEGORY  MESSAGES  LATITUDE  LONGITUDE    KNOTS  STATUS   DESTINATION           ETA          FIX_TIME
+        211000001  ALPHA    cargo            1   unknown    unknown  unknown  unknown  ROTTERDAM PILOT WEST  01-07 06:30  unknown
+        211000002  BRAVO    tanker           1   unknown    unknown  unknown  unknown  HAMBURG ELBE ANCHOR   01-08 14:00  unknown
+        211000003  CHARLIE  cargo            1   unknown    unknown  unknown  unknown  ANTWERP               01-09 00:00  unknown
+        211000004  DELTA    cargo            1   unknown    unknown  unknown  unknown  FELIXSTOWE            01-09 00:00  unknown
 
         """,
     }
@@ -567,11 +567,11 @@ test "a voyage that's a few bits short still names its ship" with scenarios {
     ]
     expect run_for_table(log) == CommandResult {
       stdout: """
-        MMSI       NAME     CATEGORY  MESSAGES  LATITUDE  LONGITUDE    KNOTS  STATUS   DESTINATION           ETA
-        211000005  ECHO     cargo            1   unknown    unknown  unknown  unknown  ROTTERDAM PILOT WEST  01-09 00:00
-        211000006  FOXTROT  cargo            1   unknown    unknown  unknown  unknown  ROTTERDAM PILOT WES   01-09 00:00
-        211000007  GOLF     cargo            1   unknown    unknown  unknown  unknown  ROTTERDAM PILOT WES   01-09 00:00
-        211000008  HOTEL    cargo            1   unknown    unknown  unknown  unknown  ANTWERP               01-09 00:00
+        MMSI       NAME     CATEGORY  MESSAGES  LATITUDE  LONGITUDE    KNOTS  STATUS   DESTINATION           ETA          FIX_TIME
+        211000005  ECHO     cargo            1   unknown    unknown  unknown  unknown  ROTTERDAM PILOT WEST  01-09 00:00  unknown
+        211000006  FOXTROT  cargo            1   unknown    unknown  unknown  unknown  ROTTERDAM PILOT WES   01-09 00:00  unknown
+        211000007  GOLF     cargo            1   unknown    unknown  unknown  unknown  ROTTERDAM PILOT WES   01-09 00:00  unknown
+        211000008  HOTEL    cargo            1   unknown    unknown  unknown  unknown  ANTWERP               01-09 00:00  unknown
 
         """,
     }
@@ -590,8 +590,8 @@ test "a voyage of 419 bits is damaged, as is a position that's short by one" wit
     expect run_for_table(log) == CommandResult {
       exit_code: 1,
       stdout: """
-        MMSI       NAME   CATEGORY  MESSAGES  LATITUDE  LONGITUDE    KNOTS  STATUS   DESTINATION          ETA
-        211000002  BRAVO  tanker           1   unknown    unknown  unknown  unknown  HAMBURG ELBE ANCHOR  01-08 14:00
+        MMSI       NAME   CATEGORY  MESSAGES  LATITUDE  LONGITUDE    KNOTS  STATUS   DESTINATION          ETA          FIX_TIME
+        211000002  BRAVO  tanker           1   unknown    unknown  unknown  unknown  HAMBURG ELBE ANCHOR  01-08 14:00  unknown
 
         """,
       stderr: "-:1,2: damaged: a type 5 message can't have 419 bits\n"
@@ -608,6 +608,103 @@ test "a record has its time and its receiver, whatever bytes name it" with scena
         `"time":null,"receiver":null`,
         `"time":"2027-01-06T05:00:00Z","receiver":"pier \"7\"�"`,
       ) + moored_record("-", 2),
+    }
+  })
+}
+
+test "a line's time may be in a tag block, at its start or at its end" with scenarios {
+  with_tool(() => {
+    log: List<Text> = [
+      `\c:1799211600*5B\` + "!AIVDM,1,1,,A,13`dU0EP000Bi;0Md``>4?wp0000,0*5B",
+      `\c:1799211601999*63\` + "!AIVDM,1,1,,A,13`dU0UP000Bi;0Md``>4?wp0000,0*4B",
+      "2027-01-06 05:00:02 !AIVDM,1,1,,A,13`dU0mP000Bi;0Md``>4?wp0000,0*73",
+      "2027-01-06T05:00:03.900Z,!AIVDM,1,1,,A,13`dU15P000Bi;0Md``>4?wp0000,0*2A",
+      "2027-01-05T23:30:04-05:30\t!AIVDM,1,1,,A,13`dU1EP000Bi;0Md``>4?wp0000,0*5A",
+      "!AIVDM,1,1,,A,13`dU1UP000Bi;0Md``>4?wp0000,0*4A,north,1799211605\r",
+      "2027-01-06 09:00:00 \\c:1799211606*5D\\!AIVDM,1,1,,A,13`dU1mP000Bi;0Md``>4?wp0000,0*72,1799221599",
+      "2028-02-29 23:59:59;!AIVDM,1,1,,A,13`dU25P000Bi;0Md``>4?wp0000,0*29,1799211600",
+      "!AIVDM,1,1,,A,13`dU2EP000Bi;0Md``>4?wp0000,0*59",
+    ]
+    expect run_for_table(log) == CommandResult {
+      stdout: """
+        MMSI       NAME     CATEGORY  MESSAGES   LATITUDE  LONGITUDE  KNOTS  STATUS  DESTINATION  ETA      FIX_TIME
+        244000001  unknown  unknown          1  51.900000   4.100000    0.0  moored  unknown      unknown  2027-01-06T05:00:00Z
+        244000002  unknown  unknown          1  51.900000   4.100000    0.0  moored  unknown      unknown  2027-01-06T05:00:01Z
+        244000003  unknown  unknown          1  51.900000   4.100000    0.0  moored  unknown      unknown  2027-01-06T05:00:02Z
+        244000004  unknown  unknown          1  51.900000   4.100000    0.0  moored  unknown      unknown  2027-01-06T05:00:03Z
+        244000005  unknown  unknown          1  51.900000   4.100000    0.0  moored  unknown      unknown  2027-01-06T05:00:04Z
+        244000006  unknown  unknown          1  51.900000   4.100000    0.0  moored  unknown      unknown  2027-01-06T05:00:05Z
+        244000007  unknown  unknown          1  51.900000   4.100000    0.0  moored  unknown      unknown  2027-01-06T05:00:06Z
+        244000008  unknown  unknown          1  51.900000   4.100000    0.0  moored  unknown      unknown  2028-02-29T23:59:59Z
+        244000009  unknown  unknown          1  51.900000   4.100000    0.0  moored  unknown      unknown  unknown
+
+        """,
+    }
+  })
+}
+
+test "a bad time is ignored, with no report" with scenarios {
+  with_tool(() => {
+    log: List<Text> = [
+      `\c:1799211600*00\` + "!AIVDM,1,1,,A,13`dU0EP000Bi;0Md``>4?wp0000,0*5B",
+      `\c:1799211600*00\` + "!AIVDM,1,1,,A,13`dU0UP000Bi;0Md``>4?wp0000,0*4B,1799211602",
+      `\c:1799211600\` + "!AIVDM,1,1,,A,13`dU0mP000Bi;0Md``>4?wp0000,0*73",
+      `\c:0000000000*59\` + "!AIVDM,1,1,,A,13`dU15P000Bi;0Md``>4?wp0000,0*2A",
+      `\c:17992116005*6E\` + "!AIVDM,1,1,,A,13`dU1EP000Bi;0Md``>4?wp0000,0*5A",
+      "2027-02-29 05:00:00 !AIVDM,1,1,,A,13`dU1UP000Bi;0Md``>4?wp0000,0*4A",
+      "2027-01-06 05:00:00 PM !AIVDM,1,1,,A,13`dU1mP000Bi;0Md``>4?wp0000,0*72",
+      "2000-01-01T00:30:00+01:00 !AIVDM,1,1,,A,13`dU25P000Bi;0Md``>4?wp0000,0*29",
+      "!AIVDM,1,1,,A,13`dU2EP000Bi;0Md``>4?wp0000,0*59,1799211600,north",
+      "!AIVDM,1,1,,A,13`dU2UP000Bi;0Md``>4?wp0000,0*49,4102444799",
+      "!AIVDM,1,1,,A,13`dU2mP000Bi;0Md``>4?wp0000,0*71,4102444800",
+    ]
+    expect run_for_table(log) == CommandResult {
+      stdout: """
+        MMSI       NAME     CATEGORY  MESSAGES   LATITUDE  LONGITUDE  KNOTS  STATUS  DESTINATION  ETA      FIX_TIME
+        244000001  unknown  unknown          1  51.900000   4.100000    0.0  moored  unknown      unknown  unknown
+        244000002  unknown  unknown          1  51.900000   4.100000    0.0  moored  unknown      unknown  2027-01-06T05:00:02Z
+        244000003  unknown  unknown          1  51.900000   4.100000    0.0  moored  unknown      unknown  unknown
+        244000004  unknown  unknown          1  51.900000   4.100000    0.0  moored  unknown      unknown  unknown
+        244000005  unknown  unknown          1  51.900000   4.100000    0.0  moored  unknown      unknown  unknown
+        244000006  unknown  unknown          1  51.900000   4.100000    0.0  moored  unknown      unknown  unknown
+        244000007  unknown  unknown          1  51.900000   4.100000    0.0  moored  unknown      unknown  unknown
+        244000008  unknown  unknown          1  51.900000   4.100000    0.0  moored  unknown      unknown  unknown
+        244000009  unknown  unknown          1  51.900000   4.100000    0.0  moored  unknown      unknown  unknown
+        244000010  unknown  unknown          1  51.900000   4.100000    0.0  moored  unknown      unknown  2099-12-31T23:59:59Z
+        244000011  unknown  unknown          1  51.900000   4.100000    0.0  moored  unknown      unknown  unknown
+
+        """,
+    }
+  })
+}
+
+test "fragments that are more than 5 seconds apart aren't joined" with scenarios {
+  with_tool(() => {
+    log: List<Text> = [
+      `\c:1799211600*5B\`
+        + "!AIVDM,2,1,1,A,53`dU0@0000000000004i0P400000000000000000000040Ht04Sm51DQ0CH,0*22",
+      `\c:1799211606*5D\!AIVDM,2,2,1,A,0QH0CPj3lP0,2*4A`,
+      `\c:1799211610*5A\`
+        + "!AIVDM,2,1,2,A,53`dU0h000000000000<P58hTD000000000000000000040Ht00CU5iDT000,0*63",
+      `\c:1799211615*5F\!AIVDM,2,2,2,A,00000000000,2*26`,
+      `\c:1799211626*5F\` + "!AIVDM,3,1,3,A,53`dU10000000000000@Di@4000000,0*58",
+      "!AIVDM,3,2,3,A,00000000000000040Ht031H20ETQ@0,0*54",
+      `\c:1799211620*59\!AIVDM,3,3,3,A,00000000000,2*27`,
+      `\c:1799211630*58\`
+        + "!AIVDM,2,1,4,A,53`dU1@000000000000D<Pt000000000000000000000040Ht00TQCACP000,0*77",
+      "!AIVDM,2,2,4,A,00000000000,2*20",
+    ]
+    expect run_for_table(log) == CommandResult {
+      exit_code: 1,
+      stdout: """
+        MMSI       NAME     CATEGORY  MESSAGES  LATITUDE  LONGITUDE    KNOTS  STATUS   DESTINATION  ETA      FIX_TIME
+        244000003  CHARLIE  unknown          1   unknown    unknown  unknown  unknown  ANTWERP      unknown  unknown
+        244000005  ECHO     unknown          1   unknown    unknown  unknown  unknown  BREMEN       unknown  unknown
+
+        """,
+      stderr: ambiguity("1,2", "fragments 1, 2 of 2")
+        + "-:5,6,7: ambiguous: more than one message could own fragments 1, 2, 3 of 3"
+        + " (channel A, sequence 3)\n",
     }
   })
 }

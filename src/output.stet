@@ -3,8 +3,8 @@ import json { Json }
 import ./decoder { Problem, Record }
 import ./fields { mmsi_text }
 import ./messages { Message }
-import ./timestamps { time_text }
-import ./vessels { Vessel }
+import ./timestamps { Time, time_text }
+import ./vessels { Fix, Place, Vessel }
 
 // A section that the message doesn't have is left out. A value that's unknown is null.
 pub fn record_json(file: Str, record: Record) -> Text {
@@ -13,7 +13,7 @@ pub fn record_json(file: Str, record: Record) -> Text {
     .put("kind", kind_of(message))
     .put("file", file)
     .put("lines", record.lines)
-    .put("time", record.time.map(time => time_text(time)))
+    .put("time", text_of(record.time))
     .put("receiver", record.receiver.map(name => name.utf8_lossy()))
     .put("channel", if record.channel.is_empty() { none } else { some(record.channel) })
     .put("type", message.message_type)
@@ -38,14 +38,31 @@ pub fn vessel_json(mmsi: Int, vessel: Vessel) -> Text {
     .put("kind", "vessel")
     .put("mmsi", mmsi_text(mmsi))
     .put("messages", vessel.messages)
+    .put("first_heard", text_of(vessel.first_heard))
+    .put("last_heard", text_of(vessel.last_heard))
     .put("reports", vessel.reports)
     .put("top_speed_knots", vessel.top_speed_knots)
     .put("ship", vessel.ship)
     .put("voyage", vessel.voyage)
     .put("latest_position", vessel.latest_position)
-    .put("last_fix", vessel.last_fix)
+    .raw("last_fix", fix_json(vessel.last_fix))
     .finish()
 }
+
+fn fix_json(fix: Fix?) -> Text {
+  known = fix else return "null"
+  json.object()
+    .put("latitude", known.latitude)
+    .put("longitude", known.longitude)
+    .object("heard_at", place_json(known.heard_at).put("time", text_of(known.heard_at.time)))
+    .finish()
+}
+
+fn place_json(place: Place) -> json.Writer {
+  json.object().put("file", place.file).put("line", place.line)
+}
+
+fn text_of(time: Time?) -> Text? { time.map(seconds => time_text(seconds)) }
 
 pub fn problem_line(file: Str, problem: Problem) -> Text {
   lines = problem.lines.map(line => "{line}").join(",")

@@ -1,6 +1,7 @@
 // Lays out the vessels' summaries for a person to read.
 import unicode
 import ./fields { mmsi_text }
+import ./timestamps { time_text }
 import ./vessels { Fleet, Vessel }
 import ./voyages { Eta }
 
@@ -15,6 +16,7 @@ table Column  | alignment: unicode.Align {
   status      | :left
   destination | :left
   eta         | :left
+  fix_time    | :left
 }
 
 pub fn text(fleet: Fleet) -> Text {
@@ -57,6 +59,7 @@ fn cell(column: Column, mmsi: Int, vessel: Vessel) -> Text? {
     :status => "{(try vessel.latest_position?.status).name}"
     :destination => vessel.voyage?.destination
     :eta => eta_text(try vessel.voyage?.eta)
+    :fix_time => time_text(try vessel.last_fix?.heard_at.time)
   }
 }
 

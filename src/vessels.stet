@@ -3,20 +3,22 @@ import json { Json }
 import ./messages { Message }
 import ./positions { Degrees, Position, Tenths }
 import ./ships { Ship }
+import ./timestamps { Time }
 import ./voyages { Voyage }
 
-pub data Place { file: Text, line: Int }
+pub data Place { file: Text, line: Int, time: Time? }
 
 pub data Fix { latitude: Degrees, longitude: Degrees, heard_at: Place }
 
 // Counts position reports by their speed.
 pub data Reports { moving: Size = 0, stopped: Size = 0, unknown_speed: Size = 0 }
 
-pub Fix is Json
 pub Reports is Json
 
 pub data Vessel {
   messages: Size = 0,
+  first_heard: Time? = none,
+  last_heard: Time? = none,
   reports: Reports = Reports {},
   top_speed_knots: Tenths? = none,
 
@@ -37,12 +39,22 @@ pub fn Fleet.new() -> Fleet { Fleet { by_mmsi: Map() } }
 // Says what one more message does to a summary, in every part.
 spec fn is_next_summary(after: Vessel, before: Vessel, message: Message, place: Place) -> Bool {
   after.messages == before.messages + 1
+    and has_heard(after, before, place.time)
     and is_latest_known(after.voyage, before.voyage, message.voyage)
     and is_latest_known(after.latest_position, before.latest_position, message.position)
     and has_latest_particulars(after.ship, before.ship, message.ship else Ship {})
     and has_latest_fix(after, before, message.position, place)
     and has_counted_speed(after.reports, before.reports, message.position)
     and is_top_speed(after.top_speed_knots, before.top_speed_knots, message.position?.speed_knots)
+}
+
+spec fn has_heard(after: Vessel, before: Vessel, sent: Time?) -> Bool {
+  time = sent
+    else return after.first_heard == before.first_heard and after.last_heard == before.last_heard
+  after.first_heard
+      == (if before.first_heard is some(first) and first < time { first } else { time })
+    and after.last_heard
+      == (if before.last_heard is some(last) and last > time { last } else { time })
 }
 
 spec fn is_latest_known<T: Exact + Equal>(after: T?, before: T?, sent: T?) -> Bool {
@@ -109,6 +121,11 @@ fn Vessel.add(edit self, message: Message, place: Place) {
   claim is_next_summary(self, old self, message, place)
 
   @messages += 1
+  if place.time is some(time) {
+    @first_heard = min(time, @first_heard else time)
+    @last_heard = max(time, @last_heard else time)
+  }
+
   if message.position is some(position) { @add_position(position, place) }
   if message.ship is some(ship) { @ship = updated(@ship, ship) }
   if message.voyage is some(voyage) { @voyage = voyage }

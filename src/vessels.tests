@@ -46,7 +46,7 @@ fn model(log: [Message], mmsi: Int) -> Vessel? {
     if message.mmsi != mmsi { continue }
     latitude = message.position?.latitude else continue
     longitude = message.position?.longitude else continue
-    fixes.push(Fix { latitude, longitude, heard_at: Place { file: "log", line } })
+    fixes.push(Fix { latitude, longitude, heard_at: Place { file: "log", line, time: none } })
   }
 
   Vessel {
@@ -75,7 +75,7 @@ fn model(log: [Message], mmsi: Int) -> Vessel? {
 test "each summary matches a model" (sent: List<(Small?, List<Content>)>) {
   log = sent.map(((mmsi, contents)) => message_of(mmsi, contents))
   var fleet = Fleet.new()
-  for line, message in log { fleet.add(message, Place { file: "log", line }) }
+  for line, message in log { fleet.add(message, Place { file: "log", line, time: none }) }
 
   expect fleet.sorted_mmsis() == [0, 1, 2].filter(mmsi => model(log, mmsi) is not none)
   for mmsi in 0..=2 { expect fleet.by_mmsi.get(mmsi) == model(log, mmsi) }
