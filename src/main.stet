@@ -17,7 +17,7 @@ import ./vessels { Fleet, Place }
 
 // Decodes AIS receiver logs.
 data Options {
-  logs: List<cli.FileOrDash>,  // the logs, oldest first; with none, or -, standard input
+  logs: List<cli.FileOrDash>,  // the logs; with none, or -, standard input
   as_table: Bool,              // print only a table of the vessels, and no JSON
   window: Window = 50,         // wait this many lines for the rest of a long message
 }

@@ -708,3 +708,83 @@ test "fragments that are more than 5 seconds apart aren't joined" with scenarios
     }
   })
 }
+
+test "a fix with a time is later than one without" with scenarios {
+  with_tool(() => {
+    log: List<Text> = [
+      "\\g:1-2-7,s:north*63\\!AIVDM,2,1,1,A,53`dU0@0000000000004i0P400000000000000160000040Ht04Sm51DQ0C@,0*2D",
+      "!AIVDM,1,1,,B,13`dU0@P1p0Bi;0MfMl>4?wp0000,0*3F",
+      `\g:2-2-7,c:1799211660*1B\!AIVDM,2,2,1,A,00000000000,2*25`,
+      `\s:south,c:1799211600*4B\` + "!AIVDM,1,1,,A,13`dU0@P1T0Bi;0Md``>4?wp0000,0*3B",
+    ]
+    expect run_command("", input: log.join("\n")) == CommandResult {
+      stdout: [
+        `{"kind":"position","file":"-","lines":[2],"time":null,"receiver":null,"channel":"B",`
+          + `"type":1,"mmsi":"244000001","position":{"latitude":51.950000,"longitude":4.100000,`
+          + `"is_accurate":false,"speed_knots":12.0,"course_degrees":null,"heading_degrees":null,`
+          + `"status":"under_way_using_engine","turn":null,"turn_degrees_per_minute":null,`
+          + `"utc_second":null,"fix_mode":null}}`,
+        `{"kind":"voyage","file":"-","lines":[1,3],"time":"2027-01-06T05:01:00Z",`
+          + `"receiver":"north","channel":"A","type":5,"mmsi":"244000001","ship":{"name":"ALPHA",`
+          + `"call_sign":null,"imo":null,"official_number":null,"ship_type":{"code":70,`
+          + `"category":"cargo"},"dimensions":null,"mother_ship_mmsi":null},`
+          + `"voyage":{"destination":"ROTTERDAM","eta":{"month":null,"day":null,"hour":null,`
+          + `"minute":null},"draught_meters":null}}`,
+        `{"kind":"position","file":"-","lines":[4],"time":"2027-01-06T05:00:00Z",`
+          + `"receiver":"south","channel":"A","type":1,"mmsi":"244000001",`
+          + `"position":{"latitude":51.900000,"longitude":4.100000,"is_accurate":false,`
+          + `"speed_knots":10.0,"course_degrees":null,"heading_degrees":null,`
+          + `"status":"under_way_using_engine","turn":null,"turn_degrees_per_minute":null,`
+          + `"utc_second":null,"fix_mode":null}}`,
+        `{"kind":"vessel","mmsi":"244000001","messages":3,`
+          + `"first_heard":"2027-01-06T05:00:00Z","last_heard":"2027-01-06T05:01:00Z",`
+          + `"reports":{"moving":2,"stopped":0,"unknown_speed":0},"top_speed_knots":12.0,`
+          + `"ship":{"name":"ALPHA","call_sign":null,"imo":null,"official_number":null,`
+          + `"ship_type":{"code":70,"category":"cargo"},"dimensions":null,`
+          + `"mother_ship_mmsi":null},"voyage":{"destination":"ROTTERDAM","eta":{"month":null,`
+          + `"day":null,"hour":null,"minute":null},"draught_meters":null},`
+          + `"latest_position":{"latitude":51.900000,"longitude":4.100000,"is_accurate":false,`
+          + `"speed_knots":10.0,"course_degrees":null,"heading_degrees":null,`
+          + `"status":"under_way_using_engine","turn":null,"turn_degrees_per_minute":null,`
+          + `"utc_second":null,"fix_mode":null},"last_fix":{"latitude":51.900000,`
+          + `"longitude":4.100000,"heard_at":{"file":"-","line":4,`
+          + `"time":"2027-01-06T05:00:00Z"}}}`,
+      ].join("\n") + "\n",
+    }
+  })
+}
+
+test "each part of a summary is the latest by time, across the logs" with scenarios {
+  with_tool(() => {
+    north: List<Text> = [
+      `\c:1799212200*5C\`
+        + "!AIVDM,2,1,1,A,53`dU0@0000000000004i0P61ALt0000000000000000040Ht020C@UDQh00,0*61",
+      `\c:1799212200*5C\!AIVDM,2,2,1,A,00000000000,2*25`,
+      `\c:1799211600*5B\`
+        + "!AIVDM,2,1,1,A,53`dU0@0000000000004i0P400000000000000160000040Ht04Sm51DQ0C@,0*2D",
+      `\c:1799211600*5B\!AIVDM,2,2,1,A,00000000000,2*25`,
+      `\c:1799212300*5D\` + "!AIVDM,1,1,,A,13`dU0OP?w<tSF0l4Q@>4?wp0000,0*04",
+      `\c:1799211700*5A\` + "!AIVDM,1,1,,A,13`dU0@P1T0Bi;0M?E`>4?wp0000,0*45",
+      `\c:1799211600*5B\` + "!AIVDM,1,1,,A,13`dU0PP0:0Bi;0MkuH>4?wp0000,0*76",
+    ]
+    write_file("north.log", north.join("\n"))
+    south: List<Text> = [
+      `\c:1799211900*54\`
+        + "!AIVDM,2,1,1,A,53`dU0@0000000000004i0P60tpD00000000001@0000040Ht00CU5iDT000,0*5B",
+      `\c:1799211900*54\!AIVDM,2,2,1,A,00000000000,2*25`,
+      `\c:1799211800*55\` + "!AIVDM,1,1,,A,13`dU0@P0j0Bi;0MC00>4?wp0000,0*23",
+      `\c:1799211650*5E\` + "!AIVDM,1,1,,A,13`dU0@P1p0Bi;0M=PL>4?wp0000,0*5A",
+      "!AIVDM,1,1,,A,13`dU0EP000Bi;0LW3P>4?wp0000,0*0A",
+      `\c:1799211600*5B\` + "!AIVDM,1,1,,A,13`dU0QP000Bi;0MoWh>4?wp0000,0*7B",
+    ]
+    write_file("south.log", south.join("\n"))
+    expect run_command("--table north.log south.log") == CommandResult {
+      stdout: """
+        MMSI       NAME       CATEGORY  MESSAGES   LATITUDE  LONGITUDE    KNOTS  STATUS     DESTINATION  ETA      FIX_TIME
+        244000001  ALPHA TWO  tanker           8  51.200000   4.100000  unknown  unknown    HAMBURG      unknown  2027-01-06T05:03:20Z
+        244000002  unknown    unknown          2  52.200000   4.100000      0.0  at_anchor  unknown      unknown  2027-01-06T05:00:00Z
+
+        """,
+    }
+  })
+}

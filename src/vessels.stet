@@ -1,4 +1,4 @@
-// Sums up what each vessel has sent. "Latest" means latest in the logs, as messages carry no date.
+// Sums up what each vessel has sent. "Latest" goes by time, and then by the order of adding.
 import json { Json }
 import ./messages { Message }
 import ./positions { Degrees, Position, Tenths }
@@ -15,6 +15,19 @@ pub data Reports { moving: Size = 0, stopped: Size = 0, unknown_speed: Size = 0 
 
 pub Reports is Json
 
+// The time of the message that each part of a summary came from. A fix holds its own.
+pub data AsOf {
+  name: Time? = none,
+  call_sign: Time? = none,
+  imo: Time? = none,
+  official_number: Time? = none,
+  ship_type: Time? = none,
+  dimensions: Time? = none,
+  mother_ship_mmsi: Time? = none,
+  voyage: Time? = none,
+  latest_position: Time? = none,
+}
+
 pub data Vessel {
   messages: Size = 0,
   first_heard: Time? = none,
@@ -30,6 +43,7 @@ pub data Vessel {
   latest_position: Position? = none,
 
   last_fix: Fix? = none,
+  as_of: AsOf = AsOf {},
 }
 
 pub type Fleet { pub readonly by_mmsi: Map<Int, Vessel> }
@@ -40,9 +54,17 @@ pub fn Fleet.new() -> Fleet { Fleet { by_mmsi: Map() } }
 spec fn is_next_summary(after: Vessel, before: Vessel, message: Message, place: Place) -> Bool {
   after.messages == before.messages + 1
     and has_heard(after, before, place.time)
-    and is_latest_known(after.voyage, before.voyage, message.voyage)
-    and is_latest_known(after.latest_position, before.latest_position, message.position)
-    and has_latest_particulars(after.ship, before.ship, message.ship else Ship {})
+    and is_latest_known(
+      (after.voyage, after.as_of.voyage),
+      (before.voyage, before.as_of.voyage),
+      (message.voyage, place.time),
+    )
+    and is_latest_known(
+      (after.latest_position, after.as_of.latest_position),
+      (before.latest_position, before.as_of.latest_position),
+      (message.position, place.time),
+    )
+    and has_latest_particulars(after, before, message.ship else Ship {}, place.time)
     and has_latest_fix(after, before, message.position, place)
     and has_counted_speed(after.reports, before.reports, message.position)
     and is_top_speed(after.top_speed_knots, before.top_speed_knots, message.position?.speed_knots)
@@ -57,23 +79,63 @@ spec fn has_heard(after: Vessel, before: Vessel, sent: Time?) -> Bool {
       == (if before.last_heard is some(last) and last > time { last } else { time })
 }
 
-spec fn is_latest_known<T: Exact + Equal>(after: T?, before: T?, sent: T?) -> Bool {
-  if sent is none { after == before } else { after == sent }
+// Whether a message that was heard at `time` is at least as late as one that was added before it.
+spec fn supersedes(time: Time?, earlier: Time?) -> Bool {
+  earlier is none or (time is some(new) and earlier is some(kept) and new >= kept)
 }
 
-spec fn has_latest_particulars(after: Ship, before: Ship, sent: Ship) -> Bool {
-  is_latest_known(after.name, before.name, sent.name)
-    and is_latest_known(after.call_sign, before.call_sign, sent.call_sign)
-    and is_latest_known(after.imo, before.imo, sent.imo)
-    and is_latest_known(after.official_number, before.official_number, sent.official_number)
-    and is_latest_known(after.ship_type, before.ship_type, sent.ship_type)
-    and is_latest_known(after.dimensions, before.dimensions, sent.dimensions)
-    and is_latest_known(after.mother_ship_mmsi, before.mother_ship_mmsi, sent.mother_ship_mmsi)
+// A part of a summary goes with the time of the message that it came from.
+spec fn is_latest_known<T: Exact + Equal>(
+  after: (T?, Time?),
+  before: (T?, Time?),
+  sent: (T?, Time?),
+) -> Bool {
+  if sent.0 is not none and supersedes(sent.1, before.1) { after == sent } else { after == before }
+}
+
+spec fn has_latest_particulars(after: Vessel, before: Vessel, sent: Ship, time: Time?) -> Bool {
+  is_latest_known(
+    (after.ship.name, after.as_of.name),
+    (before.ship.name, before.as_of.name),
+    (sent.name, time),
+  )
+    and is_latest_known(
+      (after.ship.call_sign, after.as_of.call_sign),
+      (before.ship.call_sign, before.as_of.call_sign),
+      (sent.call_sign, time),
+    )
+    and is_latest_known(
+      (after.ship.imo, after.as_of.imo),
+      (before.ship.imo, before.as_of.imo),
+      (sent.imo, time),
+    )
+    and is_latest_known(
+      (after.ship.official_number, after.as_of.official_number),
+      (before.ship.official_number, before.as_of.official_number),
+      (sent.official_number, time),
+    )
+    and is_latest_known(
+      (after.ship.ship_type, after.as_of.ship_type),
+      (before.ship.ship_type, before.as_of.ship_type),
+      (sent.ship_type, time),
+    )
+    and is_latest_known(
+      (after.ship.dimensions, after.as_of.dimensions),
+      (before.ship.dimensions, before.as_of.dimensions),
+      (sent.dimensions, time),
+    )
+    and is_latest_known(
+      (after.ship.mother_ship_mmsi, after.as_of.mother_ship_mmsi),
+      (before.ship.mother_ship_mmsi, before.as_of.mother_ship_mmsi),
+      (sent.mother_ship_mmsi, time),
+    )
 }
 
 // A fix never pairs the latitude of one report with the longitude of another.
 spec fn has_latest_fix(after: Vessel, before: Vessel, sent: Position?, place: Place) -> Bool {
-  if sent?.latitude is some(latitude) and sent?.longitude is some(longitude) {
+  if sent?.latitude is some(latitude)
+      and sent?.longitude is some(longitude)
+      and supersedes(place.time, before.last_fix?.heard_at.time) {
     after.last_fix == Fix { latitude, longitude, heard_at: place }
   } else {
     after.last_fix == before.last_fix
@@ -110,6 +172,19 @@ pub fn Fleet.add(edit self, message: Message, place: Place) {
   @by_mmsi.get_or_insert(mmsi, Vessel {}).add(message, place)
 }
 
+// Swapping two messages that weren't heard at the same time changes nothing. So whatever order the
+// logs are named in, an older message never replaces a newer one.
+pub proof fn order_is_ignored(start: Vessel, one: (Message, Place), other: (Message, Place)) {
+  require one.1.time != other.1.time
+  claim start.with_message(one).with_message(other) == start.with_message(other).with_message(one)
+}
+
+fn Vessel.with_message(self, heard: (Message, Place)) -> Vessel {
+  var next = copy self
+  next.add(heard.0, heard.1)
+  next
+}
+
 pub fn Fleet.sorted_mmsis(self) -> List<Int> {
   // Each vessel is listed once, in order.
   claim is_permutation(result, @by_mmsi.keys()) and result.is_sorted()
@@ -127,8 +202,8 @@ fn Vessel.add(edit self, message: Message, place: Place) {
   }
 
   if message.position is some(position) { @add_position(position, place) }
-  if message.ship is some(ship) { @ship = updated(@ship, ship) }
-  if message.voyage is some(voyage) { @voyage = voyage }
+  if message.ship is some(ship) { @add_particulars(ship, place.time) }
+  keep_latest(edit @voyage, edit @as_of.voyage, message.voyage, place.time)
 }
 
 fn Vessel.add_position(edit self, position: Position, place: Place) {
@@ -138,8 +213,10 @@ fn Vessel.add_position(edit self, position: Position, place: Place) {
   claim (@reports.unknown_speed > old @reports.unknown_speed) == (position.speed_knots is none)
   claim if position.speed_knots is none { @top_speed_knots == old @top_speed_knots }
 
-  @latest_position = position
-  if position.latitude is some(latitude) and position.longitude is some(longitude) {
+  keep_latest(edit @latest_position, edit @as_of.latest_position, position, place.time)
+  if position.latitude is some(latitude)
+      and position.longitude is some(longitude)
+      and not is_older(place.time, @last_fix?.heard_at.time) {
     @last_fix = Fix { latitude, longitude, heard_at: place }
   }
 
@@ -151,14 +228,31 @@ fn Vessel.add_position(edit self, position: Position, place: Place) {
   }
 }
 
-fn updated(known: Ship, news: Ship) -> Ship {
-  Ship {
-    name: news.name else known.name,
-    call_sign: news.call_sign else known.call_sign,
-    imo: news.imo else known.imo,
-    official_number: news.official_number else known.official_number,
-    ship_type: news.ship_type else known.ship_type,
-    dimensions: news.dimensions else known.dimensions,
-    mother_ship_mmsi: news.mother_ship_mmsi else known.mother_ship_mmsi,
-  }
+fn Vessel.add_particulars(edit self, news: Ship, time: Time?) {
+  keep_latest(edit @ship.name, edit @as_of.name, news.name, time)
+  keep_latest(edit @ship.call_sign, edit @as_of.call_sign, news.call_sign, time)
+  keep_latest(edit @ship.imo, edit @as_of.imo, news.imo, time)
+  keep_latest(edit @ship.official_number, edit @as_of.official_number, news.official_number, time)
+  keep_latest(edit @ship.ship_type, edit @as_of.ship_type, news.ship_type, time)
+  keep_latest(edit @ship.dimensions, edit @as_of.dimensions, news.dimensions, time)
+  keep_latest(
+    edit @ship.mother_ship_mmsi,
+    edit @as_of.mother_ship_mmsi,
+    news.mother_ship_mmsi,
+    time,
+  )
+}
+
+fn keep_latest<T: Copy + Owned>(edit kept: T?, edit kept_time: Time?, sent: T?, time: Time?) {
+  if sent is none or is_older(time, kept_time) { return }
+
+  kept = sent
+  kept_time = time
+}
+
+// A message with no time is older than any that has one.
+fn is_older(time: Time?, other: Time?) -> Bool {
+  other_seconds = other else return false
+  seconds = time else return true
+  seconds < other_seconds
 }

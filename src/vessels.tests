@@ -33,24 +33,31 @@ fn fill_in(edit message: Message, content: Content) {
   }
 }
 
+data Heard { message: Message, place: Place }
+
 // Works out one vessel's summary from the whole log.
-fn model(log: [Message], mmsi: Int) -> Vessel? {
-  own = log.filter(message => message.mmsi == mmsi)
+fn model(log: [Heard], mmsi: Int) -> Vessel? {
+  // Those with no time come first, and those with equal times stay in order.
+  own = log
+    .filter(heard => heard.message.mmsi == mmsi)
+    .sorted_by(heard => (heard.place.time else 0, heard.place.line))
   if own.is_empty() { return none }
 
-  positions = own.filter_map(message => message.position)
+  times = own.filter_map(heard => heard.place.time)
+  positions = own.filter_map(heard => heard.message.position)
   speeds = positions.filter_map(position => position.speed_knots)
-  ships = own.filter_map(message => message.ship)
+  ships = own.filter_map(heard => heard.message.ship)
   var fixes = List<Fix>()
-  for line, message in log {
-    if message.mmsi != mmsi { continue }
-    latitude = message.position?.latitude else continue
-    longitude = message.position?.longitude else continue
-    fixes.push(Fix { latitude, longitude, heard_at: Place { file: "log", line, time: none } })
+  for heard in own {
+    latitude = heard.message.position?.latitude else continue
+    longitude = heard.message.position?.longitude else continue
+    fixes.push(Fix { latitude, longitude, heard_at: heard.place })
   }
 
   Vessel {
     messages: own.size,
+    first_heard: times.first(),
+    last_heard: times.last(),
     reports: Reports {
       moving: speeds.count(speed => speed > 0),
       stopped: speeds.count(speed => speed == 0),
@@ -66,22 +73,32 @@ fn model(log: [Message], mmsi: Int) -> Vessel? {
       dimensions: ships.filter_map(ship => ship.dimensions).last(),
       mother_ship_mmsi: ships.filter_map(ship => ship.mother_ship_mmsi).last(),
     },
-    voyage: own.filter_map(message => message.voyage).last(),
+    voyage: own.filter_map(heard => heard.message.voyage).last(),
     latest_position: positions.last(),
     last_fix: fixes.last(),
   }
 }
 
-test "each summary matches a model" (sent: List<(Small?, List<Content>)>) {
-  log = sent.map(((mmsi, contents)) => message_of(mmsi, contents))
-  var fleet = Fleet.new()
-  for line, message in log { fleet.add(message, Place { file: "log", line, time: none }) }
+const start_of_2000: Time = 946_684_800
+
+test "each summary matches a model" (sent: List<(Small?, Small?, List<Content>)>) {
+  var fleet = Fleet.new(), log = List<Heard>()
+  for line, (mmsi, seconds, contents) in sent {
+    place = Place { file: "log", line, time: seconds.map(n => start_of_2000 + n) }
+    log.push(Heard { message: message_of(mmsi, contents), place })
+    fleet.add(log[line].message, place)
+  }
 
   expect fleet.sorted_mmsis() == [0, 1, 2].filter(mmsi => model(log, mmsi) is not none)
-  for mmsi in 0..=2 { expect fleet.by_mmsi.get(mmsi) == model(log, mmsi) }
+  for mmsi in 0..=2 {
+    // `as_of` is never printed.
+    expect fleet.by_mmsi.get(mmsi).map(vessel => Vessel { ..vessel, as_of: AsOf {} })
+      == model(log, mmsi)
+  }
 }
 
-test "every particular outlasts a message that doesn't give it" (ship: Ship) {
-  expect updated(ship, Ship {}) == ship
-  expect updated(Ship {}, ship) == ship
+test "every particular outlasts a message that doesn't give it" (ship: Ship, times: [Time?; 2]) {
+  var vessel = Vessel {}
+  for at, sent in each([ship, Ship {}], [Ship {}, ship]) { vessel.add_particulars(sent, times[at]) }
+  expect vessel.ship == ship
 }
