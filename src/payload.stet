@@ -16,6 +16,20 @@ pub spec fn bit_at(sextets: [Sextet], at: Int) -> Int {
   Int(sextets[at / 6]) / (1 << (5 - at % 6)) % 2
 }
 
+// Whether two messages have the same length, and differ in nothing but their fill bits.
+pub spec fn have_same_bits(one: Payload, other: Payload) -> Bool {
+  bits = 6 * one.sextets.size - one.fill_bits
+  bits == 6 * other.sextets.size - other.fill_bits
+    and every at in 0..bits { bit_at(one.sextets, at) == bit_at(other.sextets, at) }
+}
+
+// Receivers fill as they like, so this is the form in which to compare messages.
+pub fn Payload.with_zero_fill(self) -> Payload {
+  var cleared = copy self
+  if edit cleared.sextets.last() is some(last) { last = last >> @fill_bits << @fill_bits }
+  cleared
+}
+
 // The number that a row of bits spells, worked out a bit at a time.
 pub spec fn number_at(sextets: [Sextet], at: Int, width: Int) -> Int {
   claim if width >= 0 { 0 <= result < 1 << width }
