@@ -5,6 +5,7 @@ import ./fragments {
 import ./history { Heard }
 import ./messages { Message }
 import ./nmea { Header }
+import ./payload { Payload }
 import ./provenance { is_from, is_joined, is_verdict_on, lines_in, mentions, mentions_due }
 import ./syntax
 import ./tags
@@ -15,6 +16,7 @@ pub data Record {
   time: Time?,
   receiver: List<u8>?,
   channel: Text,
+  payload: Payload,
   message: Message,
 } where lines.size > 0
 
@@ -184,12 +186,14 @@ fn event_for(outcome: Outcome) -> Event {
 
 fn decode(whole: Whole) -> Event {
   lines = lines_of(whole.fragments)
-  message = messages.decode(whole.payload()) catch e { return :problem(undecoded(e, lines)) }
+  payload = whole.payload()
+  message = messages.decode(payload) catch e { return :problem(undecoded(e, lines)) }
   :record(Record {
     lines,
     time: first_time(whole.fragments),
     receiver: first_receiver(whole.fragments),
     channel: whole.fragments[0].key().channel,
+    payload,
     message,
   })
 }

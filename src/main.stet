@@ -1,4 +1,4 @@
-// ais [--table] [--window LINES] [FILE...]
+// ais [--table] [--window LINES] [--dedupe SECONDS] [FILE...]
 //
 // Prints a line of JSON for each message in the logs, and then one for each vessel. What can't be
 // decoded is reported on standard error.
@@ -9,7 +9,8 @@ must only panic explicitly
 import cli
 import io
 import system
-import ./decoder { Decoder, Event }
+import ./decoder { Decoder, Event, Record }
+import ./duplicates { Originals, Seconds }
 import ./fragments { Window }
 import ./output
 import ./summary_table
@@ -20,16 +21,18 @@ data Options {
   logs: List<cli.FileOrDash>,  // the logs; with none, or -, standard input
   as_table: Bool,              // print only a table of the vessels, and no JSON
   window: Window = 50,         // wait this many lines for the rest of a long message
+  dedupe: Seconds?,            // count a message once if it's heard again within this many seconds
 }
 
 Options is cli.Cli {
-  logs as "FILE", as_table as "--table", window as "--window LINES"
+  logs as "FILE", as_table as "--table", window as "--window LINES", dedupe as "--dedupe SECONDS"
 }
 
 // What a run has seen so far.
 type Run {
   window: Window,
   as_table: Bool,
+  originals: Originals?,
   fleet: Fleet = Fleet.new(),
   has_lost_data: Bool = false,
   has_unreadable_log: Bool = false,
@@ -49,10 +52,7 @@ fn Run.read_log(edit self, name: Str, path: Path?) {
 fn Run.report(edit self, file: Str, events: [Event]) {
   for event in events {
     match event {
-      :record(record) => {
-        if not @as_table { Console.print(output.record_json(file, record)) }
-        @fleet.add(record.message, Place { file, line: record.lines[0], time: record.time })
-      }
+      :record(record) => @add_record(file, record)
       :problem(problem) => {
         Log.line(system.unquoted_line(output.problem_line(file, problem)))
 
@@ -61,6 +61,17 @@ fn Run.report(edit self, file: Str, events: [Event]) {
       }
     }
   }
+}
+
+fn Run.add_record(edit self, file: Str, record: Record) {
+  place = Place { file, line: record.lines[0], time: record.time }
+  if edit @originals is some(originals) and originals.add(record.payload, place) is some(original) {
+    if not @as_table { Console.print(output.duplicate_json(file, record, original)) }
+    return
+  }
+
+  if not @as_table { Console.print(output.record_json(file, record)) }
+  @fleet.add(record.message, place)
 }
 
 fn Run.print_summary(self) {
@@ -79,7 +90,12 @@ fn Run.exit_code(self) -> u8 {
 
 fn main() -> u8 {
   options = cli.read<Options>("ais") catch e { return cli.report(e) }
-  var run = Run { window: options.window, as_table: options.as_table }
+  var run = Run {
+    window: options.window,
+    as_table: options.as_table,
+    originals: options.dedupe.map(seconds => Originals.new(seconds)),
+  }
+
   if options.logs.is_empty() { run.read_log("-", none) }
   for log in options.logs { run.read_log(log.text(), log.path()) }
   run.print_summary()

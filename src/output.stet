@@ -9,15 +9,7 @@ import ./vessels { Fix, Place, Vessel }
 // A section that the message doesn't have is left out. A value that's unknown is null.
 pub fn record_json(file: Str, record: Record) -> Text {
   message = record.message
-  var object = json.object()
-    .put("kind", kind_of(message))
-    .put("file", file)
-    .put("lines", record.lines)
-    .put("time", text_of(record.time))
-    .put("receiver", record.receiver.map(name => name.utf8_lossy()))
-    .put("channel", if record.channel.is_empty() { none } else { some(record.channel) })
-    .put("type", message.message_type)
-    .put("mmsi", message.mmsi.map(mmsi => mmsi_text(mmsi)))
+  var object = record_head(kind_of(message), file, record)
   if message.position is some(position) { object = object.put("position", position) }
   if message.ship is some(ship) { object = object.put("ship", ship) }
   if message.voyage is some(voyage) { object = object.put("voyage", voyage) }
@@ -26,6 +18,22 @@ pub fn record_json(file: Str, record: Record) -> Text {
   }
 
   object.finish()
+}
+
+pub fn duplicate_json(file: Str, record: Record, original: Place) -> Text {
+  record_head("duplicate", file, record).object("of", place_json(original)).finish()
+}
+
+fn record_head(kind: Str, file: Str, record: Record) -> json.Writer {
+  json.object()
+    .put("kind", kind)
+    .put("file", file)
+    .put("lines", record.lines)
+    .put("time", text_of(record.time))
+    .put("receiver", record.receiver.map(name => name.utf8_lossy()))
+    .put("channel", if record.channel.is_empty() { none } else { some(record.channel) })
+    .put("type", record.message.message_type)
+    .put("mmsi", record.message.mmsi.map(mmsi => mmsi_text(mmsi)))
 }
 
 fn kind_of(message: Message) -> Str {

@@ -42,6 +42,7 @@ pub spec fn is_verdict_on(event: Event, whole: Whole) -> Bool {
       and (event is :record(_)) == standard.has_standard_length(payload)
       and if event is :record(record) {
         standard.is_decoding(record.message, payload)
+          and record.payload == payload
           and record.channel == whole.fragments[0].key().channel
           and is_first_known(record.time, whole.fragments.map(fragment => fragment.origin.time))
           and is_first_name(
