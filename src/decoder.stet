@@ -107,6 +107,7 @@ pub fn Decoder.read_line(edit self, line: [u8]) -> List<Event> {
   }
 
   proof provenance.joined_have_one_origin(@log, @assembler.heard, @assembler.window)
+  proof provenance.joined_have_own_origin(@log, @assembler.heard, @assembler.window)
   @returned = proof_only(@returned + events)
   events
 }

@@ -1,5 +1,6 @@
 // Finds the records that repeat one which was printed in full, from any log.
-import ./payload { Payload, have_same_bits }
+import ./payload { Payload, have_same_bits, zero_fill_is_enough }
+import ./timestamps { Time }
 import ./vessels { Place }
 
 // How far a duplicate's time may be from its original's.
@@ -45,6 +46,12 @@ spec fn is_repeat(earlier: Printed, payload: Payload, place: Place, seconds: Int
     and have_same_bits(earlier.payload, payload)
 }
 
+spec fn is_near(earlier: Printed, bits: Payload, time: Int, seconds: Int) -> Bool {
+  earlier.place.time is some(heard)
+    and -seconds <= heard - time <= seconds
+    and earlier.payload.with_zero_fill() == bits
+}
+
 pub fn Originals.new(seconds: Seconds) -> Originals {
   claim result.seconds == seconds and result.full == []
 
@@ -63,6 +70,12 @@ pub fn Originals.add(edit self, payload: Payload, place: Place) -> Place? {
 
   if place.time is some(time) {
     var slot = Slot { bits: payload.with_zero_fill(), number: time / (@seconds + 1) }
+    prove every earlier in @full {
+      is_repeat(earlier, payload, place, @seconds) == is_near(earlier, slot.bits, time, @seconds)
+    } by {
+      zero_fill_is_enough(earlier.payload, payload)
+    }
+
     if @first_near(edit slot, time) is some(original) { return original.place }
     @by_slot[slot] = Original { rank: @count, place }
   }
@@ -73,14 +86,26 @@ pub fn Originals.add(edit self, payload: Payload, place: Place) -> Place? {
 }
 
 // The slot is changed only to save copying its bits, and is put back.
-fn Originals.first_near(self, edit slot: Slot, time: Int) -> Original? {
+fn Originals.first_near(self, edit slot: Slot, time: Time) -> Original? {
+  proved require slot.number == time / (@seconds + 1)
+  claim slot == old slot
+  claim if result is some(first) {
+    first.rank < @full.size
+      and first.place == @full[first.rank].place
+      and is_near(@full[first.rank], slot.bits, time, @seconds)
+  }
+
+  claim every rank, printed in @full {
+    if is_near(printed, slot.bits, time, @seconds) { result is some(first) and first.rank <= rank }
+  }
+
   own = slot.number
   var first: Original? = none
   for number in [own - 1, own + 1, own] {
     slot.number = number
     original = @by_slot.get(slot) else continue
-    is_near = original.place.time is some(heard) and (heard - time).abs() <= @seconds
-    if is_near and not (first is some(other) and other.rank < original.rank) { first = original }
+    is_close = original.place.time is some(heard) and (heard - time).abs() <= @seconds
+    if is_close and not (first is some(other) and other.rank < original.rank) { first = original }
   }
 
   first

@@ -329,7 +329,35 @@ pub fn Assembler.note_damaged(edit self, header: Header, line: Size) -> Outcome?
 
   proof still_queued(@contested, @arrivals.items(), (line, header.key))
   @arrivals.push_back((line, header.key))
-  advance(edit @open, edit @contested, header, line, none)
+  outcome = advance(edit @open, edit @contested, header, line, none)
+
+  prove every key: SetKey {
+    every from: Int {
+      if key != header.key {
+        tracked(@open.get(key), @contested.get(key), from)
+          == tracked((old @open).get(key), (old @contested).get(key), from)
+      }
+    }
+  }
+
+  prove every from: Int {
+    before = tracked((old @open).get(header.key), (old @contested).get(header.key), from)
+    after = tracked(@open.get(header.key), @contested.get(header.key), from)
+    after >= 0
+      and if from <= line {
+        after
+          >= before
+            + if header.number == header.key.count {
+              -1
+            } else if header.number == 1 {
+              1
+            } else {
+              0
+            }
+      }
+  }
+
+  outcome
 }
 
 // Moves a key on by one line, which has no fragment if it's damaged.

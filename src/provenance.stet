@@ -139,6 +139,49 @@ proof fn whole_has_one_origin(log: [List<u8>], whole: Whole) {
   }
 }
 
+pub proof fn joined_have_own_origin(log: [List<u8>], heard: [Heard], window: Int) {
+  claim every event: Event {
+    if event is :record(record) and is_joined(event, log, heard, window) {
+      has_own_origin(log, record)
+    }
+  }
+
+  prove every event: Event {
+    every whole: Whole {
+      if event is :record(record)
+          and is_verdict_on(event, whole)
+          and every part in whole.fragments { is_from(log, part) } {
+        has_own_origin(log, record)
+      }
+    }
+  } by {
+    verdict_has_own_origin(log, event, whole)
+  }
+}
+
+proof fn verdict_has_own_origin(log: [List<u8>], event: Event, whole: Whole) {
+  claim if event is :record(record)
+      and is_verdict_on(event, whole)
+      and every part in whole.fragments { is_from(log, part) } {
+    has_own_origin(log, record)
+  }
+
+  parts = whole.fragments
+  if event is :record(record)
+      and is_verdict_on(event, whole)
+      and every part in parts { is_from(log, part) } {
+    prove record.lines == parts.map(part => Int(part.line))
+    prove every part in parts {
+      syntax.is_origin_of(log.get(part.line - 1) else [], part.origin)
+    }
+
+    prove parts.map(part => part.origin.time)
+      == record.lines.map(line => syntax.time_of(log.get(line - 1) else []))
+    prove parts.map(part => part.origin.receiver)
+      == record.lines.map(line => syntax.receiver_of(log.get(line - 1) else []))
+  }
+}
+
 pub proof fn still_from(log: [List<u8>], line: [u8]) {
   claim every fragment: Fragment {
     if is_from(log, fragment) { is_from(log + [line], fragment) }

@@ -213,6 +213,7 @@ pub spec fn is_sealed(block: [u8]) -> Bool {
 
 const prefix_ends = ascii_set(`!\`)
 const separators = ascii_set("\t ,;")
+const white_space = ascii_set(" \t\n\r\u{c}")
 const decimal_digits = ascii_set_where(byte => byte is '0'..='9')
 
 pub spec fn leading_time(line: [u8]) -> Int? {
@@ -220,7 +221,7 @@ pub spec fn leading_time(line: [u8]) -> Int? {
 }
 
 pub spec fn trailing_time(line: [u8]) -> Int? {
-  counted_time(line[(try line.find_last(',')) + 1..].trim_end())
+  counted_time(line[(try line.find_last(',')) + 1..].trim_end_chars(white_space))
 }
 
 pub spec fn counted_time(digits: [u8]) -> Int? {

@@ -36,7 +36,11 @@ pub fn checked_value(line: [u8], name: [u8]) -> [u8]? {
 fn blocks_of(line: [u8]) -> List<[u8]> {
   claim result == syntax.tag_blocks(line)
 
-  pieces = line.cut('!').0.split('\\').list()
+  // Many logs have no tag blocks, and then there's no need to make a list.
+  before = line.cut('!').0
+  if not before.has('\\') { return [] }
+
+  pieces = before.split('\\').list()
   if pieces.size < 3 { [] } else { pieces[1..pieces.size - 1] }
 }
 

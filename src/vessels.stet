@@ -174,15 +174,28 @@ pub fn Fleet.add(edit self, message: Message, place: Place) {
 
 // Swapping two messages that weren't heard at the same time changes nothing. So whatever order the
 // logs are named in, an older message never replaces a newer one.
-pub proof fn order_is_ignored(start: Vessel, one: (Message, Place), other: (Message, Place)) {
+pub proof fn order_is_ignored(
+  start: Vessel,
+  one: (Message, Place),
+  other: (Message, Place),
+  forward: Vessel,
+  backward: Vessel,
+) {
   require one.1.time != other.1.time
-  claim start.with_message(one).with_message(other) == start.with_message(other).with_message(one)
+  require is_after_both(forward, start, one, other), is_after_both(backward, start, other, one)
+  claim forward == backward
 }
 
-fn Vessel.with_message(self, heard: (Message, Place)) -> Vessel {
-  var next = copy self
-  next.add(heard.0, heard.1)
-  next
+spec fn is_after_both(
+  after: Vessel,
+  before: Vessel,
+  first: (Message, Place),
+  second: (Message, Place),
+) -> Bool {
+  any between: Vessel {
+    is_next_summary(between, before, first.0, first.1)
+      and is_next_summary(after, between, second.0, second.1)
+  }
 }
 
 pub fn Fleet.sorted_mmsis(self) -> List<Int> {
