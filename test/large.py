@@ -1,5 +1,6 @@
 #!/usr/bin/env python3
 """Runs the built program, $PROGRAM, on large logs, and checks every record that it prints."""
+import datetime
 import functools
 import json
 import operator
@@ -96,6 +97,49 @@ def merged_feed():
     assert all(record["voyage"]["destination"] == record["mmsi"].zfill(20) for record in records)
 
 
+def time_text(seconds):
+    return datetime.datetime.fromtimestamp(seconds, datetime.timezone.utc).strftime("%FT%TZ")
+
+
+def stamped(line, seconds, rng):
+    """Writes a time in any of the three places."""
+    zone = datetime.timezone(datetime.timedelta(minutes=rng.randrange(-1439, 1440)))
+    return rng.choice([
+        f"\\{sealed(f'c:{seconds:010}')[1:]}\\{line}",
+        f"{datetime.datetime.fromtimestamp(seconds, zone).isoformat()} {line}",
+        f"{line},{seconds:010}999",
+    ])
+
+
+def a_century():
+    """Python's calendar checks the program's, on every day from 2000 through 2099."""
+    rng = random.Random(3)
+    times = [day + rng.randrange(86_400) for day in range(946_684_800, 4_102_444_800, 86_400)]
+    rng.shuffle(times)
+    line = position(200_000_000, 0)
+    code, (*records, vessel), reports = run([stamped(line, time, rng) for time in times])
+    assert (code, reports) == (0, [])
+    assert [record["time"] for record in records] == [time_text(time) for time in times]
+    assert vessel["first_heard"] == time_text(min(times))
+    assert vessel["last_heard"] == vessel["last_fix"]["heard_at"]["time"] == time_text(max(times))
+
+
+def one_message_repeats():
+    """Two million copies, in pairs that are 10 seconds apart and over 10 from any other pair."""
+    times = [1_799_211_600 + 21 * pair + late for pair in range(1_000_000) for late in (0, 10)]
+    line = position(200_000_000, 0)
+    for order in (times, times[::-1], random.Random(4).sample(times, len(times))):
+        result = subprocess.run(
+            [os.environ["PROGRAM"], "--table", "--dedupe", "10"],
+            input="".join(f"{line},{time}\n" for time in order),
+            capture_output=True,
+            text=True,
+            timeout=60,
+        )
+        assert (result.returncode, result.stderr) == (0, "")
+        assert result.stdout.splitlines()[1].split()[3] == "1000000"
+
+
 def many_open_sets():
     lines = [sealed(f"AIVDM,2,1,{sequence},A,5,0") for sequence in range(200_000)]
     code, printed, reports = run(lines, "--window", "100000")
@@ -115,5 +159,7 @@ def long_lines():
 
 busy_day()
 merged_feed()
+a_century()
+one_message_repeats()
 many_open_sets()
 long_lines()
