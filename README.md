@@ -1,6 +1,6 @@
 # ais
 
-Decodes recorded AIS ship broadcasts (NMEA 0183 AIVDM sentences) into position and voyage records, and sums up each vessel. It joins interleaved fragments, keeps unavailable values apart from zero, and reports whatever it can't decode by file and line.
+Decodes recorded AIS ship broadcasts (NMEA 0183 AIVDM sentences) into position and voyage records, and sums up each vessel. It says when each message was heard, joins interleaved fragments, keeps unavailable values apart from zero, and reports whatever it can't decode by file and line.
 
 ## Running it
 
@@ -12,12 +12,12 @@ The last command reports two lines of that log on standard error, and then print
 
     examples/harbor.log:4: damaged: the checksum is wrong
     examples/harbor.log:6: incomplete: only fragment 2 of 2 (channel A, sequence 1)
-    MMSI       NAME          CATEGORY  MESSAGES   LATITUDE    LONGITUDE    KNOTS  STATUS   DESTINATION  ETA
-    351759000  EVER DIADEM   cargo            1    unknown      unknown  unknown  unknown  NEW YORK     05-15 14:00
-    367059850  CAPT.J.RIMES  cargo            1  29.543695   -88.810392      8.7  unknown  unknown      unknown
-    477553000  unknown       unknown          1  47.582833  -122.345833      0.0  moored   unknown      unknown
+    MMSI       NAME          CATEGORY  MESSAGES   LATITUDE    LONGITUDE    KNOTS  STATUS   DESTINATION  ETA          FIX_TIME
+    351759000  EVER DIADEM   cargo            1    unknown      unknown  unknown  unknown  NEW YORK     05-15 14:00  unknown
+    367059850  CAPT.J.RIMES  cargo            1  29.543695   -88.810392      8.7  unknown  unknown      unknown      unknown
+    477553000  unknown       unknown          1  47.582833  -122.345833      0.0  moored   unknown      unknown      unknown
 
-Name several logs oldest first, or none to read standard input. The exit code is 0 if nothing was lost but unsupported messages, 1 if anything was damaged, incomplete or ambiguous, and 2 for a wrong option, a log that can't be read or output that can't be written. A million lines take about two seconds.
+Name several logs, or none to read standard input. Their order matters only as "Limits" says. The exit code is 0 if nothing was lost but unsupported messages, 1 if anything was damaged, incomplete or ambiguous, and 2 for a wrong option, a log that can't be read or output that can't be written. A million lines take about two seconds.
 
 ## The JSON
 
@@ -28,51 +28,75 @@ Each line is one object, and its `kind` says what it has.
 | `position` | 1, 2, 3 (class A), 18, 19 (class B), 27 (long range) | `position`, and for type 19 `ship` |
 | `voyage` | 5 | `ship`, `voyage` |
 | `static` | 24, parts A and B | `ship` |
+| `duplicate` | any of those, with `--dedupe` | `of` |
 | `vessel` | one for each MMSI, in order, after all the records | see below |
 
-A record also has its `file`, `lines`, `channel`, `type` and `mmsi`, and is printed when its last line is read.
+A record also has its `file`, `lines`, `time`, `receiver`, `channel`, `type` and `mmsi`, and is printed when its last line is read.
 
 - **Unknown is `null`.** A stopped ship has `"speed_knots":0.0`, and one that gave no speed has `"speed_knots":null`. A field that the message type doesn't carry is `null` too. So is a code with no meaning, such as a heading of 400, and then the record's `out_of_range` names the field.
 - **The top of a scale means that much or more:** 102.2 knots, a turn of 708.71 degrees a minute, a draught of 25.5 m, 511 m to bow or stern, and 63 m to a side.
 - North, east and turns to the right are positive. A ship with no turn indicator may give a `turn` with no rate. An `eta` is in UTC, and has no year.
 
-A vessel's summary counts its `messages`, and its position `reports` as `moving`, `stopped` (a speed of exactly 0) or `unknown_speed`, and gives its `top_speed_knots`. Its `ship` has the latest known value of each particular. `voyage` and `latest_position` are the latest ones, whole, so an old speed or destination never stands in for an unknown one. `last_fix` is the latest known latitude and longitude, with where it was heard. The table takes its coordinates from `last_fix`, and its speed and status from `latest_position`. "Latest" goes by the order of the lines.
+A vessel's summary counts its `messages`, and gives their earliest and latest time as `first_heard` and `last_heard`. It counts its position `reports` as `moving`, `stopped` (a speed of exactly 0) or `unknown_speed`, and gives its `top_speed_knots`. Its `ship` has the latest known value of each particular. `voyage` and `latest_position` are the latest ones, whole, so an old speed or destination never stands in for an unknown one. `last_fix` is the latest known latitude and longitude, with where and when it was heard. The table takes its coordinates and `FIX_TIME` from `last_fix`, and its speed and status from `latest_position`.
+
+"Latest" goes by time, across all the logs, and separately for each of those parts. A record with a time is later than any without. Between equal times, or none, the one that's printed later is later.
+
+## Times
+
+A line's time is the first of these that's valid:
+
+1. Its first `c:` tag field, as in `\c:1799211600*5B\`, if the block's checksum is right. That's 10 digits of seconds since 1970, or 13 of milliseconds.
+2. `2027-01-06 05:00:00` at its very start. That may have `T` for the space, a fraction after a dot, and then `Z` or an offset such as `-05:00`, and is otherwise UTC. Only spaces, tabs, commas and semicolons may stand between it and the first backslash or `!`.
+3. Just 10 or 13 digits after its last comma, if that follows the checksum. Trailing white space is ignored.
+
+Fractions are dropped. A valid time is a real one, with no second 60, from 2000 through 2099 in UTC. A bad one is ignored with no report, and a damaged line has none. A record's `time` and `receiver` are each from the first of its lines that has one, or `null`. Times print as `2027-01-06T05:00:00Z`.
+
+## Duplicates
+
+With `--dedupe SECONDS`, from 0 to 3600, a broadcast that several receivers heard counts once. A record is a duplicate if a full record that was printed before it, from any log, has exactly the same message bits and a time at most SECONDS from its own, either way. The channel, the receiver and the split into fragments don't matter. A record with no time is never a duplicate, and has none.
+
+A duplicate is printed in its place, with its own fields as far as `mmsi`, and then `"of":{"file":…,"line":…}`, which is the first line of the first such record. It changes no summary, report or exit code. The option keeps every full record's bits in memory, which takes about 300 MB for two million lines.
 
 ## Fragments
 
 Fragments are joined if they're in the same log, agree on address, channel, sequence identifier and count, and arrive in order within 50 lines of the first. Otherwise they're reported as `incomplete`. If a second message begins with the same identifiers while the first is unfinished, both are reported as `ambiguous`, as are any more until they've ended or the window has passed. A damaged line counts in this if its identifiers can still be read, though it's never joined.
 
-In a merged feed, a tag block before the `!` can name a line's receiver and its group, as `\g:2-2-41,s:north*hh\` names group 41 from north. A fragment that names a different receiver or group from any that's already in its set clashes with that set as a second beginning does. A line that names nothing agrees with anything.
+In a merged feed, a tag block before the `!` can name a line's receiver and its group, as `\g:2-2-41,s:north*hh\` names group 41 from north. A fragment that names a different receiver or group from any that's already in its set clashes with that set as a second beginning does. So does one whose time is more than 5 seconds from any in its set. A line that names nothing agrees with anything.
 
 `--window LINES` changes the 50. Raise it if a merged feed spreads fragments far apart. Lower it if identifiers come round quickly, as in a log of only voyage messages, where one lost fragment would put the next few in doubt. NOTES.md has the details.
 
 ## Limits
 
-- **Some wrong joins can't be seen.** Unless tag blocks tell the halves apart, one ship can get the end of another's message in these two cases, and the record isn't reported.
+- **Without times, "latest" goes by the order of the logs.** The same holds between records of the same second, so name such logs oldest first. A record with no time never replaces one that has a time, even if it's really newer.
+- **A receiver's wrong clock can't be seen.** If it's ahead, its records pass for the latest, and if it's off by more than SECONDS, its duplicates are counted. A local time with no offset is taken for UTC.
+- **Which copy is the duplicate goes by the order of the logs.** A summary has the time of the copy that was printed first. So with `--dedupe`, another order can move a message's time by up to SECONDS, and so change what's latest, or how many copies count.
+- **Some wrong joins can't be seen.** Unless tag blocks or times tell the halves apart, one ship can get the end of another's message in these two cases, and the record isn't reported.
   - One message has begun, and another with the same identifiers has its beginning lost, or its header made illegible. If the second one's ending comes next, it's joined to the first. It's enough that the two overlap, or that the first lost its ending within the window. A short window makes that rare.
   - Four or more messages have the same identifiers, and each overlaps the next, for longer than a window in all.
-- **Remains with no legible header are skipped.** If what's left of a damaged sentence runs into a sound one, it passes for a timestamp and isn't reported, unless it has its `!`, or everything from its address to the comma after its channel.
+- **Remains with no legible header are skipped.** If what's left of a damaged sentence runs into a sound one, it passes for a timestamp and isn't reported, unless it has its `!`, or everything from its address to the comma after its channel. A time among those remains passes for the line's own.
 - **A bare CR doesn't end a line,** and a line that holds two sentences isn't taken apart. So a log whose lines end with a bare CR is one damaged line. LF and CRLF both work.
 - **A short voyage may lose a letter.** A type 5 of 420 or 421 bits, in place of 424, has only the first 19 characters of its destination, and nothing in the record marks that. The length is the one that the receiver gives, so fill bits that it doesn't declare pass for the ship's.
 
 ## What's left out
 
 - Every other message type is reported as `unsupported`. That includes base stations (4, 11), search-and-rescue aircraft (9), aids to navigation (21), binary and safety messages (6 to 8, 12 to 14, 25, 26) and link management. So are sentences other than VDM and VDO.
-- Timestamps are skipped, in tag blocks too, so records have no date. A receiver is only used in joining, and isn't printed. Duplicates from several receivers aren't removed.
+- Times in other forms than those above are skipped. Records are printed in the order of the logs, and aren't sorted by time.
 - These fields aren't decoded: the repeat indicator, special maneuver, RAIM, radio status, class B capability flags, AIS version, type of fixing device, DTE, vendor ID and type 27's latency. A hazardous cargo shows only in the ship type's `code`.
 
 ## What's proved, and what's tested
 
 These are proved for every log and every window, as far as the records, reports and summaries that are handed to the printing code. The numbers are those of the rules in NOTES.md.
 
-- **Joining (1, 2, 9).** A record's fragments agree on address, channel, sequence identifier and count, and all arrived in order within the window. No two of its lines name different receivers or different groups. No other line with those identifiers came between them. In the window before them, each beginning with those identifiers had been matched by a later ending. Every legible header on a damaged line counts, whatever comes before it. The proof counts endings, and can't tell whose they were. So it doesn't rule out the wrong joins that are listed under "Limits".
+- **Joining (1, 2, 9).** A record's fragments agree on address, channel, sequence identifier and count, and all arrived in order within the window. No two of its lines name different receivers or different groups, or have times more than 5 seconds apart. No other line with those identifiers came between them. In the window before them, each beginning with those identifiers had been matched by a later ending. Every legible header on a damaged line counts, whatever comes before it. The proof counts endings, and can't tell whose they were. So it doesn't rule out the wrong joins that are listed under "Limits".
 - **Values (3, 10).** A record's type, MMSI, position, voyage and particulars are what the bits on its lines say, with coordinates to the nearest millionth of a degree. Each is unknown just when its code is unavailable or meaningless, or the message doesn't carry it. No field is read from the fill bits, or from past the message's end. Only tested are the size of a rate of turn other than zero, the name of a ship type's category, the digits of a mother ship's MMSI, and the `out_of_range` list.
 - **Damage (4, 8).** Every line of a record has the right checksum and well-formed fields, and its message has a standard length, or up to five bits more, or is a type 5 that's up to four bits short. A line with a legible header before its sentence, or after its checksum, is reported as damaged. Any other line is taken for another kind of sentence just if its checksum is right and it isn't VDM or VDO.
-- **Good messages (5).** A sound one-line message of a supported type and length becomes a record, whatever surrounds it. So does a long one that arrives in order within the window, if its lines name at most one receiver and one group, and no other line has had its identifiers since a window before it began. That identifiers can be used again sooner, once a message has ended, is only tested.
+- **Good messages (5).** A sound one-line message of a supported type and length becomes a record, whatever surrounds it. So does a long one that arrives in order within the window, if its lines name at most one receiver and one group, their times are within 5 seconds, and no other line has had its identifiers since a window before it began. That identifiers can be used again sooner, once a message has ended, is only tested.
 - **Nothing vanishes (6).** By the end of a log, each line that isn't blank is in exactly one record or report. A report's wording is only tested, and so is its kind, apart from the case above.
-- **Summaries (3, 7).** A message changes no summary but its sender's, and changes each part of that one as "The JSON" describes. The table's speed and status cells are those of the latest report.
+- **Times (12).** A record's time and receiver are each the first that its own lines give, as "Times" describes. The claim shares the standard library's calendar with the code, so that's only tested, as is the printing of a time.
+- **Duplicates (13).** Of the records that are handed to the search, one is called a duplicate just if an earlier one that wasn't has the same bits and a time within SECONDS, and the first of those is named. That the earlier one was printed, and that a duplicate is kept out of the summaries, is only tested.
+- **Summaries (3, 7, 11).** A message changes no summary but its sender's, and changes each part of that one as "The JSON" describes, so an older one never replaces a newer one. Two messages with different times give the same summary in either order. The table's speed and status cells are those of the latest report.
 - **Crashes.** No index is out of range and no arithmetic overflows, apart from counts of lines and messages, which are checked at run time. Decoding a payload never panics. This doesn't cover running out of memory, or the libraries.
 
 The proofs go by a second statement of the rules, in src/standard.stet, syntax.stet, history.stet and provenance.stet. The bit layouts and the syntax there were written from memory, as the decoder's were, so both could share a misreading of the standard. Nothing has been compared with another decoder.
 
-Everything else is only tested: splitting files into lines, passing each record to the summaries, the JSON, the rest of the table, file names in reports, and exit codes. The tests use well-known sample sentences, an encoder of their own, every status and ship type, models on generated traffic, the same traffic with and without damage, a failing disk, a full one, a log of 175,000 lines, and a merged feed from five receivers that lose lines.
+Everything else is only tested: splitting files into lines, passing each record and its time to the summaries and the search for duplicates, the JSON, the rest of the table, file names in reports, and exit codes. The tests use well-known sample sentences, an encoder of their own, every status and ship type, models on generated traffic, the same traffic with and without damage, a failing disk, a full one, a log of 175,000 lines, a merged feed from five receivers that lose lines, Python's calendar on every day of the century, and two million copies of one message in three orders.
