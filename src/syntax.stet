@@ -198,7 +198,7 @@ pub spec fn checked_value(line: [u8], name: [u8]) -> [u8]? {
   if is_sealed(block) { first_value(block_fields(block), name) } else { none }
 }
 
-spec fn has_field(block: [u8], name: [u8]) -> Bool {
+pub spec fn has_field(block: [u8], name: [u8]) -> Bool {
   any field in block_fields(block) { field.starts_with(name) }
 }
 

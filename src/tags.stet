@@ -24,9 +24,15 @@ pub fn origin_of(line: [u8]) -> Origin {
 pub fn checked_value(line: [u8], name: [u8]) -> [u8]? {
   claim result == syntax.checked_value(line, name)
 
-  for block in blocks_of(line) {
+  blocks = blocks_of(line)
+  for at, block in blocks {
+    invariant every earlier in 0..at { not syntax.has_field(blocks[earlier], name) }
+
     fields = fields_of(block)
     if not fields.any(field => field.starts_with(name)) { continue }
+
+    // This step shortens the search for a proof.
+    prove syntax.tag_blocks(line).first_where(other => syntax.has_field(other, name)) == block
     return if has_right_checksum(block) { first_value(fields, name) } else { none }
   }
 

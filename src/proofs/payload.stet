@@ -48,7 +48,7 @@ proof fn same_sextet(one: [Sextet], other: [Sextet], index: Int, fill: FillBits)
     == (one[index] >> fill << fill == other[index] >> fill << fill)
 
   prove number_at(one, 6 * index, 6 - fill) == one[index] >> fill by { cases fill }
-  prove number_at(other, 6 * index, 6 - fill) == other[index] >> fill by { cases fill }
+  prove number_at(other, 6 * index, 6 - fill) == other[index] >> fill
 
   same_number(one, other, 6 * index, 6 - fill)
 }
