@@ -1,7 +1,7 @@
 # Notes
 
 ## Open questions about the spec
-- **Are two copies duplicates if one receiver understates the fill bits?** The rule that was given is "exactly the same message bits", and a message's length is the one that its receiver declares. So a voyage of 424 bits and the same one with 426 are both counted. The alternative is to compare only as far as the standard length.
+- **With `--dedupe`, what becomes of a copy inside the stretch whose original is outside it?** A kept record is to be printed just as it is without `--from` and `--until`. But that would make it a duplicate of a record that wasn't printed, against rule 13, and its ship could be missing from the summaries. So rule 13 wins: duplicates are looked for among the kept records alone. Such a copy is printed in full and counted, unless it also repeats a kept full record. Later copies are then judged against it, so one that's a full record without the options can become its duplicate. If no kept duplicate has its original left out, every kept record is printed as without the options.
 
 ## Rules that must always hold
 1. I never get a message stitched from fragments whose channel, sequence identifier or numbering disagree.
@@ -9,7 +9,7 @@
 3. A value that the ship didn't give comes out as unknown, and a real zero comes out as zero. That goes for the summaries too.
 4. A line with a wrong checksum, or a message of the wrong length, never becomes a record.
 5. A damaged line or an unsupported message costs me no other message, unless rule 2 needs it to.
-6. Nothing vanishes: each line that isn't blank ends up in one record or one report, with its file and line number.
+6. Nothing vanishes: each line that isn't blank ends up in one record or one report, with its file and line number. A record that `--from` or `--until` leaves out is only counted.
 7. A vessel's summary holds only what that vessel sent.
 8. A legible header before a line's `!` always gets that line reported.
 9. I never get a message stitched from fragments that name different receivers or different groups.
@@ -17,6 +17,8 @@
 11. In a summary, an older message never replaces a newer one, whatever order I name the logs in.
 12. A record's time is one that its own lines give, never a neighbor's or a guess.
 13. A record is only called a duplicate if a full record with the same bits, within SECONDS of it, was printed.
+14. With `--from` or `--until`, no record whose time is outside my stretch, or unknown, is printed or reaches a summary.
+15. No record whose time is inside my stretch is left out.
 
 ## Other rules
 - A fragment's key is its address (such as AIVDM), channel, sequence identifier and fragment count. They're compared as written, so an empty field agrees only with an empty one, and channel 1 isn't channel A.
@@ -44,3 +46,6 @@
 - An MMSI that begins with 98 is an auxiliary craft's. Its part B gives its mother ship's MMSI, and no dimensions.
 - A message whose MMSI is 0 or has ten digits is printed with an unknown MMSI, and is in no vessel's summary.
 - Duplicates are found by their message bits alone, so the values of declared fill bits don't matter, but the repeat indicator does. A record with an unknown MMSI can be a duplicate. `--table` leaves out of its summaries the same duplicates as the JSON does.
+- Copies whose declared lengths differ aren't duplicates.
+- `--from` has to be before `--until` once their fractions are dropped, so two times within one second are a wrong option.
+- What's left out of a stretch is counted by records. A long message counts once, and every copy counts, even with `--dedupe`. So does a record with an unknown MMSI. A report never does.
