@@ -48,7 +48,7 @@ fn parse_count(digits: [u8]) -> Time? {
   }
 }
 
-fn parse_date_and_time(text: [u8]) -> Time? {
+pub fn parse_date_and_time(text: [u8]) -> Time? {
   claim result == syntax.written_time(text)
 
   if text.size < 19 or text[10] is not ' ' | 'T' or text[16] != ':' { return none }
