@@ -1,4 +1,4 @@
-// ais [--table] [--window LINES] [--dedupe SECONDS] [FILE...]
+// ais [--table] [--window LINES] [--dedupe SECONDS] [--from TIME] [--until TIME] [FILE...]
 //
 // Prints a line of JSON for each message in the logs, and then one for each vessel. What can't be
 // decoded is reported on standard error.
@@ -13,6 +13,7 @@ import ./decoder { Decoder, Event, Record }
 import ./duplicates { Originals, Seconds }
 import ./fragments { Window }
 import ./output
+import ./stretches { Bound, LeftOut, Stretch }
 import ./summary_table
 import ./vessels { Fleet, Place }
 
@@ -22,18 +23,29 @@ data Options {
   as_table: Bool,              // print only a table of the vessels, and no JSON
   window: Window = 50,         // wait this many lines for the rest of a long message
   dedupe: Seconds?,            // count a message once if it's heard again within this many seconds
+  from: Bound?,                // keep only records from this time on, such as 2027-01-06T05:00:00Z
+  until: Bound?,               // keep only records from before this time
 }
+  where not (from is some(start) and until is some(end) and start.time >= end.time),
+    "--from has to be before --until"
 
 Options is cli.Cli {
-  logs as "FILE", as_table as "--table", window as "--window LINES", dedupe as "--dedupe SECONDS"
+  logs as "FILE",
+  as_table as "--table",
+  window as "--window LINES",
+  dedupe as "--dedupe SECONDS",
+  from as "--from TIME",
+  until as "--until TIME"
 }
 
 // What a run has seen so far.
 type Run {
   window: Window,
   as_table: Bool,
+  stretch: Stretch,
   originals: Originals?,
   fleet: Fleet = Fleet.new(),
+  left_out: LeftOut = LeftOut {},
   has_lost_data: Bool = false,
   has_unreadable_log: Bool = false,
 }
@@ -64,6 +76,9 @@ fn Run.report(edit self, file: Str, events: [Event]) {
 }
 
 fn Run.add_record(edit self, file: Str, record: Record) {
+  // This comes before the search for duplicates, since an original has to have been printed.
+  if not @stretch.keeps(record.time) { return @left_out.add(record.time) }
+
   place = Place { file, line: record.lines[0], time: record.time }
   if edit @originals is some(originals) and originals.add(record.payload, place) is some(original) {
     if not @as_table { Console.print(output.duplicate_json(file, record, original)) }
@@ -72,6 +87,13 @@ fn Run.add_record(edit self, file: Str, record: Record) {
 
   if not @as_table { Console.print(output.record_json(file, record)) }
   @fleet.add(record.message, place)
+}
+
+fn Run.report_left_out(self) {
+  LeftOut { outside, with_no_time } = @left_out
+  if outside == 0 and with_no_time == 0 { return }
+
+  Log.line("ais: left out {outside} outside the stretch and {with_no_time} with no time")
 }
 
 fn Run.print_summary(self) {
@@ -93,11 +115,13 @@ fn main() -> u8 {
   var run = Run {
     window: options.window,
     as_table: options.as_table,
+    stretch: Stretch { from: options.from, until: options.until },
     originals: options.dedupe.map(seconds => Originals.new(seconds)),
   }
 
   if options.logs.is_empty() { run.read_log("-", none) }
   for log in options.logs { run.read_log(log.text(), log.path()) }
+  run.report_left_out()
   run.print_summary()
 
   // The runtime would only notice lost output if the exit code were 0.
