@@ -1137,3 +1137,67 @@ test "a copy inside the stretch is printed in full and counted, if its original 
     expect printed[2].starts_with(`{"kind":"vessel","mmsi":"477553000","messages":1,`)
   })
 }
+
+test "the count of what's left out follows every report, whatever the exit code" with scenarios {
+  with_tool(() => {
+    no_sender = sentence_of(Motion { mmsi: 0 }.class_a())
+    write_file("a", "{moored},1799211599\n{no_sender}\n{gps_time}\n{voyage_start},1799211599")
+    logs = each("a a", "a a missing")
+    whole = run_command(logs)
+    expect run_command("--from 2027-01-06T05:00:00Z {logs}") == CommandResult {
+      exit_code: whole.exit_code,
+      stderr: whole.stderr + "ais: left out 2 outside the stretch and 2 with no time\n",
+    }
+  })
+}
+
+// A generated line, some seconds after 05:00. Its values are few, so that many repeat.
+type Second = Int where 0 <= it <= 9
+
+data Broadcast { is_moored: Bool, second: Second? }
+
+fn Broadcast.line(self) -> Text {
+  sentence: Text = if @is_moored { moored } else { bystander }
+  if @second is some(second) { "{sentence},179921160{second}" } else { sentence }
+}
+
+fn Broadcast.is_kept(self) -> Bool { @second is some(3..=6) }
+
+const seconds_3_to_6 = "--from 2027-01-06T05:00:03Z --until 2027-01-06T05:00:07Z"
+
+test "a stretch prints what a log of only its records would" (log: List<Broadcast>) with scenarios {
+  with_tool(() => {
+    input = log.map(sent => sent.line()).join("\n")
+    blanked = log.map(sent => if sent.is_kept() { sent.line() } else { "" }).join("\n")
+    untimed = log.count(sent => sent.second is none)
+    outside = log.count(sent => not sent.is_kept()) - untimed
+    account = "ais: left out {outside} outside the stretch and {untimed} with no time\n"
+    for options in ["", "--table", "--dedupe 2", "--table --dedupe 2"] {
+      expect run_command("{options} {seconds_3_to_6}", input) == CommandResult {
+        stdout: run_command(options, input: blanked).stdout,
+        stderr: if outside + untimed == 0 { "" } else { account },
+      }
+    }
+  })
+}
+
+test "kept records are printed as without a stretch, unless one loses its original" (
+  log: List<Broadcast>,
+) with scenarios {
+  with_tool(() => {
+    input = log.map(sent => sent.line()).join("\n")
+    whole = run_for_records("--dedupe 2", input).stdout
+    var expected = "", endings_of_orphans = List<Text>()
+    for at, record in whole.lines() {
+      if not log[at].is_kept() {
+        endings_of_orphans.push("\"line\":{at + 1}}}")
+      } else if endings_of_orphans.any(ending => record.ends_with(ending)) {
+        break
+      } else {
+        expected.add("{record}\n")
+      }
+    }
+
+    expect run_for_records("--dedupe 2 {seconds_3_to_6}", input).stdout.starts_with(expected)
+  })
+}

@@ -140,6 +140,36 @@ def one_message_repeats():
         assert result.stdout.splitlines()[1].split()[3] == "1000000"
 
 
+def one_hour_of_a_day():
+    """A shuffled day has two copies of a message for each second, and one more with no time."""
+    rng = random.Random(5)
+    midnight = 1_799_193_600
+    hour = range(midnight + 5 * 3600, midnight + 6 * 3600)
+    ships = [position(200_000_000 + ship, 0) for ship in range(10)]
+    heard = [
+        (ships[time % 10], known)
+        for time in range(midnight, midnight + 86_400)
+        for known in (time, time, None)
+    ]
+    rng.shuffle(heard)
+    lines = [line if time is None else stamped(line, time, rng) for line, time in heard]
+
+    code, printed, reports = run(
+        lines, "--dedupe", "0", "--from", time_text(hour.start), "--until", time_text(hour.stop)
+    )
+    records, vessels = printed[:-10], printed[-10:]
+    assert code == 0, code
+    assert reports == ["ais: left out 165600 outside the stretch and 86400 with no time"]
+    assert [(record["lines"], record["time"]) for record in records] == [
+        ([number], time_text(time))
+        for number, (_, time) in enumerate(heard, 1)
+        if time is not None and time in hour
+    ]
+    assert [(vessel["messages"], vessel["first_heard"], vessel["last_heard"]) for vessel in vessels] == [
+        (360, time_text(hour[ship]), time_text(hour[ship - 10])) for ship in range(10)
+    ]
+
+
 def many_open_sets():
     lines = [sealed(f"AIVDM,2,1,{sequence},A,5,0") for sequence in range(200_000)]
     code, printed, reports = run(lines, "--window", "100000")
@@ -161,5 +191,6 @@ busy_day()
 merged_feed()
 a_century()
 one_message_repeats()
+one_hour_of_a_day()
 many_open_sets()
 long_lines()
