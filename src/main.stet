@@ -13,8 +13,9 @@ import ./decoder { Decoder, Event, Record }
 import ./duplicates { Originals, Seconds }
 import ./fragments { Window }
 import ./output
-import ./stretches { Bound, LeftOut, Stretch }
+import ./stretches { Bound, LeftOut, Stretch, is_asked_for }
 import ./summary_table
+import ./timestamps { Time }
 import ./vessels { Fleet, Place }
 
 // Decodes AIS receiver logs.
@@ -36,6 +37,16 @@ Options is cli.Cli {
   dedupe as "--dedupe SECONDS",
   from as "--from TIME",
   until as "--until TIME"
+}
+
+// Nowhere in a run is a record written as JSON or summed up, unless the command line asked for it.
+claim before output.record_head(_, _, record) { was_asked_for(record.time) }
+claim before Fleet.add(_, _, place) { was_asked_for(place.time) }
+
+spec fn was_asked_for(time: Time?) -> Bool {
+  any cli.read<Options>(_, _, _, _, _) returned options {
+    is_asked_for(time, options.from, options.until)
+  }
 }
 
 // What a run has seen so far.
@@ -76,6 +87,28 @@ fn Run.report(edit self, file: Str, events: [Event]) {
 }
 
 fn Run.add_record(edit self, file: Str, record: Record) {
+  spec is_kept = is_asked_for(record.time, (old @stretch).from, (old @stretch).until)
+
+  // A record that's left out isn't printed, reaches no summary and is no duplicate's original.
+  claim if not is_kept {
+    Console.print never called
+      and identical(@fleet, old @fleet)
+      and identical(@originals, old @originals)
+  }
+
+  // One that's kept gets its line of JSON, and is summed up unless it's a duplicate.
+  claim if is_kept and not @as_table { Console.print.calls.size == 1 }
+  claim if is_kept {
+    Fleet.add(message: record.message) called or Originals.add returned some(_)
+  }
+
+  // Each that's left out is counted once, for the right reason.
+  claim @left_out.outside
+    == old @left_out.outside + (if not is_kept and record.time is not none { 1 } else { 0 })
+  claim @left_out.with_no_time
+    == old @left_out.with_no_time + (if not is_kept and record.time is none { 1 } else { 0 })
+  claim @stretch == old @stretch
+
   // This comes before the search for duplicates, since an original has to have been printed.
   if not @stretch.keeps(record.time) { return @left_out.add(record.time) }
 

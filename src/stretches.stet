@@ -17,8 +17,15 @@ pub Bound is FromText {
 
 pub data Stretch { from: Bound?, until: Bound? }
 
-// With neither bound, every record is kept, even one with no time.
+// With neither bound, that's every record, even one with no time.
+pub spec fn is_asked_for(heard: Time?, from: Bound?, until: Bound?) -> Bool {
+  (if from is some(start) { heard is some(time) and start.time <= time })
+    and (if until is some(end) { heard is some(time) and time < end.time })
+}
+
 pub fn Stretch.keeps(self, heard: Time?) -> Bool {
+  claim result == is_asked_for(heard, @from, @until)
+
   time = heard else return @from is none and @until is none
   is_early = @from is some(from) and time < from.time
   is_late = @until is some(until) and time >= until.time
