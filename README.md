@@ -57,6 +57,18 @@ With `--dedupe SECONDS`, from 0 to 3600, a broadcast that several receivers hear
 
 A duplicate is printed in its place, with its own fields as far as `mmsi`, and then `"of":{"file":…,"line":…}`, which is the first line of the first such record. It changes no summary, report or exit code. The option keeps every full record's bits in memory, which takes about 300 MB for two million lines.
 
+## A stretch of time
+
+    out/ais --table --from 2027-01-06T05:00:00Z --until 2027-01-06T06:00:00Z day.log
+
+With `--from TIME`, `--until TIME` or both, a record is kept only if its `time` is at or after `--from`, and before `--until`. One with no time is left out. TIME is written as at the start of a line (2 under "Times"), with nothing around it, and `--from` has to be before `--until`.
+
+Only the kept records are printed, with their usual line numbers, and the summaries are of those alone. So a ship's name is unknown unless it was sent within the stretch, and a vessel with no kept record isn't listed. Reports and the exit code still cover the whole of each log. If any records were left out, a line on standard error follows the reports:
+
+    ais: left out 3 outside the stretch and 0 with no time
+
+With `--dedupe`, a record that's left out is never an original, since it wasn't printed. So if a broadcast was heard on both sides of a bound, its first kept copy is printed in full and counted, and later copies are compared with that one.
+
 ## Fragments
 
 Fragments are joined if they're in the same log, agree on address, channel, sequence identifier and count, and arrive in order within 50 lines of the first. Otherwise they're reported as `incomplete`. If a second message begins with the same identifiers while the first is unfinished, both are reported as `ambiguous`, as are any more until they've ended or the window has passed. A damaged line counts in this if its identifiers can still be read, though it's never joined.
@@ -70,6 +82,7 @@ In a merged feed, a tag block before the `!` can name a line's receiver and its 
 - **Without times, "latest" goes by the order of the logs.** The same holds between records of the same second, so name such logs oldest first. A record with no time never replaces one that has a time, even if it's really newer.
 - **A receiver's wrong clock can't be seen.** If it's ahead, its records pass for the latest, and if it's off by more than SECONDS, its duplicates are counted. A local time with no offset is taken for UTC.
 - **Which copy is the duplicate goes by the order of the logs.** A summary has the time of the copy that was printed first. So with `--dedupe`, another order can move a message's time by up to SECONDS, and so change what's latest, or how many copies count.
+- **Copies whose declared lengths differ aren't duplicates.** If one receiver understates the fill bits, and gives a voyage 426 bits where another gives it 424, `--dedupe` counts both.
 - **Some wrong joins can't be seen.** Unless tag blocks or times tell the halves apart, one ship can get the end of another's message in these two cases, and the record isn't reported.
   - One message has begun, and another with the same identifiers has its beginning lost, or its header made illegible. If the second one's ending comes next, it's joined to the first. It's enough that the two overlap, or that the first lost its ending within the window. A short window makes that rare.
   - Four or more messages have the same identifiers, and each overlaps the next, for longer than a window in all.
@@ -91,12 +104,13 @@ These are proved for every log and every window, as far as the records, reports 
 - **Values (3, 10).** A record's type, MMSI, position, voyage and particulars are what the bits on its lines say, with coordinates to the nearest millionth of a degree. Each is unknown just when its code is unavailable or meaningless, or the message doesn't carry it. No field is read from the fill bits, or from past the message's end. Only tested are the size of a rate of turn other than zero, the name of a ship type's category, the digits of a mother ship's MMSI, and the `out_of_range` list.
 - **Damage (4, 8).** Every line of a record has the right checksum and well-formed fields, and its message has a standard length, or up to five bits more, or is a type 5 that's up to four bits short. A line with a legible header before its sentence, or after its checksum, is reported as damaged. Any other line is taken for another kind of sentence just if its checksum is right and it isn't VDM or VDO.
 - **Good messages (5).** A sound one-line message of a supported type and length becomes a record, whatever surrounds it. So does a long one that arrives in order within the window, if its lines name at most one receiver and one group, their times are within 5 seconds, and no other line has had its identifiers since a window before it began. That identifiers can be used again sooner, once a message has ended, is only tested.
-- **Nothing vanishes (6).** By the end of a log, each line that isn't blank is in exactly one record or report. A report's wording is only tested, and so is its kind, apart from the case above.
+- **Nothing vanishes (6).** By the end of a log, each line that isn't blank is in exactly one record or report, though a stretch may then leave that record out. A report's wording is only tested, and so is its kind, apart from the case above.
 - **Times (12).** A record's time and receiver are each the first that its own lines give, as "Times" describes. The claim shares the standard library's calendar with the code, so that's only tested, as is the printing of a time.
 - **Duplicates (13).** Of the records that are handed to the search, one is called a duplicate just if an earlier one that wasn't has the same bits and a time within SECONDS, and the first of those is named. That the earlier one was printed, and that a duplicate is kept out of the summaries, is only tested.
 - **Summaries (3, 7, 11).** A message changes no summary but its sender's, and changes each part of that one as "The JSON" describes, so an older one never replaces a newer one. Two messages with different times give the same summary in either order. The table's speed and status cells are those of the latest report.
+- **A stretch (14, 15).** No record is written as JSON or added to a summary unless its time is within the bounds that were read from the command line. Of the records that are handed to the printing code, each that's within them prints one line, unless there's `--table`, and goes to the summaries, unless it's a duplicate. Each other is counted once, as outside the stretch or as having no time. Reading the two options, and printing the counts, are only tested.
 - **Crashes.** No index is out of range and no arithmetic overflows, apart from counts of lines and messages, which are checked at run time. Decoding a payload never panics. This doesn't cover running out of memory, or the libraries.
 
 The proofs go by a second statement of the rules, in src/standard.stet, syntax.stet, history.stet and provenance.stet. The bit layouts and the syntax there were written from memory, as the decoder's were, so both could share a misreading of the standard. Nothing has been compared with another decoder.
 
-Everything else is only tested: splitting files into lines, passing each record and its time to the summaries and the search for duplicates, the JSON, the rest of the table, file names in reports, and exit codes. The tests use well-known sample sentences, an encoder of their own, every status and ship type, models on generated traffic, the same traffic with and without damage, a failing disk, a full one, a log of 175,000 lines, a merged feed from five receivers that lose lines, Python's calendar on every day of the century, and two million copies of one message in three orders.
+Everything else is only tested: splitting files into lines, passing each record and its time to the summaries and the search for duplicates, the JSON, the rest of the table, file names in reports, and exit codes. The tests use well-known sample sentences, an encoder of their own, every status and ship type, models on generated traffic, the same traffic with and without damage, a failing disk, a full one, a log of 175,000 lines, a merged feed from five receivers that lose lines, Python's calendar on every day of the century, one hour of a shuffled day, and two million copies of one message in three orders.
