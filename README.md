@@ -83,8 +83,10 @@ In a merged feed, a tag block before the `!` can name a line's receiver and its 
 - **A receiver's wrong clock can't be seen.** If it's ahead, its records pass for the latest, and if it's off by more than SECONDS, its duplicates are counted. A local time with no offset is taken for UTC.
 - **Which copy is the duplicate goes by the order of the logs.** A summary has the time of the copy that was printed first. So with `--dedupe`, another order can move a message's time by up to SECONDS, and so change what's latest, or how many copies count.
 - **Copies whose declared lengths differ aren't duplicates.** If one receiver understates the fill bits, and gives a voyage 426 bits where another gives it 424, `--dedupe` counts both.
-- **Some wrong joins can't be seen.** Unless tag blocks or times tell the halves apart, one ship can get the end of another's message in these two cases, and the record isn't reported.
-  - One message has begun, and another with the same identifiers has its beginning lost, or its header made illegible. If the second one's ending comes next, it's joined to the first. It's enough that the two overlap, or that the first lost its ending within the window. A short window makes that rare.
+- **Some wrong joins can't be seen.** Unless tag blocks or times tell the halves apart, one ship can get the end of another's message, and the record isn't reported. These are the known cases.
+  - One message has begun, and another with the same identifiers has its beginning lost, or its header made illegible or changed by damage. If the second one's ending comes next, it's joined to the first. It's enough that the two overlap, or that the first lost its ending within the window. A short window makes that rare.
+  - A message's ending comes too late for its window, after another with the same identifiers has begun. A short window makes that likelier.
+  - Messages with the same identifiers overlap, and an ending is logged twice, or before its own beginning.
   - Four or more messages have the same identifiers, and each overlaps the next, for longer than a window in all.
 - **Remains with no legible header are skipped.** If what's left of a damaged sentence runs into a sound one, it passes for a timestamp and isn't reported, unless it has its `!`, or everything from its address to the comma after its channel. A time among those remains passes for the line's own.
 - **A bare CR doesn't end a line,** and a line that holds two sentences isn't taken apart. So a log whose lines end with a bare CR is one damaged line. LF and CRLF both work.
@@ -98,19 +100,22 @@ In a merged feed, a tag block before the `!` can name a line's receiver and its 
 
 ## What's proved, and what's tested
 
-These are proved for every log and every window, as far as the records, reports and summaries that are handed to the printing code. The numbers are those of the rules in NOTES.md.
+These are proved for every log and every window. The numbers are those of the rules in NOTES.md.
 
-- **Joining (1, 2, 9).** A record's fragments agree on address, channel, sequence identifier and count, and all arrived in order within the window. No two of its lines name different receivers or different groups, or have times more than 5 seconds apart. No other line with those identifiers came between them. In the window before them, each beginning with those identifiers had been matched by a later ending. Every legible header on a damaged line counts, whatever comes before it. The proof counts endings, and can't tell whose they were. So it doesn't rule out the wrong joins that are listed under "Limits".
-- **Values (3, 10).** A record's type, MMSI, position, voyage and particulars are what the bits on its lines say, with coordinates to the nearest millionth of a degree. Each is unknown just when its code is unavailable or meaningless, or the message doesn't carry it. No field is read from the fill bits, or from past the message's end. Only tested are the size of a rate of turn other than zero, the name of a ship type's category, the digits of a mother ship's MMSI, and the `out_of_range` list.
-- **Damage (4, 8).** Every line of a record has the right checksum and well-formed fields, and its message has a standard length, or up to five bits more, or is a type 5 that's up to four bits short. A line with a legible header before its sentence, or after its checksum, is reported as damaged. Any other line is taken for another kind of sentence just if its checksum is right and it isn't VDM or VDO.
-- **Good messages (5).** A sound one-line message of a supported type and length becomes a record, whatever surrounds it. So does a long one that arrives in order within the window, if its lines name at most one receiver and one group, their times are within 5 seconds, and no other line has had its identifiers since a window before it began. That identifiers can be used again sooner, once a message has ended, is only tested.
-- **Nothing vanishes (6).** By the end of a log, each line that isn't blank is in exactly one record or report, though a stretch may then leave that record out. A report's wording is only tested, and so is its kind, apart from the case above.
-- **Times (12).** A record's time and receiver are each the first that its own lines give, as "Times" describes. The claim shares the standard library's calendar with the code, so that's only tested, as is the printing of a time.
-- **Duplicates (13).** Of the records that are handed to the search, one is called a duplicate just if an earlier one that wasn't has the same bits and a time within SECONDS, and the first of those is named. That the earlier one was printed, and that a duplicate is kept out of the summaries, is only tested.
-- **Summaries (3, 7, 11).** A message changes no summary but its sender's, and changes each part of that one as "The JSON" describes, so an older one never replaces a newer one. Two messages with different times give the same summary in either order. The table's speed and status cells are those of the latest report.
-- **A stretch (14, 15).** No record is written as JSON or added to a summary unless its time is within the bounds that were read from the command line. Of the records that are handed to the printing code, each that's within them prints one line, unless there's `--table`, and goes to the summaries, unless it's a duplicate. Each other is counted once, as outside the stretch or as having no time. Reading the two options, and printing the counts, are only tested.
+Each proof covers one stage: decoding a log's lines, keeping a stretch, finding duplicates or summing up. Except as "A stretch" says, it's only tested that each stage gets your options and every record that it should, and that its answers are printed.
+
+- **Joining (1, 9).** A record has all of its fragments. They agree on their identifiers (address, channel, sequence identifier and count), and arrived in order within the window. No two of them name different receivers or groups, or have times more than 5 seconds apart.
+- **Ambiguous sets (part of 2).** Fragments aren't joined if another line with their identifiers came between them, or if a message with those identifiers began in the window before them and hadn't ended. Every legible header on a damaged line counts in this. The proof can't tell whose an ending was, and looks back only one window. So it isn't proved that a record's fragments came from one ship: see the wrong joins under "Limits".
+- **Values (3, 10).** A record's type, MMSI, position, voyage and particulars are what the bits on its lines say, with coordinates to the nearest millionth of a degree. Each is unknown just when its code is unavailable or meaningless, or the message doesn't carry it. No field is read from the fill bits that the receiver declares, or from past the message's end. Only tested are the size and sign of a rate of turn other than zero, the name of a ship type's category, the digits of a mother ship's MMSI, and the `out_of_range` list.
+- **Damage (4, 8).** Every line of a record has the right checksum and well-formed fields, and its message has a standard length, or up to five bits more, or is a type 5 that's up to four bits short. A line with a legible header before its sentence, or after its checksum, is reported as damaged. The kind of any other report, such as `damaged` or `unsupported`, is only tested.
+- **Good messages (5).** A sound one-line message of a supported type and length becomes a record, whatever the other lines hold. So does a long one that arrives in order within the window, if its lines name at most one receiver and one group, their times are within 5 seconds, and no other line has had its identifiers since a window before it began. That identifiers can be used again sooner, once a message has ended, is only tested.
+- **Nothing vanishes (6).** By the end of a log, each line that isn't blank is in exactly one record or report, though a stretch may then leave that record out.
+- **Times (12).** A record's time and receiver are each the first that its own lines give, as "Times" describes. The calendar, which is the standard library's, is only tested.
+- **Duplicates (13).** A record is called a duplicate if, and only if, an earlier full record has the same bits and a time within SECONDS. The first such record is the one that's named. That it was printed, and that a duplicate is kept out of the summaries, is only tested.
+- **Summaries (3, 7, 11).** A message changes no summary but its sender's, and changes each part of that one as "The JSON" describes, so an older message never replaces a newer one. Two messages with different times give the same summary in either order. The table's speed and status are those of the latest position report. All this is of the messages that are counted: with `--dedupe`, the newest may be dropped as a duplicate, and the order of the logs can matter (see "Limits").
+- **A stretch (14, part of 15).** With `--from` or `--until`, no record that's outside the stretch, or has no time, is written as JSON or reaches a summary. A record that's checked against the stretch is kept if it's inside, and otherwise counted once, as outside it or as having no time. A kept record prints one line (unless there's `--table`), and goes to the summaries (unless it's a duplicate). Only tested are reading the two times, that every record is checked, and that the stretch is no narrower than you asked for.
 - **Crashes.** No index is out of range and no arithmetic overflows, apart from counts of lines and messages, which are checked at run time. Decoding a payload never panics. This doesn't cover running out of memory, or the libraries.
 
 The proofs go by a second statement of the rules, in src/standard.stet, syntax.stet, history.stet and provenance.stet. The bit layouts and the syntax there were written from memory, as the decoder's were, so both could share a misreading of the standard. Nothing has been compared with another decoder.
 
-Everything else is only tested: splitting files into lines, passing each record and its time to the summaries and the search for duplicates, the JSON, the rest of the table, file names in reports, and exit codes. The tests use well-known sample sentences, an encoder of their own, every status and ship type, models on generated traffic, the same traffic with and without damage, a failing disk, a full one, a log of 175,000 lines, a merged feed from five receivers that lose lines, Python's calendar on every day of the century, one hour of a shuffled day, and two million copies of one message in three orders.
+Everything else is only tested: splitting files into lines, the JSON, the rest of the table, how times and counts are printed, the wording and file names in reports, and exit codes. The tests use well-known sample sentences, an encoder of their own, every status and ship type, models on generated traffic, the same traffic with and without damage, a failing disk, a full one, a log of 175,000 lines, a merged feed from five receivers that lose lines, Python's calendar on every day of the century, one hour of a shuffled day, and two million copies of one message in three orders.
