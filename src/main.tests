@@ -552,6 +552,55 @@ test "halves are joined if they name the same receiver and group, or one names n
   })
 }
 
+test "halves that name different stations aren't joined" with scenarios {
+  with_tool(() => {
+    log: List<Text> = [
+      "!AIVDM,2,1,1,A,53`dU0@2:N2T<4hh0004i0P40000000000000016<PD564C00=lSm51DQ0CH,0*3C"
+        + ",r003669945,1799211600",
+      "!AIVDM,2,2,1,A,0QH0CPj3lP0,2*4A,r003669946,1799211601",
+      "!AIVDM,2,1,2,A,53`dU0h000000000000<P58hTD000000000000160000040Ht00CU5iDT811,0*6C"
+        + ",d-080,b003669710,1799211602",
+      "!AIVDM,2,2,2,A,EDQhCPji3jh,2*0F,d-083,b003669710,1799211602",
+      `\s:north*26\`
+        + "!AIVDM,2,1,3,A,53`dU10000000000000@Di@400000000000000160000040Ht06QA@TUAiiH,0*08"
+        + ",rssi80,1799211603",
+      "!AIVDM,2,2,3,A,3mE1D`43lU0,2*17,rssi83,r003669945,1799211603",
+    ]
+    expect run_for_table(log) == CommandResult {
+      exit_code: 1,
+      stdout: """
+        MMSI       NAME     CATEGORY  MESSAGES  LATITUDE  LONGITUDE    KNOTS  STATUS   DESTINATION           ETA      FIX_TIME
+        244000003  CHARLIE  cargo            1   unknown    unknown  unknown  unknown  ANTWERP DEURGANCKDOK  unknown  unknown
+        244000004  DELTA    cargo            1   unknown    unknown  unknown  unknown  ZEEBRUGGE OUTER PORT  unknown  unknown
+
+        """,
+      stderr: ambiguity("1,2", "fragments 1, 2 of 2"),
+    }
+  })
+}
+
+test "halves whose older tags name different groups aren't joined" with scenarios {
+  with_tool(() => {
+    log: List<Text> = [
+      `\1G2:41*7B\`
+        + "!AIVDM,2,1,1,A,53`dU0@2:N2T<4hh0004i0P40000000000000016<PD564C00=lSm51DQ0CH,0*3C",
+      `\2G2:42*7B\!AIVDM,2,2,1,A,0QH0CPj3lP0,2*4A`,
+      `\1G2:43*79\`
+        + "!AIVDM,2,1,2,A,53`dU0h000000000000<P58hTD000000000000160000040Ht00CU5iDT811,0*6C",
+      `\2G2:43*7A\!AIVDM,2,2,2,A,EDQhCPji3jh,2*0F`,
+    ]
+    expect run_for_table(log) == CommandResult {
+      exit_code: 1,
+      stdout: """
+        MMSI       NAME     CATEGORY  MESSAGES  LATITUDE  LONGITUDE    KNOTS  STATUS   DESTINATION           ETA      FIX_TIME
+        244000003  CHARLIE  cargo            1   unknown    unknown  unknown  unknown  ANTWERP DEURGANCKDOK  unknown  unknown
+
+        """,
+      stderr: ambiguity("1,2", "fragments 1, 2 of 2"),
+    }
+  })
+}
+
 test "a voyage that's a few bits short still names its ship" with scenarios {
   with_tool(() => {
     // These have 422, 421, 420 and 420 bits.
