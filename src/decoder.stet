@@ -57,7 +57,8 @@ pub fn Decoder.read_line(edit self, line: [u8]) -> List<Event> {
     if event is :record(_) { is_joined(event, @log, @assembler.heard, @assembler.window) }
   }
 
-  // It's never stitched from lines that name different receivers or groups, or times far apart.
+  // It's never stitched from lines that name different receivers, stations or groups, or times far
+  // apart.
   claim every event in result {
     if event is :record(record) { provenance.have_one_origin(@log, record.lines) }
   }

@@ -1,4 +1,4 @@
-import ./transmitter { Motion, Particulars, armored, bits_of, sealed, sentence_of }
+import ./transmitter { Motion, Particulars, armored, bits_of, sealed, sentence_of, tag_block }
 
 fn decode_log(lines: [List<u8>], window: Window = 50) -> List<Event> {
   var decoder = Decoder.new(window), events = List<Event>()
@@ -173,6 +173,39 @@ test "a message is joined just if its lines name at most one receiver and one gr
     plain = records_in(decode_log(parts))[0]
     receiver = receivers.keys().first().map(name => names[name])
     expect events == [:record(Record { ..plain, receiver })]
+  } else {
+    expect events.all(event => event is :problem(problem) and problem.kind is :ambiguous)
+    expect reported_lines(events) == [1, 2, 3]
+  }
+}
+
+// What a line names, in every form that a logger may use. Each is 1 or 2, so that they often agree.
+type Id = Int where 1 <= it <= 2
+
+data Sources { receiver: Id?, station: Id?, group: Id?, older_group: Id?, has_more_fields: Bool }
+
+fn Sources.around(self, line: [u8]) -> List<u8> {
+  var tags = "t:x", ending = ""
+  if @older_group is some(id) { tags.add(",1G3:{id}") }
+  if @group is some(id) { tags.add(",g:1-3-{id}") }
+  if @receiver is some(id) { tags.add(",s:r{id}") }
+  if @station is some(id) { ending.add(",r{id}") }
+  if @has_more_fields { ending = ",rssi80{ending},d-083" }
+  concat([tag_block(tags), line, ending])
+}
+
+test "a message is joined just if its lines agree on their source, however they name it" (
+  sources: [Sources; 3],
+) {
+  parts = split(ferry.voyage(), size: 30, sequence: "1", channel: "A")
+  events = decode_log(List.filled_by(3, at => sources[at].around(parts[at])))
+
+  receivers = Set.of(sources.filter_map(named => named.receiver))
+  stations = Set.of(sources.filter_map(named => named.station))
+  groups = Set.of(sources.filter_map(named => named.group else named.older_group))
+  if receivers.size <= 1 and stations.size <= 1 and groups.size <= 1 {
+    receiver = receivers.keys().first().map(id => "r{id}".into_bytes())
+    expect events == [:record(Record { ..records_in(decode_log(parts))[0], receiver })]
   } else {
     expect events.all(event => event is :problem(problem) and problem.kind is :ambiguous)
     expect reported_lines(events) == [1, 2, 3]

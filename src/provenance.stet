@@ -93,7 +93,8 @@ pub spec fn is_joined(event: Event, log: [List<u8>], heard: [Heard], window: Int
   }
 }
 
-// Whether no two of these lines name different receivers or groups, or times over 5 seconds apart.
+// Whether no two of these lines name different receivers, stations or groups, or times over 5
+// seconds apart.
 pub spec fn have_one_origin(log: [List<u8>], lines: [Int]) -> Bool {
   opaque
 
@@ -102,6 +103,7 @@ pub spec fn have_one_origin(log: [List<u8>], lines: [Int]) -> Bool {
       log.get(first - 1) is some(one)
         and log.get(second - 1) is some(other)
         and syntax.names_agree(syntax.receiver_of(one), syntax.receiver_of(other))
+        and syntax.names_agree(syntax.station_of(one), syntax.station_of(other))
         and syntax.names_agree(syntax.group_of(one), syntax.group_of(other))
         and syntax.times_agree(syntax.time_of(one), syntax.time_of(other))
     }

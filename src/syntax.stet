@@ -109,6 +109,9 @@ pub spec fn has_right_checksum(line: [u8]) -> Bool {
 
 pub spec fn body_of(line: [u8]) -> [u8] { (line.cut(start_of(line)).1 else []).cut('*').0 }
 
+// The checksum, and whatever follows it.
+spec fn ending_of(line: [u8]) -> [u8] { (line.cut(start_of(line)).1 else []).cut('*').1 else [] }
+
 spec fn fields_of(line: [u8]) -> List<List<u8>> { fields_in(body_of(line)) }
 pub spec fn fields_in(text: [u8]) -> List<List<u8>> { text.utf8_lossy().bytes.parts(',') }
 
@@ -152,12 +155,40 @@ pub spec fn first_value(fields: [List<u8>], name: [u8]) -> [u8] {
   first[name.size..]
 }
 
-// These two are empty if the line names nothing.
+// These three are empty if the line names nothing.
 pub spec fn receiver_of(line: [u8]) -> [u8] { first_value(tag_fields(line), "s:") }
 
 pub spec fn group_of(line: [u8]) -> [u8] {
   value = first_value(tag_fields(line), "g:")
-  if value.find_last('-') is some(dash) { value[dash + 1..] } else { [] }
+  if value.find_last('-') is some(dash) and dash + 1 < value.size { return value[dash + 1..] }
+  older_group_in(tag_fields(line))
+}
+
+pub spec fn station_of(line: [u8]) -> [u8] {
+  added = ending_of(line).cut(',').1 else return []
+  first = added.parts(',').first_where(field => is_station(field.trim_end_chars(white_space)))
+    else return []
+  first.trim_end_chars(white_space)
+}
+
+pub spec fn is_station(name: [u8]) -> Bool {
+  name.size >= 2
+    and name[0] is 'b' | 'r'
+    and name[1] is '0'..='9'
+    and every at in 2..name.size { name[at] is '0'..='9' | 'A'..='Z' | 'a'..='z' }
+}
+
+pub spec fn older_group_in(fields: [List<u8>]) -> [u8] {
+  first = fields.first_where(field => field.has(':') and is_older_group_tag(field.cut(':').0))
+    else return []
+  first.cut(':').1 else []
+}
+
+// Digits, a G and digits, as in 1G2.
+pub spec fn is_older_group_tag(name: [u8]) -> Bool {
+  any letter in 1..name.size - 1 {
+    name[letter] == 'G' and every at, byte in name { at == letter or byte is '0'..='9' }
+  }
 }
 
 pub spec fn is_origin_of(line: [u8], origin: Origin) -> Bool {
