@@ -12,7 +12,7 @@
 6. Nothing vanishes: each line that isn't blank ends up in one record or one report, with its file and line number. A record that `--from` or `--until` leaves out is only counted.
 7. A vessel's summary holds only what that vessel sent.
 8. A legible header before a line's `!` always gets that line reported.
-9. I never get a message stitched from fragments that name different receivers or different groups.
+9. I never get a message stitched from fragments that name different receivers, stations or groups.
 10. Nothing in a record is read from bits that the ship didn't send.
 11. In a summary, an older message never replaces a newer one, whatever order I name the logs in.
 12. A record's time is one that its own lines give, never a neighbor's or a guess.
@@ -25,10 +25,12 @@
 - Fragments have to arrive in order. A repeated fragment is ambiguous even if it's identical.
 - Whatever stands between one backslash and the next, before the `!`, is a tag block. Commas separate its fields, which end at its `*`. Its checksum is checked only for a time.
 - A line's receiver is the value of its first `s:` field, and its group is what follows the last dash in its first `g:` field. They're compared as written. An empty one names nothing, even if a later field has a value, and nor does a `g:` with no dash. A damaged line names nothing. A record's `receiver` has U+FFFD in place of any bytes that aren't UTF-8.
+- If that gives a line no group, only its first field with a name such as `1G2` can, even if the value is empty. A field's name ends at its first colon, and one with no colon has none.
+- A station has to follow a comma, so `*hh;r1` names none. White space at the end of its field is ignored, even if more fields follow.
 - Only a line's first `c:` field can give its time, even if it's bad and a later one is good. Its block's checksum follows the block's last `*`, in either case of letters.
 - In a date at the start of a line, `T` and `Z` are capitals, a fraction has at least one digit, and an offset is at most 23:59. It's the time in UTC that has to be from 2000 through 2099.
 - A fragment clashes with its set if its time is more than 5 seconds from that of any fragment in it, once fractions are dropped. A line with no time agrees with any.
-- An ending that clashes, by its receiver, group or time, counts as a second beginning does. So two more endings have to come, or the window has to pass, before its key is free.
+- An ending that clashes, by its receiver, station, group or time, counts as a second beginning does. So two more endings have to come, or the window has to pass, before its key is free.
 - Receivers, groups and times are never used to choose between messages. Two receivers' messages that overlap with one key are ambiguous, even if they're identical.
 - A damaged line begins, continues, ends or clashes with a set as a sound one would, if its header is legible. That's everything from the address to the comma after the channel, with or without the `!`. An address is any five bytes that end in VDM or VDO. Every legible header on the line counts, in order.
 - So a damaged line can make a set ambiguous. A good message is reported, and not decoded, if a damaged copy of one of its fragments comes first, or if damage gives another line its key.

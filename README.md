@@ -73,7 +73,9 @@ With `--dedupe`, a record that's left out is never an original, since it wasn't 
 
 Fragments are joined if they're in the same log, agree on address, channel, sequence identifier and count, and arrive in order within 50 lines of the first. Otherwise they're reported as `incomplete`. If a second message begins with the same identifiers while the first is unfinished, both are reported as `ambiguous`, as are any more until they've ended or the window has passed. A damaged line counts in this if its identifiers can still be read, though it's never joined.
 
-In a merged feed, a tag block before the `!` can name a line's receiver and its group, as `\g:2-2-41,s:north*hh\` names group 41 from north. A fragment that names a different receiver or group from any that's already in its set clashes with that set as a second beginning does. So does one whose time is more than 5 seconds from any in its set. A line that names nothing agrees with anything.
+In a merged feed, a tag block before the `!` can name a line's receiver and its group, as `\g:2-2-41,s:north*hh\` names group 41 from north. If no `g:` names a group, the first tag field whose name is digits, `G` and digits does, so `\2G2:41*hh\` names that group too. A line's station is the first comma-separated field after its checksum that's `r` or `b`, a digit, and then only letters and digits, as in `*hh,r003669945,1799211600`. Trailing white space is ignored. A station is compared only with other stations, as written, and is never a record's `receiver`.
+
+A fragment that names a different receiver, station or group from any that's already in its set clashes with that set as a second beginning does. So does one whose time is more than 5 seconds from any in its set. A line that names nothing agrees with anything.
 
 `--window LINES` changes the 50. Raise it if a merged feed spreads fragments far apart. Lower it if identifiers come round quickly, as in a log of only voyage messages, where one lost fragment would put the next few in doubt. NOTES.md has the details.
 
@@ -83,7 +85,7 @@ In a merged feed, a tag block before the `!` can name a line's receiver and its 
 - **A receiver's wrong clock can't be seen.** If it's ahead, its records pass for the latest, and if it's off by more than SECONDS, its duplicates are counted. A local time with no offset is taken for UTC.
 - **Which copy is the duplicate goes by the order of the logs.** A summary has the time of the copy that was printed first. So with `--dedupe`, another order can move a message's time by up to SECONDS, and so change what's latest, or how many copies count.
 - **Copies whose declared lengths differ aren't duplicates.** If one receiver understates the fill bits, and gives a voyage 426 bits where another gives it 424, `--dedupe` counts both.
-- **Some wrong joins can't be seen.** Unless tag blocks or times tell the halves apart, one ship can get the end of another's message, and the record isn't reported. These are the known cases.
+- **Some wrong joins can't be seen.** Unless tag blocks, stations or times tell the halves apart, one ship can get the end of another's message, and the record isn't reported. These are the known cases.
   - One message has begun, and another with the same identifiers has its beginning lost, or its header made illegible or changed by damage. If the second one's ending comes next, it's joined to the first. It's enough that the two overlap, or that the first lost its ending within the window. A short window makes that rare.
   - A message's ending comes too late for its window, after another with the same identifiers has begun. A short window makes that likelier.
   - Messages with the same identifiers overlap, and an ending is logged twice, or before its own beginning.
@@ -104,11 +106,11 @@ These are proved for every log and every window. The numbers are those of the ru
 
 Each proof covers one stage: decoding a log's lines, keeping a stretch, finding duplicates or summing up. Except as "A stretch" says, it's only tested that each stage gets your options and every record that it should, and that its answers are printed.
 
-- **Joining (1, 9).** A record has all of its fragments. They agree on their identifiers (address, channel, sequence identifier and count), and arrived in order within the window. No two of them name different receivers or groups, or have times more than 5 seconds apart.
+- **Joining (1, 9).** A record has all of its fragments. They agree on their identifiers (address, channel, sequence identifier and count), and arrived in order within the window. No two of them name different receivers, stations or groups, or have times more than 5 seconds apart.
 - **Ambiguous sets (part of 2).** Fragments aren't joined if another line with their identifiers came between them, or if a message with those identifiers began in the window before them and hadn't ended. Every legible header on a damaged line counts in this. The proof can't tell whose an ending was, and looks back only one window. So it isn't proved that a record's fragments came from one ship: see the wrong joins under "Limits".
 - **Values (3, 10).** A record's type, MMSI, position, voyage and particulars are what the bits on its lines say, with coordinates to the nearest millionth of a degree. Each is unknown just when its code is unavailable or meaningless, or the message doesn't carry it. No field is read from the fill bits that the receiver declares, or from past the message's end. Only tested are the size and sign of a rate of turn other than zero, the name of a ship type's category, the digits of a mother ship's MMSI, and the `out_of_range` list.
 - **Damage (4, 8).** Every line of a record has the right checksum and well-formed fields, and its message has a standard length, or up to five bits more, or is a type 5 that's up to four bits short. A line with a legible header before its sentence, or after its checksum, is reported as damaged. The kind of any other report, such as `damaged` or `unsupported`, is only tested.
-- **Good messages (5).** A sound one-line message of a supported type and length becomes a record, whatever the other lines hold. So does a long one that arrives in order within the window, if its lines name at most one receiver and one group, their times are within 5 seconds, and no other line has had its identifiers since a window before it began. That identifiers can be used again sooner, once a message has ended, is only tested.
+- **Good messages (5).** A sound one-line message of a supported type and length becomes a record, whatever the other lines hold. So does a long one that arrives in order within the window, if its lines name at most one receiver, one station and one group, their times are within 5 seconds, and no other line has had its identifiers since a window before it began. That identifiers can be used again sooner, once a message has ended, is only tested.
 - **Nothing vanishes (6).** By the end of a log, each line that isn't blank is in exactly one record or report, though a stretch may then leave that record out.
 - **Times (12).** A record's time and receiver are each the first that its own lines give, as "Times" describes. The calendar, which is the standard library's, is only tested.
 - **Duplicates (13).** A record is called a duplicate if, and only if, an earlier full record has the same bits and a time within SECONDS. The first such record is the one that's named. That it was printed, and that a duplicate is kept out of the summaries, is only tested.

@@ -48,7 +48,8 @@ pub type Whole { pub readonly fragments: List<Fragment> }
   // That's also the order in which they arrived.
   claim every at in 1..@fragments.size { @fragments[at - 1].line < @fragments[at].line }
 
-  // No two of them name different receivers or groups, or times more than 5 seconds apart.
+  // No two of them name different receivers, stations or groups, or times more than 5 seconds
+  // apart.
   claim all_agree(@fragments)
 
 pub spec fn is_payload_of(payload: Payload, fragments: [Fragment]) -> Bool {

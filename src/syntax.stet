@@ -109,8 +109,8 @@ pub spec fn has_right_checksum(line: [u8]) -> Bool {
 
 pub spec fn body_of(line: [u8]) -> [u8] { (line.cut(start_of(line)).1 else []).cut('*').0 }
 
-// The checksum, and whatever follows it.
-spec fn ending_of(line: [u8]) -> [u8] { (line.cut(start_of(line)).1 else []).cut('*').1 else [] }
+// The checksum of a sentence that begins with !, and whatever follows it.
+spec fn ending_of(line: [u8]) -> [u8] { (line.cut('!').1 else []).cut('*').1 else [] }
 
 spec fn fields_of(line: [u8]) -> List<List<u8>> { fields_in(body_of(line)) }
 pub spec fn fields_in(text: [u8]) -> List<List<u8>> { text.utf8_lossy().bytes.parts(',') }
@@ -195,6 +195,7 @@ pub spec fn is_origin_of(line: [u8], origin: Origin) -> Bool {
   opaque
 
   origin.receiver == receiver_of(line)
+    and origin.station == station_of(line)
     and origin.group == group_of(line)
     and origin.time == time_of(line)
 }
@@ -203,6 +204,7 @@ pub spec fn origins_agree(one: Origin, other: Origin) -> Bool {
   opaque
 
   names_agree(one.receiver, other.receiver)
+    and names_agree(one.station, other.station)
     and names_agree(one.group, other.group)
     and times_agree(one.time, other.time)
 }

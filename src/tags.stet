@@ -1,24 +1,70 @@
-// Reads where a line came from, and when, in the tag blocks that a logger puts before its sentence:
+// Reads where a line came from, and when, in the tag blocks that a logger puts before its sentence
+// and the fields that it adds after the checksum:
 //
-//     \g:1-2-41,s:north*hh\!AIVDM,...
+//     \g:1-2-41,s:north*hh\!AIVDM,...*hh,r003669945
 import ./nmea
 import ./syntax
 import ./timestamps { Time }
 
 // A name is empty if the line doesn't give it.
-pub data Origin { receiver: List<u8> = [], group: List<u8> = [], time: Time? = none }
+pub data Origin {
+  receiver: List<u8> = [],
+  station: List<u8> = [],
+  group: List<u8> = [],
+  time: Time? = none,
+}
 
 pub fn origin_of(line: [u8]) -> Origin {
   claim syntax.is_origin_of(line, result)
 
   fields = blocks_of(line).flat_map(block => fields_of(block))
   prove fields == syntax.tag_fields(line)
+  group = first_value(fields, "g:").cut_last('-').1 else []
   Origin {
     receiver: first_value(fields, "s:"),
-    group: first_value(fields, "g:").cut_last('-').1 else [],
+    station: station_of(line),
+    group: if group.is_empty() { older_group_in(fields) } else { group },
     time: timestamps.time_of(line),
   }
 }
+
+fn station_of(line: [u8]) -> [u8] {
+  claim result == syntax.station_of(line)
+
+  (_, some(sentence)) = line.cut('!') else return []
+  (_, some(ending)) = sentence.cut('*') else return []
+  (_, some(added)) = ending.cut(',') else return []
+  for field in added.split(',') {
+    if is_station(field.trim_end()) { return field.trim_end() }
+  }
+
+  []
+}
+
+fn is_station(name: [u8]) -> Bool {
+  claim result == syntax.is_station(name)
+
+  name is ['r' | 'b', '0'..='9', ..] and name.all(byte => byte.is_letter() or byte.is_digit())
+}
+
+// Older loggers write 1G2:41 where newer ones write g:1-2-41.
+fn older_group_in(fields: [[u8]]) -> [u8] {
+  claim result == syntax.older_group_in(fields)
+
+  for field in fields {
+    if field.cut(':') is (name, some(value)) and is_older_group_tag(name) { return value }
+  }
+
+  []
+}
+
+fn is_older_group_tag(name: [u8]) -> Bool {
+  claim result == syntax.is_older_group_tag(name)
+
+  name.cut('G') is (number, some(count)) and is_number(number) and is_number(count)
+}
+
+fn is_number(text: [u8]) -> Bool { not text.is_empty() and text.all(byte => byte.is_digit()) }
 
 // Returns the value of the first field with this name, if its block's checksum is right.
 pub fn checked_value(line: [u8], name: [u8]) -> [u8]? {
@@ -73,6 +119,7 @@ pub fn Origin.clashes_with(self, other: Origin) -> Bool {
   claim result == not syntax.origins_agree(self, other)
 
   differ(@receiver, other.receiver)
+    or differ(@station, other.station)
     or differ(@group, other.group)
     or are_far_apart(@time, other.time)
 }

@@ -28,3 +28,40 @@ test "only a tag block's fields name anything" {
 test "a stray backslash doesn't hide a tag block" {
   expect names_on(each(`\c:17`, `11600*5B\`) + `\s:north*26\`) == ("north", "")
 }
+
+test "an older tag names the group if no g: does" {
+  no_group = each("", "g:,", "g:42,", "g:1-2-,", "g:,g:1-2-42,")
+  older = each("1G2", "02G13", "1G99999999999999999999")
+  expect names_on("\\{no_group}{older}:41,2G2:43*00\\") == ("", "41")
+  expect names_on(each(`\1G2:41,g:1-2-42\`, `\1G2:41\\g:1-2-42\`)) == ("", "42")
+}
+
+test "an older tag's name is digits, G and digits" {
+  other = each("G2:9", "1G:9", "1g2:9", "x1G2:9", "1G2x:9", "1G2G3:9", "+1G2:9", "t:1G2:9", "1G2")
+  expect names_on("\\{other},1G2:41\\") == ("", "41")
+}
+
+test "the first older tag's value is kept as written, even if it's empty" {
+  value = each("", "041", " 1-2:41 ")
+  expect names_on("\\1G2:{value},1G2:42\\") == ("", value)
+}
+
+fn station_after(ending: Str) -> Text {
+  origin_of("r7,\\r8,s:r9\\!AIVDM,1,1,,A,r0,0*{ending}").station.utf8_lossy()
+}
+
+test "a station is r or b, a digit, and then only letters and digits" {
+  name = each("r0", "b9", "r003669945", "r01sbzAZ")
+  other = each("", "r", "rssi80", "R1", "d1", " r1", "r1-2", "r1 2", "r1é", "r1;r2", "1799211600")
+  expect station_after("00,{other}") == ""
+  expect station_after("00,{other},{name},r5") == name
+}
+
+test "white space after a station is ignored" {
+  expect station_after("00,r1" + each(" ", "\t\r") + each("", ",r2")) == "r1"
+}
+
+test "only a field that follows a comma after the checksum is a station" {
+  expect station_after(each("b1", "00;r1", "00 r1")) == ""
+  expect station_after(each("b1", "00;r1", "00 r1") + ",r2") == "r2"
+}
