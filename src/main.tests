@@ -873,7 +873,7 @@ test "a duplicate names the first full record that it repeats, from any log" wit
           + `"receiver":"south","channel":"A","type":1,"mmsi":"244000001",`
           + `"of":{"file":"north.log","line":2}}`,
         `{"kind":"vessel","mmsi":"244000001","messages":2,`
-          + `"first_heard":"2027-01-06T05:00:10Z","last_heard":"2027-01-06T05:00:25Z",`
+          + `"first_heard":"2027-01-06T05:00:00Z","last_heard":"2027-01-06T05:00:35Z",`
           + `"reports":{"moving":0,"stopped":2,"unknown_speed":0},"top_speed_knots":0.0,`
           + `"ship":{"name":null,"call_sign":null,"imo":null,"official_number":null,`
           + `"ship_type":null,"dimensions":null,"mother_ship_mmsi":null},"voyage":null,`
@@ -881,7 +881,7 @@ test "a duplicate names the first full record that it repeats, from any log" wit
           + `"speed_knots":0.0,"course_degrees":null,"heading_degrees":null,"status":"moored",`
           + `"turn":null,"turn_degrees_per_minute":null,"utc_second":null,"fix_mode":null},`
           + `"last_fix":{"latitude":51.900000,"longitude":4.100000,`
-          + `"heard_at":{"file":"north.log","line":2,"time":"2027-01-06T05:00:25Z"}}}`,
+          + `"heard_at":{"file":"south.log","line":3,"time":"2027-01-06T05:00:35Z"}}}`,
       ].join("\n") + "\n",
     }
   })
@@ -908,11 +908,68 @@ test "a duplicate needs a time and the same bits, however they were split" with 
     expect run_command("--table --dedupe 5", input: log.join("\n")) == CommandResult {
       stdout: """
         MMSI       NAME     CATEGORY  MESSAGES   LATITUDE  LONGITUDE    KNOTS  STATUS   DESTINATION  ETA      FIX_TIME
-        244000001  unknown  unknown          4  51.900000   4.100000      0.0  moored   unknown      unknown  2027-01-06T05:00:08Z
+        244000001  unknown  unknown          4  51.900000   4.100000      0.0  moored   unknown      unknown  2027-01-06T05:00:12Z
         244000002  BRAVO    unknown          1    unknown    unknown  unknown  unknown  HAMBURG      unknown  unknown
         244000003  unknown  unknown          2  51.900000   4.100000      0.1  moored   unknown      unknown  2027-01-06T05:00:00Z
 
         """,
+    }
+  })
+}
+
+test "a voyage that's sent again is the latest, even as a duplicate" with scenarios {
+  with_tool(() => {
+    log: List<Text> = [
+      `\c:1799211600*5B\`
+        + "!AIVDM,2,1,1,A,53`dU0@0000000000004i0P400000000000000160000040Ht04Sm51DQ0C@,0*2D",
+      `\c:1799211600*5B\!AIVDM,2,2,1,A,00000000000,2*25`,
+      `\c:1799211960*52\`
+        + "!AIVDM,2,1,2,A,53`dU0@0000000000004i0P400000000000000160000040Ht020C@UDQh00,0*2F",
+      `\c:1799211960*52\!AIVDM,2,2,2,A,00000000000,2*26`,
+      `\c:1799212320*5F\`
+        + "!AIVDM,2,1,3,A,53`dU0@0000000000004i0P400000000000000160000040Ht04Sm51DQ0C@,0*2F",
+      `\c:1799212320*5F\!AIVDM,2,2,3,A,00000000000,2*27`,
+    ]
+    expect run_command("--table --dedupe 3600", input: log.join("\n")) == CommandResult {
+      stdout: """
+        MMSI       NAME   CATEGORY  MESSAGES  LATITUDE  LONGITUDE    KNOTS  STATUS   DESTINATION  ETA      FIX_TIME
+        244000001  ALPHA  cargo            2   unknown    unknown  unknown  unknown  ROTTERDAM    unknown  unknown
+
+        """,
+    }
+  })
+}
+
+test "a ship that has stopped again shows it, even by a duplicate" with scenarios {
+  with_tool(() => {
+    stopped = "!AIVDM,1,1,,A,13`dU0@P000BCp0M;c@>4?wp0000,0*43\n"
+    moving = "!AIVDM,1,1,,A,13`dU0@P1T0BCp0M;c@>4?wp0000,0*26\n"
+    write_file("a.log", `\c:1799211600*5B\` + stopped)
+    write_file("b.log", `\c:1799211602*59\` + moving + `\c:1799211604*5F\` + stopped)
+
+    sender = `"receiver":null,"channel":"A","type":1,"mmsi":"244000001"`
+    at_rest = `{"latitude":51.000000,"longitude":4.000000,"is_accurate":false,"speed_knots":0.0,`
+      + `"course_degrees":null,"heading_degrees":null,"status":"under_way_using_engine",`
+      + `"turn":null,"turn_degrees_per_minute":null,"utc_second":null,"fix_mode":null}`
+    at_ten_knots = at_rest.replace(`"speed_knots":0.0`, `"speed_knots":10.0`)
+    expect run_command("--dedupe 5 a.log b.log") == CommandResult {
+      stdout: [
+        `{"kind":"position","file":"a.log","lines":[1],"time":"2027-01-06T05:00:00Z",`
+          + "{sender},\"position\":{at_rest}}",
+        `{"kind":"position","file":"b.log","lines":[1],"time":"2027-01-06T05:00:02Z",`
+          + "{sender},\"position\":{at_ten_knots}}",
+        `{"kind":"duplicate","file":"b.log","lines":[2],"time":"2027-01-06T05:00:04Z",`
+          + sender
+          + `,"of":{"file":"a.log","line":1}}`,
+        `{"kind":"vessel","mmsi":"244000001","messages":2,`
+          + `"first_heard":"2027-01-06T05:00:00Z","last_heard":"2027-01-06T05:00:04Z",`
+          + `"reports":{"moving":1,"stopped":1,"unknown_speed":0},"top_speed_knots":10.0,`
+          + `"ship":{"name":null,"call_sign":null,"imo":null,"official_number":null,`
+          + `"ship_type":null,"dimensions":null,"mother_ship_mmsi":null},"voyage":null,`
+          + "\"latest_position\":{at_rest},"
+          + `"last_fix":{"latitude":51.000000,"longitude":4.000000,`
+          + `"heard_at":{"file":"b.log","line":2,"time":"2027-01-06T05:00:04Z"}}}`,
+      ].join("\n") + "\n",
     }
   })
 }
@@ -926,7 +983,7 @@ test "--dedupe takes a whole number from 0 to 3600" with scenarios {
   })
 }
 
-test "a duplicate changes no summary, report or exit code" with scenarios {
+test "a duplicate changes no count, report or exit code" with scenarios {
   with_tool(() => {
     base_station = sentence_of(Motion {}.class_a(message_type: 4))
     damage = each("", "noise,1799211600")
@@ -1136,7 +1193,7 @@ test "duplicates are found in a stretch, and each copy outside it is counted" wi
           + `"receiver":"south","channel":"A","type":1,"mmsi":"244000001",`
           + `"of":{"file":"north.log","line":2}}`,
         `{"kind":"vessel","mmsi":"244000001","messages":1,`
-          + `"first_heard":"2027-01-06T05:10:00Z","last_heard":"2027-01-06T05:10:00Z",`
+          + `"first_heard":"2027-01-06T05:10:00Z","last_heard":"2027-01-06T05:10:01Z",`
           + `"reports":{"moving":1,"stopped":0,"unknown_speed":0},"top_speed_knots":8.0,`
           + `"ship":{"name":null,"call_sign":null,"imo":null,"official_number":null,`
           + `"ship_type":null,"dimensions":null,"mother_ship_mmsi":null},"voyage":null,`
@@ -1144,8 +1201,8 @@ test "duplicates are found in a stretch, and each copy outside it is counted" wi
           + `"speed_knots":8.0,"course_degrees":null,"heading_degrees":null,`
           + `"status":"under_way_using_engine","turn":null,"turn_degrees_per_minute":null,`
           + `"utc_second":null,"fix_mode":null},"last_fix":{"latitude":51.900000,`
-          + `"longitude":4.100000,"heard_at":{"file":"north.log","line":2,`
-          + `"time":"2027-01-06T05:10:00Z"}}}`,
+          + `"longitude":4.100000,"heard_at":{"file":"south.log","line":2,`
+          + `"time":"2027-01-06T05:10:01Z"}}}`,
       ].join("\n") + "\n",
       stderr: "ais: left out 2 outside the stretch and 0 with no time\n",
     }
