@@ -96,10 +96,13 @@ fn Run.add_record(edit self, file: Str, record: Record) {
       and identical(@originals, old @originals)
   }
 
-  // One that's kept gets its line of JSON, and is summed up unless it's a duplicate.
+  // One that's kept gets its line of JSON, and is summed up once, with its own place, whether or
+  // not it's a duplicate.
   claim if is_kept and not @as_table { Console.print.calls.size == 1 }
-  claim if is_kept {
-    Fleet.add(message: record.message) called or Originals.add returned some(_)
+  claim if is_kept { Fleet.add.calls.size == 1 }
+  claim before Fleet.add(_, message, heard_at) {
+    message == record.message
+      and heard_at == Place { file, line: record.lines[0], time: record.time }
   }
 
   // Each that's left out is counted once, for the right reason.

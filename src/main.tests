@@ -1307,3 +1307,61 @@ test "kept records are printed as without a stretch, unless one loses its origin
     expect run_for_records("--dedupe 2 {seconds_3_to_6}", input).stdout.starts_with(expected)
   })
 }
+
+// A generated message of any kind, from one of two ships. It has one of two values, so that a ship
+// often goes back to what it said before.
+type Subject = class_a | class_b | voyage | with_position | part_a | part_b
+type OneOrTwo = Int where 1 <= it <= 2
+
+data Statement { mmsi: OneOrTwo, subject: Subject, value: OneOrTwo, second: Second? }
+
+fn Statement.line(self) -> Text {
+  motion = Motion { mmsi: @mmsi, speed: @value - 1, latitude: @value, longitude: @value }
+  ship = Particulars { mmsi: @mmsi, name: "{@value}", ship_type: 30 + @value, draught: @value }
+  sentence = sentence_of(match @subject {
+    :class_a => motion.class_a()
+    :class_b => motion.class_b()
+    :voyage => ship.voyage()
+    :with_position => ship.with_position(motion)
+    :part_a => ship.part_a()
+    :part_b => ship.part_b()
+  })
+
+  if @second is some(second) { "{sentence},179921160{second}" } else { sentence }
+}
+
+// The part of a line of JSON from one key up to another.
+fn from_key(line: Str, first: Str, next: Str) -> Text {
+  start = "\"{first}\":"
+  start + (line.cut_text(start).1 else panic("the key is there")).cut_text("\"{next}\":").0
+}
+
+fn summaries_in(output: Str) -> List<Str> {
+  output.lines().filter(line => line.starts_with(`{"kind":"vessel"`))
+}
+
+test "--dedupe takes duplicates out of a summary's counts, and changes nothing else in it" (
+  log: List<Statement>,
+  seconds: Second,
+) with scenarios {
+  with_tool(() => {
+    input = log.map(sent => sent.line()).join("\n")
+    deduped = run_command("--dedupe {seconds}", input).stdout
+    var originals = ""
+    for at, record in deduped.lines()[..log.size] {
+      if not record.starts_with(`{"kind":"duplicate"`) { originals.add(log[at].line() + "\n") }
+    }
+
+    of_all = run_command("", input).stdout
+    of_originals = run_command("", input: originals).stdout
+    var expected = summaries_in(of_all).map(summary => "{summary}")
+    for at, counted in summaries_in(of_originals) {
+      for (count, next) in [("messages", "first_heard"), ("reports", "top_speed_knots")] {
+        expected[at] =
+          expected[at].replace(from_key(expected[at], count, next), from_key(counted, count, next))
+      }
+    }
+
+    expect summaries_in(deduped).join("\n") == expected.join("\n")
+  })
+}
