@@ -19,6 +19,7 @@
 13. A record is only called a duplicate if a full record with the same bits, within SECONDS of it, was printed.
 14. With `--from` or `--until`, no record whose time is outside my stretch, or unknown, is printed or reaches a summary.
 15. No record whose time is inside my stretch is left out.
+16. `--dedupe` changes only a summary's counts.
 
 ## Other rules
 - A fragment's key is its address (such as AIVDM), channel, sequence identifier and fragment count. They're compared as written, so an empty field agrees only with an empty one, and channel 1 isn't channel A.
@@ -47,7 +48,7 @@
 - An IMO field below 1,000,000 is out of range, and one above 9,999,999 is a flag state's official number. The check digit isn't tested, and nor is an ETA's day against its month.
 - An MMSI that begins with 98 is an auxiliary craft's. Its part B gives its mother ship's MMSI, and no dimensions.
 - A message whose MMSI is 0 or has ten digits is printed with an unknown MMSI, and is in no vessel's summary.
-- Duplicates are found by their message bits alone, so the values of declared fill bits don't matter, but the repeat indicator does. A record with an unknown MMSI can be a duplicate. `--table` leaves out of its summaries the same duplicates as the JSON does.
+- Duplicates are found by their message bits alone, so the values of declared fill bits don't matter, but the repeat indicator does. A record with an unknown MMSI can be a duplicate. `--table` leaves out of its counts the same duplicates as the JSON does.
 - Copies whose declared lengths differ aren't duplicates.
 - `--from` has to be before `--until` once their fractions are dropped, so two times within one second are a wrong option.
 - What's left out of a stretch is counted by records. A long message counts once, and every copy counts, even with `--dedupe`. So does a record with an unknown MMSI. A report never does.

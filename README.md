@@ -55,7 +55,7 @@ Fractions are dropped. A valid time is a real one, with no second 60, from 2000 
 
 With `--dedupe SECONDS`, from 0 to 3600, a broadcast that several receivers heard counts once. A record is a duplicate if a full record that was printed before it, from any log, has exactly the same message bits and a time at most SECONDS from its own, either way. The channel, the receiver and the split into fragments don't matter. A record with no time is never a duplicate, and has none.
 
-A duplicate is printed in its place, with its own fields as far as `mmsi`, and then `"of":{"file":…,"line":…}`, which is the first line of the first such record. It changes no summary, report or exit code. The option keeps every full record's bits in memory, which takes about 300 MB for two million lines.
+A duplicate is printed in its place, with its own fields as far as `mmsi`, and then `"of":{"file":…,"line":…}`, which is the first line of the first such record. It changes no report or exit code, and isn't counted in a summary's `messages` or `reports`. All the rest of a summary is as without the option, so a duplicate can be what's latest, and can give `last_fix` its place. The option keeps every full record's bits in memory, which takes about 300 MB for two million lines.
 
 ## A stretch of time
 
@@ -83,7 +83,7 @@ A fragment that names a different receiver, station or group from any that's alr
 
 - **Without times, "latest" goes by the order of the logs.** The same holds between records of the same second, so name such logs oldest first. A record with no time never replaces one that has a time, even if it's really newer.
 - **A receiver's wrong clock can't be seen.** If it's ahead, its records pass for the latest, and if it's off by more than SECONDS, its duplicates are counted. A local time with no offset is taken for UTC.
-- **Which copy is the duplicate goes by the order of the logs.** A summary has the time of the copy that was printed first. So with `--dedupe`, another order can move a message's time by up to SECONDS, and so change what's latest, or how many copies count.
+- **Which copy is the duplicate goes by the order of the logs.** So with `--dedupe`, another order can change how many copies count.
 - **Copies whose declared lengths differ aren't duplicates.** If one receiver understates the fill bits, and gives a voyage 426 bits where another gives it 424, `--dedupe` counts both.
 - **Some wrong joins can't be seen.** Unless tag blocks, stations or times tell the halves apart, one ship can get the end of another's message, and the record isn't reported. These are the known cases.
   - One message has begun, and another with the same identifiers has its beginning lost, or its header made illegible or changed by damage. If the second one's ending comes next, it's joined to the first. It's enough that the two overlap, or that the first lost its ending within the window. A short window makes that rare.
@@ -113,9 +113,9 @@ Each proof covers one stage: decoding a log's lines, keeping a stretch, finding 
 - **Good messages (5).** A sound one-line message of a supported type and length becomes a record, whatever the other lines hold. So does a long one that arrives in order within the window, if its lines name at most one receiver, one station and one group, their times are within 5 seconds, and no other line has had its identifiers since a window before it began. That identifiers can be used again sooner, once a message has ended, is only tested.
 - **Nothing vanishes (6).** By the end of a log, each line that isn't blank is in exactly one record or report, though a stretch may then leave that record out.
 - **Times (12).** A record's time and receiver are each the first that its own lines give, as "Times" describes. The calendar, which is the standard library's, is only tested.
-- **Duplicates (13).** A record is called a duplicate if, and only if, an earlier full record has the same bits and a time within SECONDS. The first such record is the one that's named. That it was printed, and that a duplicate is kept out of the summaries, is only tested.
-- **Summaries (3, 7, 11).** A message changes no summary but its sender's, and changes each part of that one as "The JSON" describes, so an older message never replaces a newer one. Two messages with different times give the same summary in either order. The table's speed and status are those of the latest position report. All this is of the messages that are counted: with `--dedupe`, the newest may be dropped as a duplicate, and the order of the logs can matter (see "Limits").
-- **A stretch (14, part of 15).** With `--from` or `--until`, no record that's outside the stretch, or has no time, is written as JSON or reaches a summary. A record that's checked against the stretch is kept if it's inside, and otherwise counted once, as outside it or as having no time. A kept record prints one line (unless there's `--table`), and goes to the summaries (unless it's a duplicate). Only tested are reading the two times, that every record is checked, and that the stretch is no narrower than you asked for.
+- **Duplicates (13).** A record is called a duplicate if, and only if, an earlier full record has the same bits and a time within SECONDS. The first such record is the one that's named. That it was printed, and that the summaries are told which records are duplicates, is only tested.
+- **Summaries (3, 7, 11, 16).** A message changes no summary but its sender's, and changes each part of that one as "The JSON" describes, so an older message never replaces a newer one. Two messages with different times give the same summary in either order. The table's speed and status are those of the latest position report. A duplicate adds nothing to the counts, and does to all the rest just what it would as a full record. Which copies are duplicates can depend on the order of the logs, and so can the counts (see "Limits").
+- **A stretch (14, part of 15).** With `--from` or `--until`, no record that's outside the stretch, or has no time, is written as JSON or reaches a summary. A record that's checked against the stretch is kept if it's inside, and otherwise counted once, as outside it or as having no time. A kept record prints one line (unless there's `--table`), and goes to the summaries once, with its own line and time, even if it's a duplicate. Only tested are reading the two times, that every record is checked, and that the stretch is no narrower than you asked for.
 - **Crashes.** No index is out of range and no arithmetic overflows, apart from counts of lines and messages, which are checked at run time. Decoding a payload never panics. This doesn't cover running out of memory, or the libraries.
 
 The proofs go by a second statement of the rules, in src/standard.stet, syntax.stet, history.stet and provenance.stet. The bit layouts and the syntax there were written from memory, as the decoder's were, so both could share a misreading of the standard. Nothing has been compared with another decoder.

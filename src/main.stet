@@ -41,7 +41,7 @@ Options is cli.Cli {
 
 // Nowhere in a run is a record written as JSON or summed up, unless the command line asked for it.
 claim before output.record_head(_, _, record) { was_asked_for(record.time) }
-claim before Fleet.add(_, _, place) { was_asked_for(place.time) }
+claim before Fleet.add(_, _, place, _) { was_asked_for(place.time) }
 
 spec fn was_asked_for(time: Time?) -> Bool {
   any cli.read<Options>(_, _, _, _, _) returned options {
@@ -100,7 +100,7 @@ fn Run.add_record(edit self, file: Str, record: Record) {
   // not it's a duplicate.
   claim if is_kept and not @as_table { Console.print.calls.size == 1 }
   claim if is_kept { Fleet.add.calls.size == 1 }
-  claim before Fleet.add(_, message, heard_at) {
+  claim before Fleet.add(_, message, heard_at, _) {
     message == record.message
       and heard_at == Place { file, line: record.lines[0], time: record.time }
   }
@@ -116,13 +116,14 @@ fn Run.add_record(edit self, file: Str, record: Record) {
   if not @stretch.keeps(record.time) { return @left_out.add(record.time) }
 
   place = Place { file, line: record.lines[0], time: record.time }
-  if edit @originals is some(originals) and originals.add(record.payload, place) is some(original) {
-    if not @as_table { Console.print(output.duplicate_json(file, record, original)) }
-    return
-  }
+  original = if edit @originals is some(seen) { seen.add(record.payload, place) } else { none }
+  @fleet.add(record.message, place, is_duplicate: original is not none)
+  if @as_table { return }
 
-  if not @as_table { Console.print(output.record_json(file, record)) }
-  @fleet.add(record.message, place)
+  Console.print(match original {
+    some(earlier) => output.duplicate_json(file, record, earlier)
+    none => output.record_json(file, record)
+  })
 }
 
 fn Run.report_left_out(self) {

@@ -51,8 +51,14 @@ pub type Fleet { pub readonly by_mmsi: Map<Int, Vessel> }
 pub fn Fleet.new() -> Fleet { Fleet { by_mmsi: Map() } }
 
 // Says what one more message does to a summary, in every part.
-spec fn is_next_summary(after: Vessel, before: Vessel, message: Message, place: Place) -> Bool {
-  after.messages == before.messages + 1
+spec fn is_next_summary(
+  after: Vessel,
+  before: Vessel,
+  message: Message,
+  place: Place,
+  is_duplicate: Bool,
+) -> Bool {
+  has_counted(after, before, message, is_duplicate)
     and has_heard(after, before, place.time)
     and is_latest_known(
       (after.voyage, after.as_of.voyage),
@@ -66,7 +72,6 @@ spec fn is_next_summary(after: Vessel, before: Vessel, message: Message, place: 
     )
     and has_latest_particulars(after, before, message.ship else Ship {}, place.time)
     and has_latest_fix(after, before, message.position, place)
-    and has_counted_speed(after.reports, before.reports, message.position)
     and is_top_speed(after.top_speed_knots, before.top_speed_knots, message.position?.speed_knots)
 }
 
@@ -142,6 +147,15 @@ spec fn has_latest_fix(after: Vessel, before: Vessel, sent: Position?, place: Pl
   }
 }
 
+spec fn has_counted(after: Vessel, before: Vessel, message: Message, is_duplicate: Bool) -> Bool {
+  if is_duplicate {
+    return after.messages == before.messages and after.reports == before.reports
+  }
+
+  after.messages == before.messages + 1
+    and has_counted_speed(after.reports, before.reports, message.position)
+}
+
 spec fn has_counted_speed(after: Reports, before: Reports, sent: Position?) -> Bool {
   position = sent else return after == before
   speed = position.speed_knots.map(knots => knots.units)
@@ -156,7 +170,7 @@ spec fn is_top_speed(after: Tenths?, before: Tenths?, sent: Tenths?) -> Bool {
 }
 
 // A message with no usable MMSI could be from any vessel, so it counts for none.
-pub fn Fleet.add(edit self, message: Message, place: Place) {
+pub fn Fleet.add(edit self, message: Message, place: Place, is_duplicate: Bool) {
   // A message changes no summary but its sender's.
   claim every other: Int {
     message.mmsi == other or @by_mmsi.get(other) == (old @by_mmsi).get(other)
@@ -164,20 +178,21 @@ pub fn Fleet.add(edit self, message: Message, place: Place) {
 
   // The sender's summary starts out all unknown, and takes in just what the message says.
   claim if message.mmsi is some(sender) {
+    before = (old @by_mmsi).get(sender) else Vessel {}
     @by_mmsi.get(sender) is some(summary)
-      and is_next_summary(summary, (old @by_mmsi).get(sender) else Vessel {}, message, place)
+      and is_next_summary(summary, before, message, place, is_duplicate)
   }
 
   mmsi = message.mmsi else return
-  @by_mmsi.get_or_insert(mmsi, Vessel {}).add(message, place)
+  @by_mmsi.get_or_insert(mmsi, Vessel {}).add(message, place, is_duplicate)
 }
 
 // Swapping two messages that weren't heard at the same time changes nothing. So whatever order the
 // logs are named in, an older message never replaces a newer one.
 pub proof fn order_is_ignored(
   start: Vessel,
-  one: (Message, Place),
-  other: (Message, Place),
+  one: (Message, Place, Bool),
+  other: (Message, Place, Bool),
   forward: Vessel,
   backward: Vessel,
 ) {
@@ -189,13 +204,34 @@ pub proof fn order_is_ignored(
 spec fn is_after_both(
   after: Vessel,
   before: Vessel,
-  first: (Message, Place),
-  second: (Message, Place),
+  first: (Message, Place, Bool),
+  second: (Message, Place, Bool),
 ) -> Bool {
   any between: Vessel {
-    is_next_summary(between, before, first.0, first.1)
-      and is_next_summary(after, between, second.0, second.1)
+    is_next_summary(between, before, first.0, first.1, is_duplicate: first.2)
+      and is_next_summary(after, between, second.0, second.1, is_duplicate: second.2)
   }
+}
+
+// Two summaries that differ only in their counts still do after a message, whether or not one takes
+// it as a duplicate. So --dedupe changes nothing else, however long the logs are.
+pub proof fn duplicates_change_only_counts(
+  before: Vessel,
+  after: Vessel,
+  deduped_before: Vessel,
+  deduped_after: Vessel,
+  message: Message,
+  place: Place,
+  is_duplicate: Bool,
+) {
+  require without_counts(deduped_before) == without_counts(before)
+  require is_next_summary(after, before, message, place, is_duplicate: false)
+  require is_next_summary(deduped_after, deduped_before, message, place, is_duplicate)
+  claim without_counts(deduped_after) == without_counts(after)
+}
+
+spec fn without_counts(vessel: Vessel) -> Vessel {
+  Vessel { ..vessel, messages: 0, reports: Reports {} }
 }
 
 pub fn Fleet.sorted_mmsis(self) -> List<Int> {
@@ -205,10 +241,14 @@ pub fn Fleet.sorted_mmsis(self) -> List<Int> {
   @by_mmsi.keys().sorted()
 }
 
-fn Vessel.add(edit self, message: Message, place: Place) {
-  claim is_next_summary(self, old self, message, place)
+fn Vessel.add(edit self, message: Message, place: Place, is_duplicate: Bool) {
+  claim is_next_summary(self, old self, message, place, is_duplicate)
 
-  @messages += 1
+  if not is_duplicate {
+    @messages += 1
+    if message.position is some(position) { @reports.add(position.speed_knots) }
+  }
+
   if place.time is some(time) {
     @first_heard = min(time, @first_heard else time)
     @last_heard = max(time, @last_heard else time)
@@ -219,11 +259,20 @@ fn Vessel.add(edit self, message: Message, place: Place) {
   keep_latest(edit @voyage, edit @as_of.voyage, message.voyage, place.time)
 }
 
+fn Reports.add(edit self, speed_knots: Tenths?) {
+  // Only a speed of zero counts as stopped, and only a missing one as unknown.
+  claim (@stopped > old @stopped) == (speed_knots is some(speed) and speed == 0)
+  claim (@unknown_speed > old @unknown_speed) == (speed_knots is none)
+
+  if speed_knots is some(speed) {
+    if speed == 0 { @stopped += 1 } else { @moving += 1 }
+  } else {
+    @unknown_speed += 1
+  }
+}
+
 fn Vessel.add_position(edit self, position: Position, place: Place) {
-  // Only a speed of zero counts as stopped, and no speed is made up for a ship that gave none.
-  claim (@reports.stopped > old @reports.stopped)
-    == (position.speed_knots is some(speed) and speed == 0)
-  claim (@reports.unknown_speed > old @reports.unknown_speed) == (position.speed_knots is none)
+  // No speed is made up for a ship that gave none.
   claim if position.speed_knots is none { @top_speed_knots == old @top_speed_knots }
 
   keep_latest(edit @latest_position, edit @as_of.latest_position, position, place.time)
@@ -234,10 +283,7 @@ fn Vessel.add_position(edit self, position: Position, place: Place) {
   }
 
   if position.speed_knots is some(speed) {
-    if speed == 0 { @reports.stopped += 1 } else { @reports.moving += 1 }
     @top_speed_knots = max(speed, @top_speed_knots else speed)
-  } else {
-    @reports.unknown_speed += 1
   }
 }
 

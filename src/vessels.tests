@@ -33,7 +33,7 @@ fn fill_in(edit message: Message, content: Content) {
   }
 }
 
-data Heard { message: Message, place: Place }
+data Heard { message: Message, place: Place, is_duplicate: Bool }
 
 // Works out one vessel's summary from the whole log.
 fn model(log: [Heard], mmsi: Int) -> Vessel? {
@@ -47,6 +47,9 @@ fn model(log: [Heard], mmsi: Int) -> Vessel? {
   positions = own.filter_map(heard => heard.message.position)
   speeds = positions.filter_map(position => position.speed_knots)
   ships = own.filter_map(heard => heard.message.ship)
+  counted = own.filter(heard => not heard.is_duplicate)
+  reports = counted.filter_map(heard => heard.message.position)
+  counted_speeds = reports.filter_map(position => position.speed_knots)
   var fixes = List<Fix>()
   for heard in own {
     latitude = heard.message.position?.latitude else continue
@@ -55,13 +58,13 @@ fn model(log: [Heard], mmsi: Int) -> Vessel? {
   }
 
   Vessel {
-    messages: own.size,
+    messages: counted.size,
     first_heard: times.first(),
     last_heard: times.last(),
     reports: Reports {
-      moving: speeds.count(speed => speed > 0),
-      stopped: speeds.count(speed => speed == 0),
-      unknown_speed: positions.size - speeds.size,
+      moving: counted_speeds.count(speed => speed > 0),
+      stopped: counted_speeds.count(speed => speed == 0),
+      unknown_speed: reports.size - counted_speeds.size,
     },
     top_speed_knots: speeds.max(),
     ship: Ship {
@@ -81,12 +84,12 @@ fn model(log: [Heard], mmsi: Int) -> Vessel? {
 
 const start_of_2000: Time = 946_684_800
 
-test "each summary matches a model" (sent: List<(Small?, Small?, List<Content>)>) {
+test "each summary matches a model" (sent: List<(Small?, Small?, List<Content>, Bool)>) {
   var fleet = Fleet.new(), log = List<Heard>()
-  for line, (mmsi, seconds, contents) in sent {
+  for line, (mmsi, seconds, contents, is_duplicate) in sent {
     place = Place { file: "log", line, time: seconds.map(n => start_of_2000 + n) }
-    log.push(Heard { message: message_of(mmsi, contents), place })
-    fleet.add(log[line].message, place)
+    log.push(Heard { message: message_of(mmsi, contents), place, is_duplicate })
+    fleet.add(log[line].message, place, is_duplicate)
   }
 
   expect fleet.sorted_mmsis() == [0, 1, 2].filter(mmsi => model(log, mmsi) is not none)
