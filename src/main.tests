@@ -803,6 +803,29 @@ test "a fix with a time is later than one without" with scenarios {
   })
 }
 
+test "a failed positioning system gives no fix, but a manual or estimated position does"
+    with scenarios {
+  with_tool(() => {
+    log: List<Text> = [
+      `\c:1799211600*5B\` + "!AIVDM,1,1,,A,13`dU0@P1T0BCp0M;c@>4?wp0000,0*26",
+      `\c:1799211610*5A\` + "!AIVDM,1,1,,A,13`dU0@P?w000000000>4?wv0000,0*19",
+      `\c:1799211611*5B\` + "!AIVDM,1,1,,A,13`dU0PP1T0BCp0MhC0>4?wv0000,0*33",
+      `\c:1799211612*58\` + "!AIVDM,1,1,,A,13`dU0hP1T0BCp0NDrh>4?wt0000,0*4F",
+      `\c:1799211613*59\` + "!AIVDM,1,1,,A,13`dU10P1T000000000>4?wr0000,0*41",
+    ]
+    expect run_for_table(log) == CommandResult {
+      stdout: """
+        MMSI       NAME     CATEGORY  MESSAGES   LATITUDE  LONGITUDE    KNOTS  STATUS                  DESTINATION  ETA      FIX_TIME
+        244000001  unknown  unknown          2  51.000000   4.000000  unknown  under_way_using_engine  unknown      unknown  2027-01-06T05:00:00Z
+        244000002  unknown  unknown          1    unknown    unknown     10.0  under_way_using_engine  unknown      unknown  unknown
+        244000003  unknown  unknown          1  53.000000   4.000000     10.0  under_way_using_engine  unknown      unknown  2027-01-06T05:00:12Z
+        244000004  unknown  unknown          1   0.000000   0.000000     10.0  under_way_using_engine  unknown      unknown  2027-01-06T05:00:13Z
+
+        """,
+    }
+  })
+}
+
 test "each part of a summary is the latest by time, across the logs" with scenarios {
   with_tool(() => {
     north: List<Text> = [
