@@ -136,10 +136,12 @@ spec fn has_latest_particulars(after: Vessel, before: Vessel, sent: Ship, time: 
     )
 }
 
-// A fix never pairs the latitude of one report with the longitude of another.
+// A fix never pairs the latitude of one report with the longitude of another, and never comes from
+// a positioning system that has failed.
 spec fn has_latest_fix(after: Vessel, before: Vessel, sent: Position?, place: Place) -> Bool {
   if sent?.latitude is some(latitude)
       and sent?.longitude is some(longitude)
+      and sent?.fix_mode is none | some(:manual | :dead_reckoning)
       and supersedes(place.time, before.last_fix?.heard_at.time) {
     after.last_fix == Fix { latitude, longitude, heard_at: place }
   } else {

@@ -1,10 +1,11 @@
+import ./positions { FixMode }
 import ./voyages { Eta }
 
 // A generated message. Its values are few, so that vessels repeat and speeds are often zero.
 type Small = Int where 0 <= it <= 2
 
 type Content =
-  | position(speed: Small?, latitude: Small?, longitude: Small?)
+  | position(speed: Small?, latitude: Small?, longitude: Small?, fix_mode: FixMode?)
   | particulars(Ship)
   | voyage(destination: Small?)
 
@@ -17,12 +18,13 @@ fn message_of(mmsi: Small?, contents: [Content]) -> Message {
 
 fn fill_in(edit message: Message, content: Content) {
   match content {
-    :position(speed, latitude, longitude) => message.position = Position {
+    :position(speed, latitude, longitude, fix_mode) => message.position = Position {
       latitude: latitude.map(n => Degrees.units(n)),
       longitude: longitude.map(n => Degrees.units(n)),
       is_accurate: false,
       speed_knots: speed.map(n => Tenths.units(n)),
       course_degrees: none,
+      fix_mode,
     }
     :particulars(ship) => message.ship = ship
     :voyage(destination) => message.voyage = Voyage {
@@ -52,6 +54,7 @@ fn model(log: [Heard], mmsi: Int) -> Vessel? {
   counted_speeds = reports.filter_map(position => position.speed_knots)
   var fixes = List<Fix>()
   for heard in own {
+    if heard.message.position?.fix_mode is some(:inoperative) { continue }
     latitude = heard.message.position?.latitude else continue
     longitude = heard.message.position?.longitude else continue
     fixes.push(Fix { latitude, longitude, heard_at: heard.place })
