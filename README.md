@@ -37,7 +37,7 @@ A record also has its `file`, `lines`, `time`, `receiver`, `channel`, `type` and
 - **The top of a scale means that much or more:** 102.2 knots, a turn of 708.71 degrees a minute, a draught of 25.5 m, 511 m to bow or stern, and 63 m to a side.
 - North, east and turns to the right are positive. A ship with no turn indicator may give a `turn` with no rate. An `eta` is in UTC, and has no year.
 
-A vessel's summary counts its `messages`, and gives their earliest and latest time as `first_heard` and `last_heard`. It counts its position `reports` as `moving`, `stopped` (a speed of exactly 0) or `unknown_speed`, and gives its `top_speed_knots`. Its `ship` has the latest known value of each particular. `voyage` and `latest_position` are the latest ones, whole, so an old speed or destination never stands in for an unknown one. `last_fix` is the latest known latitude and longitude, with where and when it was heard. The table takes its coordinates and `FIX_TIME` from `last_fix`, and its speed and status from `latest_position`.
+A vessel's summary counts its `messages`, and gives their earliest and latest time as `first_heard` and `last_heard`. It counts its position `reports` as `moving`, `stopped` (a speed of exactly 0) or `unknown_speed`, and gives its `top_speed_knots`. Its `ship` has the latest known value of each particular. `voyage` and `latest_position` are the latest ones, whole, so an old speed or destination never stands in for an unknown one. `last_fix` is the latest known latitude and longitude, with where and when it was heard. A report whose `fix_mode` is `inoperative` never gives one, whatever its coordinates, though a manual or dead-reckoning position does. The table takes its coordinates and `FIX_TIME` from `last_fix`, and its speed and status from `latest_position`.
 
 "Latest" goes by time, across all the logs, and separately for each of those parts. A record with a time is later than any without. Between equal times, or none, the one that's printed later is later.
 

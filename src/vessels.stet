@@ -280,6 +280,7 @@ fn Vessel.add_position(edit self, position: Position, place: Place) {
   keep_latest(edit @latest_position, edit @as_of.latest_position, position, place.time)
   if position.latitude is some(latitude)
       and position.longitude is some(longitude)
+      and position.fix_mode is not some(:inoperative)
       and not is_older(place.time, @last_fix?.heard_at.time) {
     @last_fix = Fix { latitude, longitude, heard_at: place }
   }
