@@ -484,6 +484,48 @@ test "such a sentence doesn't hide after a checksum, or before a $, either" with
   })
 }
 
+test "a $ sentence that lost its line break doesn't give its time to the next" with scenarios {
+  with_tool(() => {
+    log: List<Text> = [
+      `\c:1799211600*5B\$GPZDA,050000,06,01,2027,00,00*4D\c:1799218800*5C\`
+        + "!AIVDM,1,1,,A,13`dU0@01T0BCp0M;c@000000000,0*44",
+      `\c:1799218801*5D\` + "!AIVDM,1,1,,A,13`dU0PP1T0BCp0M;c@>4?wp0000,0*36",
+    ]
+    arguments = "--table --from 2027-01-06T06:00:00Z"
+    expect run_command(arguments, input: log.join("\n")) == CommandResult {
+      exit_code: 1,
+      stdout: """
+        MMSI       NAME     CATEGORY  MESSAGES   LATITUDE  LONGITUDE  KNOTS  STATUS                  DESTINATION  ETA      FIX_TIME
+        244000002  unknown  unknown          1  51.000000   4.000000   10.0  under_way_using_engine  unknown      unknown  2027-01-06T07:00:01Z
+
+        """,
+      stderr: "-:1: damaged: two sentences run together on this line\n",
+    }
+  })
+}
+
+test "a $ sentence is damage after the checksum too, or cut short, but another $ isn't"
+    with scenarios {
+  with_tool(() => {
+    log: List<Text> = [
+      "!AIVDM,1,1,,A,13`dU0@01T0BCp0M;c@000000000,0*44,1799211600"
+        + "$GPZDA,070000,06,01,2027,00,00*4F,1799218800",
+      "$PGHP,1,2027!AIVDM,1,1,,A,13`dU0@01T0BCp0M;c@000000000,0*44",
+      `\s:pier$2,c:1799211600*26\` + "!AIVDM,1,1,,A,13`dU0UP000BCp0MhC0>4?wp0000,0*55",
+    ]
+    expect run_for_table(log) == CommandResult {
+      exit_code: 1,
+      stdout: """
+        MMSI       NAME     CATEGORY  MESSAGES   LATITUDE  LONGITUDE  KNOTS  STATUS  DESTINATION  ETA      FIX_TIME
+        244000002  unknown  unknown          1  52.000000   4.000000    0.0  moored  unknown      unknown  2027-01-06T05:00:00Z
+
+        """,
+      stderr: "-:1: damaged: two sentences run together on this line\n"
+        + "-:2: damaged: two sentences run together on this line\n",
+    }
+  })
+}
+
 test "halves that name different receivers aren't joined" with scenarios {
   with_tool(() => {
     log = [
