@@ -75,8 +75,8 @@ pub fn Decoder.read_line(edit self, line: [u8]) -> List<Event> {
     }
   }
 
-  // A damaged sentence never hides in what's skipped around another.
-  claim if syntax.has_stray_header(line) {
+  // A sentence, of AIS or any other kind, never hides in what's skipped around another.
+  claim if syntax.has_stray_sentence(line) {
     any event in result {
       event is :problem(problem) and problem.kind is :damaged and problem.lines == [@line_number]
     }

@@ -112,6 +112,8 @@ type Damage =
   | wrong_start
   | taken_for_prefix
   | taken_for_suffix
+  | after_other_sentence
+  | before_other_sentence
 
 fn damage_line(line: [u8], damage: Damage) -> List<u8> {
   match damage {
@@ -121,6 +123,8 @@ fn damage_line(line: [u8], damage: Damage) -> List<u8> {
     :wrong_start => concat(["$", line[1..]])
     :taken_for_prefix => concat([line[1..], sentence_of(Motion {}.class_a())])
     :taken_for_suffix => concat([sentence_of(Motion {}.class_a()), " ", line[1..]])
+    :after_other_sentence => concat(["$GPZDA,050000,06,01,2027,00,00*4D", line])
+    :before_other_sentence => concat([line, ",1799211600$PGHP,1"])
   }
 }
 

@@ -86,7 +86,7 @@ pub fn legible_headers(line: [u8]) -> List<Header> {
 // and timestamps before and after the sentence, and those are skipped. But a header there is what's
 // left of another sentence.
 fn checked_body(line: [u8]) -> [u8] {
-  claim succeeds == (syntax.has_right_checksum(line) and not syntax.has_stray_header(line))
+  claim succeeds == (syntax.has_right_checksum(line) and not syntax.has_stray_sentence(line))
   claim if succeeds { result == syntax.body_of(line) }
 
   start: u8 = if line.has('!') { '!' } else { '$' }

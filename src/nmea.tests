@@ -39,6 +39,21 @@ test "a line that isn't one whole sentence is refused" {
   expect parse(moored[..each(1..moored.size)]) fails Refusal.no_checksum
 }
 
+test "a $ around a sentence begins another just if four or more capitals and a comma follow it" {
+  (remains, refusal) = each(
+    (each("$PGHP,", "$GPZDA,1*00", "$AZAZAZAZAZ,"), some(Refusal.run_together)),
+    (each("$", "$GPS,", "$GPZDA", "$GPZdA,", "$PSRF1,", "$ GPZDA,", "$GPZDA ,", "xGPZDA,"), none),
+  )
+  (before, after) = each(("", ""), (`\s:`, `*00\`), ("$", "$"), ("$GPZDA", "é"))
+  expect refusal_of("{before}{remains}{after}{moored}") == refusal
+  expect refusal_of("{moored}{each(",", ";", " ", "\r")}{before}{remains}{after}") == refusal
+}
+
+test "a $ sentence is damage beside any sentence, but not within its checksum" {
+  expect parse("$GPZDA," + sealed("AIABM,1")) fails Refusal.run_together
+  expect parse(sealed("AITXT,$GPZDA,")) fails Refusal.other_sentence
+}
+
 test "a bad field is refused even if the checksum is right" {
   refusals: List<(Str, Refusal)> = [
     ("AIVDM,1,1,,A,0", :field_count),

@@ -8,7 +8,7 @@ pub spec fn is_sound(line: [u8]) -> Bool {
   fields = fields_of(line)
   line.has('!')
     and has_right_checksum(line)
-    and not has_stray_header(line)
+    and not has_stray_sentence(line)
     and has_ais_address(line)
     and fields.size == 7
     and has_identifiers_after(fields, 0)
@@ -28,14 +28,27 @@ spec fn has_identifiers_after(fields: [List<u8>], at: Int) -> Bool {
 
 // Whether a checksum vouches that the line holds something other than AIS data.
 pub spec fn is_other_sentence(line: [u8]) -> Bool {
-  has_right_checksum(line) and not has_stray_header(line) and not has_ais_address(line)
+  has_right_checksum(line) and not has_stray_sentence(line) and not has_ais_address(line)
 }
 
-// Whether a header can be read where no checksum vouches for it: before the sentence's start, or
-// after its *.
-pub spec fn has_stray_header(line: [u8]) -> Bool {
+// Whether another sentence can be seen where no checksum vouches for it: before this one's start,
+// or after its *.
+pub spec fn has_stray_sentence(line: [u8]) -> Bool {
   (before, sentence) = line.cut(start_of(line))
-  has_legible_header(before) or has_legible_header((sentence else []).cut('*').1 else [])
+  shows_sentence(before) or shows_sentence((sentence else []).cut('*').1 else [])
+}
+
+spec fn shows_sentence(text: [u8]) -> Bool { has_legible_header(text) or has_dollar_address(text) }
+
+// Whether a $, four or more capital letters and a comma stand together.
+pub spec fn has_dollar_address(text: [u8]) -> Bool {
+  any dollar in 0..text.size { is_dollar_address_at(text, dollar) }
+}
+
+pub spec fn is_dollar_address_at(text: [u8], dollar: Int) -> Bool {
+  text.get(dollar) == '$' and any comma in dollar + 5..text.size {
+    text[comma] == ',' and every at in dollar + 1..comma { text[at] is 'A'..='Z' }
+  }
 }
 
 pub spec fn has_legible_header(text: [u8]) -> Bool {
