@@ -40,7 +40,7 @@
 - The window counts every line, including blank and damaged ones.
 - Only the last fragment may have fill bits.
 - A message may have up to five bits too many, since receivers often understate the fill bits. One that's short by even a bit is damaged, except that type 5 may have 420 to 423 bits in place of 424, with no report. Type 27 may have 96 or 168 bits, and part A of type 24 may have 160 or 168.
-- Apart from a time, whatever else comes before the `!` is skipped, and so is whatever follows the checksum after a comma, a semicolon or a space. But a legible header before the `!` or `$`, or after the checksum, makes the line damaged, as a second `!` does. Blank lines are skipped silently.
+- Apart from a time, whatever else comes before the `!` is skipped, and so is whatever follows the checksum after a comma, a semicolon or a space. But a legible header before the `!` or `$`, or after the checksum, makes the line damaged, as a second `!` does. So do a `$`, four or more capital letters and a comma that stand together there, even between backslashes. Blank lines are skipped silently.
 - A line that holds two sentences isn't taken apart. It's reported as damaged, even if one of them is sound. A bare CR doesn't end a line.
 - On a line with no `!`, a sentence begins at the `$`, and is checked in the same way. It's unsupported if its checksum is right, and damaged if that's wrong or missing, or if there's a legible header around it. `$AIVDM` is damaged.
 - A name, a call sign or a destination ends at its first `@`, and loses the spaces around it. If nothing is left, it's unknown.

@@ -90,7 +90,7 @@ A fragment that names a different receiver, station or group from any that's alr
   - A message's ending comes too late for its window, after another with the same identifiers has begun. A short window makes that likelier.
   - Messages with the same identifiers overlap, and an ending is logged twice, or before its own beginning.
   - Four or more messages have the same identifiers, and each overlaps the next, for longer than a window in all.
-- **Remains with no legible header are skipped.** If what's left of a damaged sentence runs into a sound one, it passes for a timestamp and isn't reported, unless it has its `!`, or everything from its address to the comma after its channel. A time among those remains passes for the line's own.
+- **Remains with no legible header are skipped.** If what's left of a damaged sentence runs into a sound one, it passes for a timestamp and isn't reported, unless it has its `!`, or everything from its address to the comma after its channel. A `$` sentence is noticed by its `$`, four or more capital letters and a comma, as in `$GPZDA,`, so one with a digit in its address isn't. A time among those remains passes for the line's own.
 - **A bare CR doesn't end a line,** and a line that holds two sentences isn't taken apart. So a log whose lines end with a bare CR is one damaged line. LF and CRLF both work.
 - **A short voyage may lose a letter.** A type 5 of 420 or 421 bits, in place of 424, has only the first 19 characters of its destination, and nothing in the record marks that. The length is the one that the receiver gives, so fill bits that it doesn't declare pass for the ship's.
 
@@ -109,7 +109,7 @@ Each proof covers one stage: decoding a log's lines, keeping a stretch, finding 
 - **Joining (1, 9).** A record has all of its fragments. They agree on their identifiers (address, channel, sequence identifier and count), and arrived in order within the window. No two of them name different receivers, stations or groups, or have times more than 5 seconds apart.
 - **Ambiguous sets (part of 2).** Fragments aren't joined if another line with their identifiers came between them, or if a message with those identifiers began in the window before them and hadn't ended. Every legible header on a damaged line counts in this. The proof can't tell whose an ending was, and looks back only one window. So it isn't proved that a record's fragments came from one ship: see the wrong joins under "Limits".
 - **Values (3, 10).** A record's type, MMSI, position, voyage and particulars are what the bits on its lines say, with coordinates to the nearest millionth of a degree. Each is unknown just when its code is unavailable or meaningless, or the message doesn't carry it. No field is read from the fill bits that the receiver declares, or from past the message's end. Only tested are the size and sign of a rate of turn other than zero, the name of a ship type's category, the digits of a mother ship's MMSI, and the `out_of_range` list.
-- **Damage (4, 8).** Every line of a record has the right checksum and well-formed fields, and its message has a standard length, or up to five bits more, or is a type 5 that's up to four bits short. A line with a legible header before its sentence, or after its checksum, is reported as damaged. The kind of any other report, such as `damaged` or `unsupported`, is only tested.
+- **Damage (4, 8).** Every line of a record has the right checksum and well-formed fields, and its message has a standard length, or up to five bits more, or is a type 5 that's up to four bits short. A line with a legible header or an address such as `$GPZDA,` before its sentence, or after its checksum, is reported as damaged. The kind of any other report, such as `damaged` or `unsupported`, is only tested.
 - **Good messages (5).** A sound one-line message of a supported type and length becomes a record, whatever the other lines hold. So does a long one that arrives in order within the window, if its lines name at most one receiver, one station and one group, their times are within 5 seconds, and no other line has had its identifiers since a window before it began. That identifiers can be used again sooner, once a message has ended, is only tested.
 - **Nothing vanishes (6).** By the end of a log, each line that isn't blank is in exactly one record or report, though a stretch may then leave that record out.
 - **Times (12).** A record's time and receiver are each the first that its own lines give, as "Times" describes. The calendar, which is the standard library's, is only tested.

@@ -83,8 +83,8 @@ pub fn legible_headers(line: [u8]) -> List<Header> {
 }
 
 // Returns what's between the ! or $ and the *, if it matches the checksum. Loggers put tag blocks
-// and timestamps before and after the sentence, and those are skipped. But a header there is what's
-// left of another sentence.
+// and timestamps before and after the sentence, and those are skipped. But a header or a $ address
+// there is what's left of another sentence.
 fn checked_body(line: [u8]) -> [u8] {
   claim succeeds == (syntax.has_right_checksum(line) and not syntax.has_stray_sentence(line))
   claim if succeeds { result == syntax.body_of(line) }
@@ -97,6 +97,7 @@ fn checked_body(line: [u8]) -> [u8] {
   stated = parse_checksum(ending) else fail Refusal.no_checksum
   if checksum(body) != stated { fail Refusal.wrong_checksum }
   if has_header(before) or has_header(ending) { fail Refusal.run_together }
+  if has_dollar_address(before) or has_dollar_address(ending) { fail Refusal.run_together }
 
   body
 }
@@ -111,6 +112,27 @@ fn has_header(text: [u8]) -> Bool {
   headers = legible_headers(text)
   proof some_header_found(syntax.fields_in(text), syntax.fields_in(text).size - 5, headers)
   not headers.is_empty()
+}
+
+const capitals = ascii_set_where(byte => byte is 'A'..='Z')
+
+// Looks for the start of a sentence that isn't AIS, such as "$GPZDA,".
+fn has_dollar_address(text: [u8]) -> Bool {
+  claim result == syntax.has_dollar_address(text)
+
+  for at, byte in text {
+    if byte == '$' and is_dollar_address_at(text, at) { return true }
+  }
+
+  false
+}
+
+fn is_dollar_address_at(text: [u8], dollar: Int) -> Bool {
+  require text.get(dollar) == '$'
+  claim result == syntax.is_dollar_address_at(text, dollar)
+
+  end = text.skip(dollar + 1, capitals)
+  end - (dollar + 1) >= 4 and text.get(end) == ','
 }
 
 fn parse_checksum(ending: [u8]) -> Int? {
