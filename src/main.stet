@@ -148,6 +148,11 @@ fn Run.exit_code(self) -> u8 {
 }
 
 fn main() -> u8 {
+  // If a report was lost, the exit code is 2. Log doesn't tell of a loss, so it's only used by the
+  // two functions that give a run's last message along with its exit code.
+  claim if Stderr.write returned :failed(_) { result == 2 }
+  claim never uses Log except [Stderr.write, cli.report, io.report]
+
   options = cli.read<Options>("ais") catch e { return cli.report(e) }
   var run = Run {
     window: options.window,
