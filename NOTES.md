@@ -20,6 +20,7 @@
 14. With `--from` or `--until`, no record whose time is outside my stretch, or unknown, is printed or reaches a summary.
 15. No record whose time is inside my stretch is left out.
 16. `--dedupe` changes only a summary's counts.
+17. If a report was lost, the exit code is 2.
 
 ## Other rules
 - A fragment's key is its address (such as AIVDM), channel, sequence identifier and fragment count. They're compared as written, so an empty field agrees only with an empty one, and channel 1 isn't channel A.

@@ -17,7 +17,7 @@ The last command reports two lines of that log on standard error, and then print
     367059850  CAPT.J.RIMES  cargo            1  29.543695   -88.810392      8.7  unknown  unknown      unknown      unknown
     477553000  unknown       unknown          1  47.582833  -122.345833      0.0  moored   unknown      unknown      unknown
 
-Name several logs, or none to read standard input. Their order matters only as "Limits" says. The exit code is 0 if nothing was lost but unsupported messages, 1 if anything was damaged, incomplete or ambiguous, and 2 for a wrong option, a log that can't be read or output that can't be written. A million lines take about two seconds.
+Name several logs, or none to read standard input. Their order matters only as "Limits" says. The exit code is 0 if nothing was lost but unsupported messages, 1 if anything was damaged, incomplete or ambiguous, and 2 for a wrong option, a log that can't be read or output that can't be written. That includes any report, or the count of what's left out, that can't be written whole to standard error. The records and summaries are then still printed in full. A million lines take about two seconds.
 
 ## The JSON
 
@@ -116,8 +116,9 @@ Each proof covers one stage: decoding a log's lines, keeping a stretch, finding 
 - **Duplicates (13).** A record is called a duplicate if, and only if, an earlier full record has the same bits and a time within SECONDS. The first such record is the one that's named. That it was printed, and that the summaries are told which records are duplicates, is only tested.
 - **Summaries (3, 7, 11, 16).** A message changes no summary but its sender's, and changes each part of that one as "The JSON" describes, so an older message never replaces a newer one. Two messages with different times give the same summary in either order. The table's speed and status are those of the latest position report. A duplicate adds nothing to the counts, and does to all the rest just what it would as a full record. Which copies are duplicates can depend on the order of the logs, and so can the counts (see "Limits").
 - **A stretch (14, part of 15).** With `--from` or `--until`, no record that's outside the stretch, or has no time, is written as JSON or reaches a summary. A record that's checked against the stretch is kept if it's inside, and otherwise counted once, as outside it or as having no time. A kept record prints one line (unless there's `--table`), and goes to the summaries once, with its own line and time, even if it's a duplicate. Only tested are reading the two times, that every record is checked, and that the stretch is no narrower than you asked for.
+- **Lost reports (17).** If writing a report or the count of what's left out fails, and the run goes on to its end, the exit code is 2. That a write which is cut short counts as failing, and that the records and summaries are still printed, is only tested.
 - **Crashes.** No index is out of range and no arithmetic overflows, apart from counts of lines and messages, which are checked at run time. Decoding a payload never panics. This doesn't cover running out of memory, or the libraries.
 
 The proofs go by a second statement of the rules, in src/standard.stet, syntax.stet, history.stet and provenance.stet. The bit layouts and the syntax there were written from memory, as the decoder's were, so both could share a misreading of the standard. Nothing has been compared with another decoder.
 
-Everything else is only tested: splitting files into lines, the JSON, the rest of the table, how times and counts are printed, the wording and file names in reports, and exit codes. The tests use well-known sample sentences, an encoder of their own, every status and ship type, models on generated traffic, the same traffic with and without damage, a failing disk, a full one, a log of 175,000 lines, a merged feed from five receivers that lose lines, Python's calendar on every day of the century, one hour of a shuffled day, and two million copies of one message in three orders.
+Everything else is only tested: splitting files into lines, the JSON, the rest of the table, how times and counts are printed, the wording and file names in reports, and the other exit codes. The tests use well-known sample sentences, an encoder of their own, every status and ship type, models on generated traffic, the same traffic with and without damage, a failing disk, a full one, reports cut short at every byte, a log of 175,000 lines, a merged feed from five receivers that lose lines, Python's calendar on every day of the century, one hour of a shuffled day, and two million copies of one message in three orders.

@@ -49,6 +49,8 @@ spec fn was_asked_for(time: Time?) -> Bool {
   }
 }
 
+spec fn was_report_lost() -> Bool { Stderr.write returned :failed(_) }
+
 // What a run has seen so far.
 type Run {
   window: Window,
@@ -59,13 +61,16 @@ type Run {
   left_out: LeftOut = LeftOut {},
   has_lost_data: Bool = false,
   has_unreadable_log: Bool = false,
+  has_lost_report: Bool = false,
 }
 
 // A log that can't be read is reported, and doesn't stop the others.
 fn Run.read_log(edit self, name: Str, path: Path?) {
+  claim @has_lost_report == (old @has_lost_report or was_report_lost())
+
   var log = Decoder.new(@window)
   io.reader_or_stdin(path).each_line(line => @report(name, log.read_line(line))) catch e {
-    Log.line("ais: {e}")
+    @print_error("ais: {e}")
     @has_unreadable_log = true
   }
 
@@ -73,11 +78,13 @@ fn Run.read_log(edit self, name: Str, path: Path?) {
 }
 
 fn Run.report(edit self, file: Str, events: [Event]) {
+  claim @has_lost_report == (old @has_lost_report or was_report_lost())
+
   for event in events {
     match event {
       :record(record) => @add_record(file, record)
       :problem(problem) => {
-        Log.line(system.unquoted_line(output.problem_line(file, problem)))
+        @print_error(system.unquoted_line(output.problem_line(file, problem)))
 
         // Nearly every real log has unsupported messages, so they don't change the exit code.
         if problem.kind is not :unsupported { @has_lost_data = true }
@@ -126,11 +133,16 @@ fn Run.add_record(edit self, file: Str, record: Record) {
   })
 }
 
-fn Run.report_left_out(self) {
+fn Run.report_left_out(edit self) {
   LeftOut { outside, with_no_time } = @left_out
   if outside == 0 and with_no_time == 0 { return }
 
-  Log.line("ais: left out {outside} outside the stretch and {with_no_time} with no time")
+  @print_error("ais: left out {outside} outside the stretch and {with_no_time} with no time")
+}
+
+// A line that can't be written doesn't stop the run, or the lines after it.
+fn Run.print_error(edit self, line: LogLine) {
+  if Stderr.write("{line}\n") is :failed(_) { @has_lost_report = true }
 }
 
 fn Run.print_summary(self) {
@@ -144,13 +156,13 @@ fn Run.print_summary(self) {
 }
 
 fn Run.exit_code(self) -> u8 {
-  if @has_unreadable_log { 2 } else if @has_lost_data { 1 } else { 0 }
+  if @has_unreadable_log or @has_lost_report { 2 } else if @has_lost_data { 1 } else { 0 }
 }
 
 fn main() -> u8 {
   // If a report was lost, the exit code is 2. Log doesn't tell of a loss, so it's only used by the
   // two functions that give a run's last message along with its exit code.
-  claim if Stderr.write returned :failed(_) { result == 2 }
+  claim if was_report_lost() { result == 2 }
   claim never uses Log except [Stderr.write, cli.report, io.report]
 
   options = cli.read<Options>("ais") catch e { return cli.report(e) }
