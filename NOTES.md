@@ -1,7 +1,7 @@
 # Notes
 
 ## Open questions about the spec
-- **With `--dedupe`, what becomes of a copy inside the stretch whose original is outside it?** A kept record is to be printed just as it is without `--from` and `--until`. But that would make it a duplicate of a record that wasn't printed, against rule 13, and its ship could be missing from the summaries. So rule 13 wins: duplicates are looked for among the kept records alone. Such a copy is printed in full and counted, unless it also repeats a kept full record. Later copies are then judged against it, so one that's a full record without the options can become its duplicate. If no kept duplicate has its original left out, every kept record is printed as without the options.
+- **Does rule 17 cover a run that a signal ends?** I took it not to. If the reader of standard output goes away, as in `ais day.log 2>&1 | head`, SIGPIPE ends the run, and a shell shows 141 even if reports were lost too.
 
 ## Rules that must always hold
 1. I never get a message stitched from fragments whose channel, sequence identifier or numbering disagree.
@@ -33,7 +33,7 @@
 - In a date at the start of a line, `T` and `Z` are capitals, a fraction has at least one digit, and an offset is at most 23:59. It's the time in UTC that has to be from 2000 through 2099.
 - A fragment clashes with its set if its time is more than 5 seconds from that of any fragment in it, once fractions are dropped. A line with no time agrees with any.
 - An ending that clashes, by its receiver, station, group or time, counts as a second beginning does. So two more endings have to come, or the window has to pass, before its key is free.
-- Receivers, groups and times are never used to choose between messages. Two receivers' messages that overlap with one key are ambiguous, even if they're identical.
+- Receivers, stations, groups and times are never used to choose between messages. Two receivers' messages that overlap with one key are ambiguous, even if they're identical.
 - A damaged line begins, continues, ends or clashes with a set as a sound one would, if its header is legible. That's everything from the address to the comma after the channel, with or without the `!`. An address is any five bytes that end in VDM or VDO. Every legible header on the line counts, in order.
 - So a damaged line can make a set ambiguous. A good message is reported, and not decoded, if a damaged copy of one of its fragments comes first, or if damage gives another line its key.
 - If a message's ending is missing or illegible, messages with its key are ambiguous until the doubt expires.
@@ -41,7 +41,7 @@
 - The window counts every line, including blank and damaged ones.
 - Only the last fragment may have fill bits.
 - A message may have up to five bits too many, since receivers often understate the fill bits. One that's short by even a bit is damaged, except that type 5 may have 420 to 423 bits in place of 424, with no report. Type 27 may have 96 or 168 bits, and part A of type 24 may have 160 or 168.
-- Apart from a time, whatever else comes before the `!` is skipped, and so is whatever follows the checksum after a comma, a semicolon or a space. But a legible header before the `!` or `$`, or after the checksum, makes the line damaged, as a second `!` does. So do a `$`, four or more capital letters and a comma that stand together there, even between backslashes. Blank lines are skipped silently.
+- Apart from a time, a receiver, a group and a station, whatever comes before the `!` is skipped, and so is whatever follows the checksum after a comma, a semicolon or a space. But a legible header before the `!` or `$`, or after the checksum, makes the line damaged, as a second `!` does. So do a `$`, four or more capital letters and a comma that stand together there, even between backslashes. Blank lines are skipped silently.
 - A line that holds two sentences isn't taken apart. It's reported as damaged, even if one of them is sound. A bare CR doesn't end a line.
 - On a line with no `!`, a sentence begins at the `$`, and is checked in the same way. It's unsupported if its checksum is right, and damaged if that's wrong or missing, or if there's a legible header around it. `$AIVDM` is damaged.
 - A name, a call sign or a destination ends at its first `@`, and loses the spaces around it. If nothing is left, it's unknown.
@@ -52,4 +52,5 @@
 - Duplicates are found by their message bits alone, so the values of declared fill bits don't matter, but the repeat indicator does. A record with an unknown MMSI can be a duplicate. `--table` leaves out of its counts the same duplicates as the JSON does.
 - Copies whose declared lengths differ aren't duplicates.
 - `--from` has to be before `--until` once their fractions are dropped, so two times within one second are a wrong option.
+- Duplicates are looked for among the kept records alone. So a copy inside the stretch whose original is outside it is printed in full and counted, unless it also repeats a kept full record. Later copies are then judged against it, so one that's a full record without `--from` and `--until` can become its duplicate.
 - What's left out of a stretch is counted by records. A long message counts once, and every copy counts, even with `--dedupe`. So does a record with an unknown MMSI. A report never does.

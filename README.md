@@ -82,17 +82,24 @@ A fragment that names a different receiver, station or group from any that's alr
 ## Limits
 
 - **Without times, "latest" goes by the order of the logs.** The same holds between records of the same second, so name such logs oldest first. A record with no time never replaces one that has a time, even if it's really newer.
-- **A receiver's wrong clock can't be seen.** If it's ahead, its records pass for the latest, and if it's off by more than SECONDS, its duplicates are counted. A local time with no offset is taken for UTC.
+- **A receiver's wrong clock can't be seen.** If it's ahead, its records pass for the latest, so one date far in the future freezes those parts of a ship's summary. If it's off by more than SECONDS, its duplicates are counted. A local time with no offset is taken for UTC.
+- **Invisible bytes before a date cost a line that time,** and a stretch leaves out a record with none. That happens with NULs, and with a byte-order mark anywhere but at the start of a log.
+- **A time isn't shared within a group.** If a group's time is only on a line that isn't AIS, such as `$ABVSI`, its record has none.
 - **Which copy is the duplicate goes by the order of the logs.** So with `--dedupe`, another order can change how many copies count.
 - **Copies whose declared lengths differ aren't duplicates.** If one receiver understates the fill bits, and gives a voyage 426 bits where another gives it 424, `--dedupe` counts both.
-- **Some wrong joins can't be seen.** Unless tag blocks, stations or times tell the halves apart, one ship can get the end of another's message, and the record isn't reported. These are the known cases.
+- **Some wrong joins can't be seen.** Unless tag blocks, stations or times tell the halves apart, one ship can get the end of another's message, and the record isn't reported, even if a spare ending follows it. These are the known cases.
   - One message has begun, and another with the same identifiers has its beginning lost, or its header made illegible or changed by damage. If the second one's ending comes next, it's joined to the first. It's enough that the two overlap, or that the first lost its ending within the window. A short window makes that rare.
   - A message's ending comes too late for its window, after another with the same identifiers has begun. A short window makes that likelier.
   - Messages with the same identifiers overlap, and an ending is logged twice, or before its own beginning.
   - Four or more messages have the same identifiers, and each overlaps the next, for longer than a window in all.
+- **Pipe rotated logs through `cat`,** oldest first, as in `cat 1.log 2.log | out/ais`. Logs that are named apart are decoded apart, so a message that the rotation split is lost, and its ending can be joined to another ship's beginning. For `cat`, each log should end with a line break, and only the first may begin with a byte-order mark.
+- **Good voyages can be lost to doubt that the log could settle.** Receivers, stations, groups and times keep fragments apart, but never choose between messages. So two receivers that interleave the same voyage lose both copies, and one lost ending puts later voyages with its identifiers in doubt for a window or more, however far apart their times are. All of them are reported.
+- **A tag block with a wrong checksum still names a receiver and a group.** A garbled name is printed as it stands, with no report. On a fragment it makes the set ambiguous, and can cost the next message with those identifiers too. So can a garbled station, which no checksum covers.
 - **Remains with no legible header are skipped.** If what's left of a damaged sentence runs into a sound one, it passes for a timestamp and isn't reported, unless it has its `!`, or everything from its address to the comma after its channel. A `$` sentence is noticed by its `$`, four or more capital letters and a comma, as in `$GPZDA,`, so one with a digit in its address isn't. A time among those remains passes for the line's own.
 - **A bare CR doesn't end a line,** and a line that holds two sentences isn't taken apart. So a log whose lines end with a bare CR is one damaged line. LF and CRLF both work.
-- **A short voyage may lose a letter.** A type 5 of 420 or 421 bits, in place of 424, has only the first 19 characters of its destination, and nothing in the record marks that. The length is the one that the receiver gives, so fill bits that it doesn't declare pass for the ship's.
+- **A short voyage may lose a letter.** A type 5 of 420 or 421 bits, in place of 424, has only the first 19 characters of its destination, and nothing in the record marks that. The length is the one that the receiver gives, so fill bits that it doesn't declare pass for the ship's, and can change the last character.
+- **A long-range report passes for an ordinary one in a summary.** Type 27 has only whole knots and tenths of a minute. So a ship at 0.4 knots can count as `stopped`, and a fix that's printed to six places can be about 100 m out.
+- **Ctrl-C on a live feed gives no summaries.** The records so far are printed, but no vessel is, and fragments that were waiting aren't reported.
 
 ## What's left out
 
