@@ -75,7 +75,7 @@ pub fn Decoder.read_line(edit self, line: [u8]) -> List<Event> {
     }
   }
 
-  // A sentence, of AIS or any other kind, never hides in what's skipped around another.
+  // A legible header or a $ address never hides in what's skipped around another sentence.
   claim if syntax.has_stray_sentence(line) {
     any event in result {
       event is :problem(problem) and problem.kind is :damaged and problem.lines == [@line_number]

@@ -120,6 +120,9 @@ const capitals = ascii_set_where(byte => byte is 'A'..='Z')
 fn has_dollar_address(text: [u8]) -> Bool {
   claim result == syntax.has_dollar_address(text)
 
+  // This too runs twice on every sound line.
+  if not text.has('$') { return false }
+
   for at, byte in text {
     if byte == '$' and is_dollar_address_at(text, at) { return true }
   }

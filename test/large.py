@@ -186,6 +186,19 @@ def long_lines():
     code, printed, reports = run([many_tags + first, "\\s:south\\" + second])
     assert (code, printed, len(reports)) == (1, [], 1)
 
+    # Millions of near misses come before a $ sentence, an older group tag and a station.
+    code, printed, reports = run([
+        "$AAAA" * 2_000_000 + "," + position(1, 0),
+        "\\" + "1G:1," * 2_000_000 + "1G2:41\\" + first,
+        "\\2G2:42\\" + second,
+        voyage(1, 2)[0] + ",r1-" * 2_000_000 + ",r1",
+        voyage(1, 2)[1] + ",r2",
+    ])
+    assert (code, printed) == (1, [])
+    assert [report.split(": ")[:2] for report in reports] == [
+        ["-:1", "damaged"], ["-:2,3", "ambiguous"], ["-:4,5", "ambiguous"]
+    ]
+
 
 busy_day()
 merged_feed()
