@@ -100,6 +100,7 @@ A fragment that names a different receiver, station or group from any that's alr
 - **A short voyage may lose a letter.** A type 5 of 420 or 421 bits, in place of 424, has only the first 19 characters of its destination, and nothing in the record marks that. The length is the one that the receiver gives, so fill bits that it doesn't declare pass for the ship's, and can change the last character.
 - **A long-range report passes for an ordinary one in a summary.** Type 27 has only whole knots and tenths of a minute. So a ship at 0.4 knots can count as `stopped`, and a fix that's printed to six places can be about 100 m out.
 - **Ctrl-C on a live feed gives no summaries.** The records so far are printed, but no vessel is, and fragments that were waiting aren't reported.
+- **A run that a signal ends has that signal's exit status,** even if reports were lost. If the reader of standard output goes away, as in `out/ais day.log 2>&1 | head`, SIGPIPE ends the run, and a shell shows 141.
 
 ## What's left out
 
@@ -109,21 +110,21 @@ A fragment that names a different receiver, station or group from any that's alr
 
 ## What's proved, and what's tested
 
-These are proved for every log and every window. The numbers are those of the rules in NOTES.md.
+These are proved for every log and every window.
 
 Each proof covers one stage: decoding a log's lines, keeping a stretch, finding duplicates or summing up. Except as "A stretch" says, it's only tested that each stage gets your options and every record that it should, and that its answers are printed.
 
-- **Joining (1, 9).** A record has all of its fragments. They agree on their identifiers (address, channel, sequence identifier and count), and arrived in order within the window. No two of them name different receivers, stations or groups, or have times more than 5 seconds apart.
-- **Ambiguous sets (part of 2).** Fragments aren't joined if another line with their identifiers came between them, or if a message with those identifiers began in the window before them and hadn't ended. Every legible header on a damaged line counts in this. The proof can't tell whose an ending was, and looks back only one window. So it isn't proved that a record's fragments came from one ship: see the wrong joins under "Limits".
-- **Values (3, 10).** A record's type, MMSI, position, voyage and particulars are what the bits on its lines say, with coordinates to the nearest millionth of a degree. Each is unknown just when its code is unavailable or meaningless, or the message doesn't carry it. No field is read from the fill bits that the receiver declares, or from past the message's end. Only tested are the size and sign of a rate of turn other than zero, the name of a ship type's category, the digits of a mother ship's MMSI, and the `out_of_range` list.
-- **Damage (4, 8).** Every line of a record has the right checksum and well-formed fields, and its message has a standard length, or up to five bits more, or is a type 5 that's up to four bits short. A line with a legible header or an address such as `$GPZDA,` before its sentence, or after its checksum, is reported as damaged. The kind of any other report, such as `damaged` or `unsupported`, is only tested.
-- **Good messages (5).** A sound one-line message of a supported type and length becomes a record, whatever the other lines hold. So does a long one that arrives in order within the window, if its lines name at most one receiver, one station and one group, their times are within 5 seconds, and no other line has had its identifiers since a window before it began. That identifiers can be used again sooner, once a message has ended, is only tested.
-- **Nothing vanishes (6).** By the end of a log, each line that isn't blank is in exactly one record or report, though a stretch may then leave that record out.
-- **Times (12).** A record's time and receiver are each the first that its own lines give, as "Times" describes. The calendar, which is the standard library's, is only tested.
-- **Duplicates (13).** A record is called a duplicate if, and only if, an earlier full record has the same bits and a time within SECONDS. The first such record is the one that's named. That it was printed, and that the summaries are told which records are duplicates, is only tested.
-- **Summaries (3, 7, 11, 16).** A message changes no summary but its sender's, and changes each part of that one as "The JSON" describes, so an older message never replaces a newer one. Two messages with different times give the same summary in either order. The table's speed and status are those of the latest position report. A duplicate adds nothing to the counts, and does to all the rest just what it would as a full record. Which copies are duplicates can depend on the order of the logs, and so can the counts (see "Limits").
-- **A stretch (14, part of 15).** With `--from` or `--until`, no record that's outside the stretch, or has no time, is written as JSON or reaches a summary. A record that's checked against the stretch is kept if it's inside, and otherwise counted once, as outside it or as having no time. A kept record prints one line (unless there's `--table`), and goes to the summaries once, with its own line and time, even if it's a duplicate. Only tested are reading the two times, that every record is checked, and that the stretch is no narrower than you asked for.
-- **Lost reports (17).** If writing a report or the count of what's left out fails, and the run goes on to its end, the exit code is 2. That a write which is cut short counts as failing, and that the records and summaries are still printed, is only tested.
+- **Joining.** A record has all of its fragments. They agree on their identifiers (address, channel, sequence identifier and count), and arrived in order within the window. No two of them name different receivers, stations or groups, or have times more than 5 seconds apart.
+- **Ambiguous sets.** Fragments aren't joined if another line with their identifiers came between them, or if a message with those identifiers began in the window before them and hadn't ended. Every legible header on a damaged line counts in this. The proof can't tell whose an ending was, and looks back only one window. So it isn't proved that a record's fragments came from one ship: see the wrong joins under "Limits".
+- **Values.** A record's type, MMSI, position, voyage and particulars are what the bits on its lines say, with coordinates to the nearest millionth of a degree. Each is unknown just when its code is unavailable or meaningless, or the message doesn't carry it. No field is read from the fill bits that the receiver declares, or from past the message's end. Only tested are the size and sign of a rate of turn other than zero, the name of a ship type's category, the digits of a mother ship's MMSI, and the `out_of_range` list.
+- **Damage.** Every line of a record has the right checksum and well-formed fields, and its message has a standard length, or up to five bits more, or is a type 5 that's up to four bits short. A line with a legible header or an address such as `$GPZDA,` before its sentence, or after its checksum, is reported as damaged. The kind of any other report, such as `damaged` or `unsupported`, is only tested.
+- **Good messages.** A sound one-line message of a supported type and length becomes a record, whatever the other lines hold. So does a long one that arrives in order within the window, if its lines name at most one receiver, one station and one group, their times are within 5 seconds, and no other line has had its identifiers since a window before it began. That identifiers can be used again sooner, once a message has ended, is only tested.
+- **Nothing vanishes.** By the end of a log, each line that isn't blank is in exactly one record or report, though a stretch may then leave that record out.
+- **Times.** A record's time and receiver are each the first that its own lines give, as "Times" describes. The calendar, which is the standard library's, is only tested.
+- **Duplicates.** A record is called a duplicate if, and only if, an earlier full record has the same bits and a time within SECONDS. The first such record is the one that's named. That it was printed, and that the summaries are told which records are duplicates, is only tested.
+- **Summaries.** A message changes no summary but its sender's, and changes each part of that one as "The JSON" describes, so an older message never replaces a newer one. Two messages with different times give the same summary in either order. The table's speed and status are those of the latest position report. A duplicate adds nothing to the counts, and does to all the rest just what it would as a full record. Which copies are duplicates can depend on the order of the logs, and so can the counts (see "Limits").
+- **A stretch.** With `--from` or `--until`, no record that's outside the stretch, or has no time, is written as JSON or reaches a summary. A record that's checked against the stretch is kept if it's inside, and otherwise counted once, as outside it or as having no time. A kept record prints one line (unless there's `--table`), and goes to the summaries once, with its own line and time, even if it's a duplicate. Only tested are reading the two times, that every record is checked, and that the stretch is no narrower than you asked for.
+- **Lost reports.** If writing a report or the count of what's left out fails, and the run goes on to its end, the exit code is 2. That a write which is cut short counts as failing, and that the records and summaries are still printed, is only tested.
 - **Crashes.** No index is out of range and no arithmetic overflows, apart from counts of lines and messages, which are checked at run time. Decoding a payload never panics. This doesn't cover running out of memory, or the libraries.
 
 The proofs go by a second statement of the rules, in src/standard.stet, syntax.stet, history.stet and provenance.stet. The bit layouts and the syntax there were written from memory, as the decoder's were, so both could share a misreading of the standard. Nothing has been compared with another decoder.
