@@ -1,3 +1,4 @@
+import ./samples { five_oclock }
 import ./transmitter { Motion, Particulars, armored, bits_of, sealed, sentence_of, tag_block }
 
 fn decode_log(lines: [List<u8>], window: Window = 50) -> List<Event> {
@@ -215,8 +216,6 @@ test "a message is joined just if its lines agree on their source, however they 
     expect reported_lines(events) == [1, 2, 3]
   }
 }
-
-const five_oclock = 1_799_211_600
 
 fn timed(line: [u8], seconds: Int?) -> List<u8> {
   if seconds is some(late) { concat([line, ",{five_oclock + late}"]) } else { line }

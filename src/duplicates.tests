@@ -1,6 +1,4 @@
-import ./timestamps { Time }
-
-const start_of_2000: Time = 946_684_800
+import ./samples { start_of_2000 }
 
 // A generated record. Its values are few, so that many repeat.
 type Last = Int where 0 <= it <= 3

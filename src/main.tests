@@ -1,9 +1,7 @@
 // These tests run the real main on a simulated machine.
 import server/scenarios { CommandResult, run_command, write_file }
+import ./samples { gps_time, moored, voyage_end, voyage_start }
 import ./transmitter { Motion, Particulars, sealed, sentence_of }
-
-const moored = "!AIVDM,1,1,,B,177KQJ5000G?tO`K>RA1wUbN0TKH,0*5C"
-const gps_time = "$GPZDA,201530.00,04,07,2002,00,00*60"
 
 const moored_position = `{"latitude":47.582833,"longitude":-122.345833,"is_accurate":false,`
   + `"speed_knots":0.0,"course_degrees":51.0,"heading_degrees":181,"status":"moored",`
@@ -153,11 +151,6 @@ test "fragments from different logs or different addresses aren't joined" with s
     ).stdout == ""
   })
 }
-
-const voyage_start =
-  "!AIVDM,2,1,1,A,55?MbV02;H;s<HtKR20EHE:0@T4@Dn2222222216L961O5Gf0NSQEp6ClRp8,0*1C"
-
-const voyage_end = "!AIVDM,2,2,1,A,88888888880,2*25"
 
 const ever_diadem = `"ship":{"name":"EVER DIADEM","call_sign":"3FOF8","imo":9134270,`
   + `"official_number":null,"ship_type":{"code":70,"category":"cargo"},`

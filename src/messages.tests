@@ -1,5 +1,6 @@
 import ./nmea
 import ./positions { Degrees, Hundredths }
+import ./samples { moored }
 import ./ships { Dimensions, ShipType }
 import ./voyages { Eta }
 import ./transmitter { Motion, Particulars, bits_of, long_range, sentence_of }
@@ -22,7 +23,7 @@ const no_position = Position {
 }
 
 test "a real class A report" {
-  expect decode_line("!AIVDM,1,1,,B,177KQJ5000G?tO`K>RA1wUbN0TKH,0*5C") == Message {
+  expect decode_line(moored) == Message {
     message_type: 1,
     mmsi: 477_553_000,
     position: Position {

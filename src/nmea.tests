@@ -1,6 +1,5 @@
+import ./samples { gps_time, moored }
 import ./transmitter { sealed }
-
-const moored = "!AIVDM,1,1,,B,177KQJ5000G?tO`K>RA1wUbN0TKH,0*5C"
 
 test "a sentence's fields are read" {
   expect parse(sealed("AIVDM,3,3,7,A,0W`w,2")) == Sentence {
@@ -29,8 +28,8 @@ expect parse(moored.replace("*5C", "*5c")) == parse(moored)
 test "a line that isn't one whole sentence is refused" {
   expect parse("hello") fails Refusal.no_sentence
   expect parse(each("$GPZDA", "noise$GPZDA")) fails Refusal.no_checksum
-  expect parse("$GPZDA,2015$GPZDA,201530.00,04,07,2002,00,00*60") fails Refusal.run_together
-  expect parse("$GPZDA,201530.00,04,07,2002,00,00*60") fails Refusal.other_sentence
+  expect parse("$GPZDA,2015{gps_time}") fails Refusal.run_together
+  expect parse(gps_time) fails Refusal.other_sentence
   expect parse(sealed("AIABM,1,1,0,0,0,6,0,0")) fails Refusal.other_sentence
   expect parse(sealed("")) fails Refusal.other_sentence
   expect parse("!AIVDM,1,1,,B,177K{moored}") fails Refusal.run_together

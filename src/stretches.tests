@@ -1,9 +1,11 @@
-const five_oclock = Bound { time: 1_799_211_600 }  // 2027-01-06T05:00:00Z
-const six_oclock = Bound { time: 1_799_215_200 }
+import ./samples { five_oclock }
+
+const at_five = Bound { time: five_oclock }
+const at_six = Bound { time: five_oclock + 3600 }
 
 test "a bound may have a space, a fraction and an offset" {
   written = each("2027-01-06T05:00:00Z", "2027-01-06 05:00:00", "2027-01-06 00:00:00.900-05:00")
-  expect Bound.read(written) == five_oclock
+  expect Bound.read(written) == at_five
 }
 
 test "nothing may stand around a bound, not even what may follow it on a line" {
@@ -21,11 +23,11 @@ test "a bound is a real date and a whole time, from 2000 through 2099" {
 test "a bound reads back as it was printed" (bound: Bound) { expect Bound.read("{bound}") == bound }
 
 test "a stretch has its start and not its end, and either bound leaves out an unknown time" {
-  times: List<Time?> = [1_799_211_599, 1_799_211_600, 1_799_215_199, 1_799_215_200, none]
+  times: List<Time?> = [at_five.time - 1, at_five.time, at_six.time - 1, at_six.time, none]
   (stretch, kept) = each(
-    (Stretch { from: five_oclock, until: six_oclock }, [false, true, true, false, false]),
-    (Stretch { from: five_oclock, until: none }, [false, true, true, true, false]),
-    (Stretch { from: none, until: six_oclock }, [true, true, true, false, false]),
+    (Stretch { from: at_five, until: at_six }, [false, true, true, false, false]),
+    (Stretch { from: at_five, until: none }, [false, true, true, true, false]),
+    (Stretch { from: none, until: at_six }, [true, true, true, false, false]),
     (Stretch { from: none, until: none }, [true, true, true, true, true]),
   )
   expect times.map(time => stretch.keeps(time)) == kept

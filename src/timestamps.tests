@@ -1,10 +1,7 @@
+import ./samples { five_oclock, moored }
 import ./transmitter { tag_block }
 
-const five_oclock = 1_799_211_600  // 2027-01-06T05:00:00Z
-
-fn time_on(before: Str, after: Str = "") -> Time? {
-  time_of("{before}!AIVDM,1,1,,B,177KQJ5000G?tO`K>RA1wUbN0TKH,0*5C{after}")
-}
+fn time_on(before: Str, after: Str = "") -> Time? { time_of("{before}{moored}{after}") }
 
 test "a tag block gives seconds or milliseconds" {
   expect time_on(each(`\c:1799211600*5B\`, `\c:1799211600*5b\`)) == five_oclock

@@ -1,4 +1,5 @@
 import ./positions { FixMode }
+import ./samples { start_of_2000 }
 import ./voyages { Eta }
 
 // A generated message. Its values are few, so that vessels repeat and speeds are often zero.
@@ -84,8 +85,6 @@ fn model(log: [Heard], mmsi: Int) -> Vessel? {
     last_fix: fixes.last(),
   }
 }
-
-const start_of_2000: Time = 946_684_800
 
 test "each summary matches a model" (sent: List<(Small?, Small?, List<Content>, Bool)>) {
   var fleet = Fleet.new(), log = List<Heard>()
