@@ -1,47 +1,17 @@
 // These tests run the real main on a simulated machine.
 import server/scenarios { CommandResult, run_command, write_file }
+import ./runs/expected { moored_record }
 import ./samples { gps_time, moored, voyage_end, voyage_start }
 import ./transmitter { Motion, Particulars, sealed, sentence_of }
 
-const moored_position = `{"latitude":47.582833,"longitude":-122.345833,"is_accurate":false,`
-  + `"speed_knots":0.0,"course_degrees":51.0,"heading_degrees":181,"status":"moored",`
-  + `"turn":"straight","turn_degrees_per_minute":0.00,"utc_second":15,"fix_mode":null}`
-
-fn moored_record(file: Str, line: Int) -> Text {
-  `{"kind":"position",`
-    + "\"file\":\"{file}\",\"lines\":[{line}],"
-    + `"time":null,"receiver":null,"channel":"B","type":1,"mmsi":"477553000","position":`
-    + "{moored_position}}\n"
-}
-
-fn with_tool(scene: fn()) { scenarios.run(main, autostart: false, scene) }
+pub fn with_tool(scene: fn()) { scenarios.run(main, autostart: false, scene) }
 
 // Runs the tool, and drops the summaries, which have to come after every record.
-fn run_for_records(arguments: Str, input: [u8] = []) -> CommandResult {
+pub fn run_for_records(arguments: Str, input: [u8] = []) -> CommandResult {
   result = run_command(arguments, input)
   (records, summaries) = result.stdout.cut_text(`{"kind":"vessel"`)
   expect (summaries else "").lines().count(line => not line.starts_with(`{"kind":"vessel"`)) <= 1
   CommandResult { ..result, stdout: records }
-}
-
-test "a message becomes a line of JSON" with scenarios {
-  with_tool(() => {
-    expect run_for_records(each("", "-"), input: moored)
-      == CommandResult { stdout: moored_record("-", 1) }
-  })
-}
-
-test "unknown values are null" with scenarios {
-  with_tool(() => {
-    expect run_for_records("", input: sentence_of(Motion { heading: 400 }.class_a())).stdout
-      == `{"kind":"position","file":"-","lines":[1],"time":null,"receiver":null,`
-        + `"channel":"A","type":1,"mmsi":"002345678",`
-        + `"position":{"latitude":null,"longitude":null,"is_accurate":false,"speed_knots":null,`
-        + `"course_degrees":null,"heading_degrees":null,"status":null,"turn":null,`
-        + `"turn_degrees_per_minute":null,"utc_second":null,"fix_mode":null},`
-        + `"out_of_range":["heading"]}`
-        + "\n"
-  })
 }
 
 test "a damaged line is reported with its file and line, and its neighbors are decoded"
@@ -51,7 +21,7 @@ test "a damaged line is reported with its file and line, and its neighbors are d
     write_file("pier.log", concat(["{moored}\r\n\r\n", [0xff, 0], "\r\n{short}\r\n{moored}"]))
     expect run_for_records("pier.log") == CommandResult {
       exit_code: 1,
-      stdout: moored_record("pier.log", 1) + moored_record("pier.log", 5),
+      stdout: moored_record([1], file: "pier.log") + moored_record([5], file: "pier.log"),
       stderr: "pier.log:3: damaged: there's no sentence on this line\n"
         + "pier.log:4: damaged: a type 1 message can't have 66 bits\n",
     }
@@ -92,7 +62,7 @@ test "a missing log doesn't stop the others" with scenarios {
     write_file("pier.log", moored)
     expect run_for_records("x pier.log") == CommandResult {
       exit_code: 2,
-      stdout: moored_record("pier.log", 1),
+      stdout: moored_record([1], file: "pier.log"),
       stderr: "ais: \"x\": no such file or folder\n",
     }
   })
@@ -107,13 +77,12 @@ test "fragments are joined across other traffic, within the window" with scenari
   (first, second) = moored_fragments()
   with_tool(() => {
     input = "{first}\n{moored}\n{second}\n"
-    expect run_for_records("", input) == CommandResult {
-      stdout: moored_record("-", 2) + moored_record("-", 3).replace("[3]", "[1,3]"),
-    }
+    expect run_for_records("", input)
+      == CommandResult { stdout: moored_record([2]) + moored_record([1, 3]) }
 
     expect run_for_records("--window 1", input) == CommandResult {
       exit_code: 1,
-      stdout: moored_record("-", 2),
+      stdout: moored_record([2]),
       stderr: "-:1: incomplete: only fragment 1 of 2 (channel B, sequence 7)\n"
         + "-:3: incomplete: only fragment 2 of 2 (channel B, sequence 7)\n",
     }
@@ -159,23 +128,13 @@ const ever_diadem = `"ship":{"name":"EVER DIADEM","call_sign":"3FOF8","imo":9134
   + `"voyage":{"destination":"NEW YORK","eta":{"month":5,"day":15,"hour":14,"minute":0},`
   + `"draught_meters":12.2}`
 
-test "a real voyage message" with scenarios {
-  with_tool(() => {
-    expect run_for_records("", input: "{voyage_start}\n{voyage_end}\n") == CommandResult {
-      stdout: `{"kind":"voyage","file":"-","lines":[1,2],"time":null,"receiver":null,`
-        + `"channel":"A","type":5,"mmsi":"351759000",`
-        + "{ever_diadem}}\n",
-    }
-  })
-}
-
 test "a damaged ending loses only its own message" with scenarios {
   (first, second) = moored_fragments()
   with_tool(() => {
     expect run_for_records("", input: "{first}\n{second[..20]}\n{first}\n{second}\n")
       == CommandResult {
         exit_code: 1,
-        stdout: moored_record("-", 3).replace("[3]", "[3,4]"),
+        stdout: moored_record([3, 4]),
         stderr: "-:2: damaged: the sentence doesn't end with a checksum\n"
           + "-:1: incomplete: only fragment 1 of 2 (channel B, sequence 7)\n",
       }
@@ -196,7 +155,9 @@ test "each vessel is summed up across the logs, in order of MMSI" with scenarios
         + `"ship":{"name":null,"call_sign":null,"imo":null,"official_number":null,`
         + `"ship_type":null,"dimensions":null,"mother_ship_mmsi":null},"voyage":null,`
         + `"latest_position":`
-        + moored_position
+        + `{"latitude":47.582833,"longitude":-122.345833,"is_accurate":false,`
+        + `"speed_knots":0.0,"course_degrees":51.0,"heading_degrees":181,"status":"moored",`
+        + `"turn":"straight","turn_degrees_per_minute":0.00,"utc_second":15,"fix_mode":null}`
         + `,"last_fix":{"latitude":47.582833,"longitude":-122.345833,`
         + `"heard_at":{"file":"b","line":2,"time":null}}}`,
     ]
@@ -271,39 +232,6 @@ test "a summary keeps the top speed apart from the latest one" with scenarios {
   })
 }
 
-test "each kind of record is named, and what it doesn't know is null" with scenarios {
-  with_tool(() => {
-    sent = Particulars { mmsi: 0, name: `"A\B"`, distances: [0, 9, 0, 0] }
-    start = `"file":"-","lines":[1],"time":null,"receiver":null,"channel":"A",`
-    ship = `"mmsi":null,"ship":{"name":"\"A\\B\"","call_sign":null,"imo":null,`
-      + `"official_number":null,"ship_type":null,"dimensions":`
-    expect run_command("", input: log_of([sent.part_a()])).stdout
-      == `{"kind":"static",` + "{start}\"type\":24,{ship}" + `null,"mother_ship_mmsi":null}}` + "\n"
-    expect run_command("", input: log_of([sent.voyage()])).stdout
-      == `{"kind":"voyage",`
-        + "{start}\"type\":5,{ship}"
-        + `{"length_meters":9,"beam_meters":null,"to_bow":null,"to_stern":null,"to_port":null,`
-        + `"to_starboard":null},"mother_ship_mmsi":null},"voyage":{"destination":null,`
-        + `"eta":{"month":null,"day":null,"hour":null,"minute":null},"draught_meters":null}}`
-        + "\n"
-
-    both = run_for_records("", input: log_of([sent.with_position(Motion {})])).stdout
-    expect both.starts_with(`{"kind":"position",`)
-    expect both.contains(`,"position":{`) and both.contains(`,"ship":{`)
-  })
-}
-
-test "an empty channel or sequence identifier is printed as missing" with scenarios {
-  with_tool(() => {
-    input = sealed("AIVDM,1,1,,,177KQJ5000G?tO`K>RA1wUbN0TKH,0") + "\n" + sealed("AIVDM,2,1,,,1,0")
-    expect run_for_records("", input) == CommandResult {
-      exit_code: 1,
-      stdout: moored_record("-", 1).replace(`"B"`, "null"),
-      stderr: "-:2: incomplete: only fragment 1 of 2 (channel none, sequence none)\n",
-    }
-  })
-}
-
 test "a payload that can't be decoded is reported with all of its lines" with scenarios {
   with_tool(() => {
     start = sealed("AIVDM,2,1,1,A,H,0") + "\n\n"
@@ -333,7 +261,7 @@ test "the window is 50 lines, and blank and damaged lines count" with scenarios 
   with_tool(() => {
     filler = each("\n", "noise\n")
     expect run_for_records("", input: "{first}\n{filler.repeat(49)}{second}").stdout
-      == moored_record("-", 1).replace("[1]", "[1,51]")
+      == moored_record([1, 51])
     expect run_for_records("", input: "{first}\n{filler.repeat(50)}{second}").stdout == ""
   })
 }
@@ -343,14 +271,6 @@ test "a fix in a long message was heard at its first line" with scenarios {
   with_tool(() => {
     expect run_command("", input: "\n{first}\n{second}\n").stdout
       .ends_with(`"heard_at":{"file":"-","line":2,"time":null}}}` + "\n")
-  })
-}
-
-test "every field that's out of range is named" with scenarios {
-  with_tool(() => {
-    input = log_of([Motion { course: 3601, heading: 400 }.class_a()])
-    expect run_for_records("", input).stdout
-      .ends_with(`"out_of_range":["course","heading"]}` + "\n")
   })
 }
 
@@ -383,7 +303,7 @@ test "a log that fails partway still has its waiting fragments reported" with sc
     for calls_before_failure in 0..8 {
       scenarios.main_host().edit_disk(disk => disk.failing_calls = [calls_before_failure])
       result = run_for_records("pier.log")
-      was_read = result.stdout == moored_record("pier.log", 2)
+      was_read = result.stdout == moored_record([2], file: "pier.log")
       expect result.stderr.contains("pier.log:1: incomplete") == was_read
       if was_read and result.exit_code == 2 { has_failed_partway = true }
     }
@@ -688,10 +608,10 @@ test "a record has its time and its receiver, whatever bytes name it" with scena
   with_tool(() => {
     input = concat([`2027-01-06 05:00:00 \s:pier "7"`, [0xff], `*00\`, "{moored}\n{moored}\n"])
     expect run_for_records("", input) == CommandResult {
-      stdout: moored_record("-", 1).replace(
+      stdout: moored_record([1]).replace(
         `"time":null,"receiver":null`,
         `"time":"2027-01-06T05:00:00Z","receiver":"pier \"7\"�"`,
-      ) + moored_record("-", 2),
+      ) + moored_record([2]),
     }
   })
 }
