@@ -1,5 +1,5 @@
 import ./samples { five_oclock }
-import ./transmitter { Motion, Particulars, armored, bits_of, sealed, sentence_of, tag_block }
+import ./transmitter { Motion, Particulars, bits_of, fragments_of, sentence_of, tag_block }
 
 fn decode_log(lines: [List<u8>], window: Window = 50) -> List<Event> {
   var decoder = Decoder.new(window), events = List<Event>()
@@ -20,15 +20,8 @@ fn reported_lines(events: [Event]) -> List<Int> {
     .sorted()
 }
 
-// Cuts a message into fragments of `size` characters.
 fn split(bits: Str, size: Int, sequence: Str, channel: Str) -> List<List<u8>> {
-  (characters, fill_bits) = armored(bits)
-  count = characters.size.ceil_div(size)
-  List.filled_by(count, index => {
-    piece = characters[index * size..min((index + 1) * size, characters.size)]
-    fill = if index + 1 == count { fill_bits } else { 0 }
-    sealed("AIVDM,{count},{index + 1},{sequence},{channel},{piece},{fill}").into_bytes()
-  })
+  fragments_of(bits, size, sequence, channel).map(line => copy line.bytes)
 }
 
 const ferry = Particulars { mmsi: 235_000_001, name: "FERRY", destination: "CALAIS EAST BERTH 12" }

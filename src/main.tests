@@ -1,7 +1,7 @@
 // These tests run the real main on a simulated machine.
 import server/scenarios { CommandResult, run_command, write_file }
-import ./runs/expected { moored_record }
-import ./samples { gps_time, moored, voyage_end, voyage_start }
+import ./runs/expected { ambiguity, moored_record }
+import ./samples { gps_time, moored, moored_fragments, voyage_end, voyage_start }
 import ./transmitter { Motion, Particulars, sealed, sentence_of }
 
 pub fn with_tool(scene: fn()) { scenarios.run(main, autostart: false, scene) }
@@ -68,78 +68,12 @@ test "a missing log doesn't stop the others" with scenarios {
   })
 }
 
-// The moored ship's report, in two fragments.
-fn moored_fragments(address: Str = "AIVDM") -> (Text, Text) {
-  (sealed("{address},2,1,7,B,177KQJ5000G?tO,0"), sealed("{address},2,2,7,B,`K>RA1wUbN0TKH,0"))
-}
-
-test "fragments are joined across other traffic, within the window" with scenarios {
-  (first, second) = moored_fragments()
-  with_tool(() => {
-    input = "{first}\n{moored}\n{second}\n"
-    expect run_for_records("", input)
-      == CommandResult { stdout: moored_record([2]) + moored_record([1, 3]) }
-
-    expect run_for_records("--window 1", input) == CommandResult {
-      exit_code: 1,
-      stdout: moored_record([2]),
-      stderr: "-:1: incomplete: only fragment 1 of 2 (channel B, sequence 7)\n"
-        + "-:3: incomplete: only fragment 2 of 2 (channel B, sequence 7)\n",
-    }
-
-    expect run_for_records("--window 0", input).exit_code == 2
-  })
-}
-
-test "an ambiguous set is reported" with scenarios {
-  (first, second) = moored_fragments()
-  with_tool(() => {
-    expect run_for_records("", input: "{first}\n{first}\n{second}\n") == CommandResult {
-      exit_code: 1,
-      stderr: "-:1,2: ambiguous: more than one message could own fragments 1, 1 of 2"
-        + " (channel B, sequence 7)\n"
-        + "-:3: ambiguous: more than one message could own fragment 2 of 2"
-        + " (channel B, sequence 7)\n",
-    }
-  })
-}
-
-test "fragments from different logs or different addresses aren't joined" with scenarios {
-  with_tool(() => {
-    write_file("a", moored_fragments().0)
-    write_file("b", moored_fragments().1)
-    expect run_for_records("a b") == CommandResult {
-      exit_code: 1,
-      stderr: "a:1: incomplete: only fragment 1 of 2 (channel B, sequence 7)\n"
-        + "b:1: incomplete: only fragment 2 of 2 (channel B, sequence 7)\n",
-    }
-
-    expect run_for_records(
-      "",
-      input: "{moored_fragments().0}\n{moored_fragments("AIVDO").1}",
-    ).stdout == ""
-  })
-}
-
 const ever_diadem = `"ship":{"name":"EVER DIADEM","call_sign":"3FOF8","imo":9134270,`
   + `"official_number":null,"ship_type":{"code":70,"category":"cargo"},`
   + `"dimensions":{"length_meters":295,"beam_meters":32,`
   + `"to_bow":225,"to_stern":70,"to_port":1,"to_starboard":31},"mother_ship_mmsi":null},`
   + `"voyage":{"destination":"NEW YORK","eta":{"month":5,"day":15,"hour":14,"minute":0},`
   + `"draught_meters":12.2}`
-
-test "a damaged ending loses only its own message" with scenarios {
-  (first, second) = moored_fragments()
-  with_tool(() => {
-    expect run_for_records("", input: "{first}\n{second[..20]}\n{first}\n{second}\n")
-      == CommandResult {
-        exit_code: 1,
-        stdout: moored_record([3, 4]),
-        stderr: "-:2: damaged: the sentence doesn't end with a checksum\n"
-          + "-:1: incomplete: only fragment 1 of 2 (channel B, sequence 7)\n",
-      }
-  })
-}
 
 test "each vessel is summed up across the logs, in order of MMSI" with scenarios {
   with_tool(() => {
@@ -256,16 +190,6 @@ test "the worst thing that happened sets the exit code, whatever follows it" wit
   })
 }
 
-test "the window is 50 lines, and blank and damaged lines count" with scenarios {
-  (first, second) = moored_fragments()
-  with_tool(() => {
-    filler = each("\n", "noise\n")
-    expect run_for_records("", input: "{first}\n{filler.repeat(49)}{second}").stdout
-      == moored_record([1, 51])
-    expect run_for_records("", input: "{first}\n{filler.repeat(50)}{second}").stdout == ""
-  })
-}
-
 test "a fix in a long message was heard at its first line" with scenarios {
   (first, second) = moored_fragments()
   with_tool(() => {
@@ -330,13 +254,8 @@ const bystander_table = """
 
   """
 
-fn run_for_table(lines: [Text]) -> CommandResult {
+pub fn run_for_table(lines: [Text]) -> CommandResult {
   run_command("--table", input: lines.join("\n") + "\n")
-}
-
-// The report on some lines with ALPHA's and BRAVO's identifiers.
-fn ambiguity(lines: Str, fragments: Str) -> Text {
-  "-:{lines}: ambiguous: more than one message could own {fragments} (channel A, sequence 1)\n"
 }
 
 test "a beginning counts in joining, even behind a header that was cut short" with scenarios {
@@ -435,123 +354,6 @@ test "a $ sentence is damage after the checksum too, or cut short, but another $
         """,
       stderr: "-:1: damaged: two sentences run together on this line\n"
         + "-:2: damaged: two sentences run together on this line\n",
-    }
-  })
-}
-
-test "halves that name different receivers aren't joined" with scenarios {
-  with_tool(() => {
-    log = [
-      `\s:north,c:1799211600*51\` + alpha_start,
-      `\s:east*4A\` + bystander,
-      `\s:south,c:1799211601*4A\` + bravo_end,
-    ]
-    expect run_for_table(log) == CommandResult {
-      exit_code: 1,
-      stdout: bystander_table,
-      stderr: ambiguity("1,3", "fragments 1, 2 of 2"),
-    }
-  })
-}
-
-test "halves that name different groups aren't joined" with scenarios {
-  with_tool(() => {
-    log = [`\g:1-2-41,s:north*51\` + alpha_start, `\g:2-2-42*5B\` + bravo_end, bystander]
-    expect run_for_table(log) == CommandResult {
-      exit_code: 1,
-      stdout: bystander_table,
-      stderr: ambiguity("1,2", "fragments 1, 2 of 2"),
-    }
-  })
-}
-
-test "a fragment that names nothing doesn't tie two receivers together" with scenarios {
-  with_tool(() => {
-    log: List<Text> = [
-      `\c:1799211600*5B\\s:north*26\!AIVDM,3,1,1,A,539>Jh@0000000000004i0P4000000,0*7F`,
-      `!AIVDM,3,2,1,A,0000000016000004CVN04Sm51DQ0CH,0*5E`,
-      `\s:south*3C\!AIVDM,3,3,1,A,0QH0CPj3lP0,2*4A`,
-      bystander,
-    ]
-    expect run_for_table(log) == CommandResult {
-      exit_code: 1,
-      stdout: bystander_table,
-      stderr: ambiguity("1,2,3", "fragments 1, 2, 3 of 3"),
-    }
-  })
-}
-
-test "halves are joined if they name the same receiver and group, or one names nothing"
-    with scenarios {
-  with_tool(() => {
-    log = [
-      `\s:north*26\` + alpha_start,
-      `\s:north*26\` + alpha_end,
-      `\g:1-2-41,s:south*4B\` + bravo_start,
-      `\g:2-2-41*58\` + bravo_end,
-      `\s:east*4A\!AIVDM,2,1,1,A,539>Jhh000000000000<P58hTD00000000000016000004DP000CU5iDT000,0*0B`,
-      `!AIVDM,2,2,1,A,00000000000,2*25`,
-      `\s:*49\!AIVDM,2,1,1,A,539>Ji0000000000000@Di@40000000000000016000004DP001QC2F4m3mi,0*31`,
-      `\s:west*5C\!AIVDM,2,2,1,A,@0000000000,2*55`,
-    ]
-    expect run_for_table(log) == CommandResult {
-      stdout: """
-        MMSI       NAME     CATEGORY  MESSAGES  LATITUDE  LONGITUDE    KNOTS  STATUS   DESTINATION           ETA          FIX_TIME
-        211000001  ALPHA    cargo            1   unknown    unknown  unknown  unknown  ROTTERDAM PILOT WEST  01-07 06:30  unknown
-        211000002  BRAVO    tanker           1   unknown    unknown  unknown  unknown  HAMBURG ELBE ANCHOR   01-08 14:00  unknown
-        211000003  CHARLIE  cargo            1   unknown    unknown  unknown  unknown  ANTWERP               01-09 00:00  unknown
-        211000004  DELTA    cargo            1   unknown    unknown  unknown  unknown  FELIXSTOWE            01-09 00:00  unknown
-
-        """,
-    }
-  })
-}
-
-test "halves that name different stations aren't joined" with scenarios {
-  with_tool(() => {
-    log: List<Text> = [
-      "!AIVDM,2,1,1,A,53`dU0@2:N2T<4hh0004i0P40000000000000016<PD564C00=lSm51DQ0CH,0*3C"
-        + ",r003669945,1799211600",
-      "!AIVDM,2,2,1,A,0QH0CPj3lP0,2*4A,r003669946,1799211601",
-      "!AIVDM,2,1,2,A,53`dU0h000000000000<P58hTD000000000000160000040Ht00CU5iDT811,0*6C"
-        + ",d-080,b003669710,1799211602",
-      "!AIVDM,2,2,2,A,EDQhCPji3jh,2*0F,d-083,b003669710,1799211602",
-      `\s:north*26\`
-        + "!AIVDM,2,1,3,A,53`dU10000000000000@Di@400000000000000160000040Ht06QA@TUAiiH,0*08"
-        + ",rssi80,1799211603",
-      "!AIVDM,2,2,3,A,3mE1D`43lU0,2*17,rssi83,r003669945,1799211603",
-    ]
-    expect run_for_table(log) == CommandResult {
-      exit_code: 1,
-      stdout: """
-        MMSI       NAME     CATEGORY  MESSAGES  LATITUDE  LONGITUDE    KNOTS  STATUS   DESTINATION           ETA      FIX_TIME
-        244000003  CHARLIE  cargo            1   unknown    unknown  unknown  unknown  ANTWERP DEURGANCKDOK  unknown  unknown
-        244000004  DELTA    cargo            1   unknown    unknown  unknown  unknown  ZEEBRUGGE OUTER PORT  unknown  unknown
-
-        """,
-      stderr: ambiguity("1,2", "fragments 1, 2 of 2"),
-    }
-  })
-}
-
-test "halves whose older tags name different groups aren't joined" with scenarios {
-  with_tool(() => {
-    log: List<Text> = [
-      `\1G2:41*7B\`
-        + "!AIVDM,2,1,1,A,53`dU0@2:N2T<4hh0004i0P40000000000000016<PD564C00=lSm51DQ0CH,0*3C",
-      `\2G2:42*7B\!AIVDM,2,2,1,A,0QH0CPj3lP0,2*4A`,
-      `\1G2:43*79\`
-        + "!AIVDM,2,1,2,A,53`dU0h000000000000<P58hTD000000000000160000040Ht00CU5iDT811,0*6C",
-      `\2G2:43*7A\!AIVDM,2,2,2,A,EDQhCPji3jh,2*0F`,
-    ]
-    expect run_for_table(log) == CommandResult {
-      exit_code: 1,
-      stdout: """
-        MMSI       NAME     CATEGORY  MESSAGES  LATITUDE  LONGITUDE    KNOTS  STATUS   DESTINATION           ETA      FIX_TIME
-        244000003  CHARLIE  cargo            1   unknown    unknown  unknown  unknown  ANTWERP DEURGANCKDOK  unknown  unknown
-
-        """,
-      stderr: ambiguity("1,2", "fragments 1, 2 of 2"),
     }
   })
 }
@@ -678,37 +480,6 @@ test "a bad time is ignored, with no report" with scenarios {
         244000011  unknown  unknown          1  51.900000   4.100000    0.0  moored  unknown      unknown  unknown
 
         """,
-    }
-  })
-}
-
-test "fragments that are more than 5 seconds apart aren't joined" with scenarios {
-  with_tool(() => {
-    log: List<Text> = [
-      `\c:1799211600*5B\`
-        + "!AIVDM,2,1,1,A,53`dU0@0000000000004i0P400000000000000000000040Ht04Sm51DQ0CH,0*22",
-      `\c:1799211606*5D\!AIVDM,2,2,1,A,0QH0CPj3lP0,2*4A`,
-      `\c:1799211610*5A\`
-        + "!AIVDM,2,1,2,A,53`dU0h000000000000<P58hTD000000000000000000040Ht00CU5iDT000,0*63",
-      `\c:1799211615*5F\!AIVDM,2,2,2,A,00000000000,2*26`,
-      `\c:1799211626*5F\` + "!AIVDM,3,1,3,A,53`dU10000000000000@Di@4000000,0*58",
-      "!AIVDM,3,2,3,A,00000000000000040Ht031H20ETQ@0,0*54",
-      `\c:1799211620*59\!AIVDM,3,3,3,A,00000000000,2*27`,
-      `\c:1799211630*58\`
-        + "!AIVDM,2,1,4,A,53`dU1@000000000000D<Pt000000000000000000000040Ht00TQCACP000,0*77",
-      "!AIVDM,2,2,4,A,00000000000,2*20",
-    ]
-    expect run_for_table(log) == CommandResult {
-      exit_code: 1,
-      stdout: """
-        MMSI       NAME     CATEGORY  MESSAGES  LATITUDE  LONGITUDE    KNOTS  STATUS   DESTINATION  ETA      FIX_TIME
-        244000003  CHARLIE  unknown          1   unknown    unknown  unknown  unknown  ANTWERP      unknown  unknown
-        244000005  ECHO     unknown          1   unknown    unknown  unknown  unknown  BREMEN       unknown  unknown
-
-        """,
-      stderr: ambiguity("1,2", "fragments 1, 2 of 2")
-        + "-:5,6,7: ambiguous: more than one message could own fragments 1, 2, 3 of 3"
-        + " (channel A, sequence 3)\n",
     }
   })
 }

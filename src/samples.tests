@@ -1,4 +1,5 @@
 // Real sentences, and times, that the tests of several modules use.
+import ./transmitter { sealed }
 
 // A class A report from 477553000, which is moored in Seattle.
 pub const moored = "!AIVDM,1,1,,B,177KQJ5000G?tO`K>RA1wUbN0TKH,0*5C"
@@ -14,3 +15,8 @@ pub const gps_time = "$GPZDA,201530.00,04,07,2002,00,00*60"
 
 pub const start_of_2000 = 946_684_800
 pub const five_oclock = 1_799_211_600  // 2027-01-06T05:00:00Z
+
+// The moored ship's report, in two fragments.
+pub fn moored_fragments(address: Str = "AIVDM") -> (Text, Text) {
+  (sealed("{address},2,1,7,B,177KQJ5000G?tO,0"), sealed("{address},2,2,7,B,`K>RA1wUbN0TKH,0"))
+}

@@ -5,6 +5,19 @@ pub fn sealed(body: Str) -> Text { "!" + with_checksum(body) }
 
 pub fn tag_block(fields: Str) -> Text { `\` + with_checksum(fields) + `\` }
 
+// Puts a tag block before a line. `clock` is a time on 2027-01-06, such as "05:00:00".
+pub fn heard_at(clock: Str, line: Str, receiver: Str? = none) -> Text {
+  var seconds = 0
+  for part in clock.split(':') {
+    seconds = 60 * seconds + (part.to_int() else panic("it's a time"))
+  }
+
+  names = receiver.map(name => "s:{name},") else ""
+  tag_block("{names}c:{start_of_the_day + seconds}") + line
+}
+
+const start_of_the_day = 1_799_193_600
+
 fn with_checksum(body: Str) -> Text {
   var sum: u8 = 0
   for byte in body.bytes { sum ^= byte }
@@ -29,10 +42,36 @@ pub fn armored(bits: Str) -> (Text, Int) {
   (characters, fill_bits)
 }
 
-pub fn sentence_of(bits: Str) -> Text {
+pub fn sentence_of(bits: Str, channel: Str = "A") -> Text {
   (characters, fill_bits) = armored(bits)
-  sealed("AIVDM,1,1,,A,{characters},{fill_bits}")
+  sealed("AIVDM,1,1,,{channel},{characters},{fill_bits}")
 }
+
+// Cuts a message into fragments of `size` characters.
+pub fn fragments_of(bits: Str, size: Int, sequence: Str = "1", channel: Str = "A") -> List<Text> {
+  (characters, fill_bits) = armored(bits)
+  count = characters.size.ceil_div(size)
+  List.filled_by(count, index => {
+    piece = characters[index * size..min((index + 1) * size, characters.size)]
+    fill = if index + 1 == count { fill_bits } else { 0 }
+    sealed("AIVDM,{count},{index + 1},{sequence},{channel},{piece},{fill}")
+  })
+}
+
+pub data Halves { start: Text, end: Text }
+
+// Cuts a voyage where receivers do, which is in the middle of its destination.
+pub fn halves_of(bits: Str, sequence: Str = "1") -> Halves {
+  [start, end] = fragments_of(bits, size: 60, sequence) else panic("there are two fragments")
+  Halves { start, end }
+}
+
+pub type Degrees = Decimal(2)
+pub type Knots = Decimal(1)
+
+// These two give the codes for a Motion.
+pub fn degrees(angle: Degrees) -> Int { angle.units * 6000 }
+pub fn knots(speed: Knots) -> Int { speed.units }
 
 // The codes in a position report. The defaults all mean unavailable.
 pub data Motion {

@@ -7,7 +7,8 @@ fn full_time(time: Text?) -> Text? {
 }
 
 fn quoted(text: Text?) -> Text { text.map(known => "\"{known}\"") else "null" }
-fn plain<T: Shown + Copy>(value: T?) -> Text { value.map(known => "{known}") else "null" }
+fn shown<T: Shown + Copy>(value: T?) -> Text? { value.map(known => "{known}") }
+fn plain<T: Shown + Copy>(value: T?) -> Text { shown(value) else "null" }
 
 fn object(members: [(Str, Text)]) -> Text {
   "\{" + members.map(((key, value)) => "\"{key}\":{value}").join(",") + "}"
@@ -89,4 +90,61 @@ pub const moored_position = PositionJson {
 
 pub fn moored_record(lines: [Int], file: Str = "-") -> Text {
   RecordJson { file, lines, channel: "B", mmsi: 477_553_000 }.position(moored_position)
+}
+
+pub data Row {
+  mmsi: Int,
+  name: Text? = none,
+  category: Text? = none,
+  messages: Int = 1,
+  latitude: SixPlaces? = none,
+  longitude: SixPlaces? = none,
+  knots: OnePlace? = none,
+  status: Text? = none,
+  destination: Text? = none,
+  eta: Text? = none,
+  fix_time: Text? = none,
+}
+
+fn Row.cells(self) -> List<Text> {
+  cells: List<Text?> = [
+    @mmsi.zero_pad(9),
+    @name,
+    @category,
+    "{@messages}",
+    shown(@latitude),
+    shown(@longitude),
+    shown(@knots),
+    @status,
+    @destination,
+    @eta,
+    full_time(@fix_time),
+  ]
+  cells.map(cell => cell else "unknown")
+}
+
+const headings =
+  "MMSI NAME CATEGORY MESSAGES LATITUDE LONGITUDE KNOTS STATUS DESTINATION ETA FIX_TIME"
+
+// The four columns of numbers are aligned to the right.
+pub fn table_of(rows: [Row]) -> Text {
+  lines = [headings.words().map(word => "{word}")] + rows.map(row => row.cells())
+  var text = ""
+  for line in lines {
+    var padded = List<Text>()
+    for column, cell in line {
+      width = lines.map(other => other[column].size).max() else panic("there are headings")
+      padded.push(if column is 3..=6 { cell.pad_start(width) } else { cell.pad_end(width) })
+    }
+
+    text.add(padded.join("  ").trim_end() + "\n")
+  }
+
+  text
+}
+
+// The report on some lines of standard input with the same identifiers.
+pub fn ambiguity(lines: Str, fragments: Str, sequence: Int = 1) -> Text {
+  "-:{lines}: ambiguous: more than one message could own {fragments}"
+    + " (channel A, sequence {sequence})\n"
 }

@@ -1,0 +1,68 @@
+// The ships in these tests, each with what the table shows if that's all that it has sent.
+import /src/transmitter { Motion, Particulars, degrees, knots, sentence_of }
+import ./expected { Row }
+
+// The destinations fill their field, so that a wrong ending would show.
+pub const alpha = Particulars {
+  mmsi: 244_000_001,
+  name: "ALPHA",
+  ship_type: 70,
+  destination: "ROTTERDAM PILOT WEST",
+  eta: [1, 7, 6, 30],
+}
+
+pub const alpha_row = Row {
+  mmsi: alpha.mmsi,
+  name: "ALPHA",
+  category: "cargo",
+  destination: "ROTTERDAM PILOT WEST",
+  eta: "01-07 06:30",
+}
+
+pub const bravo = Particulars {
+  mmsi: 244_000_002,
+  name: "BRAVO",
+  ship_type: 80,
+  destination: "HAMBURG ELBE ANCHOR",
+  eta: [1, 8, 14, 0],
+}
+
+pub const bravo_row = Row {
+  mmsi: bravo.mmsi,
+  name: "BRAVO",
+  category: "tanker",
+  destination: "HAMBURG ELBE ANCHOR",
+  eta: "01-08 14:00",
+}
+
+pub const charlie = Particulars {
+  mmsi: 244_000_003,
+  name: "CHARLIE",
+  destination: "ANTWERP DEURGANCKDOK",
+}
+
+pub const charlie_row = Row {
+  mmsi: charlie.mmsi,
+  name: "CHARLIE",
+  destination: "ANTWERP DEURGANCKDOK",
+}
+
+pub const delta = Particulars {
+  mmsi: 244_000_004,
+  name: "DELTA",
+  destination: "ZEEBRUGGE OUTER PORT",
+}
+
+pub const delta_row = Row { mmsi: delta.mmsi, name: "DELTA", destination: "ZEEBRUGGE OUTER PORT" }
+
+pub fn at_berth(mmsi: Int) -> Motion {
+  Motion { mmsi, status: 5, speed: knots(0.0), latitude: degrees(51.9), longitude: degrees(4.1) }
+}
+
+pub fn at_berth_row(mmsi: Int, fix_time: Text? = none) -> Row {
+  Row { mmsi, status: "moored", knots: 0.0, latitude: 51.9, longitude: 4.1, fix_time }
+}
+
+// A sound line, which has to be decoded whatever is around it.
+pub const bystander = sentence_of(at_berth(244_000_009).class_a())
+pub const bystander_row = at_berth_row(244_000_009)
