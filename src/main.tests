@@ -1,6 +1,7 @@
 // These tests run the real main on a simulated machine.
 import server/scenarios { CommandResult, run_command, write_file }
-import ./runs/expected { ambiguity, moored_record }
+import ./runs/expected { moored_record }
+import ./runs/ships { bystander }
 import ./samples { gps_time, moored, moored_fragments, voyage_end, voyage_start }
 import ./transmitter { Motion, Particulars, sealed, sentence_of }
 
@@ -12,49 +13,6 @@ pub fn run_for_records(arguments: Str, input: [u8] = []) -> CommandResult {
   (records, summaries) = result.stdout.cut_text(`{"kind":"vessel"`)
   expect (summaries else "").lines().count(line => not line.starts_with(`{"kind":"vessel"`)) <= 1
   CommandResult { ..result, stdout: records }
-}
-
-test "a damaged line is reported with its file and line, and its neighbors are decoded"
-    with scenarios {
-  with_tool(() => {
-    short = sealed("AIVDM,1,1,,B,177KQJ5000G,0")
-    write_file("pier.log", concat(["{moored}\r\n\r\n", [0xff, 0], "\r\n{short}\r\n{moored}"]))
-    expect run_for_records("pier.log") == CommandResult {
-      exit_code: 1,
-      stdout: moored_record([1], file: "pier.log") + moored_record([5], file: "pier.log"),
-      stderr: "pier.log:3: damaged: there's no sentence on this line\n"
-        + "pier.log:4: damaged: a type 1 message can't have 66 bits\n",
-    }
-  })
-}
-
-test "what's unsupported is reported, but isn't a failure" with scenarios {
-  with_tool(() => {
-    base_station = sentence_of(Motion {}.class_a(message_type: 4))
-    expect run_for_records("", input: "{base_station}\n{gps_time}\n") == CommandResult {
-      stderr: "-:1: unsupported: message type 4\n"
-        + "-:2: unsupported: the sentence isn't VDM or VDO\n",
-    }
-  })
-}
-
-test "another kind of sentence is unsupported, whatever the logger puts around it" with scenarios {
-  with_tool(() => {
-    before = each("", " ", "2027-01-06 05:00:00 ", `\s:pier,c:1799211600*2F\`)
-    expect run_command("", input: before + gps_time + each("", ",1799211600"))
-      == CommandResult { stderr: "-:1: unsupported: the sentence isn't VDM or VDO\n" }
-  })
-}
-
-test "a lost message isn't passed off as another kind of sentence" with scenarios {
-  with_tool(() => {
-    (line, reason) = each(
-      (gps_time[..15] + moored[3..], "the checksum is wrong"),
-      (moored.replace("!", "$"), "a VDM or VDO sentence has to begin with !"),
-    )
-    expect run_command("", input: line)
-      == CommandResult { exit_code: 1, stderr: "-:1: damaged: {reason}\n" }
-  })
 }
 
 test "a missing log doesn't stop the others" with scenarios {
@@ -166,19 +124,6 @@ test "a summary keeps the top speed apart from the latest one" with scenarios {
   })
 }
 
-test "a payload that can't be decoded is reported with all of its lines" with scenarios {
-  with_tool(() => {
-    start = sealed("AIVDM,2,1,1,A,H,0") + "\n\n"
-    expect run_command("", input: start + sealed("AIVDM,2,2,1,A,0,0")) == CommandResult {
-      exit_code: 1,
-      stderr: "-:1,3: damaged: no message is as short as 12 bits\n",
-    }
-
-    expect run_command("", input: start + sealed("AIVDM,2,2,1,A,{"w".repeat(27)},0"))
-      == CommandResult { stderr: "-:1,3: unsupported: a part of type 24 other than A or B\n" }
-  })
-}
-
 test "the worst thing that happened sets the exit code, whatever follows it" with scenarios {
   with_tool(() => {
     write_file("damaged", "noise\n{gps_time}\n{moored}\n")
@@ -236,174 +181,8 @@ test "a log that fails partway still has its waiting fragments reported" with sc
   })
 }
 
-// ALPHA is bound for ROTTERDAM PILOT WEST, and BRAVO for HAMBURG ELBE ANCHOR. Their voyages have
-// the same identifiers.
-const alpha_start =
-  "!AIVDM,2,1,1,A,539>Jh@0000000000004i0P40000000000000016000004CVN04Sm51DQ0CH,0*36"
-
-const bravo_start =
-  "!AIVDM,2,1,1,A,539>JhP000000000000985Ht000000000000001@000004D>0020C@UDQp1C,0*23"
-
-const alpha_end = "!AIVDM,2,2,1,A,42C3m85iDm0,2*73"
-const bravo_end = "!AIVDM,2,2,1,A,0QH0CPj3lP0,2*4A"
-
-const bystander = "!AIVDM,1,1,,A,13`dU2EP000Bi;0Md``>4?wp0000,0*59"
-const bystander_table = """
-  MMSI       NAME     CATEGORY  MESSAGES   LATITUDE  LONGITUDE  KNOTS  STATUS  DESTINATION  ETA      FIX_TIME
-  244000009  unknown  unknown          1  51.900000   4.100000    0.0  moored  unknown      unknown  unknown
-
-  """
-
-pub fn run_for_table(lines: [Text]) -> CommandResult {
-  run_command("--table", input: lines.join("\n") + "\n")
-}
-
-test "a beginning counts in joining, even behind a header that was cut short" with scenarios {
-  with_tool(() => {
-    expect run_for_table([alpha_start, "!AIVDM,1,{bravo_start}", bravo_end, alpha_end, bystander])
-      == CommandResult {
-        exit_code: 1,
-        stdout: bystander_table,
-        stderr: "-:2: damaged: two sentences run together on this line\n"
-          + ambiguity("1", "fragment 1 of 2")
-          + ambiguity("3", "fragment 2 of 2")
-          + ambiguity("4", "fragment 2 of 2"),
-      }
-  })
-}
-
-test "a sentence that lost its ! and its line break doesn't pass for a timestamp" with scenarios {
-  with_tool(() => {
-    under_way_report = "!AIVDM,1,1,,A,13`dU2PP1G0BRQPMfMl>4?wp0000,0*28"
-    log = [alpha_start[1..] + bystander, bravo_start, alpha_end, bravo_end, under_way_report]
-    expect run_for_table(log) == CommandResult {
-      exit_code: 1,
-      stdout: """
-        MMSI       NAME     CATEGORY  MESSAGES   LATITUDE  LONGITUDE  KNOTS  STATUS                  DESTINATION  ETA      FIX_TIME
-        244000010  unknown  unknown          1  51.950000   4.050000    8.7  under_way_using_engine  unknown      unknown  unknown
-
-        """,
-      stderr: "-:1: damaged: two sentences run together on this line\n"
-        + ambiguity("2", "fragment 1 of 2")
-        + ambiguity("3", "fragment 2 of 2")
-        + ambiguity("4", "fragment 2 of 2"),
-    }
-  })
-}
-
-test "remains with no legible header are skipped" with scenarios {
-  with_tool(() => {
-    remains = each(alpha_start[2..], alpha_start[1..14], alpha_start[30..])
-    line = each(remains + bystander, "{bystander},{remains}")
-    expect run_for_table([line]) == CommandResult { stdout: bystander_table }
-  })
-}
-
-test "such a sentence doesn't hide after a checksum, or before a $, either" with scenarios {
-  with_tool(() => {
-    line = each(
-      "{moored},1799211600{alpha_start[1..]}",
-      "{moored}\r{alpha_start[1..]}",
-      alpha_start[1..] + gps_time,
-    )
-    expect run_for_table([line, bravo_start, alpha_end, bystander]) == CommandResult {
-      exit_code: 1,
-      stdout: bystander_table,
-      stderr: "-:1: damaged: two sentences run together on this line\n"
-        + ambiguity("2", "fragment 1 of 2")
-        + ambiguity("3", "fragment 2 of 2"),
-    }
-  })
-}
-
-test "a $ sentence that lost its line break doesn't give its time to the next" with scenarios {
-  with_tool(() => {
-    log: List<Text> = [
-      `\c:1799211600*5B\$GPZDA,050000,06,01,2027,00,00*4D\c:1799218800*5C\`
-        + "!AIVDM,1,1,,A,13`dU0@01T0BCp0M;c@000000000,0*44",
-      `\c:1799218801*5D\` + "!AIVDM,1,1,,A,13`dU0PP1T0BCp0M;c@>4?wp0000,0*36",
-    ]
-    arguments = "--table --from 2027-01-06T06:00:00Z"
-    expect run_command(arguments, input: log.join("\n")) == CommandResult {
-      exit_code: 1,
-      stdout: """
-        MMSI       NAME     CATEGORY  MESSAGES   LATITUDE  LONGITUDE  KNOTS  STATUS                  DESTINATION  ETA      FIX_TIME
-        244000002  unknown  unknown          1  51.000000   4.000000   10.0  under_way_using_engine  unknown      unknown  2027-01-06T07:00:01Z
-
-        """,
-      stderr: "-:1: damaged: two sentences run together on this line\n",
-    }
-  })
-}
-
-test "a $ sentence is damage after the checksum too, or cut short, but another $ isn't"
-    with scenarios {
-  with_tool(() => {
-    log: List<Text> = [
-      "!AIVDM,1,1,,A,13`dU0@01T0BCp0M;c@000000000,0*44,1799211600"
-        + "$GPZDA,070000,06,01,2027,00,00*4F,1799218800",
-      "$PGHP,1,2027!AIVDM,1,1,,A,13`dU0@01T0BCp0M;c@000000000,0*44",
-      `\s:pier$2,c:1799211600*26\` + "!AIVDM,1,1,,A,13`dU0UP000BCp0MhC0>4?wp0000,0*55",
-    ]
-    expect run_for_table(log) == CommandResult {
-      exit_code: 1,
-      stdout: """
-        MMSI       NAME     CATEGORY  MESSAGES   LATITUDE  LONGITUDE  KNOTS  STATUS  DESTINATION  ETA      FIX_TIME
-        244000002  unknown  unknown          1  52.000000   4.000000    0.0  moored  unknown      unknown  2027-01-06T05:00:00Z
-
-        """,
-      stderr: "-:1: damaged: two sentences run together on this line\n"
-        + "-:2: damaged: two sentences run together on this line\n",
-    }
-  })
-}
-
-test "a voyage that's a few bits short still names its ship" with scenarios {
-  with_tool(() => {
-    // These have 422, 421, 420 and 420 bits.
-    log: List<Text> = [
-      "!AIVDM,2,1,1,A,539>Ji@000000000000D<Pt00000000000000016000004DP004Sm51DQ0CH,0*2D",
-      "!AIVDM,2,2,1,A,42C3m85iDm0,4*75",
-      "!AIVDM,2,1,2,A,539>JiP000000000000HuQA8u@00000000000016000004DP004Sm51DQ0CH,0*72",
-      "!AIVDM,2,2,2,A,42C3m85iDm0,5*77",
-      "!AIVDM,2,1,3,A,539>Jih000000000000LthH00000000000000016000004DP004Sm51DQ0CH,0*43",
-      "!AIVDM,2,2,3,A,42C3m85iDm,0*43",
-      "!AIVDM,2,1,4,A,539>Jj0000000000000Pu@Dh0000000000000016000004DP000CU5iDT000,0*04",
-      "!AIVDM,2,2,4,A,0000000000,0*12",
-    ]
-    expect run_for_table(log) == CommandResult {
-      stdout: """
-        MMSI       NAME     CATEGORY  MESSAGES  LATITUDE  LONGITUDE    KNOTS  STATUS   DESTINATION           ETA          FIX_TIME
-        211000005  ECHO     cargo            1   unknown    unknown  unknown  unknown  ROTTERDAM PILOT WEST  01-09 00:00  unknown
-        211000006  FOXTROT  cargo            1   unknown    unknown  unknown  unknown  ROTTERDAM PILOT WES   01-09 00:00  unknown
-        211000007  GOLF     cargo            1   unknown    unknown  unknown  unknown  ROTTERDAM PILOT WES   01-09 00:00  unknown
-        211000008  HOTEL    cargo            1   unknown    unknown  unknown  unknown  ANTWERP               01-09 00:00  unknown
-
-        """,
-    }
-  })
-}
-
-test "a voyage of 419 bits is damaged, as is a position that's short by one" with scenarios {
-  with_tool(() => {
-    log: List<Text> = [
-      alpha_start,
-      "!AIVDM,2,2,1,A,42C3m85iDl,1*41",
-      "!AIVDM,1,1,,A,13`dU2EP000Bi;0Md``>4?wp0000,1*58",
-      "!AIVDM,2,1,2,A,539>JhP000000000000985Ht000000000000001@000004D>0020C@UDQp1C,0*20",
-      "!AIVDM,2,2,2,A,0QH0CPj3lP0,3*48",
-    ]
-    expect run_for_table(log) == CommandResult {
-      exit_code: 1,
-      stdout: """
-        MMSI       NAME   CATEGORY  MESSAGES  LATITUDE  LONGITUDE    KNOTS  STATUS   DESTINATION          ETA          FIX_TIME
-        211000002  BRAVO  tanker           1   unknown    unknown  unknown  unknown  HAMBURG ELBE ANCHOR  01-08 14:00  unknown
-
-        """,
-      stderr: "-:1,2: damaged: a type 5 message can't have 419 bits\n"
-        + "-:3: damaged: a type 1 message can't have 167 bits\n",
-    }
-  })
+pub fn run_for_table(lines: [Text], options: Str = "") -> CommandResult {
+  run_command("--table {options}", input: lines.join("\n") + "\n")
 }
 
 test "a record has its time and its receiver, whatever bytes name it" with scenarios {

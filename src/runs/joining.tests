@@ -5,8 +5,8 @@ import /src/samples { moored, moored_fragments }
 import /src/transmitter { fragments_of, halves_of, heard_at, tag_block }
 import ./expected { ambiguity, moored_record, table_of }
 import ./ships {
-  alpha, alpha_row, bravo, bravo_row, bystander, bystander_row, charlie, charlie_row, delta,
-  delta_row,
+  alpha, alpha_row, alphas, bravo, bravo_row, bravos, bystander, bystander_row, charlie,
+  charlie_row, delta, delta_row,
 }
 
 test "fragments are joined across other traffic, within the window" with scenarios {
@@ -79,10 +79,6 @@ test "a damaged ending loses only its own message" with scenarios {
       }
   })
 }
-
-// These all have the same identifiers.
-const alphas = halves_of(alpha.voyage())
-const bravos = halves_of(bravo.voyage())
 
 test "halves that name different receivers aren't joined" with scenarios {
   with_tool(() => {

@@ -1,6 +1,8 @@
 // The ships in these tests, each with what the table shows if that's all that it has sent.
-import /src/transmitter { Motion, Particulars, degrees, knots, sentence_of }
-import ./expected { Row }
+import /src/transmitter {
+  Degrees, Knots, Motion, Particulars, degrees, halves_of, knots, sentence_of,
+}
+import ./expected { OnePlace, Row, SixPlaces }
 
 // The destinations fill their field, so that a wrong ending would show.
 pub const alpha = Particulars {
@@ -35,6 +37,10 @@ pub const bravo_row = Row {
   eta: "01-08 14:00",
 }
 
+// These two voyages have the same identifiers.
+pub const alphas = halves_of(alpha.voyage())
+pub const bravos = halves_of(bravo.voyage())
+
 pub const charlie = Particulars {
   mmsi: 244_000_003,
   name: "CHARLIE",
@@ -66,3 +72,27 @@ pub fn at_berth_row(mmsi: Int, fix_time: Text? = none) -> Row {
 // A sound line, which has to be decoded whatever is around it.
 pub const bystander = sentence_of(at_berth(244_000_009).class_a())
 pub const bystander_row = at_berth_row(244_000_009)
+
+pub fn under_way(
+  mmsi: Int,
+  speed: Knots,
+  latitude: Degrees = 51.9,
+  longitude: Degrees = 4.1,
+) -> Motion {
+  Motion {
+    mmsi,
+    status: 0,
+    speed: knots(speed),
+    latitude: degrees(latitude),
+    longitude: degrees(longitude),
+  }
+}
+
+pub fn under_way_row(
+  mmsi: Int,
+  speed: OnePlace?,
+  latitude: SixPlaces? = 51.9,
+  longitude: SixPlaces? = 4.1,
+) -> Row {
+  Row { mmsi, status: "under_way_using_engine", knots: speed, latitude, longitude }
+}
