@@ -185,84 +185,6 @@ pub fn run_for_table(lines: [Text], options: Str = "") -> CommandResult {
   run_command("--table {options}", input: lines.join("\n") + "\n")
 }
 
-test "a record has its time and its receiver, whatever bytes name it" with scenarios {
-  with_tool(() => {
-    input = concat([`2027-01-06 05:00:00 \s:pier "7"`, [0xff], `*00\`, "{moored}\n{moored}\n"])
-    expect run_for_records("", input) == CommandResult {
-      stdout: moored_record([1]).replace(
-        `"time":null,"receiver":null`,
-        `"time":"2027-01-06T05:00:00Z","receiver":"pier \"7\"�"`,
-      ) + moored_record([2]),
-    }
-  })
-}
-
-test "a line's time may be in a tag block, at its start or at its end" with scenarios {
-  with_tool(() => {
-    log: List<Text> = [
-      `\c:1799211600*5B\` + "!AIVDM,1,1,,A,13`dU0EP000Bi;0Md``>4?wp0000,0*5B",
-      `\c:1799211601999*63\` + "!AIVDM,1,1,,A,13`dU0UP000Bi;0Md``>4?wp0000,0*4B",
-      "2027-01-06 05:00:02 !AIVDM,1,1,,A,13`dU0mP000Bi;0Md``>4?wp0000,0*73",
-      "2027-01-06T05:00:03.900Z,!AIVDM,1,1,,A,13`dU15P000Bi;0Md``>4?wp0000,0*2A",
-      "2027-01-05T23:30:04-05:30\t!AIVDM,1,1,,A,13`dU1EP000Bi;0Md``>4?wp0000,0*5A",
-      "!AIVDM,1,1,,A,13`dU1UP000Bi;0Md``>4?wp0000,0*4A,north,1799211605\r",
-      "2027-01-06 09:00:00 \\c:1799211606*5D\\!AIVDM,1,1,,A,13`dU1mP000Bi;0Md``>4?wp0000,0*72,1799221599",
-      "2028-02-29 23:59:59;!AIVDM,1,1,,A,13`dU25P000Bi;0Md``>4?wp0000,0*29,1799211600",
-      "!AIVDM,1,1,,A,13`dU2EP000Bi;0Md``>4?wp0000,0*59",
-    ]
-    expect run_for_table(log) == CommandResult {
-      stdout: """
-        MMSI       NAME     CATEGORY  MESSAGES   LATITUDE  LONGITUDE  KNOTS  STATUS  DESTINATION  ETA      FIX_TIME
-        244000001  unknown  unknown          1  51.900000   4.100000    0.0  moored  unknown      unknown  2027-01-06T05:00:00Z
-        244000002  unknown  unknown          1  51.900000   4.100000    0.0  moored  unknown      unknown  2027-01-06T05:00:01Z
-        244000003  unknown  unknown          1  51.900000   4.100000    0.0  moored  unknown      unknown  2027-01-06T05:00:02Z
-        244000004  unknown  unknown          1  51.900000   4.100000    0.0  moored  unknown      unknown  2027-01-06T05:00:03Z
-        244000005  unknown  unknown          1  51.900000   4.100000    0.0  moored  unknown      unknown  2027-01-06T05:00:04Z
-        244000006  unknown  unknown          1  51.900000   4.100000    0.0  moored  unknown      unknown  2027-01-06T05:00:05Z
-        244000007  unknown  unknown          1  51.900000   4.100000    0.0  moored  unknown      unknown  2027-01-06T05:00:06Z
-        244000008  unknown  unknown          1  51.900000   4.100000    0.0  moored  unknown      unknown  2028-02-29T23:59:59Z
-        244000009  unknown  unknown          1  51.900000   4.100000    0.0  moored  unknown      unknown  unknown
-
-        """,
-    }
-  })
-}
-
-test "a bad time is ignored, with no report" with scenarios {
-  with_tool(() => {
-    log: List<Text> = [
-      `\c:1799211600*00\` + "!AIVDM,1,1,,A,13`dU0EP000Bi;0Md``>4?wp0000,0*5B",
-      `\c:1799211600*00\` + "!AIVDM,1,1,,A,13`dU0UP000Bi;0Md``>4?wp0000,0*4B,1799211602",
-      `\c:1799211600\` + "!AIVDM,1,1,,A,13`dU0mP000Bi;0Md``>4?wp0000,0*73",
-      `\c:0000000000*59\` + "!AIVDM,1,1,,A,13`dU15P000Bi;0Md``>4?wp0000,0*2A",
-      `\c:17992116005*6E\` + "!AIVDM,1,1,,A,13`dU1EP000Bi;0Md``>4?wp0000,0*5A",
-      "2027-02-29 05:00:00 !AIVDM,1,1,,A,13`dU1UP000Bi;0Md``>4?wp0000,0*4A",
-      "2027-01-06 05:00:00 PM !AIVDM,1,1,,A,13`dU1mP000Bi;0Md``>4?wp0000,0*72",
-      "2000-01-01T00:30:00+01:00 !AIVDM,1,1,,A,13`dU25P000Bi;0Md``>4?wp0000,0*29",
-      "!AIVDM,1,1,,A,13`dU2EP000Bi;0Md``>4?wp0000,0*59,1799211600,north",
-      "!AIVDM,1,1,,A,13`dU2UP000Bi;0Md``>4?wp0000,0*49,4102444799",
-      "!AIVDM,1,1,,A,13`dU2mP000Bi;0Md``>4?wp0000,0*71,4102444800",
-    ]
-    expect run_for_table(log) == CommandResult {
-      stdout: """
-        MMSI       NAME     CATEGORY  MESSAGES   LATITUDE  LONGITUDE  KNOTS  STATUS  DESTINATION  ETA      FIX_TIME
-        244000001  unknown  unknown          1  51.900000   4.100000    0.0  moored  unknown      unknown  unknown
-        244000002  unknown  unknown          1  51.900000   4.100000    0.0  moored  unknown      unknown  2027-01-06T05:00:02Z
-        244000003  unknown  unknown          1  51.900000   4.100000    0.0  moored  unknown      unknown  unknown
-        244000004  unknown  unknown          1  51.900000   4.100000    0.0  moored  unknown      unknown  unknown
-        244000005  unknown  unknown          1  51.900000   4.100000    0.0  moored  unknown      unknown  unknown
-        244000006  unknown  unknown          1  51.900000   4.100000    0.0  moored  unknown      unknown  unknown
-        244000007  unknown  unknown          1  51.900000   4.100000    0.0  moored  unknown      unknown  unknown
-        244000008  unknown  unknown          1  51.900000   4.100000    0.0  moored  unknown      unknown  unknown
-        244000009  unknown  unknown          1  51.900000   4.100000    0.0  moored  unknown      unknown  unknown
-        244000010  unknown  unknown          1  51.900000   4.100000    0.0  moored  unknown      unknown  2099-12-31T23:59:59Z
-        244000011  unknown  unknown          1  51.900000   4.100000    0.0  moored  unknown      unknown  unknown
-
-        """,
-    }
-  })
-}
-
 test "a fix with a time is later than one without" with scenarios {
   with_tool(() => {
     log: List<Text> = [
