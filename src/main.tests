@@ -26,104 +26,6 @@ test "a missing log doesn't stop the others" with scenarios {
   })
 }
 
-const ever_diadem = `"ship":{"name":"EVER DIADEM","call_sign":"3FOF8","imo":9134270,`
-  + `"official_number":null,"ship_type":{"code":70,"category":"cargo"},`
-  + `"dimensions":{"length_meters":295,"beam_meters":32,`
-  + `"to_bow":225,"to_stern":70,"to_port":1,"to_starboard":31},"mother_ship_mmsi":null},`
-  + `"voyage":{"destination":"NEW YORK","eta":{"month":5,"day":15,"hour":14,"minute":0},`
-  + `"draught_meters":12.2}`
-
-test "each vessel is summed up across the logs, in order of MMSI" with scenarios {
-  with_tool(() => {
-    write_file("a", "{moored}\n{voyage_start}\n{voyage_end}\n")
-    write_file("b", "{sentence_of(Motion { mmsi: 0 }.class_a())}\n{moored}\n")
-    expect run_command("a b").stdout.lines()[4..] == [
-      `{"kind":"vessel","mmsi":"351759000","messages":1,"first_heard":null,"last_heard":null,`
-        + `"reports":{"moving":0,"stopped":0,"unknown_speed":0},"top_speed_knots":null,`
-        + ever_diadem
-        + `,"latest_position":null,"last_fix":null}`,
-      `{"kind":"vessel","mmsi":"477553000","messages":2,"first_heard":null,"last_heard":null,`
-        + `"reports":{"moving":0,"stopped":2,"unknown_speed":0},"top_speed_knots":0.0,`
-        + `"ship":{"name":null,"call_sign":null,"imo":null,"official_number":null,`
-        + `"ship_type":null,"dimensions":null,"mother_ship_mmsi":null},"voyage":null,`
-        + `"latest_position":`
-        + `{"latitude":47.582833,"longitude":-122.345833,"is_accurate":false,`
-        + `"speed_knots":0.0,"course_degrees":51.0,"heading_degrees":181,"status":"moored",`
-        + `"turn":"straight","turn_degrees_per_minute":0.00,"utc_second":15,"fix_mode":null}`
-        + `,"last_fix":{"latitude":47.582833,"longitude":-122.345833,`
-        + `"heard_at":{"file":"b","line":2,"time":null}}}`,
-    ]
-  })
-}
-
-test "the table tells a stopped ship from one that gave no speed" with scenarios {
-  with_tool(() => {
-    no_speed = sentence_of(Motion {}.class_a())
-    expect run_command("--table", input: "{voyage_start}\n{moored}\n{voyage_end}\n{no_speed}\n")
-      == CommandResult {
-        stdout: """
-          MMSI       NAME         CATEGORY  MESSAGES   LATITUDE    LONGITUDE    KNOTS  STATUS   DESTINATION  ETA          FIX_TIME
-          002345678  unknown      unknown          1    unknown      unknown  unknown  unknown  unknown      unknown      unknown
-          351759000  EVER DIADEM  cargo            1    unknown      unknown  unknown  unknown  NEW YORK     05-15 14:00  unknown
-          477553000  unknown      unknown          1  47.582833  -122.345833      0.0  moored   unknown      unknown      unknown
-
-          """,
-      }
-  })
-}
-
-fn log_of(messages: [Text]) -> Text { messages.map(bits => sentence_of(bits) + "\n").join("") }
-
-// Returns the first vessel's cells, with a space between them.
-fn table_row(messages: [Text]) -> Text {
-  run_command("--table", input: log_of(messages)).stdout.lines()[1].words().list().join(" ")
-}
-
-const under_way = Motion { status: 0, speed: 123, latitude: 600_000, longitude: -1_200_000 }
-
-test "the table has the latest speed and status, and the latest position that was known"
-    with scenarios {
-  with_tool(() => {
-    first = under_way.class_a()
-    slower = Motion { status: 7, speed: 5, latitude: 0, longitude: 0 }.class_a()
-    expect table_row([first, slower])
-      == "002345678 unknown unknown 2 0.000000 0.000000 0.5 fishing unknown unknown unknown"
-    expect table_row([first, Motion { status: 6, speed: 0, latitude: 0 }.class_a()])
-      == "002345678 unknown unknown 2 1.000000 -2.000000 0.0 aground unknown unknown unknown"
-    expect table_row([first, Motion {}.class_a()])
-      == "002345678 unknown unknown 2 1.000000 -2.000000 unknown unknown unknown unknown unknown"
-  })
-}
-
-test "the table has the latest voyage, and the latest particulars that were known" with scenarios {
-  with_tool(() => {
-    first = Particulars { name: "OLD", ship_type: 70, destination: "HULL", eta: [1, 2, 3, 4] }
-    second = Particulars { name: "NEW", ship_type: 80, destination: "OSLO", eta: [0, 9, 0, 60] }
-    expect table_row([first.voyage(), second.voyage()])
-      == "002345678 NEW tanker 2 unknown unknown unknown unknown OSLO ??-09 00:?? unknown"
-    expect table_row([first.voyage(), Particulars {}.voyage()])
-      == "002345678 OLD cargo 2 unknown unknown unknown unknown unknown unknown unknown"
-  })
-}
-
-test "a summary keeps the top speed apart from the latest one" with scenarios {
-  with_tool(() => {
-    stopped = Motion { speed: 0 }.class_b()
-    input = log_of([stopped, under_way.class_a(), stopped, Motion {}.class_b()])
-    expect run_command("", input).stdout.lines()[4..] == [
-      `{"kind":"vessel","mmsi":"002345678","messages":4,"first_heard":null,"last_heard":null,`
-        + `"reports":{"moving":1,"stopped":2,"unknown_speed":1},"top_speed_knots":12.3,`
-        + `"ship":{"name":null,"call_sign":null,"imo":null,"official_number":null,`
-        + `"ship_type":null,"dimensions":null,"mother_ship_mmsi":null},"voyage":null,`
-        + `"latest_position":{"latitude":null,"longitude":null,"is_accurate":false,`
-        + `"speed_knots":null,"course_degrees":null,"heading_degrees":null,"status":null,`
-        + `"turn":null,"turn_degrees_per_minute":null,"utc_second":null,"fix_mode":null},`
-        + `"last_fix":{"latitude":1.000000,"longitude":-2.000000,`
-        + `"heard_at":{"file":"-","line":2,"time":null}}}`,
-    ]
-  })
-}
-
 test "the worst thing that happened sets the exit code, whatever follows it" with scenarios {
   with_tool(() => {
     write_file("damaged", "noise\n{gps_time}\n{moored}\n")
@@ -132,14 +34,6 @@ test "the worst thing that happened sets the exit code, whatever follows it" wit
     expect run_command("{options} sound sound").exit_code == 0
     expect run_command("{options} damaged sound").exit_code == 1
     expect run_command("{options} missing damaged sound").exit_code == 2
-  })
-}
-
-test "a fix in a long message was heard at its first line" with scenarios {
-  (first, second) = moored_fragments()
-  with_tool(() => {
-    expect run_command("", input: "\n{first}\n{second}\n").stdout
-      .ends_with(`"heard_at":{"file":"-","line":2,"time":null}}}` + "\n")
   })
 }
 
@@ -183,109 +77,6 @@ test "a log that fails partway still has its waiting fragments reported" with sc
 
 pub fn run_for_table(lines: [Text], options: Str = "") -> CommandResult {
   run_command("--table {options}", input: lines.join("\n") + "\n")
-}
-
-test "a fix with a time is later than one without" with scenarios {
-  with_tool(() => {
-    log: List<Text> = [
-      "\\g:1-2-7,s:north*63\\!AIVDM,2,1,1,A,53`dU0@0000000000004i0P400000000000000160000040Ht04Sm51DQ0C@,0*2D",
-      "!AIVDM,1,1,,B,13`dU0@P1p0Bi;0MfMl>4?wp0000,0*3F",
-      `\g:2-2-7,c:1799211660*1B\!AIVDM,2,2,1,A,00000000000,2*25`,
-      `\s:south,c:1799211600*4B\` + "!AIVDM,1,1,,A,13`dU0@P1T0Bi;0Md``>4?wp0000,0*3B",
-    ]
-    expect run_command("", input: log.join("\n")) == CommandResult {
-      stdout: [
-        `{"kind":"position","file":"-","lines":[2],"time":null,"receiver":null,"channel":"B",`
-          + `"type":1,"mmsi":"244000001","position":{"latitude":51.950000,"longitude":4.100000,`
-          + `"is_accurate":false,"speed_knots":12.0,"course_degrees":null,"heading_degrees":null,`
-          + `"status":"under_way_using_engine","turn":null,"turn_degrees_per_minute":null,`
-          + `"utc_second":null,"fix_mode":null}}`,
-        `{"kind":"voyage","file":"-","lines":[1,3],"time":"2027-01-06T05:01:00Z",`
-          + `"receiver":"north","channel":"A","type":5,"mmsi":"244000001","ship":{"name":"ALPHA",`
-          + `"call_sign":null,"imo":null,"official_number":null,"ship_type":{"code":70,`
-          + `"category":"cargo"},"dimensions":null,"mother_ship_mmsi":null},`
-          + `"voyage":{"destination":"ROTTERDAM","eta":{"month":null,"day":null,"hour":null,`
-          + `"minute":null},"draught_meters":null}}`,
-        `{"kind":"position","file":"-","lines":[4],"time":"2027-01-06T05:00:00Z",`
-          + `"receiver":"south","channel":"A","type":1,"mmsi":"244000001",`
-          + `"position":{"latitude":51.900000,"longitude":4.100000,"is_accurate":false,`
-          + `"speed_knots":10.0,"course_degrees":null,"heading_degrees":null,`
-          + `"status":"under_way_using_engine","turn":null,"turn_degrees_per_minute":null,`
-          + `"utc_second":null,"fix_mode":null}}`,
-        `{"kind":"vessel","mmsi":"244000001","messages":3,`
-          + `"first_heard":"2027-01-06T05:00:00Z","last_heard":"2027-01-06T05:01:00Z",`
-          + `"reports":{"moving":2,"stopped":0,"unknown_speed":0},"top_speed_knots":12.0,`
-          + `"ship":{"name":"ALPHA","call_sign":null,"imo":null,"official_number":null,`
-          + `"ship_type":{"code":70,"category":"cargo"},"dimensions":null,`
-          + `"mother_ship_mmsi":null},"voyage":{"destination":"ROTTERDAM","eta":{"month":null,`
-          + `"day":null,"hour":null,"minute":null},"draught_meters":null},`
-          + `"latest_position":{"latitude":51.900000,"longitude":4.100000,"is_accurate":false,`
-          + `"speed_knots":10.0,"course_degrees":null,"heading_degrees":null,`
-          + `"status":"under_way_using_engine","turn":null,"turn_degrees_per_minute":null,`
-          + `"utc_second":null,"fix_mode":null},"last_fix":{"latitude":51.900000,`
-          + `"longitude":4.100000,"heard_at":{"file":"-","line":4,`
-          + `"time":"2027-01-06T05:00:00Z"}}}`,
-      ].join("\n") + "\n",
-    }
-  })
-}
-
-test "a failed positioning system gives no fix, but a manual or estimated position does"
-    with scenarios {
-  with_tool(() => {
-    log: List<Text> = [
-      `\c:1799211600*5B\` + "!AIVDM,1,1,,A,13`dU0@P1T0BCp0M;c@>4?wp0000,0*26",
-      `\c:1799211610*5A\` + "!AIVDM,1,1,,A,13`dU0@P?w000000000>4?wv0000,0*19",
-      `\c:1799211611*5B\` + "!AIVDM,1,1,,A,13`dU0PP1T0BCp0MhC0>4?wv0000,0*33",
-      `\c:1799211612*58\` + "!AIVDM,1,1,,A,13`dU0hP1T0BCp0NDrh>4?wt0000,0*4F",
-      `\c:1799211613*59\` + "!AIVDM,1,1,,A,13`dU10P1T000000000>4?wr0000,0*41",
-    ]
-    expect run_for_table(log) == CommandResult {
-      stdout: """
-        MMSI       NAME     CATEGORY  MESSAGES   LATITUDE  LONGITUDE    KNOTS  STATUS                  DESTINATION  ETA      FIX_TIME
-        244000001  unknown  unknown          2  51.000000   4.000000  unknown  under_way_using_engine  unknown      unknown  2027-01-06T05:00:00Z
-        244000002  unknown  unknown          1    unknown    unknown     10.0  under_way_using_engine  unknown      unknown  unknown
-        244000003  unknown  unknown          1  53.000000   4.000000     10.0  under_way_using_engine  unknown      unknown  2027-01-06T05:00:12Z
-        244000004  unknown  unknown          1   0.000000   0.000000     10.0  under_way_using_engine  unknown      unknown  2027-01-06T05:00:13Z
-
-        """,
-    }
-  })
-}
-
-test "each part of a summary is the latest by time, across the logs" with scenarios {
-  with_tool(() => {
-    north: List<Text> = [
-      `\c:1799212200*5C\`
-        + "!AIVDM,2,1,1,A,53`dU0@0000000000004i0P61ALt0000000000000000040Ht020C@UDQh00,0*61",
-      `\c:1799212200*5C\!AIVDM,2,2,1,A,00000000000,2*25`,
-      `\c:1799211600*5B\`
-        + "!AIVDM,2,1,1,A,53`dU0@0000000000004i0P400000000000000160000040Ht04Sm51DQ0C@,0*2D",
-      `\c:1799211600*5B\!AIVDM,2,2,1,A,00000000000,2*25`,
-      `\c:1799212300*5D\` + "!AIVDM,1,1,,A,13`dU0OP?w<tSF0l4Q@>4?wp0000,0*04",
-      `\c:1799211700*5A\` + "!AIVDM,1,1,,A,13`dU0@P1T0Bi;0M?E`>4?wp0000,0*45",
-      `\c:1799211600*5B\` + "!AIVDM,1,1,,A,13`dU0PP0:0Bi;0MkuH>4?wp0000,0*76",
-    ]
-    write_file("north.log", north.join("\n"))
-    south: List<Text> = [
-      `\c:1799211900*54\`
-        + "!AIVDM,2,1,1,A,53`dU0@0000000000004i0P60tpD00000000001@0000040Ht00CU5iDT000,0*5B",
-      `\c:1799211900*54\!AIVDM,2,2,1,A,00000000000,2*25`,
-      `\c:1799211800*55\` + "!AIVDM,1,1,,A,13`dU0@P0j0Bi;0MC00>4?wp0000,0*23",
-      `\c:1799211650*5E\` + "!AIVDM,1,1,,A,13`dU0@P1p0Bi;0M=PL>4?wp0000,0*5A",
-      "!AIVDM,1,1,,A,13`dU0EP000Bi;0LW3P>4?wp0000,0*0A",
-      `\c:1799211600*5B\` + "!AIVDM,1,1,,A,13`dU0QP000Bi;0MoWh>4?wp0000,0*7B",
-    ]
-    write_file("south.log", south.join("\n"))
-    expect run_command("--table north.log south.log") == CommandResult {
-      stdout: """
-        MMSI       NAME       CATEGORY  MESSAGES   LATITUDE  LONGITUDE    KNOTS  STATUS     DESTINATION  ETA      FIX_TIME
-        244000001  ALPHA TWO  tanker           8  51.200000   4.100000  unknown  unknown    HAMBURG      unknown  2027-01-06T05:03:20Z
-        244000002  unknown    unknown          2  52.200000   4.100000      0.0  at_anchor  unknown      unknown  2027-01-06T05:00:00Z
-
-        """,
-    }
-  })
 }
 
 test "a duplicate names the first full record that it repeats, from any log" with scenarios {

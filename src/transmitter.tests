@@ -164,3 +164,13 @@ pub fn Particulars.part_b(self) -> Text {
     + @distance_bits()
     + "1".repeat(6)
 }
+
+pub fn report_at(clock: Str, motion: Motion, receiver: Str? = none, channel: Str = "A") -> Text {
+  heard_at(clock, sentence_of(motion.class_a(), channel), receiver)
+}
+
+// Returns two lines, which both have the time.
+pub fn voyage_at(clock: Str, ship: Particulars, sequence: Str = "1") -> Text {
+  halves = halves_of(ship.voyage(), sequence)
+  heard_at(clock, halves.start) + "\n" + heard_at(clock, halves.end)
+}

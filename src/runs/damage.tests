@@ -2,7 +2,7 @@
 import server/scenarios { CommandResult, run_command, write_file }
 import /src/main { run_for_records, run_for_table, with_tool }
 import /src/samples { gps_time, moored }
-import /src/transmitter { Motion, Particulars, halves_of, heard_at, sealed, sentence_of }
+import /src/transmitter { Motion, Particulars, halves_of, heard_at, report_at, sealed, sentence_of }
 import ./expected { Row, ambiguity, moored_record, table_of }
 import ./ships {
   alpha, alpha_row, alphas, at_berth, at_berth_row, bravo, bravo_row, bravos, bystander,
@@ -125,8 +125,8 @@ test "a $ sentence that lost its line break doesn't give its time to the next" w
   with_tool(() => {
     log = [
       heard_at("05:00:00", "$GPZDA,050000,06,01,2027,00,00*4D")
-        + heard_at("07:00:00", sentence_of(at_berth(1).class_a())),
-      heard_at("07:00:01", sentence_of(at_berth(2).class_a())),
+        + report_at("07:00:00", at_berth(1)),
+      report_at("07:00:01", at_berth(2)),
     ]
     expect run_for_table(log, "--from 2027-01-06T06:00:00Z") == CommandResult {
       exit_code: 1,

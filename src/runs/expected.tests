@@ -47,6 +47,31 @@ fn PositionJson.json(self) -> Text {
   ])
 }
 
+// `ship_type` is a code and its category.
+pub data ShipJson { name: Text? = none, call_sign: Text? = none, ship_type: (Int, Text)? = none }
+
+fn ShipJson.json(self) -> Text {
+  ship_type = @ship_type.map(((code, category)) => object([
+    ("code", "{code}"),
+    ("category", quoted(category)),
+  ]))
+  object([
+    ("name", quoted(@name)),
+    ("call_sign", quoted(@call_sign)),
+    ("imo", "null"),
+    ("official_number", "null"),
+    ("ship_type", ship_type else "null"),
+    ("dimensions", "null"),
+    ("mother_ship_mmsi", "null"),
+  ])
+}
+
+// A voyage that gives nothing but its destination.
+fn voyage_json(destination: Text) -> Text {
+  eta = `{"month":null,"day":null,"hour":null,"minute":null}`
+  object([("destination", quoted(destination)), ("eta", eta), ("draught_meters", "null")])
+}
+
 // A record's own fields. Each of its methods adds the rest of one kind of line.
 pub data RecordJson {
   file: Text = "-",
@@ -73,6 +98,58 @@ fn RecordJson.line(self, kind: Str, message_type: Int, sections: [(Str, Text)]) 
 
 pub fn RecordJson.position(self, position: PositionJson, message_type: Int = 1) -> Text {
   @line("position", message_type, [("position", position.json())])
+}
+
+pub fn RecordJson.voyage(self, ship: ShipJson, destination: Text) -> Text {
+  @line("voyage", 5, [("ship", ship.json()), ("voyage", voyage_json(destination))])
+}
+
+// A summary's `last_fix`, which has the coordinates of `position`.
+pub data FixJson { position: PositionJson, file: Text = "-", line: Int, time: Text? = none }
+
+fn FixJson.json(self) -> Text {
+  place = object([("file", quoted(@file)), ("line", "{@line}"), ("time", quoted(full_time(@time)))])
+  object([
+    ("latitude", plain(@position.latitude)),
+    ("longitude", plain(@position.longitude)),
+    ("heard_at", place),
+  ])
+}
+
+pub data VesselJson {
+  mmsi: Int,
+  messages: Int = 1,
+  first_heard: Text? = none,
+  last_heard: Text? = none,
+  moving: Int = 0,
+  stopped: Int = 0,
+  unknown_speed: Int = 0,
+  top_speed: OnePlace? = none,
+  ship: ShipJson = ShipJson {},
+  destination: Text? = none,
+  latest_position: PositionJson? = none,
+  last_fix: FixJson? = none,
+}
+
+pub fn VesselJson.line(self) -> Text {
+  reports = object([
+    ("moving", "{@moving}"),
+    ("stopped", "{@stopped}"),
+    ("unknown_speed", "{@unknown_speed}"),
+  ])
+  object([
+    ("kind", quoted("vessel")),
+    ("mmsi", quoted(@mmsi.zero_pad(9))),
+    ("messages", "{@messages}"),
+    ("first_heard", quoted(full_time(@first_heard))),
+    ("last_heard", quoted(full_time(@last_heard))),
+    ("reports", reports),
+    ("top_speed_knots", plain(@top_speed)),
+    ("ship", @ship.json()),
+    ("voyage", @destination.map(destination => voyage_json(destination)) else "null"),
+    ("latest_position", @latest_position.map(position => position.json()) else "null"),
+    ("last_fix", @last_fix.map(fix => fix.json()) else "null"),
+  ]) + "\n"
 }
 
 // What the sample `moored` says.

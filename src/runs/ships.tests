@@ -1,8 +1,8 @@
-// The ships in these tests, each with what the table shows if that's all that it has sent.
+// The ships in these tests, each with what should be printed if it sends nothing else.
 import /src/transmitter {
   Degrees, Knots, Motion, Particulars, degrees, halves_of, knots, sentence_of,
 }
-import ./expected { OnePlace, Row, SixPlaces }
+import ./expected { OnePlace, PositionJson, Row, SixPlaces }
 
 // The destinations fill their field, so that a wrong ending would show.
 pub const alpha = Particulars {
@@ -95,4 +95,12 @@ pub fn under_way_row(
   longitude: SixPlaces? = 4.1,
 ) -> Row {
   Row { mmsi, status: "under_way_using_engine", knots: speed, latitude, longitude }
+}
+
+pub fn under_way_json(
+  speed: OnePlace,
+  latitude: SixPlaces = 51.9,
+  longitude: SixPlaces = 4.1,
+) -> PositionJson {
+  PositionJson { status: "under_way_using_engine", knots: speed, latitude, longitude }
 }
