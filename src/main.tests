@@ -79,178 +79,6 @@ pub fn run_for_table(lines: [Text], options: Str = "") -> CommandResult {
   run_command("--table {options}", input: lines.join("\n") + "\n")
 }
 
-test "a duplicate names the first full record that it repeats, from any log" with scenarios {
-  with_tool(() => {
-    north: List<Text> = [
-      `\s:north,c:1799211610*50\` + "!AIVDM,1,1,,A,13`dU0EP000Bi;0Md``>4?wp0000,0*5B",
-      `\s:north,c:1799211625*56\` + "!AIVDM,1,1,,A,13`dU0EP000Bi;0Md``>4?wp0000,0*5B",
-    ]
-    write_file("north.log", north.join("\n"))
-    south: List<Text> = [
-      `\s:south,c:1799211600*4B\` + "!AIVDM,1,1,,B,13`dU0EP000Bi;0Md``>4?wp0000,0*58",
-      `\s:south,c:1799211620*49\` + "!AIVDM,1,1,,A,13`dU0EP000Bi;0Md``>4?wp0000,0*5B",
-      `\s:south,c:1799211635*4D\` + "!AIVDM,1,1,,A,13`dU0EP000Bi;0Md``>4?wp0000,0*5B",
-    ]
-    write_file("south.log", south.join("\n"))
-    expect run_command("--dedupe 10 north.log south.log") == CommandResult {
-      stdout: [
-        `{"kind":"position","file":"north.log","lines":[1],"time":"2027-01-06T05:00:10Z",`
-          + `"receiver":"north","channel":"A","type":1,"mmsi":"244000001",`
-          + `"position":{"latitude":51.900000,"longitude":4.100000,"is_accurate":false,`
-          + `"speed_knots":0.0,"course_degrees":null,"heading_degrees":null,"status":"moored",`
-          + `"turn":null,"turn_degrees_per_minute":null,"utc_second":null,"fix_mode":null}}`,
-        `{"kind":"position","file":"north.log","lines":[2],"time":"2027-01-06T05:00:25Z",`
-          + `"receiver":"north","channel":"A","type":1,"mmsi":"244000001",`
-          + `"position":{"latitude":51.900000,"longitude":4.100000,"is_accurate":false,`
-          + `"speed_knots":0.0,"course_degrees":null,"heading_degrees":null,"status":"moored",`
-          + `"turn":null,"turn_degrees_per_minute":null,"utc_second":null,"fix_mode":null}}`,
-        `{"kind":"duplicate","file":"south.log","lines":[1],"time":"2027-01-06T05:00:00Z",`
-          + `"receiver":"south","channel":"B","type":1,"mmsi":"244000001",`
-          + `"of":{"file":"north.log","line":1}}`,
-        `{"kind":"duplicate","file":"south.log","lines":[2],"time":"2027-01-06T05:00:20Z",`
-          + `"receiver":"south","channel":"A","type":1,"mmsi":"244000001",`
-          + `"of":{"file":"north.log","line":1}}`,
-        `{"kind":"duplicate","file":"south.log","lines":[3],"time":"2027-01-06T05:00:35Z",`
-          + `"receiver":"south","channel":"A","type":1,"mmsi":"244000001",`
-          + `"of":{"file":"north.log","line":2}}`,
-        `{"kind":"vessel","mmsi":"244000001","messages":2,`
-          + `"first_heard":"2027-01-06T05:00:00Z","last_heard":"2027-01-06T05:00:35Z",`
-          + `"reports":{"moving":0,"stopped":2,"unknown_speed":0},"top_speed_knots":0.0,`
-          + `"ship":{"name":null,"call_sign":null,"imo":null,"official_number":null,`
-          + `"ship_type":null,"dimensions":null,"mother_ship_mmsi":null},"voyage":null,`
-          + `"latest_position":{"latitude":51.900000,"longitude":4.100000,"is_accurate":false,`
-          + `"speed_knots":0.0,"course_degrees":null,"heading_degrees":null,"status":"moored",`
-          + `"turn":null,"turn_degrees_per_minute":null,"utc_second":null,"fix_mode":null},`
-          + `"last_fix":{"latitude":51.900000,"longitude":4.100000,`
-          + `"heard_at":{"file":"south.log","line":3,"time":"2027-01-06T05:00:35Z"}}}`,
-      ].join("\n") + "\n",
-    }
-  })
-}
-
-test "a duplicate needs a time and the same bits, however they were split" with scenarios {
-  with_tool(() => {
-    log: List<Text> = [
-      `\c:1799211600*5B\` + "!AIVDM,1,1,,A,13`dU0EP000Bi;0Md``>4?wp0000,0*5B",
-      `\c:1799211604*5F\` + "!AIVDM,1,1,,A,13`dU0EP000Bi;0Md``>4?wp0000,0*5B",
-      `\c:1799211608*53\` + "!AIVDM,1,1,,A,13`dU0EP000Bi;0Md``>4?wp0000,0*5B",
-      `\c:1799211612*58\` + "!AIVDM,1,1,,A,13`dU0EP000Bi;0Md``>4?wp0000,0*5B",
-      "!AIVDM,1,1,,A,13`dU0EP000Bi;0Md``>4?wp0000,0*5B",
-      "!AIVDM,1,1,,A,13`dU0EP000Bi;0Md``>4?wp0000,0*5B",
-      `\c:1799211600*5B\`
-        + "!AIVDM,2,1,1,A,53`dU0P000000000000985Ht00000000000000000000040Ht020C@UDQh00,0*3A",
-      "!AIVDM,2,2,1,A,00000000000,2*25",
-      `\c:1799211601*5A\` + "!AIVDM,3,1,6,B,53`dU0P000000000000985Ht000000,0*2E",
-      "!AIVDM,3,2,6,B,00000000000000040Ht020C@UDQh00,0*03",
-      "!AIVDM,3,3,6,B,00000000000,2*21",
-      `\c:1799211600*5B\` + "!AIVDM,1,1,,A,13`dU0mP000Bi;0Md``>4?wp0000,0*73",
-      `\c:1799211600*5B\` + "!AIVDM,1,1,,A,13`dU0mP010Bi;0Md``>4?wp0000,0*72",
-    ]
-    expect run_command("--table --dedupe 5", input: log.join("\n")) == CommandResult {
-      stdout: """
-        MMSI       NAME     CATEGORY  MESSAGES   LATITUDE  LONGITUDE    KNOTS  STATUS   DESTINATION  ETA      FIX_TIME
-        244000001  unknown  unknown          4  51.900000   4.100000      0.0  moored   unknown      unknown  2027-01-06T05:00:12Z
-        244000002  BRAVO    unknown          1    unknown    unknown  unknown  unknown  HAMBURG      unknown  unknown
-        244000003  unknown  unknown          2  51.900000   4.100000      0.1  moored   unknown      unknown  2027-01-06T05:00:00Z
-
-        """,
-    }
-  })
-}
-
-test "a voyage that's sent again is the latest, even as a duplicate" with scenarios {
-  with_tool(() => {
-    log: List<Text> = [
-      `\c:1799211600*5B\`
-        + "!AIVDM,2,1,1,A,53`dU0@0000000000004i0P400000000000000160000040Ht04Sm51DQ0C@,0*2D",
-      `\c:1799211600*5B\!AIVDM,2,2,1,A,00000000000,2*25`,
-      `\c:1799211960*52\`
-        + "!AIVDM,2,1,2,A,53`dU0@0000000000004i0P400000000000000160000040Ht020C@UDQh00,0*2F",
-      `\c:1799211960*52\!AIVDM,2,2,2,A,00000000000,2*26`,
-      `\c:1799212320*5F\`
-        + "!AIVDM,2,1,3,A,53`dU0@0000000000004i0P400000000000000160000040Ht04Sm51DQ0C@,0*2F",
-      `\c:1799212320*5F\!AIVDM,2,2,3,A,00000000000,2*27`,
-    ]
-    expect run_command("--table --dedupe 3600", input: log.join("\n")) == CommandResult {
-      stdout: """
-        MMSI       NAME   CATEGORY  MESSAGES  LATITUDE  LONGITUDE    KNOTS  STATUS   DESTINATION  ETA      FIX_TIME
-        244000001  ALPHA  cargo            2   unknown    unknown  unknown  unknown  ROTTERDAM    unknown  unknown
-
-        """,
-    }
-  })
-}
-
-test "a ship that has stopped again shows it, even by a duplicate" with scenarios {
-  with_tool(() => {
-    stopped = "!AIVDM,1,1,,A,13`dU0@P000BCp0M;c@>4?wp0000,0*43\n"
-    moving = "!AIVDM,1,1,,A,13`dU0@P1T0BCp0M;c@>4?wp0000,0*26\n"
-    write_file("a.log", `\c:1799211600*5B\` + stopped)
-    write_file("b.log", `\c:1799211602*59\` + moving + `\c:1799211604*5F\` + stopped)
-
-    sender = `"receiver":null,"channel":"A","type":1,"mmsi":"244000001"`
-    at_rest = `{"latitude":51.000000,"longitude":4.000000,"is_accurate":false,"speed_knots":0.0,`
-      + `"course_degrees":null,"heading_degrees":null,"status":"under_way_using_engine",`
-      + `"turn":null,"turn_degrees_per_minute":null,"utc_second":null,"fix_mode":null}`
-    at_ten_knots = at_rest.replace(`"speed_knots":0.0`, `"speed_knots":10.0`)
-    expect run_command("--dedupe 5 a.log b.log") == CommandResult {
-      stdout: [
-        `{"kind":"position","file":"a.log","lines":[1],"time":"2027-01-06T05:00:00Z",`
-          + "{sender},\"position\":{at_rest}}",
-        `{"kind":"position","file":"b.log","lines":[1],"time":"2027-01-06T05:00:02Z",`
-          + "{sender},\"position\":{at_ten_knots}}",
-        `{"kind":"duplicate","file":"b.log","lines":[2],"time":"2027-01-06T05:00:04Z",`
-          + sender
-          + `,"of":{"file":"a.log","line":1}}`,
-        `{"kind":"vessel","mmsi":"244000001","messages":2,`
-          + `"first_heard":"2027-01-06T05:00:00Z","last_heard":"2027-01-06T05:00:04Z",`
-          + `"reports":{"moving":1,"stopped":1,"unknown_speed":0},"top_speed_knots":10.0,`
-          + `"ship":{"name":null,"call_sign":null,"imo":null,"official_number":null,`
-          + `"ship_type":null,"dimensions":null,"mother_ship_mmsi":null},"voyage":null,`
-          + "\"latest_position\":{at_rest},"
-          + `"last_fix":{"latitude":51.000000,"longitude":4.000000,`
-          + `"heard_at":{"file":"b.log","line":2,"time":"2027-01-06T05:00:04Z"}}}`,
-      ].join("\n") + "\n",
-    }
-  })
-}
-
-test "--dedupe takes a whole number from 0 to 3600" with scenarios {
-  with_tool(() => {
-    expect run_command("--dedupe {each(0, 3600)}") == CommandResult {}
-
-    result = run_command("--dedupe " + each("3601", "-1", "1.5", "5s", ""))
-    expect result.exit_code == 2 and result.stdout == "" and result.stderr.contains("dedupe")
-  })
-}
-
-test "a duplicate changes no count, report or exit code" with scenarios {
-  with_tool(() => {
-    base_station = sentence_of(Motion {}.class_a(message_type: 4))
-    damage = each("", "noise,1799211600")
-    write_file("a", "{moored},1799211600\n{base_station},1799211600\n{damage}")
-    once = run_command("a")
-    twice = run_command("a a")
-    deduped = run_command("--dedupe 0 a a")
-    expect twice.stdout.count(`"kind":"position"`) == 2
-    expect (deduped.exit_code, deduped.stderr) == (twice.exit_code, twice.stderr)
-    expect deduped.stdout.lines().filter(line => not line.contains("duplicate"))
-      == once.stdout.lines()
-  })
-}
-
-test "a long duplicate points to its original's first line, whatever its fill bits hold"
-    with scenarios {
-  with_tool(() => {
-    other_fill = sealed("AIVDM,2,2,1,A,88888888883,2")
-    input = "\n{voyage_start}\n{voyage_end},1799211600\n{voyage_start},1799211600\n{other_fill}\n"
-    expect run_for_records("--dedupe 0", input).stdout.lines()[1..] == [
-      `{"kind":"duplicate","file":"-","lines":[4,5],"time":"2027-01-06T05:00:00Z","receiver":null,`
-        + `"channel":"A","type":5,"mmsi":"351759000","of":{"file":"-","line":2}}`,
-    ]
-  })
-}
-
 test "a stretch keeps the records from its start to just before its end" with scenarios {
   with_tool(() => {
     log: List<Text> = [

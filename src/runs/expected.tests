@@ -104,6 +104,10 @@ pub fn RecordJson.voyage(self, ship: ShipJson, destination: Text) -> Text {
   @line("voyage", 5, [("ship", ship.json()), ("voyage", voyage_json(destination))])
 }
 
+pub fn RecordJson.duplicate_of(self, file: Str, line: Int) -> Text {
+  @line("duplicate", 1, [("of", object([("file", quoted(file)), ("line", "{line}")]))])
+}
+
 // A summary's `last_fix`, which has the coordinates of `position`.
 pub data FixJson { position: PositionJson, file: Text = "-", line: Int, time: Text? = none }
 

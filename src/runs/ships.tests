@@ -65,6 +65,13 @@ pub fn at_berth(mmsi: Int) -> Motion {
   Motion { mmsi, status: 5, speed: knots(0.0), latitude: degrees(51.9), longitude: degrees(4.1) }
 }
 
+pub const at_berth_json = PositionJson {
+  status: "moored",
+  knots: 0.0,
+  latitude: 51.9,
+  longitude: 4.1,
+}
+
 pub fn at_berth_row(mmsi: Int, fix_time: Text? = none) -> Row {
   Row { mmsi, status: "moored", knots: 0.0, latitude: 51.9, longitude: 4.1, fix_time }
 }
