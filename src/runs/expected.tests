@@ -229,3 +229,7 @@ pub fn ambiguity(lines: Str, fragments: Str, sequence: Int = 1) -> Text {
   "-:{lines}: ambiguous: more than one message could own {fragments}"
     + " (channel A, sequence {sequence})\n"
 }
+
+pub fn left_out(outside: Int, with_no_time: Int) -> Text {
+  "ais: left out {outside} outside the stretch and {with_no_time} with no time\n"
+}
