@@ -1,9 +1,8 @@
-// These tests run the real main on a simulated machine.
+// Runs the real main on a simulated machine. The tests here are about the command as a whole, and
+// runs/ has a file for each other subject.
 import server/scenarios { CommandResult, run_command, write_file }
 import ./runs/expected { moored_record }
-import ./runs/ships { bystander }
-import ./samples { gps_time, moored, moored_fragments, voyage_end, voyage_start }
-import ./transmitter { Motion, Particulars, sealed, sentence_of }
+import ./samples { gps_time, moored, moored_fragments }
 
 pub fn with_tool(scene: fn()) { scenarios.run(main, autostart: false, scene) }
 
@@ -13,6 +12,10 @@ pub fn run_for_records(arguments: Str, input: [u8] = []) -> CommandResult {
   (records, summaries) = result.stdout.cut_text(`{"kind":"vessel"`)
   expect (summaries else "").lines().count(line => not line.starts_with(`{"kind":"vessel"`)) <= 1
   CommandResult { ..result, stdout: records }
+}
+
+pub fn run_for_table(lines: [Text], options: Str = "") -> CommandResult {
+  run_command("--table {options}", input: lines.join("\n") + "\n")
 }
 
 test "a missing log doesn't stop the others" with scenarios {
@@ -72,118 +75,5 @@ test "a log that fails partway still has its waiting fragments reported" with sc
     }
 
     expect has_failed_partway
-  })
-}
-
-pub fn run_for_table(lines: [Text], options: Str = "") -> CommandResult {
-  run_command("--table {options}", input: lines.join("\n") + "\n")
-}
-
-// A generated line, some seconds after 05:00. Its values are few, so that many repeat.
-type Second = Int where 0 <= it <= 9
-
-data Broadcast { is_moored: Bool, second: Second? }
-
-fn Broadcast.line(self) -> Text {
-  sentence: Text = if @is_moored { moored } else { bystander }
-  if @second is some(second) { "{sentence},179921160{second}" } else { sentence }
-}
-
-fn Broadcast.is_kept(self) -> Bool { @second is some(3..=6) }
-
-const seconds_3_to_6 = "--from 2027-01-06T05:00:03Z --until 2027-01-06T05:00:07Z"
-
-test "a stretch prints what a log of only its records would" (log: List<Broadcast>) with scenarios {
-  with_tool(() => {
-    input = log.map(sent => sent.line()).join("\n")
-    blanked = log.map(sent => if sent.is_kept() { sent.line() } else { "" }).join("\n")
-    untimed = log.count(sent => sent.second is none)
-    outside = log.count(sent => not sent.is_kept()) - untimed
-    account = "ais: left out {outside} outside the stretch and {untimed} with no time\n"
-    for options in ["", "--table", "--dedupe 2", "--table --dedupe 2"] {
-      expect run_command("{options} {seconds_3_to_6}", input) == CommandResult {
-        stdout: run_command(options, input: blanked).stdout,
-        stderr: if outside + untimed == 0 { "" } else { account },
-      }
-    }
-  })
-}
-
-test "kept records are printed as without a stretch, unless one loses its original" (
-  log: List<Broadcast>,
-) with scenarios {
-  with_tool(() => {
-    input = log.map(sent => sent.line()).join("\n")
-    whole = run_for_records("--dedupe 2", input).stdout
-    var expected = "", endings_of_orphans = List<Text>()
-    for at, record in whole.lines() {
-      if not log[at].is_kept() {
-        endings_of_orphans.push("\"line\":{at + 1}}}")
-      } else if endings_of_orphans.any(ending => record.ends_with(ending)) {
-        break
-      } else {
-        expected.add("{record}\n")
-      }
-    }
-
-    expect run_for_records("--dedupe 2 {seconds_3_to_6}", input).stdout.starts_with(expected)
-  })
-}
-
-// A generated message of any kind, from one of two ships. It has one of two values, so that a ship
-// often goes back to what it said before.
-type Subject = class_a | class_b | voyage | with_position | part_a | part_b
-type OneOrTwo = Int where 1 <= it <= 2
-
-data Statement { mmsi: OneOrTwo, subject: Subject, value: OneOrTwo, second: Second? }
-
-fn Statement.line(self) -> Text {
-  motion = Motion { mmsi: @mmsi, speed: @value - 1, latitude: @value, longitude: @value }
-  ship = Particulars { mmsi: @mmsi, name: "{@value}", ship_type: 30 + @value, draught: @value }
-  sentence = sentence_of(match @subject {
-    :class_a => motion.class_a()
-    :class_b => motion.class_b()
-    :voyage => ship.voyage()
-    :with_position => ship.with_position(motion)
-    :part_a => ship.part_a()
-    :part_b => ship.part_b()
-  })
-
-  if @second is some(second) { "{sentence},179921160{second}" } else { sentence }
-}
-
-// The part of a line of JSON from one key up to another.
-fn from_key(line: Str, first: Str, next: Str) -> Text {
-  start = "\"{first}\":"
-  start + (line.cut_text(start).1 else panic("the key is there")).cut_text("\"{next}\":").0
-}
-
-fn summaries_in(output: Str) -> List<Str> {
-  output.lines().filter(line => line.starts_with(`{"kind":"vessel"`))
-}
-
-test "--dedupe takes duplicates out of a summary's counts, and changes nothing else in it" (
-  log: List<Statement>,
-  seconds: Second,
-) with scenarios {
-  with_tool(() => {
-    input = log.map(sent => sent.line()).join("\n")
-    deduped = run_command("--dedupe {seconds}", input).stdout
-    var originals = ""
-    for at, record in deduped.lines()[..log.size] {
-      if not record.starts_with(`{"kind":"duplicate"`) { originals.add(log[at].line() + "\n") }
-    }
-
-    of_all = run_command("", input).stdout
-    of_originals = run_command("", input: originals).stdout
-    var expected = summaries_in(of_all).map(summary => "{summary}")
-    for at, counted in summaries_in(of_originals) {
-      for (count, next) in [("messages", "first_heard"), ("reports", "top_speed_knots")] {
-        expected[at] =
-          expected[at].replace(from_key(expected[at], count, next), from_key(counted, count, next))
-      }
-    }
-
-    expect summaries_in(deduped).join("\n") == expected.join("\n")
   })
 }
