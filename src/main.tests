@@ -1,7 +1,8 @@
 // Runs the real main on a simulated machine. The tests here are about the command as a whole, and
 // runs/ has a file for each other subject.
 import server/scenarios { CommandResult, run_command, write_file }
-import ./runs/expected { moored_record }
+import ./runs/expected { moored_record, table_of }
+import ./runs/ships { bystander, bystander_row }
 import ./samples { gps_time, moored, moored_fragments }
 
 pub fn with_tool(scene: fn()) { scenarios.run(main, autostart: false, scene) }
@@ -25,6 +26,17 @@ test "a missing log doesn't stop the others" with scenarios {
       exit_code: 2,
       stdout: moored_record([1], file: "pier.log"),
       stderr: "ais: \"x\": no such file or folder\n",
+    }
+  })
+}
+
+test "the table is printed even if a log is missing" with scenarios {
+  with_tool(() => {
+    write_file("day.log", bystander)
+    expect run_command("--table missing.log day.log") == CommandResult {
+      exit_code: 2,
+      stdout: table_of([bystander_row]),
+      stderr: "ais: \"missing.log\": no such file or folder\n",
     }
   })
 }

@@ -33,6 +33,17 @@ test "what's unsupported is reported, but isn't a failure" with scenarios {
   })
 }
 
+test "what's unsupported doesn't spoil the table" with scenarios {
+  with_tool(() => {
+    base_station = sentence_of(Motion {}.class_a(message_type: 4))
+    expect run_for_table([base_station, gps_time, bystander]) == CommandResult {
+      stdout: table_of([bystander_row]),
+      stderr: "-:1: unsupported: message type 4\n"
+        + "-:2: unsupported: the sentence isn't VDM or VDO\n",
+    }
+  })
+}
+
 test "another kind of sentence is unsupported, whatever the logger puts around it" with scenarios {
   with_tool(() => {
     before = each("", " ", "2027-01-06 05:00:00 ", `\s:pier,c:1799211600*2F\`)

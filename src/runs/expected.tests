@@ -48,7 +48,13 @@ fn PositionJson.json(self) -> Text {
 }
 
 // `ship_type` is a code and its category.
-pub data ShipJson { name: Text? = none, call_sign: Text? = none, ship_type: (Int, Text)? = none }
+pub data ShipJson {
+  name: Text? = none,
+  call_sign: Text? = none,
+  ship_type: (Int, Text)? = none,
+  distances: [Int; 4]? = none,  // to the bow, the stern, port and starboard
+  mother_ship_mmsi: Text? = none,
+}
 
 fn ShipJson.json(self) -> Text {
   ship_type = @ship_type.map(((code, category)) => object([
@@ -61,8 +67,19 @@ fn ShipJson.json(self) -> Text {
     ("imo", "null"),
     ("official_number", "null"),
     ("ship_type", ship_type else "null"),
-    ("dimensions", "null"),
-    ("mother_ship_mmsi", "null"),
+    ("dimensions", @distances.map(meters => dimensions_json(meters)) else "null"),
+    ("mother_ship_mmsi", quoted(@mother_ship_mmsi)),
+  ])
+}
+
+fn dimensions_json(meters: [Int; 4]) -> Text {
+  object([
+    ("length_meters", "{meters[0] + meters[1]}"),
+    ("beam_meters", "{meters[2] + meters[3]}"),
+    ("to_bow", "{meters[0]}"),
+    ("to_stern", "{meters[1]}"),
+    ("to_port", "{meters[2]}"),
+    ("to_starboard", "{meters[3]}"),
   ])
 }
 
@@ -80,6 +97,7 @@ pub data RecordJson {
   receiver: Text? = none,
   channel: Text? = "A",
   mmsi: Int?,
+  out_of_range: Text? = none,  // a field's name
 }
 
 fn RecordJson.line(self, kind: Str, message_type: Int, sections: [(Str, Text)]) -> Text {
@@ -93,11 +111,21 @@ fn RecordJson.line(self, kind: Str, message_type: Int, sections: [(Str, Text)]) 
     ("type", "{message_type}"),
     ("mmsi", quoted(@mmsi.map(mmsi => mmsi.zero_pad(9)))),
   ]
-  object(head + sections) + "\n"
+  var members = head + sections
+  if @out_of_range is some(field) { members.push(("out_of_range", "[{quoted(field)}]")) }
+  object(members) + "\n"
 }
 
 pub fn RecordJson.position(self, position: PositionJson, message_type: Int = 1) -> Text {
   @line("position", message_type, [("position", position.json())])
+}
+
+pub fn RecordJson.position_and_ship(self, position: PositionJson, ship: ShipJson) -> Text {
+  @line("position", 19, [("position", position.json()), ("ship", ship.json())])
+}
+
+pub fn RecordJson.static_data(self, ship: ShipJson) -> Text {
+  @line("static", 24, [("ship", ship.json())])
 }
 
 pub fn RecordJson.voyage(self, ship: ShipJson, destination: Text) -> Text {

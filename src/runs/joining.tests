@@ -3,7 +3,7 @@ import server/scenarios { CommandResult, write_file }
 import /src/main { run_for_records, run_for_table, with_tool }
 import /src/samples { moored, moored_fragments }
 import /src/transmitter { fragments_of, halves_of, heard_at, tag_block }
-import ./expected { ambiguity, moored_record, table_of }
+import ./expected { Row, ambiguity, moored_record, table_of }
 import ./ships {
   alpha, alpha_row, alphas, bravo, bravo_row, bravos, bystander, bystander_row, charlie,
   charlie_row, delta, delta_row,
@@ -34,6 +34,19 @@ test "the window is 50 lines, and blank and damaged lines count" with scenarios 
     expect run_for_records("", input: "{first}\n{filler.repeat(49)}{second}").stdout
       == moored_record([1, 51])
     expect run_for_records("", input: "{first}\n{filler.repeat(50)}{second}").stdout == ""
+  })
+}
+
+test "an ending may be on the window's last line, and no later" with scenarios {
+  with_tool(() => {
+    late = halves_of(bravo.voyage(), sequence: "2")
+    log = [alphas.start, bystander, alphas.end, late.start, "", bystander, late.end]
+    expect run_for_table(log, "--window 2") == CommandResult {
+      exit_code: 1,
+      stdout: table_of([alpha_row, Row { ..bystander_row, messages: 2 }]),
+      stderr: "-:4: incomplete: only fragment 1 of 2 (channel A, sequence 2)\n"
+        + "-:7: incomplete: only fragment 2 of 2 (channel A, sequence 2)\n",
+    }
   })
 }
 
@@ -77,6 +90,32 @@ test "a damaged ending loses only its own message" with scenarios {
         stderr: "-:2: damaged: the sentence doesn't end with a checksum\n"
           + "-:1: incomplete: only fragment 1 of 2 (channel B, sequence 7)\n",
       }
+  })
+}
+
+test "a damaged ending frees its identifiers, but a damaged beginning holds them" with scenarios {
+  with_tool(() => {
+    charlies = halves_of(charlie.voyage())
+    cut_beginning = halves_of(bravo.voyage(), sequence: "2").start.first_bytes(30)
+    deltas = halves_of(delta.voyage(), sequence: "2")
+    log: List<Text> = [
+      alphas.start,
+      alphas.end[..20],
+      charlies.start,
+      charlies.end,
+      cut_beginning,
+      deltas.start,
+      deltas.end,
+    ]
+    expect run_for_table(log) == CommandResult {
+      exit_code: 1,
+      stdout: table_of([charlie_row]),
+      stderr: "-:2: damaged: the sentence doesn't end with a checksum\n"
+        + "-:1: incomplete: only fragment 1 of 2 (channel A, sequence 1)\n"
+        + "-:5: damaged: the sentence doesn't end with a checksum\n"
+        + ambiguity("6", "fragment 1 of 2", sequence: 2)
+        + ambiguity("7", "fragment 2 of 2", sequence: 2),
+    }
   })
 }
 

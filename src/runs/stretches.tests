@@ -7,7 +7,8 @@ import /src/transmitter {
 }
 import ./expected { FixJson, RecordJson, Row, ShipJson, VesselJson, left_out, table_of }
 import ./ships {
-  alpha, alpha_row, alphas, at_berth, at_berth_row, under_way, under_way_json, under_way_row,
+  alpha, alpha_row, alphas, at_berth, at_berth_json, at_berth_row, under_way, under_way_json,
+  under_way_row,
 }
 
 const mmsi = alpha.mmsi
@@ -207,6 +208,30 @@ test "a copy inside the stretch is printed in full and counted, if its original 
     expect printed[0].starts_with(`{"kind":"position","file":"-","lines":[2],`)
     expect printed[1].ends_with(`"of":{"file":"-","line":2}}`)
     expect printed[2].starts_with(`{"kind":"vessel","mmsi":"477553000","messages":1,`)
+  })
+}
+
+test "a later copy is compared with the first that's kept" with scenarios {
+  with_tool(() => {
+    log = ["04:59:59", "05:00:00", "05:00:05"].map(time => report_at(time, at_berth(mmsi)))
+    summary = VesselJson {
+      mmsi,
+      messages: 1,
+      first_heard: "05:00:00",
+      last_heard: "05:00:05",
+      stopped: 1,
+      top_speed: 0.0,
+      latest_position: at_berth_json,
+      last_fix: FixJson { position: at_berth_json, line: 3, time: "05:00:05" },
+    }
+
+    expect run_command("--dedupe 5 --from 2027-01-06T05:00:00Z", input: log.join("\n"))
+      == CommandResult {
+        stdout: RecordJson { lines: [2], time: "05:00:00", mmsi }.position(at_berth_json)
+          + RecordJson { lines: [3], time: "05:00:05", mmsi }.duplicate_of("-", line: 2)
+          + summary.line(),
+        stderr: left_out(outside: 1, with_no_time: 0),
+      }
   })
 }
 

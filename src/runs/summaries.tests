@@ -3,7 +3,8 @@ import server/scenarios { CommandResult, run_command, write_file }
 import /src/main { run_for_table, with_tool }
 import /src/samples { moored, moored_fragments, voyage_end, voyage_start }
 import /src/transmitter {
-  Motion, Particulars, halves_of, report_at, sentence_of, tag_block, voyage_at,
+  Motion, Particulars, armored, bits_of, degrees, halves_of, heard_at, long_range, report_at,
+  sealed, sentence_of, tag_block, voyage_at,
 }
 import ./expected { FixJson, PositionJson, RecordJson, Row, ShipJson, VesselJson, table_of }
 import ./ships { under_way, under_way_json, under_way_row }
@@ -238,6 +239,149 @@ test "each part of a summary is the latest by time, across the logs" with scenar
           fix_time: "05:00:00",
         },
       ]),
+    }
+  })
+}
+
+test "a class B ship's summary is put together from all its kinds of message, by time"
+    with scenarios {
+  with_tool(() => {
+    mmsi = 244_000_001
+    eastbound = Motion { mmsi, accuracy: 1, course: 900, second: 30 }
+    newer = Motion { ..eastbound, speed: 0, latitude: degrees(51.9), longitude: degrees(4.1) }
+    older = Motion { ..eastbound, latitude: degrees(51.8), longitude: degrees(4.0) }
+    log = [
+      ("05:00:20", Particulars { mmsi, name: "SEA BREEZE II" }.part_a()),
+      ("05:00:10", Particulars { mmsi, name: "SEA BREEZE", ship_type: 36 }.with_position(newer)),
+      (
+        "05:00:00",
+        Particulars { mmsi, call_sign: "PD1234", ship_type: 37, distances: [8, 4, 2, 2] }.part_b(),
+      ),
+      ("05:00:05", older.class_b()),
+    ].map(((time, bits)) => heard_at(time, sentence_of(bits)))
+
+    in_both = PositionJson { is_accurate: true, course: 90.0, utc_second: 30 }
+    newer_json = PositionJson { ..in_both, knots: 0.0, latitude: 51.9, longitude: 4.1 }
+    older_json = PositionJson { ..in_both, latitude: 51.8, longitude: 4.0 }
+    part_b = ShipJson {
+      call_sign: "PD1234",
+      ship_type: (37, "pleasure_craft"),
+      distances: [8, 4, 2, 2],
+    }
+
+    summary = VesselJson {
+      mmsi,
+      messages: 4,
+      first_heard: "05:00:00",
+      last_heard: "05:00:20",
+      stopped: 1,
+      unknown_speed: 1,
+      top_speed: 0.0,
+      ship: ShipJson { ..part_b, name: "SEA BREEZE II", ship_type: (36, "sailing") },
+      latest_position: newer_json,
+      last_fix: FixJson { position: newer_json, line: 2, time: "05:00:10" },
+    }
+
+    expect run_command("", input: log.join("\n")) == CommandResult {
+      stdout: RecordJson { lines: [1], time: "05:00:20", mmsi }.static_data(ShipJson {
+        name: "SEA BREEZE II",
+      })
+        + RecordJson { lines: [2], time: "05:00:10", mmsi }.position_and_ship(newer_json, ShipJson {
+          name: "SEA BREEZE",
+          ship_type: (36, "sailing"),
+        })
+        + RecordJson { lines: [3], time: "05:00:00", mmsi }.static_data(part_b)
+        + RecordJson { lines: [4], time: "05:00:05", mmsi }.position(older_json, message_type: 18)
+        + summary.line(),
+    }
+  })
+}
+
+test "long-range reports are summed up, and a tender is kept apart from its mother ship"
+    with scenarios {
+  with_tool(() => {
+    (mother, tender) = (2_345_678, 982_440_001)
+    part_b = Particulars { mmsi: tender, call_sign: "TENDER1", ship_type: 53 }.part_b()
+    input = log_of([
+      long_range(status: 1, longitude: -42_150, latitude: -20_100, speed: 0, course: 0),
+      long_range(status: 1, longitude: 181 * 600, latitude: 91 * 600, speed: 63, course: 511),
+      part_b[..132] + bits_of([(mother, 30), (0, 6)]),
+    ])
+
+    nowhere = PositionJson { status: "at_anchor" }
+    anchored = PositionJson {
+      ..nowhere,
+      latitude: -33.5,
+      longitude: -70.25,
+      knots: 0.0,
+      course: 0.0,
+    }
+
+    ship = ShipJson {
+      call_sign: "TENDER1",
+      ship_type: (53, "port_tender"),
+      mother_ship_mmsi: "002345678",
+    }
+
+    summary = VesselJson {
+      mmsi: mother,
+      messages: 2,
+      stopped: 1,
+      unknown_speed: 1,
+      top_speed: 0.0,
+      latest_position: nowhere,
+      last_fix: FixJson { position: anchored, line: 1 },
+    }
+
+    expect run_command("", input) == CommandResult {
+      stdout: RecordJson { lines: [1], mmsi: mother }.position(anchored, message_type: 27)
+        + RecordJson { lines: [2], mmsi: mother }.position(nowhere, message_type: 27)
+        + RecordJson { lines: [3], mmsi: tender }.static_data(ship)
+        + summary.line()
+        + VesselJson { mmsi: tender, ship }.line(),
+    }
+  })
+}
+
+test "a report with no MMSI is in no summary, but the receiver's own ship has one" with scenarios {
+  with_tool(() => {
+    mmsi = 244_000_001
+    unnamed = Motion { ..under_way(mmsi: 0, speed: 102.2), turn: -15 }
+    own = Motion {
+      mmsi,
+      status: 5,
+      turn: 127,
+      speed: 0,
+      latitude: 0,
+      longitude: 0,
+      course: 0,
+      heading: 400,
+    }
+
+    input = log_of([unnamed.class_a()]) + sealed("AIVDO,1,1,,,{armored(own.class_a()).0},0")
+
+    unnamed_json = PositionJson { ..under_way_json(speed: 102.2), turn: "left", turn_rate: -10.04 }
+    own_json = PositionJson {
+      latitude: 0.0,
+      longitude: 0.0,
+      knots: 0.0,
+      course: 0.0,
+      status: "moored",
+      turn: "right",
+    }
+
+    summary = VesselJson {
+      mmsi,
+      stopped: 1,
+      top_speed: 0.0,
+      latest_position: own_json,
+      last_fix: FixJson { position: own_json, line: 2 },
+    }
+
+    expect run_command("", input) == CommandResult {
+      stdout: RecordJson { lines: [1], mmsi: none }.position(unnamed_json)
+        + RecordJson { lines: [2], channel: none, mmsi, out_of_range: "heading" }.position(own_json)
+        + summary.line(),
     }
   })
 }
