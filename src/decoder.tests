@@ -1,5 +1,5 @@
 import ./samples { five_oclock }
-import ./transmitter { Motion, Particulars, bits_of, fragments_of, sentence_of, tag_block }
+import ./transmitter { Motion, Particulars, bits_of, checksum_of, fragments_of, sentence_of }
 
 fn decode_log(lines: [List<u8>], window: Window = 50) -> List<Event> {
   var decoder = Decoder.new(window), events = List<Event>()
@@ -147,62 +147,72 @@ test "damage costs just the records that it's in, and never makes one" (
     .filter(record => record.lines.all(line => transmissions[line - 1].damage is none))
 }
 
-// Name 0 is empty, and the last two differ only in a byte that isn't UTF-8.
+// Name 0 is empty, name 1 is also a station's, and the last two differ only in a byte that isn't
+// UTF-8.
 type Name = Int where 0 <= it <= 3
-const names: List<List<u8>> = [[], ['n'], ['n', 0xfe], ['n', 0xff]]
+const names: List<List<u8>> = [[], ['r', '1'], ['r', '1', 0xfe], ['r', '1', 0xff]]
 
-data Tags { receiver: Name, group: Name, has_two_blocks: Bool }
+type Station = Int where 1 <= it <= 2
 
-fn tagged(line: [u8], tags: Tags?) -> List<u8> {
-  named = tags else return line
-  between = if named.has_two_blocks { `*00\\` } else { "," }
-  concat([`\g:1-3-`, names[named.group], between, "s:", names[named.receiver], `*00\`, line])
+// What a line names, in every form that a logger may use.
+data Sources {
+  receiver: Name?,
+  station: Station?,
+  group: Name?,
+  older_group: Name?,
+  has_two_blocks: Bool,
+  has_wrong_checksums: Bool,
+  has_more_fields: Bool,
 }
-
-test "a message is joined just if its lines name at most one receiver and one group" (
-  tags: [Tags?; 3],
-) {
-  parts = split(ferry.voyage(), size: 30, sequence: "1", channel: "A")
-  events = decode_log(List.filled_by(3, at => tagged(parts[at], tags[at])))
-
-  receivers = Set.of(tags.filter_map(named => named?.receiver).filter(name => name != 0))
-  groups = Set.of(tags.filter_map(named => named?.group).filter(name => name != 0))
-  if receivers.size <= 1 and groups.size <= 1 {
-    plain = records_in(decode_log(parts))[0]
-    receiver = receivers.keys().first().map(name => names[name])
-    expect events == [:record(Record { ..plain, receiver })]
-  } else {
-    expect events.all(event => event is :problem(problem) and problem.kind is :ambiguous)
-    expect reported_lines(events) == [1, 2, 3]
-  }
-}
-
-// What a line names, in every form that a logger may use. Each is 1 or 2, so that they often agree.
-type Id = Int where 1 <= it <= 2
-
-data Sources { receiver: Id?, station: Id?, group: Id?, older_group: Id?, has_more_fields: Bool }
 
 fn Sources.around(self, line: [u8]) -> List<u8> {
-  var tags = "t:x", ending = ""
-  if @older_group is some(id) { tags.add(",1G3:{id}") }
-  if @group is some(id) { tags.add(",g:1-3-{id}") }
-  if @receiver is some(id) { tags.add(",s:r{id}") }
-  if @station is some(id) { ending.add(",r{id}") }
-  if @has_more_fields { ending = ",rssi80{ending},d-083" }
-  concat([tag_block(tags), line, ending])
+  var first = List<List<u8>>(), second = List<List<u8>>()
+  if @has_more_fields { first.push(copy "t:x".bytes) }
+  if @older_group is some(name) { first.push(concat(["1G3:", names[name]])) }
+  if @group is some(name) { first.push(concat(["g:1-3-", names[name]])) }
+  if @receiver is some(name) { second.push(concat(["s:", names[name]])) }
+
+  blocks = if @has_two_blocks {
+    @block_of(first) + @block_of(second)
+  } else {
+    @block_of(first + second)
+  }
+
+  station = @station.map(id => ",r{id}") else ""
+  concat([blocks, line, if @has_more_fields { ",rssi80{station},d-083" } else { station }])
+}
+
+fn Sources.block_of(self, fields: [List<u8>]) -> List<u8> {
+  if fields.is_empty() { return [] }
+
+  text = fields.join(",".bytes)
+  checksum = checksum_of(text) ^ (if @has_wrong_checksums { 1 } else { 0 })
+  concat([`\`, text, "*{Int(checksum).hex(2)}\\"])
+}
+
+fn if_not_empty(name: Name?) -> Name? {
+  if name == 0 { none } else { name }
 }
 
 test "a message is joined just if its lines agree on their source, however they name it" (
-  sources: [Sources; 3],
+  drawn: [Sources; 3],
 ) {
+  // Three lines seldom agree on everything, so also try those that can differ in only one way.
+  sources = each(
+    drawn.map(line => line),
+    drawn.map(line => Sources { ..line, station: none, group: none, older_group: none }),
+    drawn.map(line => Sources { ..line, receiver: none, group: none, older_group: none }),
+    drawn.map(line => Sources { ..line, receiver: none, station: none }),
+  )
   parts = split(ferry.voyage(), size: 30, sequence: "1", channel: "A")
   events = decode_log(List.filled_by(3, at => sources[at].around(parts[at])))
 
-  receivers = Set.of(sources.filter_map(named => named.receiver))
-  stations = Set.of(sources.filter_map(named => named.station))
-  groups = Set.of(sources.filter_map(named => named.group else named.older_group))
+  receivers = Set.of(sources.filter_map(line => if_not_empty(line.receiver)))
+  stations = Set.of(sources.filter_map(line => line.station))
+  groups =
+    Set.of(sources.filter_map(line => if_not_empty(line.group) else if_not_empty(line.older_group)))
   if receivers.size <= 1 and stations.size <= 1 and groups.size <= 1 {
-    receiver = receivers.keys().first().map(id => "r{id}".into_bytes())
+    receiver = receivers.keys().first().map(name => names[name])
     expect events == [:record(Record { ..records_in(decode_log(parts))[0], receiver })]
   } else {
     expect events.all(event => event is :problem(problem) and problem.kind is :ambiguous)

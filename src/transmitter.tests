@@ -18,10 +18,12 @@ pub fn heard_at(clock: Str, line: Str, receiver: Str? = none) -> Text {
 
 const start_of_the_day = 1_799_193_600
 
-fn with_checksum(body: Str) -> Text {
+fn with_checksum(body: Str) -> Text { "{body}*{Int(checksum_of(body)).hex(2).upper_ascii()}" }
+
+pub fn checksum_of(body: [u8]) -> u8 {
   var sum: u8 = 0
-  for byte in body.bytes { sum ^= byte }
-  "{body}*{Int(sum).hex(2).upper_ascii()}"
+  for byte in body { sum ^= byte }
+  sum
 }
 
 // Writes each (value, width) as a row of the digits 0 and 1.
