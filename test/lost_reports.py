@@ -49,6 +49,12 @@ def run_with_no_reader(lines, options):
     return result.returncode, result.stdout
 
 
+def run_with_full_disk(lines, options):
+    with open("/dev/full", "wb") as full:
+        result = run(lines, options, full)
+    return result.returncode, result.stdout
+
+
 for word, lines, usual_code in CAUSES:
     for options in ([], ["--table"]):
         whole = run(lines, options, subprocess.PIPE)
@@ -60,3 +66,10 @@ for word, lines, usual_code in CAUSES:
             assert result == (code, whole.stdout, whole.stderr[:room]), (word, room, result)
 
         assert run_with_no_reader(lines, options) == (2, whole.stdout), word
+        assert run_with_full_disk(lines, options) == (2, whole.stdout), word
+
+# The same goes for a named log, with no options and nothing else to print.
+pathlib.Path("log").write_text(UNSUPPORTED + "\n")
+for device, code in (("/dev/null", 0), ("/dev/full", 2)):
+    with open(device, "wb") as file:
+        assert subprocess.run([os.environ["PROGRAM"], "log"], stderr=file).returncode == code

@@ -36,8 +36,3 @@ for format in '' --table; do
     expect_text err 'ais: output was lost'
   done
 done
-
-# A report that can't be written shows in the exit code.
-echo '!AIVDM,1,1,,A,4000000000000000000000000000,0*22' > unsupported
-expect_exit 0 "$PROGRAM" unsupported
-expect_exit 2 sh -c '"$@" 2> /dev/full' - "$PROGRAM" unsupported
