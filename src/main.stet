@@ -69,15 +69,15 @@ fn Run.read_log(edit self, name: Str, path: Path?) {
   claim @has_lost_report == (old @has_lost_report or was_report_lost())
 
   var log = Decoder.new(@window)
-  io.reader_or_stdin(path).each_line(line => @report(name, log.read_line(line))) catch e {
+  io.reader_or_stdin(path).each_line(line => @handle_events(name, log.read_line(line))) catch e {
     @print_error("ais: {e}")
     @has_unreadable_log = true
   }
 
-  @report(name, log.finish())
+  @handle_events(name, log.finish())
 }
 
-fn Run.report(edit self, file: Str, events: [Event]) {
+fn Run.handle_events(edit self, file: Str, events: [Event]) {
   claim @has_lost_report == (old @has_lost_report or was_report_lost())
 
   for event in events {
@@ -133,11 +133,10 @@ fn Run.add_record(edit self, file: Str, record: Record) {
   })
 }
 
-fn Run.report_left_out(edit self) {
-  LeftOut { outside, with_no_time } = @left_out
-  if outside == 0 and with_no_time == 0 { return }
-
-  @print_error("ais: left out {outside} outside the stretch and {with_no_time} with no time")
+fn Run.print_left_out(edit self) {
+  if @left_out.outside > 0 or @left_out.with_no_time > 0 {
+    @print_error(output.left_out_line(@left_out))
+  }
 }
 
 // A line that can't be written doesn't stop the run, or the lines after it.
@@ -160,9 +159,11 @@ fn Run.exit_code(self) -> u8 {
 }
 
 fn main() -> u8 {
-  // If a report was lost, the exit code is 2. Log doesn't tell of a loss, so it's only used by the
-  // two functions that give a run's last message along with its exit code.
+  // If a report was lost, the exit code is 2.
   claim if was_report_lost() { result == 2 }
+
+  // Only three functions write to standard error. Stderr.write tells of a loss. The other two
+  // don't, but they only give a run's last message, along with its exit code.
   claim never uses Log except [Stderr.write, cli.report, io.report]
 
   options = cli.read<Options>("ais") catch e { return cli.report(e) }
@@ -175,7 +176,7 @@ fn main() -> u8 {
 
   if options.logs.is_empty() { run.read_log("-", none) }
   for log in options.logs { run.read_log(log.text(), log.path()) }
-  run.report_left_out()
+  run.print_left_out()
   run.print_summary()
 
   // The runtime would only notice lost output if the exit code were 0.

@@ -1,8 +1,10 @@
-// The text of everything that the program prints.
+// Words a run's results: the lines of JSON, the reports and the count of what's left out. The table
+// is in summary_table.stet, and main.stet says why a run couldn't read or write.
 import json { Json }
 import ./decoder { Problem, Record }
 import ./fields { mmsi_text }
 import ./messages { Message }
+import ./stretches { LeftOut }
 import ./timestamps { Time, time_text }
 import ./vessels { Fix, Place, Vessel }
 
@@ -48,7 +50,7 @@ pub fn vessel_json(mmsi: Int, vessel: Vessel) -> Text {
     .put("messages", vessel.messages)
     .put("first_heard", text_of(vessel.first_heard))
     .put("last_heard", text_of(vessel.last_heard))
-    .put("reports", vessel.reports)
+    .put("reports", vessel.speed_counts)
     .put("top_speed_knots", vessel.top_speed_knots)
     .put("ship", vessel.ship)
     .put("voyage", vessel.voyage)
@@ -75,4 +77,9 @@ fn text_of(time: Time?) -> Text? { time.map(seconds => time_text(seconds)) }
 pub fn problem_line(file: Str, problem: Problem) -> Text {
   lines = problem.lines.map(line => "{line}").join(",")
   "{file}:{lines}: {problem.kind.name}: {problem.reason}"
+}
+
+pub fn left_out_line(left_out: LeftOut) -> LogLine {
+  LeftOut { outside, with_no_time } = left_out
+  "ais: left out {outside} outside the stretch and {with_no_time} with no time"
 }

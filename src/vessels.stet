@@ -11,9 +11,9 @@ pub data Place { file: Text, line: Int, time: Time? }
 pub data Fix { latitude: Degrees, longitude: Degrees, heard_at: Place }
 
 // Counts position reports by their speed.
-pub data Reports { moving: Size = 0, stopped: Size = 0, unknown_speed: Size = 0 }
+pub data SpeedCounts { moving: Size = 0, stopped: Size = 0, unknown_speed: Size = 0 }
 
-pub Reports is Json
+pub SpeedCounts is Json
 
 // The time of the message that each part of a summary came from. A fix holds its own.
 pub data AsOf {
@@ -32,7 +32,7 @@ pub data Vessel {
   messages: Size = 0,
   first_heard: Time? = none,
   last_heard: Time? = none,
-  reports: Reports = Reports {},
+  speed_counts: SpeedCounts = SpeedCounts {},
   top_speed_knots: Tenths? = none,
 
   // Each particular is the latest that was known, since no class B message has them all.
@@ -151,14 +151,14 @@ spec fn has_latest_fix(after: Vessel, before: Vessel, sent: Position?, place: Pl
 
 spec fn has_counted(after: Vessel, before: Vessel, message: Message, is_duplicate: Bool) -> Bool {
   if is_duplicate {
-    return after.messages == before.messages and after.reports == before.reports
+    return after.messages == before.messages and after.speed_counts == before.speed_counts
   }
 
   after.messages == before.messages + 1
-    and has_counted_speed(after.reports, before.reports, message.position)
+    and has_counted_speed(after.speed_counts, before.speed_counts, message.position)
 }
 
-spec fn has_counted_speed(after: Reports, before: Reports, sent: Position?) -> Bool {
+spec fn has_counted_speed(after: SpeedCounts, before: SpeedCounts, sent: Position?) -> Bool {
   position = sent else return after == before
   speed = position.speed_knots.map(knots => knots.units)
   after.unknown_speed == before.unknown_speed + (if speed is none { 1 } else { 0 })
@@ -233,7 +233,7 @@ pub proof fn duplicates_change_only_counts(
 }
 
 spec fn without_counts(vessel: Vessel) -> Vessel {
-  Vessel { ..vessel, messages: 0, reports: Reports {} }
+  Vessel { ..vessel, messages: 0, speed_counts: SpeedCounts {} }
 }
 
 pub fn Fleet.sorted_mmsis(self) -> List<Int> {
@@ -248,7 +248,7 @@ fn Vessel.add(edit self, message: Message, place: Place, is_duplicate: Bool) {
 
   if not is_duplicate {
     @messages += 1
-    if message.position is some(position) { @reports.add(position.speed_knots) }
+    if message.position is some(position) { @speed_counts.add(position.speed_knots) }
   }
 
   if place.time is some(time) {
@@ -261,7 +261,7 @@ fn Vessel.add(edit self, message: Message, place: Place, is_duplicate: Bool) {
   keep_latest(edit @voyage, edit @as_of.voyage, message.voyage, place.time)
 }
 
-fn Reports.add(edit self, speed_knots: Tenths?) {
+fn SpeedCounts.add(edit self, speed_knots: Tenths?) {
   // Only a speed of zero counts as stopped, and only a missing one as unknown.
   claim (@stopped > old @stopped) == (speed_knots is some(speed) and speed == 0)
   claim (@unknown_speed > old @unknown_speed) == (speed_knots is none)

@@ -65,7 +65,7 @@ fn model(log: [Heard], mmsi: Int) -> Vessel? {
     messages: counted.size,
     first_heard: times.first(),
     last_heard: times.last(),
-    reports: Reports {
+    speed_counts: SpeedCounts {
       moving: counted_speeds.count(speed => speed > 0),
       stopped: counted_speeds.count(speed => speed == 0),
       unknown_speed: reports.size - counted_speeds.size,
