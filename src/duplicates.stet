@@ -1,7 +1,7 @@
 // Finds the records that repeat one which was printed in full, from any log.
 import ./payload { Payload, have_same_bits, zero_fill_is_enough }
+import ./places { Place }
 import ./timestamps { Time }
-import ./vessels { Place }
 
 // How far a duplicate's time may be from its original's.
 pub type Seconds = Int where 0 <= it <= 3600

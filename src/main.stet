@@ -13,10 +13,11 @@ import ./decoder { Decoder, Event, Record }
 import ./duplicates { Originals, Seconds }
 import ./fragments { Window }
 import ./output
+import ./places { Place }
 import ./stretches { Bound, LeftOut, Stretch, is_asked_for }
 import ./summary_table
 import ./timestamps { Time }
-import ./vessels { Fleet, Place }
+import ./vessels { Fleet }
 
 // Decodes AIS receiver logs.
 data Options {

@@ -4,9 +4,10 @@ import json { Json }
 import ./decoder { Problem, Record }
 import ./fields { mmsi_text }
 import ./messages { Message }
+import ./places { Place }
 import ./stretches { LeftOut }
 import ./timestamps { Time, time_text }
-import ./vessels { Fix, Place, Vessel }
+import ./vessels { Fix, Vessel }
 
 // A section that the message doesn't have is left out. A value that's unknown is null.
 pub fn record_json(file: Str, record: Record) -> Text {

@@ -1,12 +1,11 @@
 // Sums up what each vessel has sent. "Latest" goes by time, and then by the order of adding.
 import json { Json }
 import ./messages { Message }
+import ./places { Place }
 import ./positions { Degrees, Position, Tenths }
 import ./ships { Ship }
 import ./timestamps { Time }
 import ./voyages { Voyage }
-
-pub data Place { file: Text, line: Int, time: Time? }
 
 pub data Fix { latitude: Degrees, longitude: Degrees, heard_at: Place }
 
