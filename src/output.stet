@@ -7,7 +7,7 @@ import ./messages { Message }
 import ./places { Place }
 import ./stretches { LeftOut }
 import ./timestamps { Time, time_text }
-import ./vessels { Fix, Vessel }
+import ./vessels { Fix, Latest, Vessel }
 
 // A section that the message doesn't have is left out. A value that's unknown is null.
 pub fn record_json(file: Str, record: Record) -> Text {
@@ -24,7 +24,9 @@ pub fn record_json(file: Str, record: Record) -> Text {
 }
 
 pub fn duplicate_json(file: Str, record: Record, original: Place) -> Text {
-  record_head("duplicate", file, record).object("of", place_json(original)).finish()
+  record_head("duplicate", file, record)
+    .object("of", line_json(original.file, original.line))
+    .finish()
 }
 
 fn record_head(kind: Str, file: Str, record: Record) -> json.Writer {
@@ -53,24 +55,24 @@ pub fn vessel_json(mmsi: Int, vessel: Vessel) -> Text {
     .put("last_heard", text_of(vessel.last_heard))
     .put("reports", vessel.speed_counts)
     .put("top_speed_knots", vessel.top_speed_knots)
-    .put("ship", vessel.ship)
-    .put("voyage", vessel.voyage)
-    .put("latest_position", vessel.latest_position)
-    .raw("last_fix", fix_json(vessel.last_fix))
+    .put("ship", vessel.ship.values())
+    .put("voyage", vessel.voyage.value)
+    .put("latest_position", vessel.position.value)
+    .raw("last_fix", fix_json(vessel.fix))
     .finish()
 }
 
-fn fix_json(fix: Fix?) -> Text {
-  known = fix else return "null"
+fn fix_json(fix: Latest<Fix>) -> Text {
+  known = fix.value else return "null"
   json.object()
     .put("latitude", known.latitude)
     .put("longitude", known.longitude)
-    .object("heard_at", place_json(known.heard_at).put("time", text_of(known.heard_at.time)))
+    .object("heard_at", line_json(known.file, known.line).put("time", text_of(fix.time)))
     .finish()
 }
 
-fn place_json(place: Place) -> json.Writer {
-  json.object().put("file", place.file).put("line", place.line)
+fn line_json(file: Str, line: Int) -> json.Writer {
+  json.object().put("file", file).put("line", line)
 }
 
 fn text_of(time: Time?) -> Text? { time.map(seconds => time_text(seconds)) }

@@ -5,7 +5,7 @@ import ./places { Place }
 import ./positions { Position, Tenths }
 import ./ships { Ship }
 import ./timestamps { Time }
-import ./vessels { Fix, SpeedCounts, Vessel }
+import ./vessels { Fix, Latest, LatestShip, SpeedCounts, Vessel }
 
 // Says what one more message does to a summary, in every part.
 pub spec fn is_next_summary(
@@ -17,18 +17,10 @@ pub spec fn is_next_summary(
 ) -> Bool {
   has_counted(after, before, message, is_duplicate)
     and has_heard(after, before, place.time)
-    and is_latest_known(
-      (after.voyage, after.as_of.voyage),
-      (before.voyage, before.as_of.voyage),
-      (message.voyage, place.time),
-    )
-    and is_latest_known(
-      (after.latest_position, after.as_of.latest_position),
-      (before.latest_position, before.as_of.latest_position),
-      (message.position, place.time),
-    )
-    and has_latest_particulars(after, before, message.ship else Ship {}, place.time)
-    and has_latest_fix(after, before, message.position, place)
+    and is_latest_known(after.voyage, before.voyage, message.voyage, place.time)
+    and is_latest_known(after.position, before.position, message.position, place.time)
+    and is_latest_known(after.fix, before.fix, fix_in(message.position, place), place.time)
+    and has_latest_particulars(after.ship, before.ship, message.ship else Ship {}, place.time)
     and is_top_speed(after.top_speed_knots, before.top_speed_knots, message.position?.speed_knots)
 }
 
@@ -47,62 +39,60 @@ spec fn supersedes(time: Time?, earlier: Time?) -> Bool {
 }
 
 // A part of a summary goes with the time of the message that it came from.
-spec fn is_latest_known<T: Exact + Equal>(
-  after: (T?, Time?),
-  before: (T?, Time?),
-  sent: (T?, Time?),
+spec fn is_latest_known<T: Equal + Copy + Owned>(
+  after: Latest<T>,
+  before: Latest<T>,
+  sent: T?,
+  time: Time?,
 ) -> Bool {
-  if sent.0 is not none and supersedes(sent.1, before.1) { after == sent } else { after == before }
+  if sent is not none and supersedes(time, before.time) {
+    after.value == sent and after.time == time
+  } else {
+    after == before
+  }
 }
 
-spec fn has_latest_particulars(after: Vessel, before: Vessel, sent: Ship, time: Time?) -> Bool {
-  is_latest_known(
-    (after.ship.name, after.as_of.name),
-    (before.ship.name, before.as_of.name),
-    (sent.name, time),
-  )
+spec fn has_latest_particulars(
+  after: LatestShip,
+  before: LatestShip,
+  sent: Ship,
+  time: Time?,
+) -> Bool {
+  is_latest_known(after.name, before.name, sent.name, time)
+    and is_latest_known(after.call_sign, before.call_sign, sent.call_sign, time)
+    and is_latest_known(after.imo, before.imo, sent.imo, time)
+    and is_latest_known(after.official_number, before.official_number, sent.official_number, time)
+    and is_latest_known(after.ship_type, before.ship_type, sent.ship_type, time)
+    and is_latest_known(after.dimensions, before.dimensions, sent.dimensions, time)
     and is_latest_known(
-      (after.ship.call_sign, after.as_of.call_sign),
-      (before.ship.call_sign, before.as_of.call_sign),
-      (sent.call_sign, time),
+      after.mother_ship_mmsi, before.mother_ship_mmsi, sent.mother_ship_mmsi, time,
     )
-    and is_latest_known(
-      (after.ship.imo, after.as_of.imo),
-      (before.ship.imo, before.as_of.imo),
-      (sent.imo, time),
-    )
-    and is_latest_known(
-      (after.ship.official_number, after.as_of.official_number),
-      (before.ship.official_number, before.as_of.official_number),
-      (sent.official_number, time),
-    )
-    and is_latest_known(
-      (after.ship.ship_type, after.as_of.ship_type),
-      (before.ship.ship_type, before.as_of.ship_type),
-      (sent.ship_type, time),
-    )
-    and is_latest_known(
-      (after.ship.dimensions, after.as_of.dimensions),
-      (before.ship.dimensions, before.as_of.dimensions),
-      (sent.dimensions, time),
-    )
-    and is_latest_known(
-      (after.ship.mother_ship_mmsi, after.as_of.mother_ship_mmsi),
-      (before.ship.mother_ship_mmsi, before.as_of.mother_ship_mmsi),
-      (sent.mother_ship_mmsi, time),
-    )
+}
+
+// Whether the particulars that are printed are the ones that were kept.
+pub spec fn has_values_of(printed: Ship, kept: LatestShip) -> Bool {
+  printed.name == kept.name.value
+    and printed.call_sign == kept.call_sign.value
+    and printed.imo == kept.imo.value
+    and printed.official_number == kept.official_number.value
+    and printed.ship_type == kept.ship_type.value
+    and printed.dimensions == kept.dimensions.value
+    and printed.mother_ship_mmsi == kept.mother_ship_mmsi.value
 }
 
 // A fix never pairs the latitude of one report with the longitude of another, and never comes from
 // a positioning system that has failed.
-spec fn has_latest_fix(after: Vessel, before: Vessel, sent: Position?, place: Place) -> Bool {
-  if sent?.latitude is some(latitude)
-      and sent?.longitude is some(longitude)
-      and sent?.fix_mode is none | some(:manual | :dead_reckoning)
-      and supersedes(place.time, before.last_fix?.heard_at.time) {
-    after.last_fix == Fix { latitude, longitude, heard_at: place }
+spec fn fix_in(sent: Position?, place: Place) -> Fix? {
+  position = try sent
+  if position.fix_mode is none | some(:manual | :dead_reckoning) {
+    Fix {
+      latitude: try position.latitude,
+      longitude: try position.longitude,
+      file: place.file,
+      line: place.line,
+    }
   } else {
-    after.last_fix == before.last_fix
+    none
   }
 }
 
@@ -115,6 +105,7 @@ spec fn has_counted(after: Vessel, before: Vessel, message: Message, is_duplicat
     and has_counted_speed(after.speed_counts, before.speed_counts, message.position)
 }
 
+// Only a speed of zero counts as stopped, and only a missing one as unknown.
 spec fn has_counted_speed(after: SpeedCounts, before: SpeedCounts, sent: Position?) -> Bool {
   position = sent else return after == before
   speed = position.speed_knots.map(knots => knots.units)
@@ -123,34 +114,33 @@ spec fn has_counted_speed(after: SpeedCounts, before: SpeedCounts, sent: Positio
     and after.moving == before.moving + (if speed is not none and speed != 0 { 1 } else { 0 })
 }
 
+// No speed is made up for a ship that gave none.
 spec fn is_top_speed(after: Tenths?, before: Tenths?, sent: Tenths?) -> Bool {
   speed = sent else return after == before
   if before is some(top) and top >= speed { after == top } else { after == speed }
 }
 
+// What `Fleet.add` is given.
+pub data Addition { message: Message, place: Place, is_duplicate: Bool }
+
 // Swapping two messages that weren't heard at the same time changes nothing. So whatever order the
 // logs are named in, an older message never replaces a newer one.
 pub proof fn order_is_ignored(
   start: Vessel,
-  one: (Message, Place, Bool),
-  other: (Message, Place, Bool),
+  one: Addition,
+  other: Addition,
   forward: Vessel,
   backward: Vessel,
 ) {
-  require one.1.time != other.1.time
+  require one.place.time != other.place.time
   require is_after_both(forward, start, one, other), is_after_both(backward, start, other, one)
   claim forward == backward
 }
 
-spec fn is_after_both(
-  after: Vessel,
-  before: Vessel,
-  first: (Message, Place, Bool),
-  second: (Message, Place, Bool),
-) -> Bool {
+spec fn is_after_both(after: Vessel, before: Vessel, first: Addition, second: Addition) -> Bool {
   any between: Vessel {
-    is_next_summary(between, before, first.0, first.1, is_duplicate: first.2)
-      and is_next_summary(after, between, second.0, second.1, is_duplicate: second.2)
+    is_next_summary(between, before, first.message, first.place, first.is_duplicate)
+      and is_next_summary(after, between, second.message, second.place, second.is_duplicate)
   }
 }
 

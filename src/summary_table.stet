@@ -33,7 +33,7 @@ fn cell(column: Column, mmsi: Int, vessel: Vessel) -> Text? {
   // The speed and the status are the latest report's, so a ship that has stopped, or that no longer
   // gives a speed, doesn't look under way.
   claim if column is :knots {
-    if vessel.latest_position?.speed_knots is some(knots) {
+    if vessel.position.value?.speed_knots is some(knots) {
       result == "{knots}"
     } else {
       result is none
@@ -41,7 +41,7 @@ fn cell(column: Column, mmsi: Int, vessel: Vessel) -> Text? {
   }
 
   claim if column is :status {
-    if vessel.latest_position?.status is some(status) {
+    if vessel.position.value?.status is some(status) {
       result == status.name
     } else {
       result is none
@@ -50,16 +50,16 @@ fn cell(column: Column, mmsi: Int, vessel: Vessel) -> Text? {
 
   match column {
     :mmsi => mmsi_text(mmsi)
-    :name => vessel.ship.name
-    :category => vessel.ship.ship_type?.category
+    :name => vessel.ship.name.value
+    :category => vessel.ship.ship_type.value?.category
     :messages => "{vessel.messages}"
-    :latitude => "{try vessel.last_fix?.latitude}"
-    :longitude => "{try vessel.last_fix?.longitude}"
-    :knots => "{try vessel.latest_position?.speed_knots}"
-    :status => "{(try vessel.latest_position?.status).name}"
-    :destination => vessel.voyage?.destination
-    :eta => eta_text(try vessel.voyage?.eta)
-    :fix_time => time_text(try vessel.last_fix?.heard_at.time)
+    :latitude => "{try vessel.fix.value?.latitude}"
+    :longitude => "{try vessel.fix.value?.longitude}"
+    :knots => "{try vessel.position.value?.speed_knots}"
+    :status => "{(try vessel.position.value?.status).name}"
+    :destination => vessel.voyage.value?.destination
+    :eta => eta_text(try vessel.voyage.value?.eta)
+    :fix_time => time_text(try vessel.fix.time)
   }
 }
 

@@ -3,29 +3,31 @@ import json { Json }
 import ./messages { Message }
 import ./places { Place }
 import ./positions { Degrees, Position, Tenths }
-import ./ships { Ship }
-import ./summary_rules { is_next_summary }
+import ./ships { Dimensions, Ship, ShipType }
+import ./summary_rules { has_values_of, is_next_summary }
 import ./timestamps { Time }
 import ./voyages { Voyage }
 
-pub data Fix { latitude: Degrees, longitude: Degrees, heard_at: Place }
+// A part of a summary, and the time of the message that it came from.
+pub data Latest<T: Copy + Owned> { value: T? = none, time: Time? = none }
+
+// Known coordinates, and the line that gave them.
+pub data Fix { latitude: Degrees, longitude: Degrees, file: Text, line: Int }
 
 // Counts position reports by their speed.
 pub data SpeedCounts { moving: Size = 0, stopped: Size = 0, unknown_speed: Size = 0 }
 
 pub SpeedCounts is Json
 
-// The time of the message that each part of a summary came from. A fix holds its own.
-pub data AsOf {
-  name: Time? = none,
-  call_sign: Time? = none,
-  imo: Time? = none,
-  official_number: Time? = none,
-  ship_type: Time? = none,
-  dimensions: Time? = none,
-  mother_ship_mmsi: Time? = none,
-  voyage: Time? = none,
-  latest_position: Time? = none,
+// Each particular is the latest that was known, since no class B message has them all.
+pub data LatestShip {
+  name: Latest<Text> = Latest {},
+  call_sign: Latest<Text> = Latest {},
+  imo: Latest<Int> = Latest {},
+  official_number: Latest<Int> = Latest {},
+  ship_type: Latest<ShipType> = Latest {},
+  dimensions: Latest<Dimensions> = Latest {},
+  mother_ship_mmsi: Latest<Text> = Latest {},
 }
 
 pub data Vessel {
@@ -34,16 +36,13 @@ pub data Vessel {
   last_heard: Time? = none,
   speed_counts: SpeedCounts = SpeedCounts {},
   top_speed_knots: Tenths? = none,
-
-  // Each particular is the latest that was known, since no class B message has them all.
-  ship: Ship = Ship {},
+  ship: LatestShip = LatestShip {},
 
   // These two are kept whole, so that an old speed or destination can't pass for the current one.
-  voyage: Voyage? = none,
-  latest_position: Position? = none,
+  voyage: Latest<Voyage> = Latest {},
+  position: Latest<Position> = Latest {},
 
-  last_fix: Fix? = none,
-  as_of: AsOf = AsOf {},
+  fix: Latest<Fix> = Latest {},
 }
 
 pub type Fleet { pub readonly by_mmsi: Map<Int, Vessel> }
@@ -89,15 +88,11 @@ fn Vessel.add(edit self, message: Message, place: Place, is_duplicate: Bool) {
   }
 
   if message.position is some(position) { @add_position(position, place) }
-  if message.ship is some(ship) { @add_particulars(ship, place.time) }
-  keep_latest(edit @voyage, edit @as_of.voyage, message.voyage, place.time)
+  if message.ship is some(ship) { @ship.add(ship, place.time) }
+  @voyage.add(message.voyage, place.time)
 }
 
 fn SpeedCounts.add(edit self, speed_knots: Tenths?) {
-  // Only a speed of zero counts as stopped, and only a missing one as unknown.
-  claim (@stopped > old @stopped) == (speed_knots is some(speed) and speed == 0)
-  claim (@unknown_speed > old @unknown_speed) == (speed_knots is none)
-
   if speed_knots is some(speed) {
     if speed == 0 { @stopped += 1 } else { @moving += 1 }
   } else {
@@ -106,15 +101,15 @@ fn SpeedCounts.add(edit self, speed_knots: Tenths?) {
 }
 
 fn Vessel.add_position(edit self, position: Position, place: Place) {
-  // No speed is made up for a ship that gave none.
-  claim if position.speed_knots is none { @top_speed_knots == old @top_speed_knots }
+  @position.add(position, place.time)
 
-  keep_latest(edit @latest_position, edit @as_of.latest_position, position, place.time)
+  // The time is tested first, to save copying the file's name for a fix that's too old.
   if position.latitude is some(latitude)
       and position.longitude is some(longitude)
       and position.fix_mode is not some(:inoperative)
-      and not is_older(place.time, @last_fix?.heard_at.time) {
-    @last_fix = Fix { latitude, longitude, heard_at: place }
+      and not is_older(place.time, @fix.time) {
+    fix = Fix { latitude, longitude, file: place.file, line: place.line }
+    @fix = Latest { value: fix, time: place.time }
   }
 
   if position.speed_knots is some(speed) {
@@ -122,26 +117,35 @@ fn Vessel.add_position(edit self, position: Position, place: Place) {
   }
 }
 
-fn Vessel.add_particulars(edit self, news: Ship, time: Time?) {
-  keep_latest(edit @ship.name, edit @as_of.name, news.name, time)
-  keep_latest(edit @ship.call_sign, edit @as_of.call_sign, news.call_sign, time)
-  keep_latest(edit @ship.imo, edit @as_of.imo, news.imo, time)
-  keep_latest(edit @ship.official_number, edit @as_of.official_number, news.official_number, time)
-  keep_latest(edit @ship.ship_type, edit @as_of.ship_type, news.ship_type, time)
-  keep_latest(edit @ship.dimensions, edit @as_of.dimensions, news.dimensions, time)
-  keep_latest(
-    edit @ship.mother_ship_mmsi,
-    edit @as_of.mother_ship_mmsi,
-    news.mother_ship_mmsi,
-    time,
-  )
+fn LatestShip.add(edit self, news: Ship, time: Time?) {
+  @name.add(news.name, time)
+  @call_sign.add(news.call_sign, time)
+  @imo.add(news.imo, time)
+  @official_number.add(news.official_number, time)
+  @ship_type.add(news.ship_type, time)
+  @dimensions.add(news.dimensions, time)
+  @mother_ship_mmsi.add(news.mother_ship_mmsi, time)
 }
 
-fn keep_latest<T: Copy + Owned>(edit kept: T?, edit kept_time: Time?, sent: T?, time: Time?) {
-  if sent is none or is_older(time, kept_time) { return }
+pub fn LatestShip.values(self) -> Ship {
+  claim has_values_of(result, self)
 
-  kept = sent
-  kept_time = time
+  Ship {
+    name: @name.value,
+    call_sign: @call_sign.value,
+    imo: @imo.value,
+    official_number: @official_number.value,
+    ship_type: @ship_type.value,
+    dimensions: @dimensions.value,
+    mother_ship_mmsi: @mother_ship_mmsi.value,
+  }
+}
+
+fn Latest.add(edit self, sent: T?, time: Time?) {
+  if sent is none or is_older(time, @time) { return }
+
+  @value = sent
+  @time = time
 }
 
 // A message with no time is older than any that has one.

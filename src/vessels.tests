@@ -47,20 +47,10 @@ fn model(log: [Heard], mmsi: Int) -> Vessel? {
   if own.is_empty() { return none }
 
   times = own.filter_map(heard => heard.place.time)
-  positions = own.filter_map(heard => heard.message.position)
-  speeds = positions.filter_map(position => position.speed_knots)
-  ships = own.filter_map(heard => heard.message.ship)
+  speeds = own.filter_map(heard => heard.message.position?.speed_knots)
   counted = own.filter(heard => not heard.is_duplicate)
   reports = counted.filter_map(heard => heard.message.position)
   counted_speeds = reports.filter_map(position => position.speed_knots)
-  var fixes = List<Fix>()
-  for heard in own {
-    if heard.message.position?.fix_mode is some(:inoperative) { continue }
-    latitude = heard.message.position?.latitude else continue
-    longitude = heard.message.position?.longitude else continue
-    fixes.push(Fix { latitude, longitude, heard_at: heard.place })
-  }
-
   Vessel {
     messages: counted.size,
     first_heard: times.first(),
@@ -71,18 +61,34 @@ fn model(log: [Heard], mmsi: Int) -> Vessel? {
       unknown_speed: reports.size - counted_speeds.size,
     },
     top_speed_knots: speeds.max(),
-    ship: Ship {
-      name: ships.filter_map(ship => ship.name).last(),
-      call_sign: ships.filter_map(ship => ship.call_sign).last(),
-      imo: ships.filter_map(ship => ship.imo).last(),
-      official_number: ships.filter_map(ship => ship.official_number).last(),
-      ship_type: ships.filter_map(ship => ship.ship_type).last(),
-      dimensions: ships.filter_map(ship => ship.dimensions).last(),
-      mother_ship_mmsi: ships.filter_map(ship => ship.mother_ship_mmsi).last(),
+    ship: LatestShip {
+      name: last_known(own, heard => heard.message.ship?.name),
+      call_sign: last_known(own, heard => heard.message.ship?.call_sign),
+      imo: last_known(own, heard => heard.message.ship?.imo),
+      official_number: last_known(own, heard => heard.message.ship?.official_number),
+      ship_type: last_known(own, heard => heard.message.ship?.ship_type),
+      dimensions: last_known(own, heard => heard.message.ship?.dimensions),
+      mother_ship_mmsi: last_known(own, heard => heard.message.ship?.mother_ship_mmsi),
     },
-    voyage: own.filter_map(heard => heard.message.voyage).last(),
-    latest_position: positions.last(),
-    last_fix: fixes.last(),
+    voyage: last_known(own, heard => heard.message.voyage),
+    position: last_known(own, heard => heard.message.position),
+    fix: last_known(own, heard => heard.fix()),
+  }
+}
+
+fn last_known<T: Copy + Owned>(log: [Heard], part_of: fn(Heard) -> T?) -> Latest<T> {
+  last = log.last_where(heard => part_of(heard) is not none) else return Latest {}
+  Latest { value: part_of(last), time: last.place.time }
+}
+
+fn Heard.fix(self) -> Fix? {
+  position = try @message.position
+  if position.fix_mode is some(:inoperative) { return none }
+  Fix {
+    latitude: try position.latitude,
+    longitude: try position.longitude,
+    file: @place.file,
+    line: @place.line,
   }
 }
 
@@ -95,15 +101,11 @@ test "each summary matches a model" (sent: List<(Small?, Small?, List<Content>, 
   }
 
   expect fleet.sorted_mmsis() == [0, 1, 2].filter(mmsi => model(log, mmsi) is not none)
-  for mmsi in 0..=2 {
-    // `as_of` is never printed.
-    expect fleet.by_mmsi.get(mmsi).map(vessel => Vessel { ..vessel, as_of: AsOf {} })
-      == model(log, mmsi)
-  }
+  for mmsi in 0..=2 { expect fleet.by_mmsi.get(mmsi) == model(log, mmsi) }
 }
 
 test "every particular outlasts a message that doesn't give it" (ship: Ship, times: [Time?; 2]) {
-  var vessel = Vessel {}
-  for at, sent in each([ship, Ship {}], [Ship {}, ship]) { vessel.add_particulars(sent, times[at]) }
-  expect vessel.ship == ship
+  var latest = LatestShip {}
+  for at, sent in each([ship, Ship {}], [Ship {}, ship]) { latest.add(sent, times[at]) }
+  expect latest.values() == ship
 }
