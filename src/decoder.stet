@@ -3,6 +3,7 @@ import ./fragments {
   Assembler, Fragment, Fragments, Outcome, Whole, Window, count_on_line, fragments_in,
 }
 import ./history { Heard }
+import ./layout { Line }
 import ./messages { Message }
 import ./nmea { Header }
 import ./payload { Payload }
@@ -69,7 +70,7 @@ pub fn Decoder.read_line(edit self, line: [u8]) -> List<Event> {
   }
 
   // Whatever else the log holds, a message that has its key to itself is put together and read.
-  claim if nmea.parse(line) returns sentence {
+  claim if nmea.parse(Line(line)) returns sentence {
     if history.is_complete(@assembler.heard, sentence.header.key, @line_number, @assembler.window) {
       result.last() is some(event) and is_joined(event, @log, @assembler.heard, @assembler.window)
     }
@@ -84,7 +85,7 @@ pub fn Decoder.read_line(edit self, line: [u8]) -> List<Event> {
 
   // The history that those claims go by has every header that can be read, and nothing else.
   claim if line.trim().size == 0 { @assembler.heard == old @assembler.heard }
-  claim if nmea.parse(line) returns sentence and tags.origin_of(line) returns origin {
+  claim if nmea.parse(Line(line)) returns sentence and tags.origin_of(Line(line)) returns origin {
     @assembler.heard
       == old @assembler.heard
         + [Heard { line: @line_number, header: sentence.header, is_sound: true, origin }]
@@ -104,7 +105,7 @@ pub fn Decoder.read_line(edit self, line: [u8]) -> List<Event> {
   @line_number += 1
   var events = all_incomplete(@assembler.expire(@line_number))
   if not line.trim().is_empty() {
-    read_sentence(edit @assembler, line, @line_number, edit events)
+    read_sentence(edit @assembler, Line(line), @line_number, edit events)
   }
 
   proof provenance.joined_have_one_origin(@log, @assembler.heard, @assembler.window)
@@ -125,14 +126,14 @@ pub fn Decoder.finish(take self) -> List<Event> {
 
 inline fn read_sentence(
   edit assembler: Assembler,
-  line: [u8],
+  line: Line,
   number: Size,
   edit events: List<Event>,
 ) {
   sentence = nmea.parse(line) catch refusal {
     kind: ProblemKind = if refusal is :other_sentence { :unsupported } else { :damaged }
     events.push(:problem(Problem { lines: [number], kind, reason: refusal.message }))
-    return note_headers(edit assembler, nmea.legible_headers(line), number, edit events)
+    return note_headers(edit assembler, nmea.legible_headers(line.text), number, edit events)
   }
 
   fragment = Fragment { line: number, origin: tags.origin_of(line), sentence }

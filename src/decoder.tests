@@ -81,10 +81,10 @@ test "a damaged line doesn't give one ship the end of another's message" {
 
 type BusyLine = Int where 0 <= it < 7
 type SmallWindow = Int where 1 <= it <= 8
-type Line = sound(BusyLine) | cut_short(BusyLine, kept: u8) | noise(List<u8>)
+type Received = sound(BusyLine) | cut_short(BusyLine, kept: u8) | noise(List<u8>)
 
 test "every line that isn't blank is in one record or one report" (
-  lines: List<Line>,
+  lines: List<Received>,
   window: SmallWindow,
 ) {
   busy = busy_log()

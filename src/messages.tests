@@ -1,3 +1,4 @@
+import ./layout { Line }
 import ./nmea
 import ./positions { Degrees, Hundredths }
 import ./samples { moored }
@@ -6,7 +7,7 @@ import ./voyages { Eta }
 import ./transmitter { Motion, Particulars, bits_of, long_range, sentence_of }
 
 fn decode_line(line: Str) -> Message {
-  sentence = nmea.parse(line) catch _ { panic("the test's sentence is sound") }
+  sentence = nmea.parse(Line(line)) catch _ { panic("the test's sentence is sound") }
   decode(Payload { sextets: sentence.sextets, fill_bits: sentence.fill_bits })
 }
 
@@ -262,7 +263,7 @@ test "a short voyage loses only a character that wasn't sent whole" {
 fn decode_filled(bits: Str, fill: Str) -> Message? {
   fill_bits = (-bits.size).floor_mod(6)
   filled = sentence_of(bits + fill.repeat(fill_bits))
-  sentence = nmea.parse(filled) catch _ { panic("the test's sentence is sound") }
+  sentence = nmea.parse(Line(filled)) catch _ { panic("the test's sentence is sound") }
   decode(Payload { sextets: sentence.sextets, fill_bits }) catch _ { none }
 }
 

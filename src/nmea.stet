@@ -6,6 +6,7 @@
 // identifier, the radio channel, the payload and the number of fill bits. The checksum comes last.
 part proofs/nmea
 
+import ./layout { Line }
 import ./syntax
 
 pub type Ordinal = Int where 1 <= it <= 9
@@ -35,20 +36,20 @@ pub table Refusal | message: Str {
   bad_fill_bits   | "the number of fill bits is invalid"
 }
 
-pub fn parse(line: [u8]) -> Sentence {
+pub fn parse(line: Line) -> Sentence {
   // A line is accepted just if its checksum is right and its fields are well formed.
-  claim succeeds == syntax.is_sound(line)
+  claim succeeds == syntax.is_sound(line.text)
 
   // A damaged line never passes for another kind of sentence, nor the other way round.
-  claim (fails Refusal.other_sentence) == syntax.is_other_sentence(line)
+  claim (fails Refusal.other_sentence) == syntax.is_other_sentence(line.text)
 
   // The sentence has the identifiers, numbering and payload that are written on the line.
-  claim if succeeds { syntax.is_written_on(line, result) }
+  claim if succeeds { syntax.is_written_on(line.text, result) }
 
   text = checked_body(line).utf8_lossy()
   fields = text.split(',').list()
   if not is_ais_address(fields[0]) { fail Refusal.other_sentence }
-  if not line.has('!') { fail Refusal.wrong_start }
+  if line.start != '!' { fail Refusal.wrong_start }
   if fields.size != 7 { fail Refusal.field_count }
 
   header = parse_header(fields[0], fields[1..])
@@ -85,21 +86,21 @@ pub fn legible_headers(line: [u8]) -> List<Header> {
 // Returns what's between the ! or $ and the *, if it matches the checksum. Loggers put tag blocks
 // and timestamps before and after the sentence, and those are skipped. But a header or a $ address
 // there is what's left of another sentence.
-fn checked_body(line: [u8]) -> [u8] {
-  claim succeeds == (syntax.has_right_checksum(line) and not syntax.has_stray_sentence(line))
-  claim if succeeds { result == syntax.body_of(line) }
+fn checked_body(line: Line) -> [u8] {
+  claim succeeds
+    == (syntax.has_right_checksum(line.text) and not syntax.has_stray_sentence(line.text))
+  claim if succeeds { result == syntax.body_of(line.text) }
 
-  start: u8 = if line.has('!') { '!' } else { '$' }
-  (before, some(sentence)) = line.cut(start) else fail Refusal.no_sentence
-  if sentence.has(start) { fail Refusal.run_together }
+  sentence = line.sentence else fail Refusal.no_sentence
+  if sentence.has(line.start) { fail Refusal.run_together }
 
-  (body, some(ending)) = sentence.cut('*') else fail Refusal.no_checksum
+  ending = line.ending else fail Refusal.no_checksum
   stated = parse_checksum(ending) else fail Refusal.no_checksum
-  if checksum(body) != stated { fail Refusal.wrong_checksum }
-  if has_header(before) or has_header(ending) { fail Refusal.run_together }
-  if has_dollar_address(before) or has_dollar_address(ending) { fail Refusal.run_together }
+  if checksum(line.body) != stated { fail Refusal.wrong_checksum }
+  if has_header(line.before) or has_header(ending) { fail Refusal.run_together }
+  if has_dollar_address(line.before) or has_dollar_address(ending) { fail Refusal.run_together }
 
-  body
+  line.body
 }
 
 fn has_header(text: [u8]) -> Bool {

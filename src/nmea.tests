@@ -1,8 +1,10 @@
 import ./samples { gps_time, moored }
 import ./transmitter { sealed }
 
+fn parse_text(text: [u8]) -> Sentence { parse(Line(text)) }
+
 test "a sentence's fields are read" {
-  expect parse(sealed("AIVDM,3,3,7,A,0W`w,2")) == Sentence {
+  expect parse_text(sealed("AIVDM,3,3,7,A,0W`w,2")) == Sentence {
     header: Header {
       key: SetKey { address: "AIVDM", count: 3, sequence: "7", channel: "A" },
       number: 3,
@@ -14,28 +16,28 @@ test "a sentence's fields are read" {
 
 test "other receivers, own-ship sentences and an empty channel are accepted" {
   address = each("AIVDM", "AIVDO", "BSVDM", "ABVDM")
-  expect parse(sealed("{address},1,1,,,0,0")).header.key.address == address
+  expect parse_text(sealed("{address},1,1,,,0,0")).header.key.address == address
 }
 
 test "what a logger adds around a sentence is skipped" {
   before = each("", " ", "2027-01-06 05:00:00 ", `\s:pier,c:1799211600*2F\`)
   after = each("", " ", "\r", ",1799211600", ";pier")
-  expect parse("{before}{moored}{after}") == parse(moored)
+  expect parse_text("{before}{moored}{after}") == parse_text(moored)
 }
 
-expect parse(moored.replace("*5C", "*5c")) == parse(moored)
+expect parse_text(moored.replace("*5C", "*5c")) == parse_text(moored)
 
 test "a line that isn't one whole sentence is refused" {
-  expect parse("hello") fails Refusal.no_sentence
-  expect parse(each("$GPZDA", "noise$GPZDA")) fails Refusal.no_checksum
-  expect parse("$GPZDA,2015{gps_time}") fails Refusal.run_together
-  expect parse(gps_time) fails Refusal.other_sentence
-  expect parse(sealed("AIABM,1,1,0,0,0,6,0,0")) fails Refusal.other_sentence
-  expect parse(sealed("")) fails Refusal.other_sentence
-  expect parse("!AIVDM,1,1,,B,177K{moored}") fails Refusal.run_together
-  expect parse("{moored}0") fails Refusal.no_checksum
-  expect parse(moored.replace("*5C", "*5D")) fails Refusal.wrong_checksum
-  expect parse(moored[..each(1..moored.size)]) fails Refusal.no_checksum
+  expect parse_text("hello") fails Refusal.no_sentence
+  expect parse_text(each("$GPZDA", "noise$GPZDA")) fails Refusal.no_checksum
+  expect parse_text("$GPZDA,2015{gps_time}") fails Refusal.run_together
+  expect parse_text(gps_time) fails Refusal.other_sentence
+  expect parse_text(sealed("AIABM,1,1,0,0,0,6,0,0")) fails Refusal.other_sentence
+  expect parse_text(sealed("")) fails Refusal.other_sentence
+  expect parse_text("!AIVDM,1,1,,B,177K{moored}") fails Refusal.run_together
+  expect parse_text("{moored}0") fails Refusal.no_checksum
+  expect parse_text(moored.replace("*5C", "*5D")) fails Refusal.wrong_checksum
+  expect parse_text(moored[..each(1..moored.size)]) fails Refusal.no_checksum
 }
 
 test "a $ around a sentence begins another just if four or more capitals and a comma follow it" {
@@ -49,8 +51,8 @@ test "a $ around a sentence begins another just if four or more capitals and a c
 }
 
 test "a $ sentence is damage beside any sentence, but not within its checksum" {
-  expect parse("$GPZDA," + sealed("AIABM,1")) fails Refusal.run_together
-  expect parse(sealed("AITXT,$GPZDA,")) fails Refusal.other_sentence
+  expect parse_text("$GPZDA," + sealed("AIABM,1")) fails Refusal.run_together
+  expect parse_text(sealed("AITXT,$GPZDA,")) fails Refusal.other_sentence
 }
 
 test "a bad field is refused even if the checksum is right" {
@@ -78,7 +80,7 @@ test "a bad field is refused even if the checksum is right" {
 }
 
 fn refusal_of(line: [u8]) -> Refusal? {
-  _ = parse(line) catch refusal { return refusal }
+  _ = parse_text(line) catch refusal { return refusal }
   none
 }
 
@@ -87,13 +89,13 @@ test "no change to one byte of a sentence gives a different sentence" {
     for byte in 0..256 {
       var line = copy moored.bytes
       line[at] = u8(byte)
-      expect refusal_of(line) is not none or parse(line) == parse(moored)
+      expect refusal_of(line) is not none or parse_text(line) == parse_text(moored)
     }
   }
 }
 
 test "a header is legible if all of it is there" {
-  header = parse(moored).header
+  header = parse_text(moored).header
   expect legible_headers("!AIVDM,1,1,,B,17") == [header]
   expect legible_headers("!AIVDM,1,1,,B,17{moored}") == [header, header]
   expect legible_headers(concat([[0xff], "!AIVDM,1,1,,B,", [0xff]])) == [header]
@@ -105,7 +107,7 @@ test "a header is legible if all of it is there" {
 
 test "every legible header is found, wherever the sentences around it were cut" {
   sentences = [moored[..], "!AIVDO,2,1,7,A,5,0*00", moored[..]]
-  headers = sentences.map(sentence => parse(sealed(sentence[1..].cut('*').0)).header)
+  headers = sentences.map(sentence => parse_text(sealed(sentence[1..].cut('*').0)).header)
   sizes = [each(0..17), each(0..17), each(0, 9, 17)]
 
   var line = "", expected = List<Header>()

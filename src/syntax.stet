@@ -104,7 +104,7 @@ pub spec fn are_headers_before(fields: [List<u8>], end: Int, headers: [Header]) 
 }
 
 // Sentences that carry packed data begin with !, and the others with $.
-spec fn start_of(line: [u8]) -> u8 {
+pub spec fn start_of(line: [u8]) -> u8 {
   if line.has('!') { '!' } else { '$' }
 }
 

@@ -2,6 +2,7 @@
 // and the fields that it adds after the checksum:
 //
 //     \g:1-2-41,s:north*hh\!AIVDM,...*hh,r003669945
+import ./layout { Line }
 import ./nmea
 import ./syntax
 import ./timestamps { Time }
@@ -14,11 +15,12 @@ pub data Origin {
   time: Time? = none,
 }
 
-pub fn origin_of(line: [u8]) -> Origin {
-  claim syntax.is_origin_of(line, result)
+pub fn origin_of(line: Line) -> Origin {
+  proved require line.start == '!'
+  claim syntax.is_origin_of(line.text, result)
 
-  fields = blocks_of(line).flat_map(block => fields_of(block))
-  prove fields == syntax.tag_fields(line)
+  fields = line.tag_blocks.flat_map(block => fields_of(block))
+  prove fields == syntax.tag_fields(line.text)
   group = first_value(fields, "g:").cut_last('-').1 else []
   Origin {
     receiver: first_value(fields, "s:"),
@@ -28,12 +30,11 @@ pub fn origin_of(line: [u8]) -> Origin {
   }
 }
 
-fn station_of(line: [u8]) -> [u8] {
-  claim result == syntax.station_of(line)
+fn station_of(line: Line) -> [u8] {
+  proved require line.start == '!'
+  claim result == syntax.station_of(line.text)
 
-  (_, some(sentence)) = line.cut('!') else return []
-  (_, some(ending)) = sentence.cut('*') else return []
-  (_, some(added)) = ending.cut(',') else return []
+  added = line.added_fields() else return []
   for field in added.split(',') {
     if is_station(field.trim_end()) { return field.trim_end() }
   }
@@ -67,10 +68,11 @@ fn is_older_group_tag(name: [u8]) -> Bool {
 fn is_number(text: [u8]) -> Bool { not text.is_empty() and text.all(byte => byte.is_digit()) }
 
 // Returns the value of the first field with this name, if its block's checksum is right.
-pub fn checked_value(line: [u8], name: [u8]) -> [u8]? {
-  claim result == syntax.checked_value(line, name)
+pub fn checked_value(line: Line, name: [u8]) -> [u8]? {
+  proved require line.start == '!'
+  claim result == syntax.checked_value(line.text, name)
 
-  blocks = blocks_of(line)
+  blocks = line.tag_blocks
   for at, block in blocks {
     invariant every earlier in 0..at { not syntax.has_field(blocks[earlier], name) }
 
@@ -78,22 +80,11 @@ pub fn checked_value(line: [u8], name: [u8]) -> [u8]? {
     if not fields.any(field => field.starts_with(name)) { continue }
 
     // This step shortens the search for a proof.
-    prove syntax.tag_blocks(line).first_where(other => syntax.has_field(other, name)) == block
+    prove syntax.tag_blocks(line.text).first_where(other => syntax.has_field(other, name)) == block
     return if has_right_checksum(block) { first_value(fields, name) } else { none }
   }
 
   none
-}
-
-fn blocks_of(line: [u8]) -> List<[u8]> {
-  claim result == syntax.tag_blocks(line)
-
-  // Many logs have no tag blocks, and then there's no need to make a list.
-  before = line.cut('!').0
-  if not before.has('\\') { return [] }
-
-  pieces = before.split('\\').list()
-  if pieces.size < 3 { [] } else { pieces[1..pieces.size - 1] }
 }
 
 fn fields_of(block: [u8]) -> List<[u8]> { block.cut('*').0.split(',').list() }

@@ -1,5 +1,5 @@
 fn names_on(before: Str, after: Str = "") -> (Text, Text) {
-  origin = origin_of("{before}!AIVDM,1,1,,A,0,0*00{after}")
+  origin = origin_of(Line("{before}!AIVDM,1,1,,A,0,0*00{after}"))
   (origin.receiver.utf8_lossy(), origin.group.utf8_lossy())
 }
 
@@ -47,7 +47,7 @@ test "the first older tag's value is kept as written, even if it's empty" {
 }
 
 fn station_after(ending: Str) -> Text {
-  origin_of("r7,\\r8,s:r9\\!AIVDM,1,1,,A,r0,0*{ending}").station.utf8_lossy()
+  origin_of(Line("r7,\\r8,s:r9\\!AIVDM,1,1,,A,r0,0*{ending}")).station.utf8_lossy()
 }
 
 test "a station is r or b, a digit, and then only letters and digits" {

@@ -2,6 +2,7 @@
 //
 //     2027-01-06 05:00:00 \c:1799211600*5B\!AIVDM,...*hh,1799211600
 import time
+import ./layout { Line }
 import ./syntax
 import ./tags
 
@@ -9,32 +10,33 @@ import ./tags
 pub type Time = Int where 946_684_800 <= it <= 4_102_444_799
 
 // The line has to be sound, since a damaged one has no time.
-pub fn time_of(line: [u8]) -> Time? {
-  claim result == syntax.time_of(line)
+pub fn time_of(line: Line) -> Time? {
+  proved require line.start == '!'
+  claim result == syntax.time_of(line.text)
 
   tagged_time(line) else leading_time(line) else trailing_time(line)
 }
 
-fn tagged_time(line: [u8]) -> Time? {
-  claim result == syntax.tagged_time(line)
+fn tagged_time(line: Line) -> Time? {
+  proved require line.start == '!'
+  claim result == syntax.tagged_time(line.text)
 
   parse_count(try tags.checked_value(line, "c:"))
 }
 
-const prefix_ends = ascii_set(`\!`)
 const separators = ascii_set(" \t,;")
 
-fn leading_time(line: [u8]) -> Time? {
-  claim result == syntax.leading_time(line)
+fn leading_time(line: Line) -> Time? {
+  proved require line.start == '!'
+  claim result == syntax.leading_time(line.text)
 
-  parse_date_and_time(line[..try line.find_in(prefix_ends)].trim_end_chars(separators))
+  parse_date_and_time(line.lead().trim_end_chars(separators))
 }
 
-// If nothing follows the checksum, the last field has a * in it, and so isn't a time.
-fn trailing_time(line: [u8]) -> Time? {
-  claim result == syntax.trailing_time(line)
+fn trailing_time(line: Line) -> Time? {
+  claim result == syntax.trailing_time(line.text)
 
-  parse_count((try line.cut_last(',').1).trim_end())
+  parse_count((try line.last_field()).trim_end())
 }
 
 // Reads ten digits of seconds, or thirteen of milliseconds.

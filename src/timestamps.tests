@@ -1,7 +1,7 @@
 import ./samples { five_oclock, moored }
 import ./transmitter { tag_block }
 
-fn time_on(before: Str, after: Str = "") -> Time? { time_of("{before}{moored}{after}") }
+fn time_on(before: Str, after: Str = "") -> Time? { time_of(Line("{before}{moored}{after}")) }
 
 test "a tag block gives seconds or milliseconds" {
   expect time_on(each(`\c:1799211600*5B\`, `\c:1799211600*5b\`)) == five_oclock
