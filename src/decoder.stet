@@ -6,10 +6,10 @@ import ./history { Heard }
 import ./layout { Line }
 import ./messages { Message }
 import ./nmea { Header }
+import ./origins
 import ./payload { Payload }
 import ./provenance { is_from, is_joined, is_verdict_on, lines_in, mentions, mentions_due }
 import ./syntax
-import ./tags
 import ./timestamps { Time }
 
 pub data Record {
@@ -85,7 +85,8 @@ pub fn Decoder.read_line(edit self, line: [u8]) -> List<Event> {
 
   // The history that those claims go by has every header that can be read, and nothing else.
   claim if line.trim().size == 0 { @assembler.heard == old @assembler.heard }
-  claim if nmea.parse(Line(line)) returns sentence and tags.origin_of(Line(line)) returns origin {
+  claim if nmea.parse(Line(line)) returns sentence
+      and origins.origin_of(Line(line)) returns origin {
     @assembler.heard
       == old @assembler.heard
         + [Heard { line: @line_number, header: sentence.header, is_sound: true, origin }]
@@ -136,7 +137,7 @@ inline fn read_sentence(
     return note_headers(edit assembler, nmea.legible_headers(line.text), number, edit events)
   }
 
-  fragment = Fragment { line: number, origin: tags.origin_of(line), sentence }
+  fragment = Fragment { line: number, origin: origins.origin_of(line), sentence }
   if assembler.add(fragment) is some(outcome) { events.push(event_for(outcome)) }
 }
 

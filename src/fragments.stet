@@ -5,9 +5,9 @@ part proofs/fragments
 
 import ./history { Heard }
 import ./nmea { Header, Ordinal, Sentence, SetKey }
+import ./origins { Origin }
 import ./payload { Payload }
 import ./syntax
-import ./tags { Origin }
 
 // How many lines after a set's first fragment its last one may come.
 pub type Window = Int where it >= 1

@@ -1,8 +1,8 @@
 // States the rules for joining in terms of what a log has held so far. It knows nothing of how the
 // assembler keeps track, so a clash that went unrecorded would break them.
 import ./nmea { Header, SetKey }
+import ./origins { Origin }
 import ./syntax
-import ./tags { Origin }
 
 // The header of a sound line, or one that could still be read in a damaged line. A damaged line
 // names no origin.

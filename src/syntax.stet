@@ -2,7 +2,7 @@
 // a line. It shares no code with the parsers, so that one slip can't change both.
 import time
 import ./nmea { Header, Sentence, Sextet }
-import ./tags { Origin }
+import ./origins { Origin }
 
 pub spec fn is_sound(line: [u8]) -> Bool {
   fields = fields_of(line)

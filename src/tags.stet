@@ -1,51 +1,24 @@
-// Reads where a line came from, and when, in the tag blocks that a logger puts before its sentence
-// and the fields that it adds after the checksum:
+// Reads the fields of the tag blocks that a logger puts before its sentence:
 //
-//     \g:1-2-41,s:north*hh\!AIVDM,...*hh,r003669945
+//     \g:1-2-41,s:north,c:1799211600*hh\!AIVDM,...
 import ./layout { Line }
 import ./nmea
 import ./syntax
-import ./timestamps { Time }
 
-// A name is empty if the line doesn't give it.
-pub data Origin {
-  receiver: List<u8> = [],
-  station: List<u8> = [],
-  group: List<u8> = [],
-  time: Time? = none,
+// The fields of all the blocks, in order, whether or not their checksums are right.
+pub fn fields_on(line: Line) -> List<[u8]> {
+  proved require line.start == '!'
+  claim result == syntax.tag_fields(line.text)
+
+  line.tag_blocks.flat_map(block => fields_of(block))
 }
 
-pub fn origin_of(line: Line) -> Origin {
-  proved require line.start == '!'
-  claim syntax.is_origin_of(line.text, result)
+// These two are empty if the fields name nothing.
+pub fn receiver_in(fields: [[u8]]) -> [u8] { first_value(fields, "s:") }
 
-  fields = line.tag_blocks.flat_map(block => fields_of(block))
-  prove fields == syntax.tag_fields(line.text)
+pub fn group_in(fields: [[u8]]) -> [u8] {
   group = first_value(fields, "g:").cut_last('-').1 else []
-  Origin {
-    receiver: first_value(fields, "s:"),
-    station: station_of(line),
-    group: if group.is_empty() { older_group_in(fields) } else { group },
-    time: timestamps.time_of(line),
-  }
-}
-
-fn station_of(line: Line) -> [u8] {
-  proved require line.start == '!'
-  claim result == syntax.station_of(line.text)
-
-  added = line.added_fields() else return []
-  for field in added.split(',') {
-    if is_station(field.trim_end()) { return field.trim_end() }
-  }
-
-  []
-}
-
-fn is_station(name: [u8]) -> Bool {
-  claim result == syntax.is_station(name)
-
-  name is ['r' | 'b', '0'..='9', ..] and name.all(byte => byte.is_letter() or byte.is_digit())
+  if group.is_empty() { older_group_in(fields) } else { group }
 }
 
 // Older loggers write 1G2:41 where newer ones write g:1-2-41.
@@ -104,24 +77,4 @@ fn first_value(fields: [[u8]], name: [u8]) -> [u8] {
   }
 
   []
-}
-
-pub fn Origin.clashes_with(self, other: Origin) -> Bool {
-  claim result == not syntax.origins_agree(self, other)
-
-  differ(@receiver, other.receiver)
-    or differ(@station, other.station)
-    or differ(@group, other.group)
-    or are_far_apart(@time, other.time)
-}
-
-// How far apart the times of one message's fragments may be.
-const max_seconds_apart = 5
-
-fn are_far_apart(one: Time?, other: Time?) -> Bool {
-  one is some(first) and other is some(second) and (first - second).abs() > max_seconds_apart
-}
-
-fn differ(one: [u8], other: [u8]) -> Bool {
-  not one.is_empty() and not other.is_empty() and one != other
 }
