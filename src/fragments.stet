@@ -240,62 +240,14 @@ pub fn Assembler.add(edit self, take fragment: Fragment) -> Outcome? {
   claim @line == old @line and @window == old @window
 
   proof nothing_yet(@heard, @line)
-
-  // These steps aren't essential, but they make the search for a proof much shorter.
-  proof unfinished_after(@heard, heard_as(fragment))
-  proof runs_after(@heard, heard_as(fragment), @window)
-  proof quiet_key(@arrivals.items(), @heard, fragment.key(), @line, @window)
+  proof before_hearing(self, heard_as(fragment))
   @heard = proof_only(@heard + [heard_as(fragment)])
 
   header = fragment.sentence.header
   if header.key.count == 1 { return :whole(Whole { fragments: [fragment] }) }
 
-  proof still_queued(@contested, @arrivals.items(), (fragment.line, header.key))
   @arrivals.push_back((fragment.line, header.key))
-  outcome = advance(edit @open, edit @contested, header, fragment.line, fragment)
-
-  // These steps take the assembler's claims a key at a time.
-  prove every key: SetKey {
-    every from: Int {
-      if key != header.key {
-        tracked(@open.get(key), @contested.get(key), from)
-          == tracked((old @open).get(key), (old @contested).get(key), from)
-      }
-    }
-  }
-
-  prove every from: Int {
-    before = tracked((old @open).get(header.key), (old @contested).get(header.key), from)
-    after = tracked(@open.get(header.key), @contested.get(header.key), from)
-    after >= 0
-      and if from <= @line {
-        after
-          >= before
-            + if header.number == header.key.count {
-              -1
-            } else if header.number == 1 {
-              1
-            } else {
-              0
-            }
-      }
-  }
-
-  prove every from: Int {
-    from <= @line or history.unfinished(@heard, header.key, from, @line + 1) == 0
-  }
-
-  prove every key: SetKey { key == header.key or @open.get(key) == (old @open).get(key) }
-
-  prove every from: Int {
-    is_kept(history.since(@heard, header.key, from), @open.get(header.key), from, @line, @window)
-  }
-
-  prove if @open.get(header.key) is some(set) and set.fragments.size == set.last_number {
-    is_unrivaled(set.fragments, @heard, @window)
-  }
-
-  outcome
+  advance(edit @open, edit @contested, header, fragment.line, fragment)
 }
 
 // A damaged line is never joined to anything, but its header begins, ends or clashes with a set
@@ -317,48 +269,11 @@ pub fn Assembler.note_damaged(edit self, header: Header, line: Size) -> Outcome?
       == (old self).waiting(any_line)
   }
 
-  // As in `add`, these steps shorten the search.
-  proof unfinished_after(@heard, Heard { line, header, is_sound: false })
-  prove every key: SetKey {
-    every from: Int {
-      from <= line or history.unfinished(@heard, key, from, line + 1) == 0
-    }
-  }
-
-  proof runs_after(@heard, Heard { line, header, is_sound: false }, @window)
+  proof before_hearing(self, Heard { line, header, is_sound: false })
   @heard = proof_only(@heard + [Heard { line, header, is_sound: false }])
 
-  proof still_queued(@contested, @arrivals.items(), (line, header.key))
   @arrivals.push_back((line, header.key))
-  outcome = advance(edit @open, edit @contested, header, line, none)
-
-  prove every key: SetKey {
-    every from: Int {
-      if key != header.key {
-        tracked(@open.get(key), @contested.get(key), from)
-          == tracked((old @open).get(key), (old @contested).get(key), from)
-      }
-    }
-  }
-
-  prove every from: Int {
-    before = tracked((old @open).get(header.key), (old @contested).get(header.key), from)
-    after = tracked(@open.get(header.key), @contested.get(header.key), from)
-    after >= 0
-      and if from <= line {
-        after
-          >= before
-            + if header.number == header.key.count {
-              -1
-            } else if header.number == 1 {
-              1
-            } else {
-              0
-            }
-      }
-  }
-
-  outcome
+  advance(edit @open, edit @contested, header, line, none)
 }
 
 // Moves a key on by one line, which has no fragment if it's damaged.
@@ -374,6 +289,8 @@ inline fn advance(
   proved require if fragment is not none and open.get(header.key) is some(set) {
     every earlier in set.fragments { earlier.line < line and earlier.key() == header.key }
   }
+
+  claim keeps_track(open, contested, old open, old contested, header, line)
 
   key = header.key
   if contested.has(key) {

@@ -42,12 +42,6 @@ spec fn is_queued(lines: [Size], key: SetKey, arrivals: [(Size, SetKey)]) -> Boo
   lines.size > 0 and is_rising(lines) and every line in lines { arrivals.has((line, key)) }
 }
 
-proof fn still_queued(contested: Contests, arrivals: [(Size, SetKey)], next: (Size, SetKey)) {
-  require every key, lines in contested { is_queued(lines.items(), key, arrivals) }
-  claim every key, lines in contested { is_queued(lines.items(), key, arrivals + [next]) }
-  claim (arrivals + [next]).has(next)
-}
-
 proof fn rest_of_queue(arrivals: [(Size, SetKey)]) {
   require arrivals.size > 0
   claim every arrival in arrivals { arrival == arrivals[0] or arrivals[1..].has(arrival) }
@@ -65,20 +59,30 @@ spec fn is_kept(run: [Heard], open: OpenSet?, from: Int, now: Int, window: Int) 
   }
 }
 
-// An arrival lengthens its own key's runs, and a run that's clean with it was clean without it.
-proof fn runs_after(heard: [Heard], arrival: Heard, window: Int) {
-  claim every key: SetKey {
+proof fn without_newest(lines: [Size]) {
+  claim every from: Int {
+    lines.size == 0
+      or lines[..lines.size - 1].count(line => line >= from)
+        >= lines.count(line => line >= from) - 1
+  }
+}
+
+// What `advance` does to the counts of unfinished messages, a key at a time.
+spec fn keeps_track(
+  open: Map<SetKey, OpenSet>,
+  contested: Contests,
+  old_open: Map<SetKey, OpenSet>,
+  old_contested: Contests,
+  header: Header,
+  line: Int,
+) -> Bool {
+  change = if header.number == header.key.count { -1 } else if header.number == 1 { 1 } else { 0 }
+  every key: SetKey {
     every from: Int {
-      before = history.since(heard, key, from)
-      after = history.since(heard + [arrival], key, from)
-      if key == arrival.header.key and from <= arrival.line {
-        after == before + [arrival]
-          and if history.is_clean_start(after, from, arrival.line, window) {
-            arrival.is_sound
-              and arrival.header.number == before.size + 1
-              and (every earlier in before { syntax.origins_agree(earlier.origin, arrival.origin) })
-              and (before.size == 0 or history.is_clean_start(before, from, arrival.line, window))
-          }
+      before = tracked(old_open.get(key), old_contested.get(key), from)
+      after = tracked(open.get(key), contested.get(key), from)
+      if key == header.key {
+        after >= 0 and if from <= line { after >= before + change }
       } else {
         after == before
       }
@@ -86,23 +90,23 @@ proof fn runs_after(heard: [Heard], arrival: Heard, window: Int) {
   }
 }
 
-// The queue has no key that hasn't been heard within the window.
-proof fn quiet_key(arrivals: [(Size, SetKey)], heard: [Heard], key: SetKey, now: Int, window: Int) {
-  require is_queue_of(arrivals, heard, now), every arrival in arrivals { now - arrival.0 <= window }
-  claim every from: Int {
-    if from <= now - window and history.since(heard, key, from).size == 0 {
-      every arrival in arrivals { arrival.1 != key }
-    }
-  }
-}
+// What's needed to show that the assembler's claims outlast one more header, sound or damaged.
+proof fn before_hearing(assembler: Assembler, arrival: Heard) {
+  require assembler.is_at(arrival.line)
 
-// An arrival changes the count for its own key alone, by at most one message.
-proof fn unfinished_after(heard: [Heard], arrival: Heard) {
+  spec heard = assembler.heard
+  spec queue = assembler.arrivals.items()
+  spec now = arrival.line
+  spec window = assembler.window
+
+  // An arrival changes the count of unfinished messages for its own key alone, by at most one.
   claim every key: SetKey {
     every from: Int {
-      before = history.unfinished(heard, key, from, arrival.line + 1)
-      after = history.unfinished(heard + [arrival], key, from, arrival.line + 1)
-      if key != arrival.header.key or from > arrival.line {
+      before = history.unfinished(heard, key, from, now + 1)
+      after = history.unfinished(heard + [arrival], key, from, now + 1)
+      if from > now {
+        after == 0
+      } else if key != arrival.header.key {
         after == before
       } else if arrival.header.number == key.count {
         after == max(before - 1, 0)
@@ -111,12 +115,52 @@ proof fn unfinished_after(heard: [Heard], arrival: Heard) {
       }
     }
   }
-}
 
-proof fn without_newest(lines: [Size]) {
-  claim every from: Int {
-    lines.size == 0
-      or lines[..lines.size - 1].count(line => line >= from)
-        >= lines.count(line => line >= from) - 1
+  // It changes no count that stops before its line. If it begins a set, that set has no rival.
+  claim every key: SetKey {
+    every from: Int {
+      every to: Int {
+        if to <= now {
+          history.unfinished(heard + [arrival], key, from, to)
+            == history.unfinished(heard, key, from, to)
+        }
+      }
+    }
   }
+
+  claim if not assembler.open.has(arrival.header.key)
+      and not assembler.contested.has(arrival.header.key) {
+    history.unfinished(heard, arrival.header.key, now - window, now + 1) == 0
+  }
+
+  // It lengthens its own key's runs, and a run that's clean with it was clean without it.
+  claim every key: SetKey {
+    every from: Int {
+      before = history.since(heard, key, from)
+      after = history.since(heard + [arrival], key, from)
+      if key == arrival.header.key and from <= now {
+        after == before + [arrival]
+          and if history.is_clean_start(after, from, now, window) {
+            arrival.is_sound
+              and arrival.header.number == before.size + 1
+              and (every earlier in before { syntax.origins_agree(earlier.origin, arrival.origin) })
+              and (before.size == 0 or history.is_clean_start(before, from, now, window))
+          }
+      } else {
+        after == before
+      }
+    }
+  }
+
+  // Its key isn't in the queue unless it has been heard within the window.
+  claim every from: Int {
+    if from <= now - window and history.since(heard, arrival.header.key, from).size == 0 {
+      every queued in queue { queued.1 != arrival.header.key }
+    }
+  }
+
+  // Every doubt is still in the queue once the arrival has joined it.
+  spec next = (now, arrival.header.key)
+  claim every key, lines in assembler.contested { is_queued(lines.items(), key, queue + [next]) }
+  claim (queue + [next]).has(next)
 }
