@@ -1,6 +1,9 @@
 // Joins the fragments of long messages. Only its key ties a fragment to its message, so while two
 // messages with the same key are unfinished, nothing with that key is joined. A fragment's origin
 // can show that there are two such messages, but is never used to choose between them.
+//
+// Callers rely on the claims of `Whole` and of the public functions, whose terms are at the end of
+// this file. The other claims, and the steps, only help the prover. Their terms are in this part.
 part proofs/fragments
 
 import ./history { Heard }
@@ -16,23 +19,6 @@ pub data Fragment { line: Size, sentence: Sentence, origin: Origin }
 
 pub fn Fragment.key(self) -> read SetKey { @sentence.header.key }
 pub fn Fragment.number(self) -> Int { @sentence.header.number }
-
-pub spec fn heard_as(fragment: Fragment) -> Heard {
-  Heard {
-    line: fragment.line,
-    header: fragment.sentence.header,
-    is_sound: true,
-    origin: fragment.origin,
-  }
-}
-
-spec fn all_agree(fragments: [Fragment]) -> Bool {
-  every later in 0..fragments.size {
-    every earlier in 0..later {
-      syntax.origins_agree(fragments[earlier].origin, fragments[later].origin)
-    }
-  }
-}
 
 // All the fragments of one message. Only this module can make one.
 pub type Whole { pub readonly fragments: List<Fragment> }
@@ -52,12 +38,6 @@ pub type Whole { pub readonly fragments: List<Fragment> }
   // apart.
   claim all_agree(@fragments)
 
-pub spec fn is_payload_of(payload: Payload, fragments: [Fragment]) -> Bool {
-  fragments.last() is some(last)
-    and payload.sextets == fragments.flat_map(fragment => fragment.sentence.sextets)
-    and payload.fill_bits == last.sentence.fill_bits
-}
-
 pub fn Whole.payload(self) -> Payload {
   claim is_payload_of(result, @fragments)
 
@@ -71,37 +51,19 @@ pub type Fragments = List<Fragment> where it.size > 0
 
 pub type Outcome = whole(Whole) | incomplete(Fragments) | ambiguous(Fragments)
 
-pub spec fn fragments_in(outcome: Outcome?) -> [Fragment] {
-  match outcome {
-    some(:whole(whole)) => whole.fragments
-    some(:incomplete(fragments)) | some(:ambiguous(fragments)) => fragments
-    none => []
-  }
-}
-
-pub spec fn count_on_line(fragments: [Fragment], line: Int) -> Int {
-  fragments.count(fragment => fragment.line == line)
-}
-
 // Lines with one key, whose numbers rise and haven't reached the last. A damaged line takes its
 // place in the numbering, but adds no fragment, so its set can never be whole.
 type OpenSet { first_line: Size, last_number: Ordinal, fragments: List<Fragment> }
-  claim every at in 0..@fragments.size {
-    at + 1 <= @fragments[at].number()
-      and @fragments[at].number() + (@fragments.size - 1 - at) <= @last_number
-  }
+  claim is_partial_set(@fragments, @first_line, @last_number)
 
-  claim every at in 1..@fragments.size { @fragments[at - 1].line < @fragments[at].line }
-  claim all_agree(@fragments)
-  claim @fragments.size <= @last_number
-  claim if @fragments.size == @last_number { @fragments[0].line == @first_line }
+type OpenSets = Map<SetKey, OpenSet>
 
 // For each key that several messages share, a line for each that hasn't ended, oldest first.
 type Contests = Map<SetKey, Deque<Size>>
 
 pub type Assembler {
   pub readonly window: Window,
-  open: Map<SetKey, OpenSet> = Map(),
+  open: OpenSets = Map(),
   contested: Contests = Map(),
 
   // The lines that are still in the window, so that `expire` needn't search the maps.
@@ -111,71 +73,10 @@ pub type Assembler {
   pub readonly line: ProofOnly<Size> = proof_only(0),
   pub readonly heard: ProofOnly<List<Heard>> = proof_only([]),
 }
-  claim every key, set in @open {
-    set.last_number < key.count and every fragment in set.fragments { fragment.key() == key }
-  }
-
-  claim every earlier in @heard { earlier.line <= @line }
-  claim every _, set in @open {
-    set.fragments.size == 0
-      or @heard.size > 0
-        and set.fragments[set.fragments.size - 1].line <= @heard[@heard.size - 1].line
-  }
-
-  claim every key, set in @open { set.first_line <= @line and not @contested.has(key) }
-
-  // No message that began within the window is forgotten before it ends.
-  claim every key: SetKey {
-    every from: Int {
-      if from >= @line - @window {
-        history.unfinished(@heard, key, from, @line + 1)
-          <= tracked(@open.get(key), @contested.get(key), from)
-      }
-    }
-  }
-
-  claim every _, set in @open {
-    if set.fragments.size == set.last_number { is_unrivaled(set.fragments, @heard, @window) }
-  }
-
-  // Every open set and every doubt has an arrival that will expire it.
-  claim is_queue_of(@arrivals.items(), @heard, @line)
-  claim every key, set in @open { @arrivals.items().has((set.first_line, key)) }
-  claim every key, lines in @contested { is_queued(lines.items(), key, @arrivals.items()) }
-
-  // A message that has had its key to itself is still being put together.
-  claim every key: SetKey {
-    every from: Int {
-      is_kept(history.since(@heard, key, from), @open.get(key), from, @line, @window)
-    }
-  }
-
-// How many fragments from this line are waiting for the rest of their message.
-pub spec fn Assembler.waiting(self, line: Int) -> Int {
-  @open.values().sum(set => count_on_line(set.fragments, line))
-}
-
-pub spec fn Assembler.holds(self, fragment: Fragment) -> Bool {
-  @open.get(fragment.key()) is some(set) and set.fragments.has(fragment)
-}
-
-// Whether `expire` has been called with this line.
-pub spec fn Assembler.is_at(self, line: Int) -> Bool {
-  @line == line and every arrival in @arrivals.items() { line - arrival.0 <= @window }
-}
-
-// No other message could own any of these fragments. Every message with their key that began within
-// the window before them had been followed by one more ending, and no other line has had their key
-// since they began. Damaged lines count as sound ones do.
-pub spec fn is_unrivaled(fragments: [Fragment], heard: [Heard], window: Int) -> Bool {
-  first = fragments.first() else return false
-  key = first.sentence.header.key
-  history.unfinished(heard, key, first.line - window, first.line) == 0 and every other in heard {
-    if other.header.key == key and other.line > first.line {
-      any fragment in fragments { fragment.line == other.line }
-    }
-  }
-}
+  claim are_sets_consistent(@open, @contested, @heard, @line, @window)
+  claim tracks_all_unfinished(@open, @contested, @heard, @line, @window)
+  claim will_all_expire(@open, @contested, @arrivals.items(), @heard, @line)
+  claim keeps_clean_starts(@open, @heard, @line, @window)
 
 pub fn Assembler.new(window: Window) -> Assembler {
   claim result.window == window and result.line == 0 and result.heard == []
@@ -189,6 +90,8 @@ pub fn Assembler.new(window: Window) -> Assembler {
 pub fn Assembler.add(edit self, take fragment: Fragment) -> Outcome? {
   proved require @is_at(fragment.line), every earlier in @heard { earlier.line < @line }
 
+  spec key = (old fragment).key()
+
   // What's joined couldn't have been joined in any other way.
   claim if result is some(:whole(whole)) and whole.fragments.size > 1 {
     is_unrivaled(whole.fragments, @heard, @window)
@@ -199,26 +102,13 @@ pub fn Assembler.add(edit self, take fragment: Fragment) -> Outcome? {
 
   // A message that arrives whole and in order within the window, from one origin, is joined if
   // nothing else has had its key since a window before it began.
-  claim if history.is_complete(@heard, (old fragment).key(), @line, @window) {
-    result is some(:whole(_))
-  }
+  claim if history.is_complete(@heard, key, @line, @window) { result is some(:whole(_)) }
 
-  // A long message is joined just when its key isn't contested, and this is the last fragment of a
-  // set that has all the others, and agrees with their origins.
-  claim (result is some(:whole(_)))
-    == ((old fragment).key().count == 1
-      or ((old fragment).number() == (old fragment).key().count
-        and not (old @contested).has((old fragment).key())
-        and (old @open).get((old fragment).key()) is some(set)
-        and set.fragments.size == (old fragment).key().count - 1
-        and every earlier in set.fragments {
-          syntax.origins_agree(earlier.origin, (old fragment).origin)
-        }))
+  // It's joined just if this is the one fragment that it lacked.
+  claim (result is some(:whole(_))) == (old self).is_completed_by(old fragment)
 
   // Traffic with one key never disturbs the set of another.
-  claim every other: SetKey {
-    other == (old fragment).key() or @open.get(other) == (old @open).get(other)
-  }
+  claim every other: SetKey { other == key or @open.get(other) == (old @open).get(other) }
 
   // No fragment is lost or repeated.
   claim every line: Int {
@@ -260,9 +150,7 @@ pub fn Assembler.note_damaged(edit self, header: Header, line: Size) -> Outcome?
   // A damaged line never completes a message.
   claim result is not some(:whole(_))
 
-  claim every held: Fragment {
-    if @holds(held) { (old self).holds(held) }
-  }
+  claim @holds_no_more_than(old self)
 
   claim every any_line: Int {
     count_on_line(fragments_in(result), any_line) + @waiting(any_line)
@@ -278,19 +166,18 @@ pub fn Assembler.note_damaged(edit self, header: Header, line: Size) -> Outcome?
 
 // Moves a key on by one line, which has no fragment if it's damaged.
 inline fn advance(
-  edit open: Map<SetKey, OpenSet>,
+  edit open: OpenSets,
   edit contested: Contests,
   header: Header,
   line: Size,
   take fragment: Fragment?,
 ) -> Outcome? {
-  proved require if fragment is some(sound) { sound.sentence.header == header }
-  proved require if fragment is some(sound) { sound.line == line }
-  proved require if fragment is not none and open.get(header.key) is some(set) {
-    every earlier in set.fragments { earlier.line < line and earlier.key() == header.key }
+  proved require if fragment is some(sound) {
+    is_next_for(open.get(header.key), sound, header, line)
   }
 
   claim keeps_track(open, contested, old open, old contested, header, line)
+  claim keeps_doubts(contested, old contested, header.key, line)
 
   key = header.key
   if contested.has(key) {
@@ -350,9 +237,7 @@ fn follow_contest(edit contested: Contests, key: SetKey, number: Int, line: Size
 pub fn Assembler.expire(edit self, line: Size) -> List<Fragments> {
   proved require line > @line
   claim @is_at(line) and @heard == old @heard and @window == old @window
-  claim every held: Fragment {
-    if @holds(held) { (old self).holds(held) }
-  }
+  claim @holds_no_more_than(old self)
 
   claim every any_line: Int {
     result.sum(set => count_on_line(set, any_line)) + @waiting(any_line)
@@ -388,9 +273,7 @@ pub fn Assembler.finish(take self) -> List<Fragments> {
 
 fn Assembler.forget_oldest_arrival(edit self) -> Fragments? {
   proved require @arrivals.first() is some((arrived, _)) and @line - arrived > @window
-  claim every held: Fragment {
-    if @holds(held) { (old self).holds(held) }
-  }
+  claim @holds_no_more_than(old self)
 
   claim every line: Int {
     count_on_line(result else [], line) + @waiting(line) == (old self).waiting(line)
@@ -409,14 +292,89 @@ fn Assembler.forget_oldest_arrival(edit self) -> Fragments? {
 
 fn forget_doubts(edit unfinished: Deque<Size>, line: Size) {
   proved require is_rising(unfinished.items()), every doubt in unfinished { doubt >= line }
-  claim is_rising(unfinished.items())
-  claim every doubt in unfinished { doubt > line and (old unfinished).items().has(doubt) }
-  claim every from: Int {
-    if from > line {
-      unfinished.items().count(doubt => doubt >= from)
-        == (old unfinished).items().count(doubt => doubt >= from)
-    }
-  }
+  claim are_doubts_after(unfinished.items(), (old unfinished).items(), line)
 
   while unfinished.first() == line { unfinished.pop_front() }
+}
+
+// The rest of this file defines the terms that the public claims use. None of it runs.
+
+pub spec fn heard_as(fragment: Fragment) -> Heard {
+  Heard {
+    line: fragment.line,
+    header: fragment.sentence.header,
+    is_sound: true,
+    origin: fragment.origin,
+  }
+}
+
+spec fn all_agree(fragments: [Fragment]) -> Bool {
+  every later in 0..fragments.size {
+    every earlier in 0..later {
+      syntax.origins_agree(fragments[earlier].origin, fragments[later].origin)
+    }
+  }
+}
+
+pub spec fn is_payload_of(payload: Payload, fragments: [Fragment]) -> Bool {
+  fragments.last() is some(last)
+    and payload.sextets == fragments.flat_map(fragment => fragment.sentence.sextets)
+    and payload.fill_bits == last.sentence.fill_bits
+}
+
+pub spec fn fragments_in(outcome: Outcome?) -> [Fragment] {
+  match outcome {
+    some(:whole(whole)) => whole.fragments
+    some(:incomplete(fragments)) | some(:ambiguous(fragments)) => fragments
+    none => []
+  }
+}
+
+pub spec fn count_on_line(fragments: [Fragment], line: Int) -> Int {
+  fragments.count(fragment => fragment.line == line)
+}
+
+// How many fragments from this line are waiting for the rest of their message.
+pub spec fn Assembler.waiting(self, line: Int) -> Int {
+  @open.values().sum(set => count_on_line(set.fragments, line))
+}
+
+pub spec fn Assembler.holds(self, fragment: Fragment) -> Bool {
+  @open.get(fragment.key()) is some(set) and set.fragments.has(fragment)
+}
+
+pub spec fn Assembler.holds_no_more_than(self, earlier: Assembler) -> Bool {
+  every held: Fragment {
+    if @holds(held) { earlier.holds(held) }
+  }
+}
+
+// Whether a fragment is a whole message, or else its key isn't contested, and it's the last of a
+// set that has all the others, and agrees with their origins.
+pub spec fn Assembler.is_completed_by(self, fragment: Fragment) -> Bool {
+  key = fragment.key()
+  key.count == 1
+    or (fragment.number() == key.count
+      and not @contested.has(key)
+      and @open.get(key) is some(set)
+      and set.fragments.size == key.count - 1
+      and every earlier in set.fragments { syntax.origins_agree(earlier.origin, fragment.origin) })
+}
+
+// Whether `expire` has been called with this line.
+pub spec fn Assembler.is_at(self, line: Int) -> Bool {
+  @line == line and every arrival in @arrivals.items() { line - arrival.0 <= @window }
+}
+
+// No other message could own any of these fragments. Every message with their key that began within
+// the window before them had been followed by one more ending, and no other line has had their key
+// since they began. Damaged lines count as sound ones do.
+pub spec fn is_unrivaled(fragments: [Fragment], heard: [Heard], window: Int) -> Bool {
+  first = fragments.first() else return false
+  key = first.sentence.header.key
+  history.unfinished(heard, key, first.line - window, first.line) == 0 and every other in heard {
+    if other.header.key == key and other.line > first.line {
+      any fragment in fragments { fragment.line == other.line }
+    }
+  }
 }

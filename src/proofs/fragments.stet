@@ -1,5 +1,82 @@
-// Why the assembler's maps are enough to keep the rules in history.stet.
+// Why the assembler's maps are enough to keep the rules in history.stet. Nothing here runs, and no
+// caller needs to read it.
 part of fragments
+
+// Some of a message's fragments, in order and of one origin, with room for those that are missing.
+spec fn is_partial_set(fragments: [Fragment], first_line: Int, last_number: Int) -> Bool {
+  (every at in 0..fragments.size {
+    at + 1 <= fragments[at].number()
+      and fragments[at].number() + (fragments.size - 1 - at) <= last_number
+  })
+    and (every at in 1..fragments.size { fragments[at - 1].line < fragments[at].line })
+    and all_agree(fragments)
+    and fragments.size <= last_number
+    and if fragments.size == last_number { fragments.size > 0 and fragments[0].line == first_line }
+}
+
+// Each open set is unfinished, holds only what has been heard with its key, and isn't contested. If
+// it has no gap, it has no rival.
+spec fn are_sets_consistent(
+  open: OpenSets,
+  contested: Contests,
+  heard: [Heard],
+  now: Int,
+  window: Int,
+) -> Bool {
+  (every earlier in heard { earlier.line <= now })
+    and (every key, set in open {
+      set.last_number < key.count and every fragment in set.fragments { fragment.key() == key }
+    })
+    and (every _, set in open {
+      set.fragments.size == 0
+        or heard.size > 0
+          and set.fragments[set.fragments.size - 1].line <= heard[heard.size - 1].line
+    })
+    and (every key, set in open { set.first_line <= now and not contested.has(key) })
+    and every _, set in open {
+      if set.fragments.size == set.last_number { is_unrivaled(set.fragments, heard, window) }
+    }
+}
+
+// No message that began within the window is forgotten before it ends.
+spec fn tracks_all_unfinished(
+  open: OpenSets,
+  contested: Contests,
+  heard: [Heard],
+  now: Int,
+  window: Int,
+) -> Bool {
+  every key: SetKey {
+    every from: Int {
+      if from >= now - window {
+        history.unfinished(heard, key, from, now + 1)
+          <= tracked(open.get(key), contested.get(key), from)
+      }
+    }
+  }
+}
+
+// Every open set and every doubt has an arrival that will expire it.
+spec fn will_all_expire(
+  open: OpenSets,
+  contested: Contests,
+  arrivals: [(Size, SetKey)],
+  heard: [Heard],
+  now: Int,
+) -> Bool {
+  is_queue_of(arrivals, heard, now)
+    and (every key, set in open { arrivals.has((set.first_line, key)) })
+    and every key, lines in contested { is_queued(lines.items(), key, arrivals) }
+}
+
+// A message that has had its key to itself is still being put together.
+spec fn keeps_clean_starts(open: OpenSets, heard: [Heard], now: Int, window: Int) -> Bool {
+  every key: SetKey {
+    every from: Int {
+      is_kept(history.since(heard, key, from), open.get(key), from, now, window)
+    }
+  }
+}
 
 // How many unfinished messages the assembler knows of, with one key, from a line on.
 spec fn tracked(open: OpenSet?, contest: Deque<Size>?, from: Int) -> Int {
@@ -67,11 +144,51 @@ proof fn without_newest(lines: [Size]) {
   }
 }
 
+// Whether a fragment has this header and line, and comes after all those in its key's set.
+spec fn is_next_for(open: OpenSet?, fragment: Fragment, header: Header, line: Int) -> Bool {
+  fragment.sentence.header == header
+    and fragment.line == line
+    and if open is some(set) {
+      every earlier in set.fragments { earlier.line < line and earlier.key() == header.key }
+    }
+}
+
+// Whether `left` is what `doubts` has after this line.
+spec fn are_doubts_after(left: [Size], doubts: [Size], line: Int) -> Bool {
+  is_rising(left)
+    and (every doubt in left { doubt > line and doubts.has(doubt) })
+    and every from: Int {
+      if from > line {
+        left.count(doubt => doubt >= from) == doubts.count(doubt => doubt >= from)
+      }
+    }
+}
+
+// What `advance` does to the doubts: they stay in order, and only this line's key can gain one.
+spec fn keeps_doubts(
+  contested: Contests,
+  old_contested: Contests,
+  key: SetKey,
+  line: Size,
+) -> Bool {
+  before: [Size] = old_contested.get(key)?.items() else []
+  (every other: SetKey {
+    other == key or identical(contested.get(other), old_contested.get(other))
+  })
+    and if contested.get(key) is some(lines)
+        and is_rising(before)
+        and every doubt in before { doubt <= line } {
+          lines.size > 0
+            and is_rising(lines.items())
+            and every doubt in lines.items() { doubt == line or before.has(doubt) }
+        }
+}
+
 // What `advance` does to the counts of unfinished messages, a key at a time.
 spec fn keeps_track(
-  open: Map<SetKey, OpenSet>,
+  open: OpenSets,
   contested: Contests,
-  old_open: Map<SetKey, OpenSet>,
+  old_open: OpenSets,
   old_contested: Contests,
   header: Header,
   line: Int,
@@ -152,15 +269,27 @@ proof fn before_hearing(assembler: Assembler, arrival: Heard) {
     }
   }
 
-  // Its key isn't in the queue unless it has been heard within the window.
+  // Its key has no set and no doubt unless it has been heard within the window.
   claim every from: Int {
     if from <= now - window and history.since(heard, arrival.header.key, from).size == 0 {
-      every queued in queue { queued.1 != arrival.header.key }
+      not assembler.open.has(arrival.header.key) and not assembler.contested.has(arrival.header.key)
     }
   }
 
   // Every doubt is still in the queue once the arrival has joined it.
   spec next = (now, arrival.header.key)
   claim every key, lines in assembler.contested { is_queued(lines.items(), key, queue + [next]) }
-  claim (queue + [next]).has(next)
+  claim (queue + [next]).has(next) and is_queue_of(queue + [next], heard + [arrival], now)
+
+  // No doubt is newer than the arrival, so one that it adds keeps them in order.
+  claim every _, lines in assembler.contested {
+    every doubt in lines.items() { doubt <= now }
+  }
+
+  prove every key, lines in assembler.contested { queue.has((lines.items()[0], key)) }
+  prove every from: Int {
+    if from <= now - window and history.since(heard, arrival.header.key, from).size == 0 {
+      every queued in queue { queued.1 != arrival.header.key }
+    }
+  }
 }
