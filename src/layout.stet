@@ -18,14 +18,10 @@ pub type Line {
   pub readonly sentence: [u8]?,
   pub readonly body: [u8],
   pub readonly ending: [u8]?,
-
-  // Whatever stands between one backslash and the next, before the start.
-  pub readonly tag_blocks: List<[u8]>,
 }
   claim @start == syntax.start_of(@text)
   claim @before == @text.cut(@start).0 and @sentence == @text.cut(@start).1
   claim @body == syntax.body_of(@text) and @ending == (@sentence else []).cut('*').1
-  claim if @text.has('!') { @tag_blocks == syntax.tag_blocks(@text) }
 
 pub fn Line.new(text: [u8]) -> Line {
   claim result.text == text
@@ -33,14 +29,17 @@ pub fn Line.new(text: [u8]) -> Line {
   start: u8 = if text.has('!') { '!' } else { '$' }
   (before, sentence) = text.cut(start)
   (body, ending) = (sentence else []).cut('*')
-  Line { text, start, before, sentence, body, ending, tag_blocks: blocks_in(before) }
+  Line { text, start, before, sentence, body, ending }
 }
 
-fn blocks_in(before: [u8]) -> List<[u8]> {
-  // Many logs have no tag blocks, and then there's no need to make a list.
-  if not before.has('\\') { return [] }
+// Whatever stands between one backslash and the next, before the sentence.
+pub fn Line.tag_blocks(self) -> List<[u8]> {
+  claim if @start == '!' { result == syntax.tag_blocks(@text) }
 
-  pieces = before.split('\\').list()
+  // Many logs have no tag blocks, and then there's no need to make a list.
+  if not @before.has('\\') { return [] }
+
+  pieces = @before.split('\\').list()
   if pieces.size < 3 { [] } else { pieces[1..pieces.size - 1] }
 }
 

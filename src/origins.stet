@@ -16,12 +16,14 @@ pub fn origin_of(line: Line) -> Origin {
   proved require line.start == '!'
   claim syntax.is_origin_of(line.text, result)
 
-  fields = tags.fields_on(line)
+  blocks = line.tag_blocks()
+  fields = tags.fields_in(blocks)
+  prove fields == syntax.tag_fields(line.text)
   Origin {
     receiver: tags.receiver_in(fields),
     station: station_of(line),
     group: tags.group_in(fields),
-    time: timestamps.time_of(line),
+    time: timestamps.time_of(line, tagged: tags.checked_value(blocks, "c:")),
   }
 }
 

@@ -237,10 +237,12 @@ pub spec fn time_of(line: [u8]) -> Int? {
   tagged_time(line) else leading_time(line) else trailing_time(line)
 }
 
-pub spec fn tagged_time(line: [u8]) -> Int? { counted_time(try checked_value(line, "c:")) }
+pub spec fn tagged_time(line: [u8]) -> Int? {
+  counted_time(try checked_value(tag_blocks(line), "c:"))
+}
 
-pub spec fn checked_value(line: [u8], name: [u8]) -> [u8]? {
-  block = try tag_blocks(line).first_where(block => has_field(block, name))
+pub spec fn checked_value(blocks: [List<u8>], name: [u8]) -> [u8]? {
+  block = try blocks.first_where(block => has_field(block, name))
   if is_sealed(block) { first_value(block_fields(block), name) } else { none }
 }
 

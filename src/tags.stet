@@ -1,17 +1,11 @@
 // Reads the fields of the tag blocks that a logger puts before its sentence:
 //
 //     \g:1-2-41,s:north,c:1799211600*hh\!AIVDM,...
-import ./layout { Line }
 import ./nmea
 import ./syntax
 
 // The fields of all the blocks, in order, whether or not their checksums are right.
-pub fn fields_on(line: Line) -> List<[u8]> {
-  proved require line.start == '!'
-  claim result == syntax.tag_fields(line.text)
-
-  line.tag_blocks.flat_map(block => fields_of(block))
-}
+pub fn fields_in(blocks: [[u8]]) -> List<[u8]> { blocks.flat_map(block => fields_of(block)) }
 
 // These two are empty if the fields name nothing.
 pub fn receiver_in(fields: [[u8]]) -> [u8] { first_value(fields, "s:") }
@@ -41,11 +35,9 @@ fn is_older_group_tag(name: [u8]) -> Bool {
 fn is_number(text: [u8]) -> Bool { not text.is_empty() and text.all(byte => byte.is_digit()) }
 
 // Returns the value of the first field with this name, if its block's checksum is right.
-pub fn checked_value(line: Line, name: [u8]) -> [u8]? {
-  proved require line.start == '!'
-  claim result == syntax.checked_value(line.text, name)
+pub fn checked_value(blocks: [[u8]], name: [u8]) -> [u8]? {
+  claim result == syntax.checked_value(blocks, name)
 
-  blocks = line.tag_blocks
   for at, block in blocks {
     invariant every earlier in 0..at { not syntax.has_field(blocks[earlier], name) }
 
@@ -53,7 +45,7 @@ pub fn checked_value(line: Line, name: [u8]) -> [u8]? {
     if not fields.any(field => field.starts_with(name)) { continue }
 
     // This step shortens the search for a proof.
-    prove syntax.tag_blocks(line.text).first_where(other => syntax.has_field(other, name)) == block
+    prove blocks.first_where(other => syntax.has_field(other, name)) == block
     return if has_right_checksum(block) { first_value(fields, name) } else { none }
   }
 

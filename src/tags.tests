@@ -1,4 +1,5 @@
 import ./origins { origin_of }
+import ./layout { Line }
 
 fn names_on(before: Str, after: Str = "") -> (Text, Text) {
   origin = origin_of(Line("{before}!AIVDM,1,1,,A,0,0*00{after}"))

@@ -4,25 +4,21 @@
 import time
 import ./layout { Line }
 import ./syntax
-import ./tags
 
 // Whole seconds since 1970, from 2000 through 2099 in UTC.
 pub type Time = Int where 946_684_800 <= it <= 4_102_444_799
 
-// The line has to be sound, since a damaged one has no time.
-pub fn time_of(line: Line) -> Time? {
+// The line has to be sound, since a damaged one has no time. `tagged` is the value of its c: field,
+// if a checksum vouches for that.
+pub fn time_of(line: Line, tagged: [u8]?) -> Time? {
   proved require line.start == '!'
+  proved require tagged == syntax.checked_value(syntax.tag_blocks(line.text), "c:")
   claim result == syntax.time_of(line.text)
 
-  tagged_time(line) else leading_time(line) else trailing_time(line)
+  tagged_time(tagged) else leading_time(line) else trailing_time(line)
 }
 
-fn tagged_time(line: Line) -> Time? {
-  proved require line.start == '!'
-  claim result == syntax.tagged_time(line.text)
-
-  parse_count(try tags.checked_value(line, "c:"))
-}
+fn tagged_time(tagged: [u8]?) -> Time? { parse_count(try tagged) }
 
 const separators = ascii_set(" \t,;")
 

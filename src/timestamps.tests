@@ -1,7 +1,10 @@
+import ./origins { origin_of }
 import ./samples { five_oclock, moored }
 import ./transmitter { tag_block }
 
-fn time_on(before: Str, after: Str = "") -> Time? { time_of(Line("{before}{moored}{after}")) }
+fn time_on(before: Str, after: Str = "") -> Time? {
+  origin_of(Line("{before}{moored}{after}")).time
+}
 
 test "a tag block gives seconds or milliseconds" {
   expect time_on(each(`\c:1799211600*5B\`, `\c:1799211600*5b\`)) == five_oclock
