@@ -1,23 +1,60 @@
 # ais
 
-Decodes recorded AIS ship broadcasts (NMEA 0183 AIVDM sentences) into position and voyage records, and sums up each vessel. It says when each message was heard, joins interleaved fragments, keeps unavailable values apart from zero, and reports whatever it can't decode by file and line.
+Ships broadcast who they are, where they are and where they're going by radio, using the Automatic Identification System, or AIS. A receiver on shore logs those broadcasts as lines of packed text, called NMEA 0183 sentences, and a long message is split over several lines, called fragments. Each message carries its sender's MMSI, or Maritime Mobile Service Identity, which is a nine-digit number that identifies the ship.
+
+This command turns such logs into something that a port analyst can use. It prints a record for each position or voyage message, and then a summary of each vessel. A value that a ship didn't give comes out as unknown, so a stopped ship never looks like one that gave no speed. Any line that can't be decoded is reported with its file and line number.
 
 ## Running it
 
-    stet release -o out/ais
-    out/ais examples/harbor.log            # JSON: the records, then the vessels
-    out/ais --table examples/harbor.log    # only the vessels, as a table
+Build the program, and decode the sample log:
 
-The last command reports two lines of that log on standard error, and then prints the table:
+    stet release -o out/ais
+    out/ais examples/harbor.log > out/harbor.jsonl
+
+Two of that log's six lines can't be used, so it reports them on standard error, and exits with 1:
 
     examples/harbor.log:4: damaged: the checksum is wrong
     examples/harbor.log:6: incomplete: only fragment 2 of 2 (channel A, sequence 1)
+
+The output has a line of JSON for each of the three messages, and then one for each vessel. `head -n 1 out/harbor.jsonl` shows the first record:
+
+    {"kind":"position","file":"examples/harbor.log","lines":[2],"time":null,"receiver":null,"channel":"B","type":1,"mmsi":"477553000","position":{"latitude":47.582833,"longitude":-122.345833,"is_accurate":false,"speed_knots":0.0,"course_degrees":51.0,"heading_degrees":181,"status":"moored","turn":"straight","turn_degrees_per_minute":0.00,"utc_second":15,"fix_mode":null}}
+
+That says that the ship with MMSI 477553000 is moored, at a speed of zero. Its `time` is `null`, which means unknown, because this log has no times.
+
+To see only the vessels, run `out/ais --table examples/harbor.log`. It gives the same two reports, and then this table:
+
     MMSI       NAME          CATEGORY  MESSAGES   LATITUDE    LONGITUDE    KNOTS  STATUS   DESTINATION  ETA          FIX_TIME
     351759000  EVER DIADEM   cargo            1    unknown      unknown  unknown  unknown  NEW YORK     05-15 14:00  unknown
     367059850  CAPT.J.RIMES  cargo            1  29.543695   -88.810392      8.7  unknown  unknown      unknown      unknown
     477553000  unknown       unknown          1  47.582833  -122.345833      0.0  moored   unknown      unknown      unknown
 
-Name several logs, or none to read standard input. Their order matters only as "Limits" says. The exit code is 0 if nothing was lost but unsupported messages, 1 if anything was damaged, incomplete or ambiguous, and 2 for a wrong option, a log that can't be read or output that can't be written. That includes any report, or the count of what's left out, that can't be written whole to standard error. The records and summaries are then still printed in full. A million lines take about two seconds.
+You can name several logs, or none to read standard input. A million lines take about two seconds. `--dedupe` counts a broadcast once if several receivers heard it, `--from` and `--until` keep only a stretch of time, and `--window` sets how long a fragment waits for the rest of its message. The reference below describes each.
+
+## What's proved, and what's only tested
+
+**Nothing has been compared with another decoder.** The proofs check the code against a second statement of the rules. The bit layouts and the syntax in both were written from memory, so they could share a misreading of the standard.
+
+The compiler proves these for every log:
+
+- **Nothing vanishes.** Each line that isn't blank ends up in exactly one record or report, though `--from` or `--until` may then leave that record out.
+- **Damage never becomes a record.** Every line of a record has the right checksum and well-formed fields, and its message has a standard length, give or take a few bits.
+- **Good messages get through.** A sound one-line message of a supported type and length becomes a record, whatever the other lines hold. So does a long one whose fragments come promptly and in order, from one source, if no other line nearby has had their identifiers.
+- **Fragments are joined only if they agree.** A record has all of its fragments, in order, with the same identifiers, and no line that could be seen to compete with them. They don't name different sources, or times more than 5 seconds apart. It isn't proved that they came from one ship, because some wrong joins can't be seen (see "Limits").
+- **A record says what the ship sent.** Its values are what its bits say, and each is unknown just when the ship didn't give a meaningful one. Its time and receiver come from its own lines. A few values, such as the rate of turn, are only tested.
+- **A summary holds only its own vessel's messages,** and an older message never replaces a newer one.
+- **A duplicate really is one.** It has the same bits as an earlier full record, at nearly the same time, and calling it one changes nothing in a summary but the counts.
+- **A stretch lets nothing else in.** No record from outside it, or with no time, is printed as JSON or reaches a summary.
+- **A lost report shows.** If writing a report fails, and the run goes on to its end, the exit code is 2.
+- **No index is out of range, and no arithmetic overflows,** apart from counts of lines and messages, which are checked as it runs.
+
+Each proof covers one stage of the work. It's mostly only tested that each stage gets your options and every record that it should, and that its answers are printed. Splitting files into lines, the calendar, the JSON, most of the table, the wording of reports and the other exit codes are only tested too. "Where the proofs stop", at the end, has the exact bounds.
+
+# Reference
+
+## Exit codes
+
+The exit code is 0 if nothing was lost but unsupported messages, 1 if anything was damaged, incomplete or ambiguous, and 2 for a wrong option, a log that can't be read or output that can't be written. That includes any report, or the count of what's left out, that can't be written whole to standard error. The records and summaries are then still printed in full.
 
 ## The JSON
 
@@ -108,25 +145,21 @@ A fragment that names a different receiver, station or group from any that's alr
 - Times in other forms than those above are skipped. Records are printed in the order of the logs, and aren't sorted by time.
 - These fields aren't decoded: the repeat indicator, special maneuver, RAIM, radio status, class B capability flags, AIS version, type of fixing device, DTE, vendor ID and type 27's latency. A hazardous cargo shows only in the ship type's `code`.
 
-## What's proved, and what's tested
+## Where the proofs stop
 
-These are proved for every log and every window.
+The proofs hold for every window. Their stages are decoding a log's lines, keeping a stretch, finding duplicates and summing up.
 
-Each proof covers one stage: decoding a log's lines, keeping a stretch, finding duplicates or summing up. Except as "A stretch" says, it's only tested that each stage gets your options and every record that it should, and that its answers are printed.
+- **Joining.** The identifiers are the address, channel, sequence identifier and count, and a source is a receiver, a station or a group. Fragments are proved to have arrived within the window. They aren't joined if another line with their identifiers came between them, or if a message with those identifiers began in the window before them and hadn't ended. That counts every header that can still be read on a damaged line. The proof can't tell whose an ending was, and looks back only one window.
+- **Good messages.** A long one is proved to be decoded if it arrives in order within the window, its lines name at most one receiver, one station and one group, their times are within 5 seconds, and no other line has had its identifiers since a window before it began. That identifiers can be used again sooner, once a message has ended, is only tested.
+- **Damage.** A message may be up to five bits too long, or if it's a type 5, up to four bits short. A line with a legible header or an address such as `$GPZDA,` before its sentence, or after its checksum, is proved to be reported as damaged. The kind of any other report, such as `damaged` or `unsupported`, is only tested.
+- **Values.** The proof covers a record's type, MMSI, position, voyage and particulars, with coordinates to the nearest millionth of a degree. No field is read from the fill bits that the receiver declares, or from past the message's end. Only tested are the size and sign of a rate of turn other than zero, the name of a ship type's category, the digits of a mother ship's MMSI, and the `out_of_range` list.
+- **Times.** A record's time and receiver are each proved to be the first that its own lines give, as "Times" describes. The calendar is the standard library's. It, and how times and counts are printed, are only tested.
+- **Duplicates.** A record is called a duplicate if, and only if, an earlier full record has the same bits and a time within SECONDS, and the first such record is named. That it was printed, and that the summaries are told which records are duplicates, is only tested.
+- **Summaries.** A message changes each part of its sender's summary as "The JSON" describes, and two with different times give the same summary in either order. The table's speed and status are those of the latest position report, and its other cells are only tested. Which copies are duplicates can depend on the order of the logs, and so can the counts (see "Limits").
+- **A stretch.** A record that's checked against the stretch is kept if it's inside, and otherwise counted once, as outside it or as having no time. A kept record prints one line (unless there's `--table`), and goes to the summaries once, with its own line and time, even if it's a duplicate. Only tested are reading the two times, that every record is checked, and that the stretch is no narrower than you asked for.
+- **Lost reports.** The proof covers the count of what's left out too. Only tested are that a write which is cut short counts as failing, that the records and summaries are still printed, and the file names in reports.
+- **Crashes.** Decoding a payload never panics. No proof covers running out of memory, or the libraries.
 
-- **Joining.** A record has all of its fragments. They agree on their identifiers (address, channel, sequence identifier and count), and arrived in order within the window. No two of them name different receivers, stations or groups, or have times more than 5 seconds apart.
-- **Ambiguous sets.** Fragments aren't joined if another line with their identifiers came between them, or if a message with those identifiers began in the window before them and hadn't ended. Every legible header on a damaged line counts in this. The proof can't tell whose an ending was, and looks back only one window. So it isn't proved that a record's fragments came from one ship: see the wrong joins under "Limits".
-- **Values.** A record's type, MMSI, position, voyage and particulars are what the bits on its lines say, with coordinates to the nearest millionth of a degree. Each is unknown just when its code is unavailable or meaningless, or the message doesn't carry it. No field is read from the fill bits that the receiver declares, or from past the message's end. Only tested are the size and sign of a rate of turn other than zero, the name of a ship type's category, the digits of a mother ship's MMSI, and the `out_of_range` list.
-- **Damage.** Every line of a record has the right checksum and well-formed fields, and its message has a standard length, or up to five bits more, or is a type 5 that's up to four bits short. A line with a legible header or an address such as `$GPZDA,` before its sentence, or after its checksum, is reported as damaged. The kind of any other report, such as `damaged` or `unsupported`, is only tested.
-- **Good messages.** A sound one-line message of a supported type and length becomes a record, whatever the other lines hold. So does a long one that arrives in order within the window, if its lines name at most one receiver, one station and one group, their times are within 5 seconds, and no other line has had its identifiers since a window before it began. That identifiers can be used again sooner, once a message has ended, is only tested.
-- **Nothing vanishes.** By the end of a log, each line that isn't blank is in exactly one record or report, though a stretch may then leave that record out.
-- **Times.** A record's time and receiver are each the first that its own lines give, as "Times" describes. The calendar, which is the standard library's, is only tested.
-- **Duplicates.** A record is called a duplicate if, and only if, an earlier full record has the same bits and a time within SECONDS. The first such record is the one that's named. That it was printed, and that the summaries are told which records are duplicates, is only tested.
-- **Summaries.** A message changes no summary but its sender's, and changes each part of that one as "The JSON" describes, so an older message never replaces a newer one. Two messages with different times give the same summary in either order. The table's speed and status are those of the latest position report. A duplicate adds nothing to the counts, and does to all the rest just what it would as a full record. Which copies are duplicates can depend on the order of the logs, and so can the counts (see "Limits").
-- **A stretch.** With `--from` or `--until`, no record that's outside the stretch, or has no time, is written as JSON or reaches a summary. A record that's checked against the stretch is kept if it's inside, and otherwise counted once, as outside it or as having no time. A kept record prints one line (unless there's `--table`), and goes to the summaries once, with its own line and time, even if it's a duplicate. Only tested are reading the two times, that every record is checked, and that the stretch is no narrower than you asked for.
-- **Lost reports.** If writing a report or the count of what's left out fails, and the run goes on to its end, the exit code is 2. That a write which is cut short counts as failing, and that the records and summaries are still printed, is only tested.
-- **Crashes.** No index is out of range and no arithmetic overflows, apart from counts of lines and messages, which are checked at run time. Decoding a payload never panics. This doesn't cover running out of memory, or the libraries.
+The second statement of the rules is in src/standard.stet, syntax.stet, history.stet, provenance.stet and summary_rules.stet.
 
-The proofs go by a second statement of the rules, in src/standard.stet, syntax.stet, history.stet and provenance.stet. The bit layouts and the syntax there were written from memory, as the decoder's were, so both could share a misreading of the standard. Nothing has been compared with another decoder.
-
-Everything else is only tested: splitting files into lines, the JSON, the rest of the table, how times and counts are printed, the wording and file names in reports, and the other exit codes. The tests use well-known sample sentences, an encoder of their own, every status and ship type, models on generated traffic, the same traffic with and without damage, a failing disk, a full one, reports cut short at every byte, a log of 175,000 lines, a merged feed from five receivers that lose lines, Python's calendar on every day of the century, one hour of a shuffled day, and two million copies of one message in three orders.
+Each module's tests are beside it, and those in src/runs/ run the whole command, with a file for each subject. They use well-known sample sentences, an encoder of their own, every status and ship type, models on generated traffic, the same traffic with and without damage, and a failing disk. The scripts in test/ give the built program a full disk, reports cut short at every byte, a log of 175,000 lines, a merged feed from five receivers that lose lines, every day of the century by Python's calendar, one hour of a shuffled day, and two million copies of one message in three orders.

@@ -53,6 +53,15 @@ test "the worst thing that happened sets the exit code, whatever follows it" wit
 }
 
 const harbor_log: [u8] = embed "../examples/harbor.log"
+const readme: [u8] = embed "../README.md"
+
+test "the README's example begins with the record that it shows" with scenarios {
+  with_tool(() => {
+    write_file("examples/harbor.log", harbor_log)
+    printed = run_command("examples/harbor.log").stdout.lines()
+    expect printed.size == 6 and readme.contains("\n    {printed[0]}\n")
+  })
+}
 
 test "the README's example reports its losses along with the table" with scenarios {
   with_tool(() => {
