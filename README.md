@@ -48,7 +48,7 @@ The compiler proves these for every log:
 - **A lost report shows.** If writing a report fails, and the run goes on to its end, the exit code is 2.
 - **No index is out of range, and no arithmetic overflows,** apart from counts of lines and messages, which are checked as it runs.
 
-Each proof covers one stage of the work. It's mostly only tested that each stage gets your options and every record that it should, and that its answers are printed. Splitting files into lines, the calendar, the JSON, most of the table, the wording of reports and the other exit codes are only tested too. "Where the proofs stop", at the end, has the exact bounds.
+Each proof covers one stage of the work. It's mostly only tested that each stage gets your options and every record that it should, and that its answers are printed. Splitting files into lines, the calendar, the JSON, most of the table, the wording and file names in reports, and the other exit codes are only tested too. "Where the proofs stop", at the end, has the exact bounds.
 
 # Reference
 
@@ -155,9 +155,9 @@ The proofs hold for every window. Their stages are decoding a log's lines, keepi
 - **Values.** The proof covers a record's type, MMSI, position, voyage and particulars, with coordinates to the nearest millionth of a degree. No field is read from the fill bits that the receiver declares, or from past the message's end. Only tested are the size and sign of a rate of turn other than zero, the name of a ship type's category, the digits of a mother ship's MMSI, and the `out_of_range` list.
 - **Times.** A record's time and receiver are each proved to be the first that its own lines give, as "Times" describes. The calendar is the standard library's. It, and how times and counts are printed, are only tested.
 - **Duplicates.** A record is called a duplicate if, and only if, an earlier full record has the same bits and a time within SECONDS, and the first such record is named. That it was printed, and that the summaries are told which records are duplicates, is only tested.
-- **Summaries.** A message changes each part of its sender's summary as "The JSON" describes, and two with different times give the same summary in either order. The table's speed and status are those of the latest position report, and its other cells are only tested. Which copies are duplicates can depend on the order of the logs, and so can the counts (see "Limits").
+- **Summaries.** A message changes each part of its sender's summary as "The JSON" describes, and two with different times give the same summary in either order. A duplicate adds nothing to the counts. The table's speed and status are those of the latest position report, and its other cells are only tested. Which copies are duplicates can depend on the order of the logs, and so can the counts (see "Limits").
 - **A stretch.** A record that's checked against the stretch is kept if it's inside, and otherwise counted once, as outside it or as having no time. A kept record prints one line (unless there's `--table`), and goes to the summaries once, with its own line and time, even if it's a duplicate. Only tested are reading the two times, that every record is checked, and that the stretch is no narrower than you asked for.
-- **Lost reports.** The proof covers the count of what's left out too. Only tested are that a write which is cut short counts as failing, that the records and summaries are still printed, and the file names in reports.
+- **Lost reports.** The proof covers the count of what's left out too. Only tested are that a write which is cut short counts as failing, and that the records and summaries are still printed.
 - **Crashes.** Decoding a payload never panics. No proof covers running out of memory, or the libraries.
 
 The second statement of the rules is in src/standard.stet, syntax.stet, history.stet, provenance.stet and summary_rules.stet.

@@ -1,5 +1,5 @@
-import ./origins { origin_of }
 import ./layout { Line }
+import ./origins { origin_of }
 
 fn names_on(before: Str, after: Str = "") -> (Text, Text) {
   origin = origin_of(Line("{before}!AIVDM,1,1,,A,0,0*00{after}"))

@@ -4,7 +4,7 @@ import /src/transmitter {
 }
 import ./expected { OnePlace, PositionJson, Row, SixPlaces }
 
-// The destinations fill their field, so that a wrong ending would show.
+// The destinations run on into the second fragment, so that a wrong ending would show.
 pub const alpha = Particulars {
   mmsi: 244_000_001,
   name: "ALPHA",

@@ -263,6 +263,8 @@ test "a class B ship's summary is put together from all its kinds of message, by
     in_both = PositionJson { is_accurate: true, course: 90.0, utc_second: 30 }
     newer_json = PositionJson { ..in_both, knots: 0.0, latitude: 51.9, longitude: 4.1 }
     older_json = PositionJson { ..in_both, latitude: 51.8, longitude: 4.0 }
+    part_a = ShipJson { name: "SEA BREEZE II" }
+    sailing = ShipJson { name: "SEA BREEZE", ship_type: (36, "sailing") }
     part_b = ShipJson {
       call_sign: "PD1234",
       ship_type: (37, "pleasure_craft"),
@@ -283,13 +285,8 @@ test "a class B ship's summary is put together from all its kinds of message, by
     }
 
     expect run_command("", input: log.join("\n")) == CommandResult {
-      stdout: RecordJson { lines: [1], time: "05:00:20", mmsi }.static_data(ShipJson {
-        name: "SEA BREEZE II",
-      })
-        + RecordJson { lines: [2], time: "05:00:10", mmsi }.position_and_ship(newer_json, ShipJson {
-          name: "SEA BREEZE",
-          ship_type: (36, "sailing"),
-        })
+      stdout: RecordJson { lines: [1], time: "05:00:20", mmsi }.static_data(part_a)
+        + RecordJson { lines: [2], time: "05:00:10", mmsi }.position_and_ship(newer_json, sailing)
         + RecordJson { lines: [3], time: "05:00:00", mmsi }.static_data(part_b)
         + RecordJson { lines: [4], time: "05:00:05", mmsi }.position(older_json, message_type: 18)
         + summary.line(),
