@@ -38,9 +38,7 @@ fn is_number(text: [u8]) -> Bool { not text.is_empty() and text.all(byte => byte
 pub fn checked_value(blocks: [[u8]], name: [u8]) -> [u8]? {
   claim result == syntax.checked_value(blocks, name)
 
-  for at, block in blocks {
-    invariant every earlier in 0..at { not syntax.has_field(blocks[earlier], name) }
-
+  for block in blocks {
     fields = fields_of(block)
     if not fields.any(field => field.starts_with(name)) { continue }
 
